@@ -1,0 +1,38 @@
+// Helps tests to write maps and snapshots as text. T is woods, ~ is water, = is crops, R is roofs,
+// and X is the windmill. A dot is blank or blurred, and a space ends each row.
+import ./chart { Chart, Square, Terrain, squares }
+import ./snapshot { Snapshot }
+
+const letters = "T~=RX"
+
+fn terrain_of(letter: u8) -> Terrain? { Terrain.all[try letters.find(letter)] }
+
+fn letter_of(terrain: Terrain?) -> u8 {
+  if terrain is some(known) { letters[Int(known)] } else { '.' }
+}
+
+pub fn chart_of(sketch: Str) -> Chart {
+  rows = sketch.split(' ').list()
+  var chart = Chart(rows.size)
+  for square in squares(chart.side) { chart.set(square, terrain_of(rows[square.y][square.x])) }
+  chart
+}
+
+pub fn sketch_of(chart: Chart) -> Text {
+  var sketch = ""
+  for square in squares(chart.side) {
+    if square.x == 0 and square.y > 0 { sketch.push(' ') }
+    sketch.push(letter_of(chart.at(square)))
+  }
+
+  sketch
+}
+
+pub fn snapshot_of(sketch: Str) -> Snapshot {
+  var snapshot = Snapshot { fields: [none; 9] }
+  for field, letter in sketch.replace(" ", "").bytes { snapshot.fields[field] = terrain_of(letter) }
+  snapshot
+}
+
+// Returns the square that has a name such as "B3".
+pub fn square_at(name: Str) -> Square { Square { x: Int(name[0] - 'A'), y: Int(name[1] - '1') } }
