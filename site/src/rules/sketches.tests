@@ -1,7 +1,8 @@
 // Helps tests to write maps and snapshots as text. T is woods, ~ is water, = is crops, R is roofs,
 // and X is the windmill. A dot is blank or blurred, and a space ends each row.
 import ./chart { Chart, Square, Terrain, squares }
-import ./snapshot { Snapshot }
+import ./clues { Answer, Clues }
+import ./snapshot { Placement, Snapshot }
 
 const letters = "T~=RX"
 
@@ -36,3 +37,25 @@ pub fn snapshot_of(sketch: Str) -> Snapshot {
 
 // Returns the square that has a name such as "B3".
 pub fn square_at(name: Str) -> Square { Square { x: Int(name[0] - 'A'), y: Int(name[1] - '1') } }
+
+// A small puzzle that was worked out by hand. The camera goes round the map clockwise.
+pub const small_answer = Answer {
+  land: chart_of("TT~= XR~= =R~T ==TT"),
+  flight: [
+    Placement { x: 1, y: 1, turn: 1 },
+    Placement { x: 2, y: 1, turn: 0 },
+    Placement { x: 2, y: 2, turn: 3 },
+    Placement { x: 1, y: 2, turn: 0 },
+  ],
+}
+
+pub const small_clues = Clues {
+  side: 4,
+  landmark: square_at("A2"),
+  snapshots: [
+    snapshot_of("~~. TRR TX="),
+    snapshot_of(".~= R~= R~."),
+    snapshot_of("=RR T~~ TT="),
+    snapshot_of("XR~ =R~ ==."),
+  ],
+}

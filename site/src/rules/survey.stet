@@ -1,0 +1,140 @@
+// The player's work so far: squares that are painted by hand, and snapshots that are pinned down.
+import ./chart { Chart, Square, Terrain }
+import ./clues { Answer, Clues }
+import ./overlay { Overlay, fitting, is_flight, keep_within_reach, keeps }
+import ./snapshot { Placement }
+
+pub type Paint = Terrain where it != :windmill
+
+// `ink` has the landmark and what was painted by hand. `chart` adds what the pinned snapshots show.
+pub type Survey {
+  pub readonly clues: Clues,
+  pub readonly ink: Chart,
+  pub readonly pins: List<Placement?>,
+  pub readonly chart: Chart,
+}
+  claim @pins.size == @clues.snapshots.size and @chart.side == @clues.side
+  // The landmark stays where it is.
+  claim @ink.at(@clues.landmark) == :windmill and @chart.at(@clues.landmark) == :windmill
+  // The map never disagrees with a pinned snapshot.
+  claim every i in 0..@pins.size {
+    every square: Square {
+      if pin_shows(@clues, @pins, i, square) is some(terrain) { @chart.at(square) == terrain }
+    }
+  }
+
+fn pin_shows(clues: Clues, pins: [Placement?], index: Size, square: Square) -> Terrain? {
+  clues.snapshots[index].shows(try pins[index], square)
+}
+
+fn first_pin_showing(clues: Clues, pins: [Placement?], square: Square) -> Size? {
+  claim (result is none) == every i in 0..pins.size { pin_shows(clues, pins, i, square) is none }
+
+  for i in 0..pins.size {
+    if pin_shows(clues, pins, i, square) is not none { return i }
+  }
+
+  none
+}
+
+pub fn Survey.new(clues: Clues) -> Survey {
+  claim result.clues == clues
+  claim every answer: Answer {
+    if answer.explains(clues) { result.agrees_with(answer) }
+  }
+
+  var chart = Chart(clues.side)
+  chart.set(clues.landmark, :windmill)
+  Survey { clues, ink: chart, pins: List.filled(clues.snapshots.size, none), chart }
+}
+
+// Nothing that has been painted or pinned differs from the answer.
+pub spec fn Survey.agrees_with(self, answer: Answer) -> Bool {
+  @chart.is_part_of(answer.land)
+    and @pins.size == answer.flight.size
+    and every i in 0..@pins.size { @pins[i] is none or @pins[i] == answer.flight[i] }
+}
+
+// Returns the first pinned snapshot that shows the square clearly.
+pub fn Survey.pin_showing(self, square: Square) -> Size? {
+  first_pin_showing(@clues, @pins, square)
+}
+
+// Paints a square, or rubs it out if `paint` is none. The landmark can't be changed, and nor can a
+// square that a pinned snapshot shows.
+pub fn Survey.paint(edit self, square: Square, paint: Paint?) -> ignorable Bool {
+  claim @clues == old @clues and @pins == old @pins
+  claim if result { @chart.at(square) == paint } else { identical(self, old self) }
+  claim every other: Square {
+    other == square or @chart.at(other) == (old @chart).at(other)
+  }
+
+  if not square.is_within(@chart.side) or square == @clues.landmark { return false }
+  if @pin_showing(square) is not none { return false }
+  @ink.set(square, paint)
+  @chart.set(square, paint)
+  true
+}
+
+// Pins a loose snapshot where it fits, and copies its clear fields to the map.
+pub fn Survey.pin(edit self, index: Size, place: Placement) -> ignorable Bool {
+  require index < @pins.size
+  spec snapshot = (old @clues).snapshots[index]
+  claim result == (old @pins[index] is none and snapshot.fits(place, old @chart))
+  claim @clues == old @clues
+  claim if result { @pins[index] == place } else { identical(self, old self) }
+  claim every i in 0..@pins.size { i == index or @pins[i] == (old @pins)[i] }
+  claim if result {
+    every square: Square {
+      @chart.at(square) == (snapshot.shows(place, square) else (old @chart).at(square))
+    }
+  }
+
+  if @pins[index] is not none or not @clues.snapshots[index].fits(place, @chart) { return false }
+  for square in place.squares() {
+    if @clues.snapshots[index].shows(place, square) is some(terrain) { @chart.set(square, terrain) }
+  }
+
+  @pins[index] = place
+  true
+}
+
+// Takes a snapshot off the map, along with the squares that came from it alone.
+pub fn Survey.unpin(edit self, index: Size) {
+  require index < @pins.size
+
+  place = @pins[index].take() else return
+  for square in place.squares() {
+    if first_pin_showing(@clues, @pins, square) is none { @chart.set(square, @ink.at(square)) }
+  }
+}
+
+// Gives each snapshot's possible positions. A pinned snapshot has just the one.
+pub fn Survey.overlays(self) -> List<Overlay> {
+  claim result.size == @pins.size
+
+  // If the rest of the map could still be filled in so that a snapshot was taken at some place,
+  // then its overlay has that place.
+  claim every answer: Answer {
+    if answer.explains(@clues) and @agrees_with(answer) { keeps(result, answer.flight) }
+  }
+
+  var overlays = List.filled_by(@pins.size, i => @fitting(i))
+  keep_within_reach(edit overlays)
+  overlays
+}
+
+// Lists the placements that fit the map, whether or not the camera could have drifted to them.
+pub fn Survey.fitting(self, index: Size) -> Overlay {
+  require index < @pins.size
+  claim every place: Placement {
+    result.has(place)
+      == if @pins[index] is some(pin) {
+        place == pin
+      } else {
+        @clues.snapshots[index].fits(place, @chart)
+      }
+  }
+
+  if @pins[index] is some(place) { [place] } else { fitting(@clues.snapshots[index], @chart) }
+}
