@@ -1,0 +1,189 @@
+// Works a puzzle out as a person would, a step at a time and without guessing. The setter uses this
+// to decide what it may blur, and a hint is just the next step.
+import ./chart { Square, squares }
+import ./clues { Answer, Clues }
+import ./overlay { Overlay, keeps }
+import ./snapshot { Placement }
+import ./survey { Paint, Survey }
+
+// How much reasoning a puzzle may ask for. Each skill takes in the ones before it.
+pub type Skill = placing | comparing | trying
+
+// Nobody wants to weigh up more places than this for one snapshot.
+const most_places_to_weigh = 4
+
+pub type Finding =
+  // The snapshot's overlay is down to one place.
+  | only_place(Placement)
+  // No other snapshot could show this square clearly, and this one could only from here.
+  | only_view(Placement, Square)
+  // Wherever the snapshot goes, it shows the same thing on this square.
+  | same_everywhere(Square, Paint)
+  // Each of its other places would leave some snapshot with nowhere to go.
+  | only_way_on(Placement)
+
+pub data Step { snapshot: Size, finding: Finding }
+
+spec fn Step.is_true_of(self, answer: Answer) -> Bool {
+  @snapshot < answer.flight.size and match @finding {
+    :only_place(place) | :only_view(place, _) | :only_way_on(place) =>
+      answer.flight[@snapshot] == place
+    :same_everywhere(square, paint) => answer.land.at(square) == paint
+  }
+}
+
+// The answer obeys the rules, and nothing in the survey has ruled it out.
+spec fn is_open(answer: Answer, survey: Survey) -> Bool {
+  answer.explains(survey.clues) and survey.agrees_with(answer)
+}
+
+// Returns the easiest step that there is, or none if the skill doesn't find one.
+pub fn next_step(survey: Survey, skill: Skill) -> Step? {
+  claim every answer: Answer {
+    if result is some(step) and is_open(answer, survey) { step.is_true_of(answer) }
+  }
+
+  overlays = survey.overlays()
+  if find_only_place(survey, overlays) is some(step) { return step }
+  if skill == :placing { return none }
+  if find_same_everywhere(survey, overlays) is some(step) { return step }
+  if find_only_view(survey, overlays) is some(step) { return step }
+  if skill == :comparing { return none }
+  find_only_way_on(survey, overlays)
+}
+
+fn find_only_place(survey: Survey, overlays: [Overlay]) -> Step? {
+  claim every answer: Answer {
+    if result is some(step) and keeps(overlays, answer.flight) { step.is_true_of(answer) }
+  }
+
+  for snapshot, overlay in overlays {
+    if survey.pins[snapshot] is none and overlay is [place] {
+      return Step { snapshot, finding: :only_place(place) }
+    }
+  }
+
+  none
+}
+
+fn find_same_everywhere(survey: Survey, overlays: [Overlay]) -> Step? {
+  claim every answer: Answer {
+    if result is some(step) and answer.explains(survey.clues) and keeps(overlays, answer.flight) {
+      step.is_true_of(answer)
+    }
+  }
+
+  for snapshot, overlay in overlays {
+    if not (2 <= overlay.size <= most_places_to_weigh) { continue }
+    picture = survey.clues.snapshots[snapshot]
+    for square in overlay[0].squares() {
+      terrain = picture.shows(overlay[0], square) else continue
+      paint = Paint.of(terrain) else continue
+      if survey.chart.at(square) is none
+          and overlay.all(place => picture.shows(place, square) == terrain) {
+        return Step { snapshot, finding: :same_everywhere(square, paint) }
+      }
+    }
+  }
+
+  none
+}
+
+fn find_only_view(survey: Survey, overlays: [Overlay]) -> Step? {
+  claim every answer: Answer {
+    if result is some(step) and answer.explains(survey.clues) and keeps(overlays, answer.flight) {
+      step.is_true_of(answer)
+    }
+  }
+
+  for square in squares(survey.clues.side) {
+    (snapshot, place) = only_view_of(square, survey.clues, overlays) else continue
+    if survey.pins[snapshot] is none {
+      return Step { snapshot, finding: :only_view(place, square) }
+    }
+  }
+
+  none
+}
+
+// Returns the snapshot and the placement that show the square clearly, if there's just one.
+fn only_view_of(square: Square, clues: Clues, overlays: [Overlay]) -> (Size, Placement)? {
+  require overlays.size == clues.snapshots.size
+  claim if result is some(view) {
+    every i in 0..overlays.size {
+      every place in overlays[i] {
+        clues.snapshots[i].shows(place, square) is none or view == (i, place)
+      }
+    }
+  }
+
+  views = List.filled_by(
+    overlays.size,
+    i => overlays[i].filter(place => clues.snapshots[i].shows(place, square) is not none),
+  )
+  snapshot = try views.find_where(places => not places.is_empty())
+  if views[snapshot + 1..].any(places => not places.is_empty()) { return none }
+  [place] = views[snapshot] else return none
+  (snapshot, place)
+}
+
+fn find_only_way_on(survey: Survey, overlays: [Overlay]) -> Step? {
+  claim every answer: Answer {
+    if result is some(step) and is_open(answer, survey) and keeps(overlays, answer.flight) {
+      step.is_true_of(answer)
+    }
+  }
+
+  for snapshot, overlay in overlays {
+    if not (2 <= overlay.size <= most_places_to_weigh) { continue }
+    if overlay.filter(place => not is_dead_end(survey, snapshot, place)) is [place] {
+      return Step { snapshot, finding: :only_way_on(place) }
+    }
+  }
+
+  none
+}
+
+fn is_dead_end(survey: Survey, snapshot: Size, place: Placement) -> Bool {
+  require snapshot < survey.pins.size
+  claim every answer: Answer {
+    if result and is_open(answer, survey) { answer.flight[snapshot] != place }
+  }
+
+  var trial = copy survey
+  trial.pin(snapshot, place) and trial.overlays().any(overlay => overlay.is_empty())
+}
+
+// Returns false if the survey wouldn't take the step.
+fn take_step(edit survey: Survey, step: Step) -> Bool {
+  require step.snapshot < survey.pins.size
+  claim survey.clues == old survey.clues
+  claim every answer: Answer {
+    if is_open(answer, old survey) and step.is_true_of(answer) { survey.agrees_with(answer) }
+  }
+
+  match step.finding {
+    :only_place(place) | :only_view(place, _) | :only_way_on(place) =>
+      survey.pin(step.snapshot, place)
+    :same_everywhere(square, paint) => survey.paint(square, paint)
+  }
+}
+
+// Goes as far as the skill allows. Whatever it paints or pins is so in every possible answer.
+pub fn deduce(clues: Clues, skill: Skill) -> Survey {
+  claim every answer: Answer {
+    if answer.explains(clues) { result.agrees_with(answer) }
+  }
+
+  var survey = Survey(clues)
+  while next_step(survey, skill) is some(step) {
+    invariant survey.clues == clues
+    invariant every answer: Answer {
+      if answer.explains(clues) { survey.agrees_with(answer) }
+    }
+
+    if not take_step(edit survey, step) { break }
+  }
+
+  survey
+}
