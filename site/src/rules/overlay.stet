@@ -12,7 +12,7 @@ pub fn fitting(snapshot: Snapshot, chart: Chart) -> Overlay {
 }
 
 // Lists every way to lay a snapshot on a map, in reading order.
-fn placements(side: Side) -> Overlay {
+pub fn placements(side: Side) -> Overlay {
   claim every place: Placement { result.has(place) == place.is_within(side) }
 
   var found = Overlay()

@@ -1,0 +1,31 @@
+// A puzzle that's fit to play. The page can't hold one that breaks these rules.
+import ./chart { Square, squares }
+import ./clues { Answer, Clues }
+import ./deduction { Skill, deduce }
+
+pub type Puzzle { pub readonly clues: Clues, pub readonly answer: Answer }
+  // The snapshots are true pictures from one flight, and each square is clear in at least one.
+  claim @answer.explains(@clues)
+  claim @clues.snapshots.all(snapshot => snapshot.is_blurred_only_at_corners())
+  // No other map, and no other flight, could have given the same snapshots.
+  claim every other: Answer {
+    if other.explains(@clues) { is_same(other, @answer) }
+  }
+
+spec fn is_same(a: Answer, b: Answer) -> Bool {
+  a.flight == b.flight and every square: Square {
+    if square.is_within(a.land.side) { a.land.at(square) == b.land.at(square) }
+  }
+}
+
+// Returns none unless the answer obeys the rules, and all of it can be deduced with this skill.
+pub fn Puzzle.of(clues: Clues, answer: Answer, skill: Skill) -> Puzzle? {
+  claim if result is some(puzzle) { puzzle.clues == clues and puzzle.answer == answer }
+
+  if not clues.snapshots.all(snapshot => snapshot.is_blurred_only_at_corners()) { return none }
+  if not answer.check(clues) { return none }
+  survey = deduce(clues, skill)
+  if survey.pins.any(pin => pin is none) { return none }
+  if squares(clues.side).any(square => survey.chart.at(square) is none) { return none }
+  Puzzle { clues, answer }
+}
