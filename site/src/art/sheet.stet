@@ -1,0 +1,53 @@
+// Draws the sheet of paper that the map is on. The origin is the map's top left corner.
+import browser
+import ../rules/chart { Chart, Coordinate, Side, Square, column_name, squares }
+import ./drawing { Pen, at, fill_box, fill_circle, fresh_pen, ink, paper, stroke, write }
+import ./tiles { draw_grid, draw_tile, tile_width }
+
+// The margin has the columns' letters and the rows' numbers. It's this share of the sheet's width.
+pub const margin_share = 0.05
+
+pub fn sheet_pen(canvas: HTMLCanvasElement, side: Side) -> Pen? {
+  pen = try fresh_pen(canvas, sheet_width(side))
+  fill_box(pen, 0.0, 0.0, sheet_width(side), sheet_width(side), paper)
+  pen.translate(margin(side), margin(side))
+  pen
+}
+
+fn sheet_width(side: Side) -> F64 { F64(side) * tile_width / (1.0 - 2.0 * margin_share) }
+
+fn margin(side: Side) -> F64 { sheet_width(side) * margin_share }
+
+// Where the middle of a column or a row is drawn.
+pub fn middle_of(coordinate: Int) -> F64 { (F64(coordinate) + 0.5) * tile_width }
+
+pub fn draw_map(pen: Pen, chart: Chart) {
+  for square in squares(chart.side) {
+    at(pen, middle_of(square.x), middle_of(square.y), () => draw_square(pen, chart, square))
+  }
+
+  draw_grid(pen, chart.side, "rgb(90 70 30 / 0.18)")
+  draw_border(pen, chart.side)
+}
+
+fn draw_square(pen: Pen, chart: Chart, square: Square) {
+  terrain = chart.at(square) else return
+  draw_tile(pen, terrain, 8 * square.y + square.x, (right, down) => {
+    // The land is drawn as if it went on past the map's edge.
+    x = (square.x + right).clamp(0, chart.side - 1)
+    y = (square.y + down).clamp(0, chart.side - 1)
+    chart.at(Square { x, y }) == terrain
+  })
+}
+
+fn draw_border(pen: Pen, side: Side) {
+  pen.begin_path()
+  pen.rect(0, 0, F64(side) * tile_width, F64(side) * tile_width)
+  stroke(pen, margin(side) / 14.0, ink)
+
+  outside = -margin(side) / 2.0
+  for i in 0..side {
+    write(pen, column_name(i), middle_of(i), outside, margin(side) * 0.55, "#77694c")
+    write(pen, "{i + 1}", outside, middle_of(i), margin(side) * 0.55, "#77694c")
+  }
+}

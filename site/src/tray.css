@@ -1,0 +1,59 @@
+.tray {
+  --gap: 0.75rem;
+  display: grid;
+  grid-template-columns: repeat(var(--columns, 3), minmax(0, 1fr));
+  gap: 1.5rem var(--gap);
+  margin: 0;
+  padding: 1rem 0 0;
+  list-style: none;
+}
+
+/* Each print brings its own stretch of the line that they all hang from. */
+li {
+  position: relative;
+  margin: 0;
+}
+
+li::before {
+  content: "";
+  position: absolute;
+  inset: -0.7rem calc(var(--gap) / -2) auto;
+  height: 0.5rem;
+  border-bottom: 2px solid light-dark(#7d6b4f, #b9a888);
+  border-radius: 0 0 50% 50%;
+}
+
+.print {
+  position: relative;
+  display: block;
+  width: 100%;
+  max-width: 10rem;
+  margin-inline: auto;
+  padding: 0.6rem 0.35rem 0.35rem;
+  border-radius: 3px;
+  background: #fffefa;
+  box-shadow: var(--lift);
+  color: var(--ink);
+}
+
+.peg {
+  position: absolute;
+  z-index: 1;
+  top: -0.95rem;
+  left: 50%;
+  width: 1.45rem;
+  translate: -50%;
+  border-radius: 4px;
+  background: #e6c48c;
+  box-shadow: 0 1px 2px rgb(0 0 0 / 0.4);
+  font-size: 0.8rem;
+  font-weight: 700;
+  line-height: 1.35rem;
+  text-align: center;
+}
+
+.photo {
+  display: block;
+  width: 100%;
+  aspect-ratio: 1;
+}
