@@ -8,6 +8,10 @@
   list-style: none;
 }
 
+.tray[data-count="9"] { --columns: 5 }
+.tray[data-count="12"] { --columns: 6 }
+.tray[data-count="16"] { --columns: 6 }
+
 /* Each print brings its own stretch of the line that they all hang from. */
 li {
   position: relative;
@@ -34,6 +38,26 @@ li::before {
   background: #fffefa;
   box-shadow: var(--lift);
   color: var(--ink);
+  cursor: pointer;
+  transform-origin: top;
+  transition: rotate 0.2s, box-shadow 0.2s;
+}
+
+li:nth-child(3n + 1) .print { rotate: -1.2deg }
+li:nth-child(3n + 2) .print { rotate: 0.9deg }
+
+li .print:hover { rotate: 0deg }
+
+li .print[aria-pressed="true"] {
+  box-shadow: 0 0 0 3px var(--kite), var(--lift);
+  rotate: 0deg;
+}
+
+.print:focus-visible { outline-offset: 5px }
+
+[aria-pressed="true"] .peg {
+  background: var(--kite);
+  color: white;
 }
 
 .peg {
@@ -55,5 +79,32 @@ li::before {
 .photo {
   display: block;
   width: 100%;
+  aspect-ratio: 1;
+}
+
+.foot {
+  display: flex;
+  align-items: center;
+  justify-content: space-between;
+  gap: 0.2rem;
+  margin-top: 0.3rem;
+}
+
+.places {
+  color: #6a6357;
+  font-size: 0.78rem;
+  line-height: 1.1;
+  text-align: start;
+}
+
+.places.few {
+  color: #b8241a;
+  font-weight: 700;
+}
+
+.inset {
+  flex: none;
+  width: 30%;
+  min-width: 1.9rem;
   aspect-ratio: 1;
 }

@@ -1,11 +1,12 @@
 // The snapshots, pegged out in the order that they were taken.
 import browser
+import ./art/markers { paint_inset }
 import ./art/photo { paint_print }
 import ./game
 import ./rules/snapshot { Snapshot }
 
 pub view Tray() {
-  <ol class="tray" aria-label="Snapshots">
+  <ol class="tray" aria-label="Snapshots" data-count={game.overlays.size}>
     for index, snapshot in game.puzzle.clues.snapshots key index {
       <li><Print index={index} snapshot={snapshot}/></li>
     }
@@ -13,7 +14,15 @@ pub view Tray() {
 }
 
 view Print(index: Size, snapshot: Snapshot) {
-  <div class="print">
+  live overlay = game.overlays.get(index) else []
+
+  <button
+    class="print plain"
+    aria-label="Snapshot {index + 1}"
+    aria-describedby="fields-{index} places-{index}"
+    aria-pressed={game.selected == index}
+    on.click={game.select(index)}
+  >
     <span class="peg">"{index + 1}"</span>
     <canvas
       class="photo"
@@ -22,5 +31,24 @@ view Print(index: Size, snapshot: Snapshot) {
       key={snapshot}
       on.mount={paint_print(element, snapshot, index)}
     ></canvas>
-  </div>
+    <span id="fields-{index}" hidden>{describe(snapshot)}</span>
+    <span class="foot">
+      <span id="places-{index}" class="places" class.few={@overlay.size <= 1}>
+        {@overlay.size.with_noun("place", "places")}
+      </span>
+      <canvas
+        class="inset"
+        width="96"
+        height="96"
+        key={(@overlay, game.puzzle.clues.side)}
+        on.mount={paint_inset(element, @overlay, game.puzzle.clues.side)}
+      ></canvas>
+    </span>
+  </button>
+}
+
+// Reads a snapshot out row by row, for someone who can't see it.
+fn describe(snapshot: Snapshot) -> Text {
+  names = snapshot.fields.map(field => field?.name else "blurred")
+  names.chunks(3).map(row => row.join(", ") + ".").join(" ")
 }

@@ -149,11 +149,9 @@ pub fn draw_haze(pen: Pen, seed: Int) {
   for smear in 0..6 {
     (x, y) = (38.0 * wobble(seed, smear), 38.0 * wobble(seed, smear + 10))
     tint = if smear % 3 == 0 { "140 146 146" } else { "246 246 242" }
-    glow = pen.create_radial_gradient(x, y, 0, x, y, 42)
-    glow.add_color_stop(0, "rgb({tint} / 0.7)")
-    glow.add_color_stop(1, "rgb({tint} / 0)")
-    pen.fill_style = glow
-    pen.fill()
+    for ring in 1..=6 {
+      fill_circle(pen, x, y, 7.0 * F64(ring), "rgb({tint} / 0.13)")
+    }
   }
 
   pen.restore()
