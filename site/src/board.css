@@ -5,4 +5,6 @@
   border-radius: 6px;
   background: var(--paper);
   box-shadow: var(--lift);
+  cursor: pointer;
+  touch-action: none;
 }

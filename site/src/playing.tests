@@ -56,3 +56,48 @@ pub fn markers(tab: BrowserTab) -> List<Text> {
 }
 
 pub fn places(tab: BrowserTab) -> List<Text> { tab.texts(css(".places")) }
+
+pub fn advice(tab: BrowserTab) -> Text { tab.texts(css(".coach [role=status]")).join("") }
+
+pub fn point_to(tab: BrowserTab, name: Str, facing: Facing = :north, side: Int = 5) {
+  square = square_at(name)
+  (x, y) = spot(tab, F64(square.x) + facing.right, F64(square.y) + facing.down, side)
+  tab.point_at(css("#map"), x, y)
+}
+
+pub fn press_on(tab: BrowserTab, name: Str, facing: Facing = :north, side: Int = 5) {
+  point_to(tab, name, facing: facing, side: side)
+  tab.pointer_down()
+  tab.pointer_up()
+}
+
+pub fn pin_on(tab: BrowserTab, number: Int, name: Str, facing: Facing) {
+  tab.click("Snapshot {number}")
+  press_on(tab, name, facing: facing)
+  tab.click("Pin")
+}
+
+// Reads what's drawn on each square by its color, at a point that markers and pins don't cover.
+pub fn drawn_map(tab: BrowserTab, side: Int = 5) -> Text {
+  wait(500ms)
+  rows = List.filled_by(side, y => {
+    List
+      .filled_by(side, x => {
+        (left, top) = spot(tab, F64(x) + 0.3, F64(y) + 0.16, side)
+        letter_for(tab.color_at(css("#map"), left, top))
+      })
+      .join("")
+  })
+
+  rows.join(" ")
+}
+
+// A blurred field reads as blank.
+fn letter_for(color: TestColor) -> Text {
+  if min(color.r, min(color.g, color.b)) > 150 { return "." }
+  if color.b > color.g {
+    return if color.r > color.g { "X" } else { "~" }
+  }
+
+  if color.g > color.r { "T" } else if color.g > 140 { "=" } else { "R" }
+}

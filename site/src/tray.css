@@ -80,6 +80,15 @@ li .print[aria-pressed="true"] {
   display: block;
   width: 100%;
   aspect-ratio: 1;
+  transition: rotate 0.4s, opacity 0.4s;
+}
+
+/* A pinned print has done its job, so it steps back. */
+.pinned:not([aria-pressed="true"]) .photo { opacity: 0.5 }
+
+.pinned:not([aria-pressed="true"]) .peg {
+  background: var(--pin);
+  color: white;
 }
 
 .foot {
@@ -101,6 +110,8 @@ li .print[aria-pressed="true"] {
   color: #b8241a;
   font-weight: 700;
 }
+
+.pinned .places { color: var(--pin) }
 
 .inset {
   flex: none;

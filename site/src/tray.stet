@@ -15,9 +15,11 @@ pub view Tray() {
 
 view Print(index: Size, snapshot: Snapshot) {
   live overlay = game.overlays.get(index) else []
+  live pin = game.survey.pins.get(index) else none
 
   <button
     class="print plain"
+    class.pinned={@pin is not none}
     aria-label="Snapshot {index + 1}"
     aria-describedby="fields-{index} places-{index}"
     aria-pressed={game.selected == index}
@@ -28,13 +30,18 @@ view Print(index: Size, snapshot: Snapshot) {
       class="photo"
       width="300"
       height="300"
+      style.rotate="{90 * (@pin?.turn else 0)}deg"
       key={snapshot}
       on.mount={paint_print(element, snapshot, index)}
     ></canvas>
     <span id="fields-{index}" hidden>{describe(snapshot)}</span>
     <span class="foot">
       <span id="places-{index}" class="places" class.few={@overlay.size <= 1}>
-        {@overlay.size.with_noun("place", "places")}
+        if @pin is some(place) {
+          "On {place.middle().name()}"
+        } else {
+          {@overlay.size.with_noun("place", "places")}
+        }
       </span>
       <canvas
         class="inset"

@@ -89,6 +89,14 @@ pub fn Snapshot.fits(self, place: Placement, chart: Chart) -> Bool {
   true
 }
 
+// Lists the squares that stop a snapshot from fitting.
+pub fn Snapshot.clashes(self, place: Placement, chart: Chart) -> List<Square> {
+  claim if place.is_within(chart.side) { result.is_empty() == @fits(place, chart) }
+
+  place.squares()
+    .filter(square => @shows(place, square) is some(seen) and not chart.allows(square, seen))
+}
+
 // An unturned snapshot lies just as it was printed, and each turn moves what was to the right of
 // its middle to below it, and what was below to the left. So no placement is a mirror image.
 pub proof fn turns_and_never_mirrors(place: Placement, right: Int, down: Int) {

@@ -1,0 +1,102 @@
+// Draws the map with everything that's on it.
+import browser
+import ../rules/chart { Chart }
+import ../rules/overlay { Overlay }
+import ../rules/snapshot { Placement, Snapshot }
+import ../rules/survey { Survey }
+import ./drawing {
+  Pen, at, fill, fill_circle, kite_red, line_path, pin_blue, quarter_turn, square_path, stroke,
+  write,
+}
+import ./markers { draw_faint_marker, draw_marker, draw_tint }
+import ./photo { draw_photo, photo_width }
+import ./sheet { draw_map, middle_of, sheet_pen }
+
+pub data Scene {
+  survey: Survey,
+  selected: Size,
+  overlay: Overlay,
+  out_of_reach: Overlay,
+  laid: Placement?,
+}
+
+pub fn paint_scene(canvas: HTMLCanvasElement, scene: Scene) {
+  chart = scene.survey.chart
+  pen = sheet_pen(canvas, chart.side) else return
+  draw_map(pen, chart)
+  draw_pins(pen, scene.survey.pins, scene.selected)
+  if scene.survey.pins[scene.selected] is some(place) { return draw_frame(pen, place) }
+
+  draw_tint(pen, scene.overlay, chart)
+  for place in scene.out_of_reach { draw_faint_marker(pen, place) }
+  if scene.laid is some(place) {
+    snapshot = scene.survey.clues.snapshots[scene.selected]
+    draw_laid_photo(pen, snapshot, scene.selected, place)
+    draw_verdicts(pen, snapshot, place, chart)
+  }
+
+  for place in scene.overlay {
+    draw_marker(pen, place, color: if place == scene.laid { pin_blue } else { kite_red })
+  }
+}
+
+// A pin stands at each pinned snapshot's middle, and thread joins those that follow each other.
+fn draw_pins(pen: Pen, pins: [Placement?], selected: Size) {
+  for i in 1..pins.size {
+    (some(from), some(to)) = (pins[i - 1], pins[i]) else continue
+    line_path(pen, [(middle_of(from.x), middle_of(from.y)), (middle_of(to.x), middle_of(to.y))])
+    stroke(pen, 6.0, "rgb(255 255 255 / 0.75)")
+    stroke(pen, 2.5, pin_blue)
+  }
+
+  for i, pin in pins {
+    place = pin else continue
+    at(pen, middle_of(place.x), middle_of(place.y), () => {
+      fill_circle(pen, 0.0, 0.0, 16.0, "white")
+      fill_circle(pen, 0.0, 0.0, 13.5, if i == selected { kite_red } else { pin_blue })
+      write(pen, "{i + 1}", 0.0, 1.0, 16.0, "white")
+    })
+  }
+}
+
+fn draw_frame(pen: Pen, place: Placement) {
+  at(pen, middle_of(place.x), middle_of(place.y), () => {
+    square_path(pen, photo_width, 4.0)
+    stroke(pen, 10.0, "white")
+    stroke(pen, 4.0, kite_red)
+  })
+}
+
+fn draw_laid_photo(pen: Pen, snapshot: Snapshot, index: Size, place: Placement) {
+  at(pen, middle_of(place.x), middle_of(place.y), angle: F64(place.turn) * quarter_turn, () => {
+    for spread in 1..=5 {
+      square_path(pen, photo_width + 16.0 + 5.0 * F64(spread), 3.0 * F64(spread))
+      fill(pen, "rgb(20 30 40 / 0.08)")
+    }
+
+    square_path(pen, photo_width + 16.0, 3.0)
+    fill(pen, "#fffefa")
+    draw_photo(pen, snapshot, index)
+  })
+}
+
+// The photo hides the map, so each field gets a tick if it matches, and a cross if it clashes.
+fn draw_verdicts(pen: Pen, snapshot: Snapshot, place: Placement, chart: Chart) {
+  for square in place.squares() {
+    seen = snapshot.shows(place, square) else continue
+    at(pen, middle_of(square.x) + 32.0, middle_of(square.y) - 32.0, () => {
+      if not chart.allows(square, seen) {
+        draw_badge(pen, "#b3140a", [(-5.0, -5.0), (5.0, 5.0), (0.0, 0.0), (5.0, -5.0), (-5.0, 5.0)])
+      } else if chart.at(square) is not none {
+        draw_badge(pen, "#14803c", [(-6.0, 0.5), (-2.0, 5.0), (6.0, -4.5)])
+      }
+    })
+  }
+}
+
+fn draw_badge(pen: Pen, color: Str, sign: [(F64, F64)]) {
+  fill_circle(pen, 0.0, 0.0, 15.0, "white")
+  fill_circle(pen, 0.0, 0.0, 12.5, color)
+  line_path(pen, sign)
+  stroke(pen, 3.0, "white")
+}

@@ -1,0 +1,78 @@
+import test_tabs
+import ./playing {
+  advice, blank_map, color_in, drawn_map, markers, open_game, pin_on, places, point_to, press_on,
+}
+
+with test_tabs
+
+test "pressing a marker lays the snapshot there, turned the way that the marker points" {
+  tab = open_game()
+  expect drawn_map(tab) == blank_map and tab.is_disabled("Pin")
+  press_on(tab, "C3", facing: :west)
+  expect drawn_map(tab) == "..... .X=R. .TTR. .~~.. ....."
+  expect advice(tab).starts_with("Snapshot 5 fits here, and has no other place.")
+}
+
+test "pinning a snapshot fills the map, shrinks the other overlays and moves on to the next" {
+  tab = open_game()
+  pin_on(tab, 5, "C3", :west)
+  expect drawn_map(tab) == "..... .X=R. .TTR. .~~.. ....."
+  expect places(tab) == ["1 place", "1 place", "1 place", "1 place", "On C3", "1 place"]
+  expect advice(tab).starts_with("Snapshot 6 can only go in one place.")
+  expect markers(tab) == ["C2 south"]
+}
+
+test "a snapshot that clashes is crossed where it does, and can't be pinned" {
+  tab = open_game()
+  pin_on(tab, 5, "C3", :west)
+  tab.click("Snapshot 4")
+  press_on(tab, "B2", facing: :west)
+  tab.click("Turn")
+  expect advice(tab) == "Snapshot 4 doesn’t fit here. It clashes with the map on B3 and C3."
+  expect tab.is_disabled("Pin")
+
+  _ = drawn_map(tab)
+  (cross, tick) = (color_in(tab, "B3", 0.41, -0.32), color_in(tab, "C2", 0.41, -0.32))
+  expect (cross.r, cross.g) == (0xb3, 0x14) and (tick.r, tick.g) == (0x14, 0x80)
+}
+
+test "the advice explains a second windmill, and a place that's out of reach" {
+  tab = open_game()
+  press_on(tab, "D4")
+  expect advice(tab) == "Snapshot 5 doesn’t fit here. There’s only one windmill, and it’s on B2."
+  tab.click("Snapshot 3")
+  press_on(tab, "D4")
+  expect advice(tab).starts_with("Snapshot 3 fits here, but it’s out of reach.")
+}
+
+test "a snapshot follows a drag, stops at the map's edge, and stays where it's let go" {
+  tab = open_game()
+  tab.click("Snapshot 2")
+  point_to(tab, "D2")
+  tab.pointer_down()
+  point_to(tab, "A5", facing: :south)
+  tab.pointer_up()
+  point_to(tab, "D2")
+  tab.click("Pin")
+  expect places(tab)[1] == "On B4"
+}
+
+test "Next place goes through the overlay and round again" {
+  tab = open_game()
+  tab.click("Snapshot 6")
+  for _ in 0..3 { tab.click("Next place") }
+  expect advice(tab).ends_with("But this is one of 2 places, so it may belong somewhere else.")
+  tab.click("Pin")
+  expect places(tab)[5] == "On C2"
+}
+
+test "a pinned snapshot won't move until it's unpinned, which clears its fields" {
+  tab = open_game()
+  pin_on(tab, 5, "C3", :west)
+  tab.click("Snapshot 5")
+  press_on(tab, "D4")
+  expect advice(tab).starts_with("Snapshot 5 is pinned on C3.")
+  tab.click("Unpin")
+  tab.click("Snapshot 1")
+  expect drawn_map(tab) == blank_map and places(tab)[0] == "23 places"
+}

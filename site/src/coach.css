@@ -1,0 +1,32 @@
+.coach {
+  display: grid;
+  gap: 0.6rem;
+  margin-bottom: 1rem;
+  padding: 0.8rem 1rem;
+  border-inline-start: 5px solid var(--tone, light-dark(#8fa9bd, #66789c));
+  border-radius: 8px;
+  background: light-dark(#ffffffd9, #10182bd9);
+  box-shadow: var(--lift);
+}
+
+.tone-good { --tone: light-dark(#14803c, #5fd08a) }
+.tone-bad { --tone: light-dark(#b3140a, #ff8a7e) }
+
+/* There's room for the longest advice, so that the buttons stay put. */
+p {
+  min-height: 4.5em;
+  margin: 0;
+  line-height: 1.4;
+}
+
+strong {
+  display: block;
+  color: var(--tone, inherit);
+  font-family: var(--font-heading);
+  font-size: 1.2em;
+}
+
+.moves {
+  display: flex;
+  gap: 0.4rem;
+}
