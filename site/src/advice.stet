@@ -1,7 +1,8 @@
 // Puts the state of the game into words.
+import ./rules/chart { Square, squares }
 import ./rules/overlay { Overlay }
 import ./rules/snapshot { Placement }
-import ./rules/survey { Survey }
+import ./rules/survey { Paint, Survey }
 
 pub type Tone = plain | good | bad
 
@@ -74,5 +75,70 @@ fn about_place(survey: Survey, index: Size, overlay: Overlay, place: Placement) 
   Advice {
     headline: "{name} fits here.",
     detail: "But this is one of {overlay.size} places, so it may belong somewhere else.",
+  }
+}
+
+pub fn about_brush(paint: Paint?) -> Advice {
+  terrain = paint else return Advice {
+    headline: "Rubbing out.",
+    detail: "Press or drag over squares that you’ve painted.",
+  }
+
+  Advice {
+    headline: "Painting {terrain.name}.",
+    detail: "Press or drag over the squares that you’re sure of, and the overlays will shrink.",
+  }
+}
+
+pub fn about_fixed_square(survey: Survey, square: Square) -> Advice {
+  index = survey.pin_showing(square) else return about_landmark
+  if square == survey.clues.landmark { return about_landmark }
+  Advice {
+    headline: "{square.name()} comes from snapshot {index + 1}.",
+    detail: "Unpin that snapshot if you want to change it.",
+  }
+}
+
+const about_landmark = Advice {
+  headline: "The windmill stays where it is.",
+  detail: "It’s the one thing that you know for certain.",
+}
+
+pub fn about_square(survey: Survey, overlays: [Overlay], square: Square) -> Text {
+  state = "{square.name()}: {survey.chart.at(square)?.name else "blank"}."
+  numbers = witnesses(survey, overlays, square).map(index => "{index + 1}")
+  match numbers.size {
+    0 => "{state} No snapshot can show it."
+    1 => "{state} Only snapshot {numbers[0]} can show it."
+    2..=4 => "{state} Snapshots {listed(numbers)} can show it."
+    else => "{state} {numbers.size} snapshots can show it."
+  }
+}
+
+// Lists the snapshots that show the square clearly from some place in their overlays.
+fn witnesses(survey: Survey, overlays: [Overlay], square: Square) -> List<Size> {
+  survey.indexes().filter(
+    i => overlays[i].any(place => survey.clues.snapshots[i].shows(place, square) is not none)
+  )
+}
+
+// Says so if the rules alone show that something on the map is wrong. It never looks at the answer.
+pub fn about_trouble(survey: Survey, overlays: [Overlay]) -> Advice? {
+  if overlays.any(overlay => overlay.is_empty()) {
+    stuck = survey.indexes().first_where(i => survey.fitting(i).is_empty())
+      else return trouble("The camera couldn’t have drifted like this.")
+    return trouble("Snapshot {stuck + 1} has nowhere left to go.")
+  }
+
+  unseen = try squares(survey.chart.side)
+    .first_where(square => witnesses(survey, overlays, square).is_empty())
+  trouble("No snapshot can show {unseen.name()} now.")
+}
+
+fn trouble(headline: Str) -> Advice {
+  Advice {
+    tone: :bad,
+    headline,
+    detail: "A pin or a painted square has to be wrong. Undo, or ask for a hint.",
   }
 }

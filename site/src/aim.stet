@@ -18,6 +18,19 @@ pub fn Point.square(self, side: Side) -> Square? {
   Square { x: @x.to_int_clamped(0, side - 1), y: @y.to_int_clamped(0, side - 1) }
 }
 
+// Lists the squares on the way to another point, so that a quick stroke doesn't skip any.
+pub fn Point.squares_to(self, to: Point, side: Side) -> List<Square> {
+  steps = 32
+  var crossed = List<Square>()
+  for step in 0..=steps {
+    share = F64(step) / F64(steps)
+    on_the_way = Point { x: @x + (to.x - @x) * share, y: @y + (to.y - @y) * share }
+    if on_the_way.square(side) is some(square) and crossed.last() != square { crossed.push(square) }
+  }
+
+  crossed
+}
+
 // A snapshot goes with its middle as near to the point as the map's edge allows. If it has markers
 // on that square, it turns to the nearest of them, and otherwise it keeps the turn that it has.
 pub fn Point.placement(self, side: Side, overlay: [Placement], turn: Turn) -> Placement {

@@ -8,3 +8,17 @@
   cursor: pointer;
   touch-action: none;
 }
+
+.caption {
+  display: flex;
+  justify-content: space-between;
+  gap: 1rem;
+  margin: 0.45rem 0.2rem;
+  font-size: 0.9rem;
+  white-space: nowrap;
+}
+
+.square {
+  overflow: hidden;
+  text-overflow: ellipsis;
+}

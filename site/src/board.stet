@@ -1,11 +1,14 @@
 // The map on the page, and what the pointer does there.
 import browser
+import ./advice { about_square }
 import ./aim { Point, point_on_map }
 import ./art/scene { Scene, paint_scene }
 import ./game
 
 // Only the pointer that began a drag can go on with it.
-var dragging_pointer: Int? = none
+data Drag { pointer: Int, last: Point }
+
+var drag: Drag? = none
 
 live scene = Scene {
   survey: game.survey,
@@ -13,22 +16,31 @@ live scene = Scene {
   overlay: game.overlay,
   out_of_reach: game.out_of_reach,
   laid: game.laid,
+  cursor: if game.tool == :snapshot { none } else { game.cursor },
 }
 
 fn point_of(event: PointerEvent) -> Point { point_on_map(event.x, event.y, event.width, game.side) }
 
 fn press(event: PointerEvent) {
   if event.button != 0 { return }
-  @dragging_pointer = event.id
-  game.lay_toward(point_of(event))
+  @drag = Drag { pointer: event.id, last: point_of(event) }
+  game.begin_stroke()
+  move(event)
 }
 
 fn move(event: PointerEvent) {
-  if @dragging_pointer == event.id { game.lay_toward(point_of(event)) }
+  point = point_of(event)
+  game.point_at(point.square(game.side))
+  Drag { pointer, last } = @drag else return
+  if pointer != event.id { return }
+
+  @drag = Drag { pointer, last: point }
+  if game.tool == :snapshot { return game.lay_toward(point) }
+  for square in last.squares_to(point, game.side) { game.paint(square) }
 }
 
 fn release(event: PointerEvent) {
-  if @dragging_pointer == event.id { @dragging_pointer = none }
+  if @drag?.pointer == event.id { @drag = none }
 }
 
 pub view Board() {
@@ -50,4 +62,12 @@ pub view Board() {
     on.pointerup={release(event)}
     on.pointercancel={release(event)}
   ></canvas>
+  <p class="caption">
+    <span class="square">
+      if game.cursor is some(square) { {about_square(game.survey, game.overlays, square)} }
+    </span>
+    <span class="progress">
+      "{game.survey.chart.filled_count()} of {game.side * game.side} squares"
+    </span>
+  </p>
 }

@@ -30,3 +30,5 @@ strong {
   display: flex;
   gap: 0.4rem;
 }
+
+.gap { flex: 1 }

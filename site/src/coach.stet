@@ -1,9 +1,12 @@
 // The panel that says what's going on, and has the buttons for the selected snapshot.
 import icons { Icon }
-import ./advice { about_snapshot }
+import ./advice { about_brush, about_snapshot, about_trouble }
 import ./game
 
-live advice = about_snapshot(game.survey, game.selected, game.overlay, game.laid)
+live advice = game.notice else about_trouble(game.survey, game.overlays) else match game.tool {
+  :snapshot => about_snapshot(game.survey, game.selected, game.overlay, game.laid)
+  :brush(paint) => about_brush(paint)
+}
 
 pub view Coach() {
   <div class="coach tone-{@advice.tone.name}">
@@ -25,6 +28,34 @@ pub view Coach() {
           <Icon name={icons.pin}/>"Pin"
         </button>
       }
+      <span class="gap"></span>
+      <button
+        class="ghost icon"
+        aria-label="Undo"
+        data-tip="Undo"
+        disabled={not game.can_undo}
+        on.click={game.undo()}
+      >
+        <Icon name={icons.undo_2}/>
+      </button>
+      <button
+        class="ghost icon"
+        aria-label="Redo"
+        data-tip="Redo"
+        disabled={not game.can_redo}
+        on.click={game.redo()}
+      >
+        <Icon name={icons.redo_2}/>
+      </button>
+      <button
+        class="ghost icon"
+        aria-label="Start over"
+        data-tip="Start over"
+        disabled={game.is_untouched}
+        on.click={game.start_over()}
+      >
+        <Icon name={icons.trash_2}/>
+      </button>
     </div>
   </div>
 }

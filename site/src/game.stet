@@ -1,8 +1,14 @@
 // The game that's being played.
+import extra/undo as undoing
+import ./advice { Advice, about_fixed_square }
 import ./aim { Point }
+import ./rules/chart { Square }
 import ./rules/setter { set_puzzle }
 import ./rules/snapshot { Placement }
-import ./rules/survey { Survey }
+import ./rules/survey { Paint, Survey }
+
+// The eraser is a brush with no paint.
+pub type Tool = snapshot | brush(Paint?)
 
 const first_puzzle = set_puzzle(:zephyr, 1)
 
@@ -15,6 +21,22 @@ pub var selected = easiest_snapshot(Survey(first_puzzle.clues))
 // Where that snapshot is lying, if it's being tried on the map and hasn't been pinned.
 pub var laid: Placement? = none
 
+pub var tool = Tool.snapshot
+
+// The square that was last pointed at.
+pub var cursor: Square? = none
+
+// This answers the last move, and goes with the next one.
+pub var notice: Advice? = none
+
+var history = undoing.History<Survey>.new()
+
+// A stroke of paint is one step to undo, however many squares it crosses.
+var is_stroke_recorded = false
+
+pub live can_undo = @history.can_undo()
+pub live can_redo = @history.can_redo()
+pub live is_untouched = @survey == Survey(@puzzle.clues)
 pub live side = @puzzle.clues.side
 pub live snapshot = @puzzle.clues.snapshots[@selected]
 pub live is_pinned = @survey.pins[@selected] is not none
@@ -26,16 +48,23 @@ pub live out_of_reach = @survey.fitting(@selected).filter(place => not @overlay.
 // Finds a loose snapshot to begin with. It has the fewest places, and for the plainest reason.
 fn easiest_snapshot(start: Survey) -> Size {
   counts = start.overlays().map(places => places.size)
-  indexes = List.filled_by(counts.size, i => i)
-  indexes.min_by(i => (start.pins[i] is not none, counts[i], start.fitting(i).size)) else 0
+  start.indexes().min_by(i => (start.pins[i] is not none, counts[i], start.fitting(i).size)) else 0
 }
 
 pub fn select(index: Size) {
   if index != @selected { @laid = none }
   @selected = index
+  take_up(:snapshot)
+}
+
+pub fn take_up(next_tool: Tool) {
+  @tool = next_tool
+  @notice = none
+  if next_tool != :snapshot { @laid = none }
 }
 
 pub fn lay(place: Placement) {
+  take_up(:snapshot)
   if not @is_pinned { @laid = place }
 }
 
@@ -55,20 +84,81 @@ pub fn lay_at_next_place() {
 
 pub fn pin() {
   place = @laid else return
-  if not @survey.pin(@selected, place) { return }
-  @laid = none
-  select(nearest_loose_snapshot() else @selected)
+  var next = copy @survey
+  if not next.pin(@selected, place) { return }
+  make_move(next)
+
+  // After a pin that can't be right, the button to unpin it should be at hand.
+  if not @overlay.is_empty() { select(nearest_loose_snapshot() else @selected) }
 }
 
 // The neighbors in the series overlap the snapshot that's just been pinned, so they're next.
 fn nearest_loose_snapshot() -> Size? {
-  loose = List.filled_by(@survey.pins.size, i => i).filter(i => @survey.pins[i] is none)
+  loose = @survey.indexes().filter(i => @survey.pins[i] is none)
   loose.min_by(i => ((i - @selected).abs(), i < @selected))
 }
 
 // The snapshot stays lying where it was, so that it can be moved or pinned again.
 pub fn unpin() {
   place = @survey.pins[@selected] else return
-  @survey.unpin(@selected)
-  @laid = place
+  var next = copy @survey
+  next.unpin(@selected)
+  make_move(next)
+  lay(place)
+}
+
+pub fn point_at(square: Square?) { @cursor = square }
+
+pub fn begin_stroke() { @is_stroke_recorded = false }
+
+pub fn paint(square: Square) {
+  :brush(color) = @tool else return
+  if @survey.chart.at(square) == color { return }
+
+  var next = copy @survey
+  if not next.paint(square, color) {
+    @notice = about_fixed_square(@survey, square)
+    return
+  }
+
+  if @is_stroke_recorded { show(next) } else { make_move(next) }
+  @is_stroke_recorded = true
+}
+
+pub fn start_over() {
+  if @is_untouched { return }
+  make_move(Survey(@puzzle.clues))
+  select(easiest_snapshot(@survey))
+}
+
+pub fn undo() {
+  var next = copy @survey
+  if @history.undo(edit next) { travel_to(next) }
+}
+
+pub fn redo() {
+  var next = copy @survey
+  if @history.redo(edit next) { travel_to(next) }
+}
+
+// If going back or forward moves a pin, its snapshot is the one to look at.
+fn travel_to(next: Survey) {
+  for i, place in next.pins {
+    if place != @survey.pins[i] { @selected = i }
+  }
+
+  show(next)
+}
+
+fn make_move(next: Survey) {
+  @history.record(@survey)
+  show(next)
+}
+
+// Every change to the survey comes through here.
+fn show(next: Survey) {
+  @survey = next
+  @laid = none
+  @notice = none
+  @is_stroke_recorded = false
 }

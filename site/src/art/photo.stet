@@ -14,9 +14,8 @@ pub fn draw_photo(pen: Pen, snapshot: Snapshot, number: Int) {
     at(pen, F64(x - 1) * tile_width, F64(y - 1) * tile_width, () => {
       terrain = seen else return draw_haze(pen, seed)
       draw_tile(pen, terrain, seed, (right, down) => {
-        0 <= x + right < 3
-          and 0 <= y + down < 3
-          and snapshot.fields[field + 3 * down + right] == terrain
+        next_door = snapshot.fields[3 * (y + down).clamp(0, 2) + (x + right).clamp(0, 2)]
+        next_door is none or next_door == terrain
       })
     })
   }

@@ -1,12 +1,12 @@
 // Draws the map with everything that's on it.
 import browser
-import ../rules/chart { Chart }
+import ../rules/chart { Chart, Square, squares }
 import ../rules/overlay { Overlay }
 import ../rules/snapshot { Placement, Snapshot }
 import ../rules/survey { Survey }
 import ./drawing {
-  Pen, at, fill, fill_circle, kite_red, line_path, pin_blue, quarter_turn, square_path, stroke,
-  write,
+  Pen, at, fill, fill_circle, kite_red, line_path, paper, pin_blue, quarter_turn, square_path,
+  stroke, write,
 }
 import ./markers { draw_faint_marker, draw_marker, draw_tint }
 import ./photo { draw_photo, photo_width }
@@ -18,13 +18,16 @@ pub data Scene {
   overlay: Overlay,
   out_of_reach: Overlay,
   laid: Placement?,
+  cursor: Square?,
 }
 
 pub fn paint_scene(canvas: HTMLCanvasElement, scene: Scene) {
   chart = scene.survey.chart
   pen = sheet_pen(canvas, chart.side) else return
   draw_map(pen, chart)
+  draw_dog_ears(pen, scene.survey)
   draw_pins(pen, scene.survey.pins, scene.selected)
+  if scene.cursor is some(square) { draw_cursor(pen, square) }
   if scene.survey.pins[scene.selected] is some(place) { return draw_frame(pen, place) }
 
   draw_tint(pen, scene.overlay, chart)
@@ -38,6 +41,27 @@ pub fn paint_scene(canvas: HTMLCanvasElement, scene: Scene) {
   for place in scene.overlay {
     draw_marker(pen, place, color: if place == scene.laid { pin_blue } else { kite_red })
   }
+}
+
+// A square that was painted by hand has a corner turned down, until a pinned snapshot confirms it.
+fn draw_dog_ears(pen: Pen, survey: Survey) {
+  for square in squares(survey.chart.side) {
+    if survey.ink.at(square) is none or survey.is_fixed(square) { continue }
+    at(pen, middle_of(square.x), middle_of(square.y), () => {
+      line_path(pen, [(-49.0, 27.0), (-27.0, 49.0), (-49.0, 49.0)])
+      fill(pen, paper)
+      line_path(pen, [(-49.0, 27.0), (-27.0, 49.0), (-27.0, 27.0)])
+      fill(pen, "#dccfae")
+    })
+  }
+}
+
+fn draw_cursor(pen: Pen, square: Square) {
+  at(pen, middle_of(square.x), middle_of(square.y), () => {
+    square_path(pen, 94.0, 8.0)
+    stroke(pen, 8.0, "white")
+    stroke(pen, 3.5, pin_blue)
+  })
 }
 
 // A pin stands at each pinned snapshot's middle, and thread joins those that follow each other.

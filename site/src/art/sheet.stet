@@ -33,10 +33,10 @@ pub fn draw_map(pen: Pen, chart: Chart) {
 fn draw_square(pen: Pen, chart: Chart, square: Square) {
   terrain = chart.at(square) else return
   draw_tile(pen, terrain, 8 * square.y + square.x, (right, down) => {
-    // The land is drawn as if it went on past the map's edge.
+    // A bank or a hedge is only drawn where the land is known to change.
     x = (square.x + right).clamp(0, chart.side - 1)
     y = (square.y + down).clamp(0, chart.side - 1)
-    chart.at(Square { x, y }) == terrain
+    chart.allows(Square { x, y }, terrain)
   })
 }
 

@@ -3,7 +3,8 @@
 import browser
 import ../rules/chart { Terrain }
 import ./drawing {
-  Pen, at, fill, fill_box, fill_circle, line_path, quarter_turn, square_path, stroke, wobble,
+  Pen, at, fill, fill_box, fill_circle, fresh_pen, line_path, quarter_turn, square_path, stroke,
+  wobble,
 }
 
 pub const tile_width = 100.0
@@ -165,4 +166,10 @@ pub fn draw_grid(pen: Pen, side: Int, color: Str) {
     fill_box(pen, offset, 0.0, 1.5, width, color)
     fill_box(pen, 0.0, offset, width, 1.5, color)
   }
+}
+
+pub fn paint_swatch(canvas: HTMLCanvasElement, terrain: Terrain) {
+  pen = fresh_pen(canvas, tile_width) else return
+  pen.translate(tile_width / 2.0, tile_width / 2.0)
+  draw_tile(pen, terrain, 0, (_, _) => true)
 }

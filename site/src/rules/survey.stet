@@ -55,13 +55,20 @@ pub spec fn Survey.agrees_with(self, answer: Answer) -> Bool {
     and every i in 0..@pins.size { @pins[i] is none or @pins[i] == answer.flight[i] }
 }
 
+// Lists the snapshots' indexes, which are one less than their numbers.
+pub fn Survey.indexes(self) -> List<Size> { List.filled_by(@pins.size, i => i) }
+
 // Returns the first pinned snapshot that shows the square clearly.
 pub fn Survey.pin_showing(self, square: Square) -> Size? {
   first_pin_showing(@clues, @pins, square)
 }
 
-// Paints a square, or rubs it out if `paint` is none. The landmark can't be changed, and nor can a
-// square that a pinned snapshot shows.
+// The landmark can't be painted over, and nor can a square that a pinned snapshot shows.
+pub fn Survey.is_fixed(self, square: Square) -> Bool {
+  square == @clues.landmark or @pin_showing(square) is not none
+}
+
+// Paints a square, or rubs it out if `paint` is none. Returns false if it's fixed or off the map.
 pub fn Survey.paint(edit self, square: Square, paint: Paint?) -> ignorable Bool {
   claim @clues == old @clues and @pins == old @pins
   claim if result { @chart.at(square) == paint } else { identical(self, old self) }
@@ -69,8 +76,7 @@ pub fn Survey.paint(edit self, square: Square, paint: Paint?) -> ignorable Bool 
     other == square or @chart.at(other) == (old @chart).at(other)
   }
 
-  if not square.is_within(@chart.side) or square == @clues.landmark { return false }
-  if @pin_showing(square) is not none { return false }
+  if not square.is_within(@chart.side) or @is_fixed(square) { return false }
   @ink.set(square, paint)
   @chart.set(square, paint)
   true

@@ -1,0 +1,29 @@
+// What the pointer does on the map: it moves the selected snapshot, paints, or rubs out.
+import browser
+import icons { Icon }
+import ./art/tiles { paint_swatch }
+import ./game { Tool }
+import ./rules/survey { Paint }
+
+pub const paints: [(Paint, Text); 4] = [
+  (:woods, "Woods"), (:water, "Water"), (:crops, "Crops"), (:roofs, "Roofs"),
+]
+
+pub view Tools() {
+  <div class="tools" role="group" aria-label="Tools">
+    <ToolButton tool={:snapshot} label="Move"><Icon name={icons.hand}/></ToolButton>
+    for (paint, label) in paints key label {
+      <ToolButton tool={:brush(paint)} label={label}>
+        <canvas width="96" height="96" on.mount={paint_swatch(element, paint)}></canvas>
+      </ToolButton>
+    }
+    <ToolButton tool={:brush(none)} label="Erase"><Icon name={icons.eraser}/></ToolButton>
+  </div>
+}
+
+view ToolButton(tool: Tool, label: Str, children: view()) {
+  <button class="plain" aria-pressed={game.tool == tool} on.click={game.take_up(tool)}>
+    <span class="swatch">children()</span>
+    {label}
+  </button>
+}
