@@ -10,6 +10,7 @@
 }
 
 .tone-good { --tone: light-dark(#14803c, #5fd08a) }
+.tone-hint { --tone: light-dark(#8a5a00, #f2c55c) }
 .tone-bad { --tone: light-dark(#b3140a, #ff8a7e) }
 
 /* There's room for the longest advice, so that the buttons stay put. */

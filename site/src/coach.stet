@@ -29,6 +29,9 @@ pub view Coach() {
         </button>
       }
       <span class="gap"></span>
+      <button class="ghost" on.click={game.give_hint()}>
+        <Icon name={icons.lightbulb}/>"Hint"
+      </button>
       <button
         class="ghost icon"
         aria-label="Undo"

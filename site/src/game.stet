@@ -1,8 +1,9 @@
 // The game that's being played.
 import extra/undo as undoing
-import ./advice { Advice, about_fixed_square }
+import ./advice { Advice, about_fixed_square, about_hint }
 import ./aim { Point }
 import ./rules/chart { Square }
+import ./rules/hint { find_hint }
 import ./rules/setter { set_puzzle }
 import ./rules/snapshot { Placement }
 import ./rules/survey { Paint, Survey }
@@ -28,6 +29,11 @@ pub var cursor: Square? = none
 
 // This answers the last move, and goes with the next one.
 pub var notice: Advice? = none
+
+pub var hints_taken = 0
+
+// Asking again before making a move doesn't count as another hint.
+var has_had_hint = false
 
 var history = undoing.History<Survey>.new()
 
@@ -125,6 +131,31 @@ pub fn paint(square: Square) {
   @is_stroke_recorded = true
 }
 
+// A hint sets everything up, and leaves the move itself to the player.
+pub fn give_hint() {
+  hint = find_hint(@puzzle, @survey) else return
+  match hint {
+    :wrong_pin(index) => select(index)
+    :wrong_paint(square) => hold_brush_over(square, none)
+    :step(step) => {
+      select(step.snapshot)
+      match step.finding {
+        :only_place(place) | :only_view(place, _) | :only_way_on(place) => lay(place)
+        :same_everywhere(square, color) => hold_brush_over(square, color)
+      }
+    }
+  }
+
+  @notice = about_hint(hint, @survey)
+  if not @has_had_hint { @hints_taken += 1 }
+  @has_had_hint = true
+}
+
+fn hold_brush_over(square: Square, color: Paint?) {
+  take_up(:brush(color))
+  point_at(square)
+}
+
 pub fn start_over() {
   if @is_untouched { return }
   make_move(Survey(@puzzle.clues))
@@ -161,4 +192,5 @@ fn show(next: Survey) {
   @laid = none
   @notice = none
   @is_stroke_recorded = false
+  @has_had_hint = false
 }

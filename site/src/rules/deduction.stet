@@ -24,7 +24,7 @@ pub type Finding =
 
 pub data Step { snapshot: Size, finding: Finding }
 
-spec fn Step.is_true_of(self, answer: Answer) -> Bool {
+pub spec fn Step.is_true_of(self, answer: Answer) -> Bool {
   @snapshot < answer.flight.size and match @finding {
     :only_place(place) | :only_view(place, _) | :only_way_on(place) =>
       answer.flight[@snapshot] == place

@@ -1,0 +1,34 @@
+// A hint points out a mistake if there is one, and otherwise gives the next step of the reasoning.
+import ./chart { Square, longest_side, squares }
+import ./deduction { Step, next_step }
+import ./puzzle { Puzzle }
+import ./survey { Survey }
+
+pub type Hint = wrong_pin(Size) | wrong_paint(Square) | step(Step)
+
+pub fn find_hint(puzzle: Puzzle, survey: Survey) -> Hint? {
+  require survey.clues == puzzle.clues
+  spec answer = puzzle.answer
+
+  // A hint never misleads.
+  claim match result {
+    some(:wrong_pin(i)) => survey.pins[i] is not none and survey.pins[i] != answer.flight[i]
+    some(:wrong_paint(square)) => not is_right(survey, puzzle, square)
+    some(:step(step)) => step.is_true_of(answer)
+    none => true
+  }
+
+  for i, pin in survey.pins {
+    if pin is some(place) and place != puzzle.answer.flight[i] { return :wrong_pin(i) }
+  }
+
+  for square in squares(longest_side) {
+    if not is_right(survey, puzzle, square) { return :wrong_paint(square) }
+  }
+
+  :step(try next_step(survey, :trying))
+}
+
+fn is_right(survey: Survey, puzzle: Puzzle, square: Square) -> Bool {
+  survey.chart.at(square) is none or survey.chart.at(square) == puzzle.answer.land.at(square)
+}

@@ -1,0 +1,51 @@
+import ./setter { Wind, set_puzzle }
+import ./sketches { small_answer, small_clues, square_at }
+import ./survey { Paint }
+
+test "a mistake is pointed out before any step" {
+  puzzle = Puzzle.of(small_clues, small_answer, :placing) else panic("it's a fair puzzle")
+  var survey = Survey(small_clues)
+  survey.paint(square_at("A1"), :woods)
+  expect find_hint(puzzle, survey) is some(:step(_))
+  survey.paint(square_at("A4"), :water)
+  expect find_hint(puzzle, survey) == :wrong_paint(square_at("A4"))
+  expect survey.pin(2, small_answer.flight[2].turned())
+  expect find_hint(puzzle, survey) == :wrong_pin(2)
+}
+
+fn follow(edit survey: Survey, hint: Hint) {
+  match hint {
+    :wrong_pin(i) => survey.unpin(i)
+    :wrong_paint(square) => expect survey.paint(square, none)
+    :step(step) => match step.finding {
+      :same_everywhere(square, paint) => expect survey.paint(square, paint)
+      :only_place(place) | :only_view(place, _) | :only_way_on(place) =>
+        expect survey.pin(step.snapshot, place)
+    }
+  }
+}
+
+type Guess = paint(Square, Paint) | pin(snapshot: u8, choice: u8)
+
+test "whatever has been guessed, the hints lead to the whole map" (
+  wind: Wind,
+  number: u8,
+  guesses: List<Guess>,
+) {
+  set_time_limit(120s)
+  puzzle = set_puzzle(wind, number)
+  var survey = Survey(puzzle.clues)
+  for guess in guesses {
+    match guess {
+      :paint(square, paint) => survey.paint(square, paint)
+      :pin(snapshot, choice) => {
+        index = Int(snapshot) % wind.shots
+        places = survey.fitting(index)
+        if not places.is_empty() { survey.pin(index, places[Int(choice) % places.size]) }
+      }
+    }
+  }
+
+  while find_hint(puzzle, survey) is some(hint) { follow(edit survey, hint) }
+  expect survey.chart == puzzle.answer.land
+}
