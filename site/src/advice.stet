@@ -5,6 +5,7 @@ import ./rules/hint { Hint }
 import ./rules/overlay { Overlay }
 import ./rules/snapshot { Placement }
 import ./rules/survey { Paint, Survey }
+import ./rules/tally { Tally }
 
 pub type Tone = plain | good | bad | hint
 
@@ -124,7 +125,7 @@ fn witnesses(survey: Survey, overlays: [Overlay], square: Square) -> List<Size> 
   )
 }
 
-// Says so if the rules alone show that something on the map is wrong. It never looks at the answer.
+// Says so if the rules alone show that something on an unsolved map is wrong.
 pub fn about_trouble(survey: Survey, overlays: [Overlay]) -> Advice? {
   if overlays.any(overlay => overlay.is_empty()) {
     stuck = survey.indexes().first_where(i => survey.fitting(i).is_empty())
@@ -132,9 +133,14 @@ pub fn about_trouble(survey: Survey, overlays: [Overlay]) -> Advice? {
     return trouble("Snapshot {stuck + 1} has nowhere left to go.")
   }
 
-  unseen = try squares(survey.chart.side)
-    .first_where(square => witnesses(survey, overlays, square).is_empty())
-  trouble("No snapshot can show {unseen.name()} now.")
+  all_squares = squares(survey.chart.side)
+  if all_squares.first_where(square => witnesses(survey, overlays, square).is_empty())
+      is some(unseen) {
+    return trouble("No snapshot can show {unseen.name()} now.")
+  }
+
+  if survey.chart.filled_count() < all_squares.size { return none }
+  trouble("The map is full, but no one flight could have seen it all.")
 }
 
 fn trouble(headline: Str) -> Advice {
@@ -176,4 +182,18 @@ fn explain(step: Step) -> (Text, Text) {
       "That’s what snapshot {number} shows there, whichever of its places it was taken from.",
     )
   }
+}
+
+pub fn about_finish(tally: Tally) -> Advice {
+  hints = counted(tally.hints, "hint", "hints")
+  wrong_pins = counted(tally.wrong_pins, "wrong pin", "wrong pins")
+  Advice {
+    tone: :good,
+    headline: if tally == Tally {} { "A perfect survey!" } else { "The map is complete!" },
+    detail: "You rebuilt the countryside with {hints} and {wrong_pins}.",
+  }
+}
+
+fn counted(count: Size, one: Str, many: Str) -> Text {
+  if count == 0 { "no {many}" } else { count.with_noun(one, many) }
 }

@@ -27,9 +27,13 @@ strong {
   font-size: 1.2em;
 }
 
-.moves {
+.moves,
+.group {
   display: flex;
-  gap: 0.4rem;
+  gap: 0.35rem;
 }
 
-.gap { flex: 1 }
+.moves {
+  flex-wrap: wrap;
+  justify-content: space-between;
+}

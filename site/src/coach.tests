@@ -1,5 +1,7 @@
-import test_tabs
-import ./playing { advice, blank_map, drawn_map, open_game, pin_on, places, press_on }
+import test_tabs { wait }
+import ./playing {
+  advice, blank_map, drawn_map, first_land, open_game, pin_on, places, press_on, solve_first_flight,
+}
 
 with test_tabs
 
@@ -25,4 +27,61 @@ test "a hint finds a wrong pin, and then wrong paint" {
   expect advice(tab) == "E5 isn’t woods. Rub it out, and look again."
   press_on(tab, "E5")
   expect drawn_map(tab) == blank_map
+}
+
+test "filling the map wins, and shows where the snapshot that wasn't needed was taken" {
+  tab = open_game()
+  solve_first_flight(tab)
+  expect advice(tab)
+    == "A perfect survey! You rebuilt the countryside with no hints and no wrong pins."
+  expect places(tab) == ["On D2", "On D4", "On B4", "On B2", "On C3", "On C2"]
+  wait(8s)
+  expect drawn_map(tab) == first_land
+}
+
+test "hints and wrong pins are counted, though they're undone, until the map is played again" {
+  tab = open_game()
+  tab.click("Hint")
+  tab.click("Hint")
+  pin_on(tab, 4, "B2", :north)
+  tab.click("Hint")
+  tab.click("Undo")
+  solve_first_flight(tab)
+  expect advice(tab)
+    == "The map is complete! You rebuilt the countryside with 2 hints and 1 wrong pin."
+
+  tab.click("Play it again")
+  expect drawn_map(tab) == blank_map and tab.is_disabled("Undo")
+  solve_first_flight(tab)
+  expect advice(tab).starts_with("A perfect survey!")
+}
+
+test "a map can be won by paint alone, but not while one square is wrong" {
+  tab = open_game()
+  for (brush, letter) in [("Woods", 'T'), ("Water", '~'), ("Crops", '='), ("Roofs", 'R')] {
+    tab.click(brush)
+    for at, found in first_land.replace(" ", "").bytes {
+      if Char(found) == letter and at > 0 {
+        press_on(tab, "{"ABCDE"[at % 5..at % 5 + 1]}{at / 5 + 1}")
+      }
+    }
+  }
+
+  press_on(tab, "A1")
+  expect advice(tab).starts_with("Snapshot 4 has nowhere left to go.")
+  tab.click("Crops")
+  press_on(tab, "A1")
+  expect advice(tab).starts_with("A perfect survey!")
+
+  tab.click("Erase")
+  press_on(tab, "A1")
+  expect advice(tab).starts_with("A perfect survey!")
+}
+
+test "a double click on Pin doesn't undo itself" {
+  tab = open_game()
+  tab.click("Snapshot 4")
+  press_on(tab, "B2", facing: :north)
+  tab.double_click("Pin")
+  expect places(tab)[3] == "On B2"
 }

@@ -7,6 +7,7 @@ import ./rules/hint { find_hint }
 import ./rules/setter { set_puzzle }
 import ./rules/snapshot { Placement }
 import ./rules/survey { Paint, Survey }
+import ./rules/tally { Tally }
 
 // The eraser is a brush with no paint.
 pub type Tool = snapshot | brush(Paint?)
@@ -30,7 +31,7 @@ pub var cursor: Square? = none
 // This answers the last move, and goes with the next one.
 pub var notice: Advice? = none
 
-pub var hints_taken = 0
+pub var tally = Tally {}
 
 // Asking again before making a move doesn't count as another hint.
 var has_had_hint = false
@@ -40,6 +41,7 @@ var history = undoing.History<Survey>.new()
 // A stroke of paint is one step to undo, however many squares it crosses.
 var is_stroke_recorded = false
 
+pub live is_solved = @puzzle.is_solved_by(@survey)
 pub live can_undo = @history.can_undo()
 pub live can_redo = @history.can_redo()
 pub live is_untouched = @survey == Survey(@puzzle.clues)
@@ -92,6 +94,7 @@ pub fn pin() {
   place = @laid else return
   var next = copy @survey
   if not next.pin(@selected, place) { return }
+  if place != @puzzle.answer.flight[@selected] { @tally.wrong_pins += 1 }
   make_move(next)
 
   // After a pin that can't be right, the button to unpin it should be at hand.
@@ -106,6 +109,7 @@ fn nearest_loose_snapshot() -> Size? {
 
 // The snapshot stays lying where it was, so that it can be moved or pinned again.
 pub fn unpin() {
+  if @is_solved { return }
   place = @survey.pins[@selected] else return
   var next = copy @survey
   next.unpin(@selected)
@@ -147,7 +151,7 @@ pub fn give_hint() {
   }
 
   @notice = about_hint(hint, @survey)
-  if not @has_had_hint { @hints_taken += 1 }
+  if not @has_had_hint { @tally.hints += 1 }
   @has_had_hint = true
 }
 
@@ -158,7 +162,13 @@ fn hold_brush_over(square: Square, color: Paint?) {
 
 pub fn start_over() {
   if @is_untouched { return }
-  make_move(Survey(@puzzle.clues))
+  if @is_solved {
+    @tally = Tally {}
+    show(Survey(@puzzle.clues))
+  } else {
+    make_move(Survey(@puzzle.clues))
+  }
+
   select(easiest_snapshot(@survey))
 }
 
@@ -193,4 +203,12 @@ fn show(next: Survey) {
   @notice = none
   @is_stroke_recorded = false
   @has_had_hint = false
+  if @is_solved { finish() }
+}
+
+// A map can be finished with paint alone, so this pins whatever was left.
+fn finish() {
+  @survey = @puzzle.solution()
+  @history.clear()
+  @tool = :snapshot
 }

@@ -101,3 +101,11 @@ fn letter_for(color: TestColor) -> Text {
 
   if color.g > color.r { "T" } else if color.g > 140 { "=" } else { "R" }
 }
+
+pub fn solve_first_flight(tab: BrowserTab) {
+  pin_on(tab, 5, "C3", :west)
+  pin_on(tab, 4, "B2", :west)
+  pin_on(tab, 3, "B4", :north)
+  pin_on(tab, 2, "D4", :west)
+  pin_on(tab, 1, "D2", :south)
+}

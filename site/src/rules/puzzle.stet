@@ -2,6 +2,7 @@
 import ./chart { Square, squares }
 import ./clues { Answer, Clues }
 import ./deduction { Skill, deduce }
+import ./survey { Survey }
 
 pub type Puzzle { pub readonly clues: Clues, pub readonly answer: Answer }
   // The snapshots are true pictures from one flight, and each square is clear in at least one.
@@ -28,4 +29,13 @@ pub fn Puzzle.of(clues: Clues, answer: Answer, skill: Skill) -> Puzzle? {
   if survey.pins.any(pin => pin is none) { return none }
   if squares(clues.side).any(square => survey.chart.at(square) is none) { return none }
   Puzzle { clues, answer }
+}
+
+pub fn Puzzle.is_solved_by(self, survey: Survey) -> Bool { survey.chart == @answer.land }
+
+// Gives the survey that has every snapshot pinned where it was taken.
+pub fn Puzzle.solution(self) -> Survey {
+  var survey = Survey(@clues)
+  for index, place in @answer.flight { survey.pin(index, place) }
+  survey
 }

@@ -1,0 +1,26 @@
+import ./rules/sketches { small_answer, small_clues }
+import ./rules/snapshot { Placement }
+
+expect listed(["A1"]) == "A1" and listed(["1", "2", "3"]) == "1, 2 and 3"
+
+fn trouble_with(survey: Survey) -> Text? { about_trouble(survey, survey.overlays())?.headline }
+
+test "there's no trouble with a map that's right so far" {
+  var survey = Survey(small_clues)
+  survey.pin(0, small_answer.flight[0])
+  expect trouble_with(survey) is none
+}
+
+test "two shots from the same spot are trouble, though both fit" {
+  var clues = small_clues
+  clues.snapshots = [clues.snapshots[2], clues.snapshots[2]]
+  var survey = Survey(clues)
+  for index in 0..2 { expect survey.pin(index, Placement { x: 2, y: 2, turn: 3 }) }
+  expect trouble_with(survey) == "The camera couldn’t have drifted like this."
+}
+
+test "a square that's left out of every snapshot is trouble" {
+  var clues = small_clues
+  clues.snapshots.truncate(1)
+  expect trouble_with(Survey(clues)) == "No snapshot can show D1 now."
+}
