@@ -2,22 +2,13 @@
 import browser
 import ./advice { about_square }
 import ./aim { Point, point_on_map }
-import ./art/scene { Scene, paint_scene }
 import ./game
+import ./painter
 
 // Only the pointer that began a drag can go on with it.
 data Drag { pointer: Int, last: Point }
 
 var drag: Drag? = none
-
-live scene = Scene {
-  survey: game.survey,
-  selected: game.selected,
-  overlay: game.overlay,
-  out_of_reach: game.out_of_reach,
-  laid: game.laid,
-  cursor: if game.tool == :snapshot { none } else { game.cursor },
-}
 
 fn point_of(event: PointerEvent) -> Point { point_on_map(event.x, event.y, event.width, game.side) }
 
@@ -44,19 +35,13 @@ fn release(event: PointerEvent) {
 }
 
 pub view Board() {
-  task paint {
-    restart on @scene
-
-    await next_draw()
-    paint_scene(document.element("canvas#map"), @scene)
-  }
-
   <canvas
     id="map"
     width="1400"
     height="1400"
     role="img"
     aria-label="The map"
+    on.mount={painter.use_canvas(element)}
     on.pointerdown={press(event)}
     on.pointermove={move(event)}
     on.pointerup={release(event)}

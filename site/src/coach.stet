@@ -20,7 +20,7 @@ pub view Coach() {
     <p role="status"><strong>{@advice.headline}</strong>" "<span>{@advice.detail}</span></p>
     <div class="moves">
       if game.is_solved {
-        <button on.click={game.start_over()}><Icon name={icons.rotate_ccw}/>"Play it again"</button>
+        <FinishButtons/>
       } else {
         <SnapshotButtons/>
         <HelpButtons/>
@@ -73,6 +73,17 @@ view HelpButtons() {
       disabled={game.is_untouched}
       on.click={game.start_over()}
     />
+  </div>
+}
+
+view FinishButtons() {
+  <div class="group">
+    <button class="ghost" disabled={game.is_replaying} on.click={game.replay()}>
+      <Icon name={icons.play}/>"Watch the flight"
+    </button>
+    <button class="ghost" on.click={game.start_over()}>
+      <Icon name={icons.rotate_ccw}/>"Play it again"
+    </button>
   </div>
 }
 

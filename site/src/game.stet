@@ -31,6 +31,9 @@ pub var cursor: Square? = none
 // This answers the last move, and goes with the next one.
 pub var notice: Advice? = none
 
+// The kite is flying over the finished map.
+pub var is_replaying = false
+
 pub var tally = Tally {}
 
 // Asking again before making a move doesn't count as another hint.
@@ -62,6 +65,7 @@ fn easiest_snapshot(start: Survey) -> Size {
 pub fn select(index: Size) {
   if index != @selected { @laid = none }
   @selected = index
+  @is_replaying = false
   take_up(:snapshot)
 }
 
@@ -98,7 +102,7 @@ pub fn pin() {
   make_move(next)
 
   // After a pin that can't be right, the button to unpin it should be at hand.
-  if not @overlay.is_empty() { select(nearest_loose_snapshot() else @selected) }
+  if not @overlay.is_empty() and nearest_loose_snapshot() is some(index) { select(index) }
 }
 
 // The neighbors in the series overlap the snapshot that's just been pinned, so they're next.
@@ -203,6 +207,7 @@ fn show(next: Survey) {
   @notice = none
   @is_stroke_recorded = false
   @has_had_hint = false
+  @is_replaying = false
   if @is_solved { finish() }
 }
 
@@ -211,4 +216,11 @@ fn finish() {
   @survey = @puzzle.solution()
   @history.clear()
   @tool = :snapshot
+  @is_replaying = not wants_stillness()
 }
+
+pub fn wants_stillness() -> Bool { Window.matches_media("(prefers-reduced-motion: reduce)") }
+
+pub fn replay() { @is_replaying = @is_solved }
+
+pub fn end_replay() { @is_replaying = false }

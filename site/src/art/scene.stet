@@ -9,8 +9,10 @@ import ./drawing {
   stroke, write,
 }
 import ./markers { draw_faint_marker, draw_marker, draw_tint }
+import ./motion { Photo, is_at_rest }
 import ./photo { draw_photo, photo_width }
-import ./sheet { draw_map, middle_of, sheet_pen }
+import ./replay { draw_replay, shots_taken }
+import ./sheet { draw_map, middle_of, on_pose, sheet_pen }
 
 pub data Scene {
   survey: Survey,
@@ -21,26 +23,34 @@ pub data Scene {
   cursor: Square?,
 }
 
-pub fn paint_scene(canvas: HTMLCanvasElement, scene: Scene) {
-  chart = scene.survey.chart
-  pen = sheet_pen(canvas, chart.side) else return
-  draw_map(pen, chart)
-  draw_dog_ears(pen, scene.survey)
-  draw_pins(pen, scene.survey.pins, scene.selected)
+pub fn paint_scene(canvas: HTMLCanvasElement, scene: Scene, photo: Photo?) {
+  survey = scene.survey
+  pen = sheet_pen(canvas, survey.chart.side) else return
+  draw_map(pen, survey.chart)
+  draw_dog_ears(pen, survey)
+  draw_pins(pen, survey.pins, scene.selected)
   if scene.cursor is some(square) { draw_cursor(pen, square) }
-  if scene.survey.pins[scene.selected] is some(place) { return draw_frame(pen, place) }
 
-  draw_tint(pen, scene.overlay, chart)
-  for place in scene.out_of_reach { draw_faint_marker(pen, place) }
-  if scene.laid is some(place) {
-    snapshot = scene.survey.clues.snapshots[scene.selected]
-    draw_laid_photo(pen, snapshot, scene.selected, place)
-    draw_verdicts(pen, snapshot, place, chart)
+  if survey.pins[scene.selected] is some(place) {
+    draw_frame(pen, place)
+    draw_loose_photo(pen, scene, photo)
+    return
   }
 
+  draw_tint(pen, scene.overlay, survey.chart)
+  for place in scene.out_of_reach { draw_faint_marker(pen, place) }
+  draw_loose_photo(pen, scene, photo)
   for place in scene.overlay {
     draw_marker(pen, place, color: if place == scene.laid { pin_blue } else { kite_red })
   }
+}
+
+// Paints the finished map, `seconds` into the replay of its flight.
+pub fn paint_replay(canvas: HTMLCanvasElement, survey: Survey, seconds: F64) {
+  pen = sheet_pen(canvas, survey.chart.side) else return
+  draw_map(pen, survey.chart, spin: seconds * quarter_turn)
+  draw_pins(pen, survey.pins[..shots_taken(seconds, survey.pins.size)], none)
+  draw_replay(pen, survey.pins.filter_map(pin => pin), seconds)
 }
 
 // A square that was painted by hand has a corner turned down, until a pinned snapshot confirms it.
@@ -65,7 +75,7 @@ fn draw_cursor(pen: Pen, square: Square) {
 }
 
 // A pin stands at each pinned snapshot's middle, and thread joins those that follow each other.
-fn draw_pins(pen: Pen, pins: [Placement?], selected: Size) {
+fn draw_pins(pen: Pen, pins: [Placement?], selected: Size?) {
   for i in 1..pins.size {
     (some(from), some(to)) = (pins[i - 1], pins[i]) else continue
     line_path(pen, [(middle_of(from.x), middle_of(from.y)), (middle_of(to.x), middle_of(to.y))])
@@ -91,8 +101,11 @@ fn draw_frame(pen: Pen, place: Placement) {
   })
 }
 
-fn draw_laid_photo(pen: Pen, snapshot: Snapshot, index: Size, place: Placement) {
-  at(pen, middle_of(place.x), middle_of(place.y), angle: F64(place.turn) * quarter_turn, () => {
+fn draw_loose_photo(pen: Pen, scene: Scene, photo: Photo?) {
+  Photo { index, pose, opacity } = photo else return
+  snapshot = scene.survey.clues.snapshots.get(index) else return
+  on_pose(pen, pose, angle: pose.turn * quarter_turn, () => {
+    pen.global_alpha = opacity
     for spread in 1..=5 {
       square_path(pen, photo_width + 16.0 + 5.0 * F64(spread), 3.0 * F64(spread))
       fill(pen, "rgb(20 30 40 / 0.08)")
@@ -102,6 +115,10 @@ fn draw_laid_photo(pen: Pen, snapshot: Snapshot, index: Size, place: Placement) 
     fill(pen, "#fffefa")
     draw_photo(pen, snapshot, index)
   })
+
+  if scene.laid is some(place) and is_at_rest(photo, place) {
+    draw_verdicts(pen, snapshot, place, scene.survey.chart)
+  }
 }
 
 // The photo hides the map, so each field gets a tick if it matches, and a cross if it clashes.

@@ -2,7 +2,8 @@
 import browser
 import ../rules/chart { Chart, Coordinate, Side, Square, column_name, squares }
 import ./drawing { Pen, at, fill_box, fill_circle, fresh_pen, ink, paper, stroke, write }
-import ./tiles { draw_grid, draw_tile, tile_width }
+import ./motion { Pose }
+import ./tiles { draw_grid, draw_tile, draw_windmill, tile_width }
 
 // The margin has the columns' letters and the rows' numbers. It's this share of the sheet's width.
 pub const margin_share = 0.05
@@ -21,9 +22,18 @@ fn margin(side: Side) -> F64 { sheet_width(side) * margin_share }
 // Where the middle of a column or a row is drawn.
 pub fn middle_of(coordinate: Int) -> F64 { (F64(coordinate) + 0.5) * tile_width }
 
-pub fn draw_map(pen: Pen, chart: Chart) {
+// Runs `draw` with the origin at a pose's middle.
+pub fn on_pose(pen: Pen, pose: Pose, draw: fn(), angle: F64 = 0.0) {
+  at(pen, (pose.x + 0.5) * tile_width, (pose.y + 0.5) * tile_width, angle: angle, draw)
+}
+
+// `spin` is how far the windmill's sails have turned.
+pub fn draw_map(pen: Pen, chart: Chart, spin: F64 = 0.0) {
   for square in squares(chart.side) {
-    at(pen, middle_of(square.x), middle_of(square.y), () => draw_square(pen, chart, square))
+    at(pen, middle_of(square.x), middle_of(square.y), () => {
+      draw_square(pen, chart, square)
+      if chart.at(square) == :windmill { draw_windmill(pen, spin) }
+    })
   }
 
   draw_grid(pen, chart.side, "rgb(90 70 30 / 0.18)")

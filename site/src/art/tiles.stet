@@ -124,16 +124,16 @@ fn draw_house(pen: Pen, quarter: Int, seed: Int) {
 }
 
 pub fn draw_windmill(pen: Pen, spin: F64) {
-  fill_circle(pen, 0.0, 0.0, 45.0, "#6d5a9c")
+  fill_circle(pen, 0.0, 0.0, 47.0, "#6d5a9c")
   fill_circle(pen, 0.0, 0.0, 20.0, "#43366b")
   for sail in 0..4 {
     at(pen, 0.0, 0.0, angle: (F64(sail) + 0.5) * quarter_turn + spin, () => {
-      fill_box(pen, 11.0, 0.0, 36.0, 13.0, "#fffdf6")
+      fill_box(pen, 10.0, 0.0, 34.0, 13.0, "#fffdf6")
       for slat in 1..5 {
-        fill_box(pen, 10.5 + 7.2 * F64(slat), 0.0, 1.0, 13.0, "#b9ab94")
+        fill_box(pen, 9.5 + 6.8 * F64(slat), 0.0, 1.0, 13.0, "#b9ab94")
       }
 
-      line_path(pen, [(0.0, 0.0), (48.0, 0.0)])
+      line_path(pen, [(0.0, 0.0), (44.0, 0.0)])
       stroke(pen, 3.0, "#e3c796")
     })
   }

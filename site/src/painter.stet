@@ -1,0 +1,51 @@
+// Keeps the map's canvas up to date. It only asks for frames while something is moving.
+import browser
+import ./art/motion { Photo, glide, is_at_rest }
+import ./art/replay { replay_seconds }
+import ./art/scene { Scene, paint_replay, paint_scene }
+import ./game
+
+var map_canvas: HTMLCanvasElement? = none
+var photo: Photo? = none
+
+live scene = Scene {
+  survey: game.survey,
+  selected: game.selected,
+  overlay: game.overlay,
+  out_of_reach: game.out_of_reach,
+  laid: game.laid,
+  cursor: if game.tool == :snapshot { none } else { game.cursor },
+}
+
+pub fn use_canvas(canvas: HTMLCanvasElement) { @map_canvas = canvas }
+
+task paint_game {
+  run while @map_canvas is not none and not game.is_replaying
+  restart on @scene
+
+  canvas = @map_canvas else return
+  var now = await Window.next_frame()
+  var seconds = if game.wants_stillness() { 1.0 } else { 1.0 / 60.0 }
+  loop {
+    @photo = glide(@photo, @scene.selected, @scene.laid, seconds)
+    paint_scene(canvas, @scene, @photo)
+    if is_at_rest(@photo, @scene.laid) { return }
+    before = replace(edit now, await Window.next_frame())
+    seconds = (now - before) / 1000.0
+  }
+}
+
+task paint_flight {
+  run while game.is_replaying
+
+  canvas = @map_canvas else return
+  @photo = none
+  start = await Window.next_frame()
+  var seconds = 0.0
+  while seconds < replay_seconds(game.survey.pins.size) {
+    paint_replay(canvas, game.survey, seconds)
+    seconds = ((await Window.next_frame()) - start) / 1000.0
+  }
+
+  game.end_replay()
+}
