@@ -37,13 +37,42 @@
 }
 
 h1 {
-  margin-inline-end: auto;
+  display: flex;
+  align-items: center;
+  gap: 0.4rem;
+  margin: 0 auto 0 0;
   font-size: clamp(1.2rem, 2.4vw, 1.75rem);
 }
 
+h1 img { width: 1.5em }
+
 .page > main {
   display: grid;
-  grid-template-columns: clamp(20rem, 100dvh - 11.5rem, 50%) minmax(0, 1fr);
+  grid-template-columns: clamp(20rem, 100dvh - 11rem, 50%) minmax(0, 1fr);
   align-items: start;
-  gap: clamp(1rem, 2.5vw, 2rem);
+  gap: 0 clamp(1rem, 2.5vw, 2rem);
+  transition: opacity 0.25s;
+}
+
+.page > main[inert] {
+  opacity: 0;
+  transition: none;
+}
+
+/* Most puzzles are set before this has had time to appear. */
+.waiting {
+  position: fixed;
+  inset: 38% 0 auto;
+  display: grid;
+  justify-items: center;
+  gap: 0.5rem;
+  font-family: var(--font-heading);
+  font-size: 1.3rem;
+  animation: appear 0.3s 0.25s backwards;
+}
+
+.waiting img { width: 5rem }
+
+@keyframes appear {
+  from { opacity: 0 }
 }

@@ -1,15 +1,23 @@
+// Snapshots From a Kite. The puzzle's rules are in rules/, and its drawings are in art/.
 import widgets/tooltips
 import ./board { Board }
 import ./coach { Coach }
+import ./flights { FlightPicker }
 import ./tools { Tools }
 import ./tray { Tray }
 
 view Page() {
   <div class="page">
-    <header><h1>"Snapshots From a Kite"</h1></header>
-    <main>
-      <section class="desk" aria-label="Map"><Board/><Tools/></section>
-      <section class="prints" aria-label="Snapshots"><Coach/><Tray/></section>
+    <header>
+      <h1><img src="/kite.svg" alt=""/>"Snapshots From a Kite"</h1>
+      <FlightPicker/>
+    </header>
+    if not flights.is_ready {
+      <p class="waiting" role="status"><img src="/kite.svg" alt=""/>"The kite is going up…"</p>
+    }
+    <main inert={not flights.is_ready}>
+      <div class="half"><Board/><Tools/></div>
+      <div class="half"><Coach/><Tray/></div>
     </main>
     <tooltips.Tooltips/>
   </div>

@@ -1,6 +1,7 @@
-import test_tabs { css, open_tab }
+import test_tabs { css }
+import ./playing { open_game }
 
 test "the first flight's six snapshots are pegged out in order" with test_tabs {
-  tab = open_tab("/")
+  tab = open_game()
   expect tab.texts(css(".peg")) == ["1", "2", "3", "4", "5", "6"]
 }

@@ -1,7 +1,6 @@
 .coach {
   display: grid;
   gap: 0.6rem;
-  margin-bottom: 1rem;
   padding: 0.8rem 1rem;
   border-inline-start: 5px solid var(--tone, light-dark(#8fa9bd, #66789c));
   border-radius: 8px;

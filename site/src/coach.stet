@@ -1,7 +1,10 @@
 // The panel that says what's going on, and has the buttons for the selected snapshot.
 import icons { Icon }
 import ./advice { Advice, about_brush, about_finish, about_snapshot, about_trouble }
+import ./flights
 import ./game
+import ./icon_button { IconButton }
+import ./rules/setter { Wind }
 
 live advice = current_advice()
 
@@ -78,15 +81,22 @@ view HelpButtons() {
 
 view FinishButtons() {
   <div class="group">
-    <button class="ghost" disabled={game.is_replaying} on.click={game.replay()}>
-      <Icon name={icons.play}/>"Watch the flight"
+    <button class="primary" disabled={flights.chosen.step(1) is none} on.click={flights.step(1)}>
+      "Next flight"<Icon name={icons.arrow_right}/>
     </button>
-    <button class="ghost" on.click={game.start_over()}>
-      <Icon name={icons.rotate_ccw}/>"Play it again"
-    </button>
+    if Wind.all.get(Int(flights.chosen.wind) + 1) is some(stronger) {
+      <button on.click={flights.choose_wind(stronger)}>
+        <Icon name={icons.wind}/>"Try a {stronger.name}"
+      </button>
+    }
   </div>
-}
-
-pub view IconButton(label: Str, icon: icons.Drawing, ...button) {
-  <button class="ghost icon" aria-label={label} data-tip={label} ...><Icon name={icon}/></button>
+  <div class="group">
+    <IconButton
+      label="Watch the flight"
+      icon={icons.play}
+      disabled={game.is_replaying}
+      on.click={game.replay()}
+    />
+    <IconButton label="Play it again" icon={icons.rotate_ccw} on.click={game.start_over()}/>
+  </div>
 }

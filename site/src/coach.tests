@@ -73,7 +73,7 @@ test "a map can be won by paint alone, but not while one square is wrong" {
   press_on(tab, "A1")
   expect advice(tab).starts_with("A perfect survey!")
 
-  tab.click("Erase")
+  expect tab.is_disabled("Erase")
   press_on(tab, "A1")
   expect advice(tab).starts_with("A perfect survey!")
 }

@@ -4,6 +4,7 @@ import ./advice { Advice, about_fixed_square, about_hint }
 import ./aim { Point }
 import ./rules/chart { Square }
 import ./rules/hint { find_hint }
+import ./rules/puzzle { Puzzle }
 import ./rules/setter { set_puzzle }
 import ./rules/snapshot { Placement }
 import ./rules/survey { Paint, Survey }
@@ -12,13 +13,14 @@ import ./rules/tally { Tally }
 // The eraser is a brush with no paint.
 pub type Tool = snapshot | brush(Paint?)
 
+// This stands in, unseen, until the first flight has been opened.
 const first_puzzle = set_puzzle(:zephyr, 1)
 
 pub var puzzle = first_puzzle
 pub var survey = Survey(first_puzzle.clues)
 
 // The snapshot whose overlay is on the map.
-pub var selected = easiest_snapshot(Survey(first_puzzle.clues))
+pub var selected: Size = 0
 
 // Where that snapshot is lying, if it's being tried on the map and hasn't been pinned.
 pub var laid: Placement? = none
@@ -60,6 +62,16 @@ pub live out_of_reach = @survey.fitting(@selected).filter(place => not @overlay.
 fn easiest_snapshot(start: Survey) -> Size {
   counts = start.overlays().map(places => places.size)
   start.indexes().min_by(i => (start.pins[i] is not none, counts[i], start.fitting(i).size)) else 0
+}
+
+pub fn begin(next: Puzzle) {
+  @puzzle = next
+  @tally = Tally {}
+  @cursor = none
+  @history.clear()
+  @selected = 0
+  show(Survey(next.clues))
+  select(easiest_snapshot(@survey))
 }
 
 pub fn select(index: Size) {

@@ -9,7 +9,7 @@
 //     3 ~ T T R ~
 //     4 ~ ~ ~ T T
 //     5 R R ~ ~ ~
-import test_tabs { BrowserTab, TestColor, css, open_tab, wait }
+import test_tabs { BrowserTab, TestColor, becomes_true, css, open_tab, wait }
 import ./rules/sketches { square_at }
 
 pub const first_land = "===TT =X=RR ~TTR~ ~~~TT RR~~~"
@@ -25,8 +25,13 @@ pub table Facing | right: F64 | down: F64 {
 
 pub fn open_game(address: Str = "/") -> BrowserTab {
   tab = open_tab(address)
-  wait(100ms)
+  wait_for_puzzle(tab)
   tab
+}
+
+pub fn wait_for_puzzle(tab: BrowserTab) {
+  expect becomes_true(5s, () => tab.count(css("main:not([inert])")) == 1)
+  wait(300ms)
 }
 
 // Gives a point of the map's canvas, whose margin is a twentieth of its width.

@@ -14,7 +14,7 @@ button {
   border-radius: 8px;
   background: light-dark(#ffffffb3, #10182bb3);
   box-shadow: 0 1px 3px rgb(20 40 60 / 0.25);
-  font-size: 0.88rem;
+  font-size: 0.82rem;
   font-weight: 600;
   cursor: pointer;
 }
@@ -24,12 +24,18 @@ button[aria-pressed="true"] {
   box-shadow: 0 0 0 2.5px var(--kite);
 }
 
+button:disabled {
+  box-shadow: none;
+  opacity: 0.5;
+  cursor: default;
+}
+
 .swatch {
   display: grid;
   flex: none;
   place-items: center;
-  width: 1.9rem;
-  height: 1.9rem;
+  width: 1.6rem;
+  height: 1.6rem;
   font-size: 1.2rem;
 }
 
@@ -38,7 +44,7 @@ canvas {
   border-radius: 5px;
 }
 
-@container (width < 34rem) {
+@container (width < 33rem) {
   button {
     flex-direction: column;
     font-size: 0.75rem;

@@ -22,7 +22,12 @@ pub view Tools() {
 }
 
 view ToolButton(tool: Tool, label: Str, children: view()) {
-  <button class="plain" aria-pressed={game.tool == tool} on.click={game.take_up(tool)}>
+  <button
+    class="plain"
+    aria-pressed={game.tool == tool}
+    disabled={game.is_solved}
+    on.click={game.take_up(tool)}
+  >
     <span class="swatch">children()</span>
     {label}
   </button>

@@ -4,7 +4,7 @@
   grid-template-columns: repeat(var(--columns, 3), minmax(0, 1fr));
   gap: 1.5rem var(--gap);
   margin: 0;
-  padding: 1rem 0 0;
+  padding: 2rem 0 0;
   list-style: none;
 }
 
@@ -84,7 +84,7 @@ li .print[aria-pressed="true"] {
 }
 
 /* A pinned print has done its job, so it steps back. */
-.pinned:not([aria-pressed="true"]) .photo { opacity: 0.5 }
+.tray:not(.solved) .pinned:not([aria-pressed="true"]) .photo { opacity: 0.5 }
 
 .pinned:not([aria-pressed="true"]) .peg {
   background: var(--pin);

@@ -6,7 +6,12 @@ import ./game
 import ./rules/snapshot { Snapshot }
 
 pub view Tray() {
-  <ol class="tray" aria-label="Snapshots" data-count={game.overlays.size}>
+  <ol
+    class="tray"
+    class.solved={game.is_solved}
+    aria-label="Snapshots"
+    data-count={game.overlays.size}
+  >
     for index, snapshot in game.puzzle.clues.snapshots key index {
       <li><Print index={index} snapshot={snapshot}/></li>
     }

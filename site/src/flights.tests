@@ -1,0 +1,63 @@
+import test_tabs { css, open_tab, wait }
+import ./playing {
+  advice, drawn_map, open_game, places, press_on, solve_first_flight, wait_for_puzzle,
+}
+
+with test_tabs
+
+test "each wind has its own size of map, and its flight goes in the address" {
+  tab = open_game()
+  for (wind, squares, shots) in [("Gale", 64, 16), ("Gust", 49, 12), ("Breeze", 36, 9)] {
+    tab.click(wind)
+    wait_for_puzzle(tab)
+    expect tab.texts(css(".progress")) == ["1 of {squares} squares"] and places(tab).size == shots
+    tab.click("Snapshot {shots}")
+  }
+
+  tab.click("Later flight")
+  wait_for_puzzle(tab)
+  expect tab.address() == "/?wind=breeze&flight=2" and tab.is_visible("Flight 2")
+}
+
+test "a link opens its flight, and one that makes no sense opens the first" {
+  expect places(open_game(address: "/?wind=gust&flight=31")).size == 12
+  tab = open_tab("/?wind=gust&flight=-4", browser: "another")
+  wait_for_puzzle(tab)
+  expect tab.address() == "/?wind=zephyr&flight=1" and tab.is_disabled("Earlier flight")
+}
+
+test "of two quick choices, the second is the one that opens" {
+  tab = open_game()
+  tab.click("Gale")
+  tab.click("Breeze")
+  wait(2s)
+  expect places(tab).size == 9
+}
+
+test "the next flight starts with a clean map and nothing to undo" {
+  tab = open_game()
+  solve_first_flight(tab)
+  wait(1s)
+  tab.click("Next flight")
+  wait_for_puzzle(tab)
+  expect tab.is_visible("Flight 2") and tab.is_disabled("Undo")
+  expect drawn_map(tab).replace(" ", "").replace(".", "") == "X"
+}
+
+test "a gale can be played to the end by doing what each hint says" {
+  set_time_limit(120s)
+  tab = open_game(address: "/?wind=gale&flight=1")
+  tab.set_frame_rate(4)
+  while tab.is_visible("Hint") {
+    tab.click("Hint")
+    match advice(tab).words().list() {
+      ["Paint", _, "on", square, ..] => press_on(tab, square, side: 8)
+      else => tab.click("Pin")
+    }
+  }
+
+  expect advice(tab).ends_with("and no wrong pins.")
+  tab.click("Snapshot 1")
+  expect drawn_map(tab, side: 8)
+    == "R~RR==== RRR===TT ===RRTTT =~~~R==T =~=~~~TT ~~RR=~TT =TTR=~~~ XTTTT~~~"
+}
