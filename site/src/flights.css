@@ -7,7 +7,12 @@
 
 .flight {
   gap: 0.25rem;
-  min-width: 4.2rem;
+  min-width: 5rem;
   font-weight: 600;
   white-space: nowrap;
+}
+
+.finished {
+  display: flex;
+  color: light-dark(#14803c, #5fd08a);
 }

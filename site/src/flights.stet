@@ -6,6 +6,7 @@ import ./icon_button { IconButton }
 import ./game
 import ./rules/flight_id { FlightId }
 import ./rules/setter { Wind, set_puzzle }
+import ./saves
 
 // This is ahead of the game's own flight while its puzzle is being set.
 pub var chosen = FlightId {}
@@ -13,7 +14,7 @@ pub var is_ready = false
 
 task open_first_flight {
   linked = FlightId.parse(router.query("wind") else "", router.query("flight") else "1")
-  open(linked else FlightId {})
+  open(linked else saves.book.latest_flight())
 }
 
 action open(flight: FlightId) {
@@ -26,12 +27,12 @@ action open(flight: FlightId) {
   // A large puzzle can take a second to set, so that's done on another core if there is one.
   puzzle = (await worker.run(() => set_puzzle(flight.wind, flight.number)))
     else set_puzzle(flight.wind, flight.number)
-  game.begin(puzzle)
+  game.begin(flight, puzzle)
   @is_ready = true
 }
 
 pub fn choose_wind(wind: Wind) {
-  if wind != @chosen.wind { open(FlightId { wind }) }
+  if wind != @chosen.wind { open(saves.book.latest_flight_in(wind)) }
 }
 
 pub fn step(change: Int) {
@@ -57,7 +58,14 @@ pub view FlightPicker() {
       disabled={@chosen.step(-1) is none}
       on.click={step(-1)}
     />
-    <span class="flight">"Flight {@chosen.number}"</span>
+    <span class="flight">
+      "Flight {@chosen.number}"
+      if saves.book.finished.has(@chosen) {
+        <span class="finished" role="img" aria-label="Finished">
+          <Icon name={icons.circle_check}/>
+        </span>
+      }
+    </span>
     <IconButton
       label="Later flight"
       icon={icons.chevron_right}

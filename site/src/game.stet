@@ -3,12 +3,15 @@ import extra/undo as undoing
 import ./advice { Advice, about_fixed_square, about_hint }
 import ./aim { Point }
 import ./rules/chart { Square }
+import ./rules/flight_id { FlightId }
 import ./rules/hint { find_hint }
+import ./rules/logbook { Entry }
 import ./rules/puzzle { Puzzle }
 import ./rules/setter { set_puzzle }
 import ./rules/snapshot { Placement }
 import ./rules/survey { Paint, Survey }
 import ./rules/tally { Tally }
+import ./saves
 
 // The eraser is a brush with no paint.
 pub type Tool = snapshot | brush(Paint?)
@@ -16,6 +19,7 @@ pub type Tool = snapshot | brush(Paint?)
 // This stands in, unseen, until the first flight has been opened.
 const first_puzzle = set_puzzle(:zephyr, 1)
 
+var flight: FlightId? = none
 pub var puzzle = first_puzzle
 pub var survey = Survey(first_puzzle.clues)
 
@@ -64,14 +68,33 @@ fn easiest_snapshot(start: Survey) -> Size {
   start.indexes().min_by(i => (start.pins[i] is not none, counts[i], start.fitting(i).size)) else 0
 }
 
-pub fn begin(next: Puzzle) {
-  @puzzle = next
-  @tally = Tally {}
-  @cursor = none
+pub fn begin(next_flight: FlightId, next_puzzle: Puzzle) {
+  @flight = next_flight
+  @puzzle = next_puzzle
+  load(next_flight)
+  save()
+}
+
+// Another tab has saved. If it's on the same flight, this one carries on from there.
+pub fn catch_up() {
+  current = @flight else return
+  saved = saves.book.entry(current)
+  if saved.survey(@puzzle.clues) != @survey or saved.tally != @tally { load(current) }
+}
+
+fn load(id: FlightId) {
+  entry = saves.book.entry(id)
   @history.clear()
-  @selected = 0
-  show(Survey(next.clues))
-  select(easiest_snapshot(@survey))
+  @tally = entry.tally
+  @cursor = none
+  set_survey(entry.survey(@puzzle.clues))
+  @selected = easiest_snapshot(@survey)
+  @tool = :snapshot
+}
+
+fn save() {
+  current = @flight else return
+  saves.record(Entry.of(current, @survey, @tally), @is_solved)
 }
 
 pub fn select(index: Size) {
@@ -169,6 +192,7 @@ pub fn give_hint() {
   @notice = about_hint(hint, @survey)
   if not @has_had_hint { @tally.hints += 1 }
   @has_had_hint = true
+  save()
 }
 
 fn hold_brush_over(square: Square, color: Paint?) {
@@ -212,15 +236,20 @@ fn make_move(next: Survey) {
   show(next)
 }
 
-// Every change to the survey comes through here.
 fn show(next: Survey) {
+  set_survey(next)
+  if @is_solved { finish() }
+  save()
+}
+
+// Every change to the survey comes through here, and ends whatever was under way.
+fn set_survey(next: Survey) {
   @survey = next
   @laid = none
   @notice = none
   @is_stroke_recorded = false
   @has_had_hint = false
   @is_replaying = false
-  if @is_solved { finish() }
 }
 
 // A map can be finished with paint alone, so this pins whatever was left.

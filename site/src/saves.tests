@@ -1,0 +1,75 @@
+import test_tabs { role, wait }
+import ./playing {
+  advice, blank_map, drawn_map, open_game, pin_on, places, press_on, solve_first_flight,
+  wait_for_puzzle,
+}
+
+with test_tabs
+
+test "paint, pins and the tally all outlast a reload" {
+  tab = open_game()
+  tab.click("Hint")
+  tab.click("Pin")
+  tab.click("Roofs")
+  press_on(tab, "A5")
+  tab.reload()
+  wait_for_puzzle(tab)
+  expect drawn_map(tab) == "..... .X=R. .TTR. .~~.. R...." and places(tab)[4] == "On C3"
+  tab.click("Start over")
+  solve_first_flight(tab)
+  expect advice(tab).ends_with("with 1 hint and no wrong pins.")
+}
+
+test "each flight keeps its own work, and the page opens on the latest" {
+  tab = open_game()
+  pin_on(tab, 5, "C3", :west)
+  for button in ["Gust", "Later flight", "Zephyr"] {
+    tab.click(button)
+    wait_for_puzzle(tab)
+  }
+
+  expect places(tab)[4] == "On C3"
+  tab.click("Gust")
+  wait_for_puzzle(tab)
+  expect open_game().address() == "/?wind=gust&flight=2"
+}
+
+test "a finished flight is ticked, even while it's played again" {
+  tab = open_game()
+  expect not tab.is_visible(role(:img, "Finished"))
+  solve_first_flight(tab)
+  tab.reload()
+  wait_for_puzzle(tab)
+  expect advice(tab).starts_with("A perfect survey!")
+  tab.click("Play it again")
+  expect tab.is_visible(role(:img, "Finished"))
+}
+
+test "two tabs on one flight follow each other, and Undo can't erase the other's work" {
+  (first, second) = (open_game(), open_game())
+  pin_on(first, 5, "C3", :west)
+  wait(1s)
+  pin_on(second, 4, "B2", :west)
+  wait(1s)
+  expect places(first)[3..5] == ["On B2", "On C3"] and first.is_disabled("Undo")
+}
+
+test "a tab on another flight leaves this one's Undo alone" {
+  (first, second) = (open_game(), open_game(address: "/?wind=breeze&flight=1"))
+  pin_on(first, 5, "C3", :west)
+  second.click("Hint")
+  second.click("Pin")
+  wait(1s)
+  first.click("Undo")
+  expect drawn_map(first) == blank_map
+}
+
+test "the game goes on if its save is unreadable, or there's no room for one" {
+  tab = open_game()
+  tab.store(:local, "logbook", "\{\"entries\": 7")
+  tab.reload()
+  wait_for_puzzle(tab)
+  tab.set_storage_full(true)
+  pin_on(tab, 5, "C3", :west)
+  expect places(tab)[4] == "On C3"
+}
