@@ -3,6 +3,7 @@ import browser
 import ./advice { about_square }
 import ./aim { Point, point_on_map }
 import ./game
+import ./hand
 import ./painter
 
 // Only the pointer that began a drag can go on with it.
@@ -21,13 +22,13 @@ fn press(event: PointerEvent) {
 
 fn move(event: PointerEvent) {
   point = point_of(event)
-  game.point_at(point.square(game.side))
+  hand.point_at(point.square(game.side))
   Drag { pointer, last } = @drag else return
   if pointer != event.id { return }
 
   @drag = Drag { pointer, last: point }
-  if game.tool == :snapshot { return game.lay_toward(point) }
-  for square in last.squares_to(point, game.side) { game.paint(square) }
+  if hand.tool == :snapshot { return hand.lay_toward(point) }
+  for square in last.squares_to(point, game.side) { hand.paint(square) }
 }
 
 fn release(event: PointerEvent) {
@@ -49,7 +50,7 @@ pub view Board() {
   ></canvas>
   <p class="caption">
     <span class="square">
-      if game.cursor is some(square) { {about_square(game.survey, game.overlays, square)} }
+      if hand.cursor is some(square) { {about_square(game.survey, game.overlays, square)} }
     </span>
     <span class="progress">
       "{game.survey.chart.filled_count()} of {game.side * game.side} squares"

@@ -3,17 +3,19 @@ import icons { Icon }
 import ./advice { Advice, about_brush, about_finish, about_snapshot, about_trouble }
 import ./flights
 import ./game
+import ./hand
 import ./icon_button { IconButton }
+import ./painter
 import ./rules/setter { Wind }
 
 live advice = current_advice()
 
 fn current_advice() -> Advice {
   if game.is_solved { return about_finish(game.tally) }
-  if game.notice is some(notice) { return notice }
+  if hand.notice is some(notice) { return notice }
   if about_trouble(game.survey, game.overlays) is some(trouble) { return trouble }
-  match game.tool {
-    :snapshot => about_snapshot(game.survey, game.selected, game.overlay, game.laid)
+  match hand.tool {
+    :snapshot => about_snapshot(game.survey, hand.selected, hand.overlay, hand.laid)
     :brush(paint) => about_brush(paint)
   }
 }
@@ -35,20 +37,20 @@ pub view Coach() {
 view SnapshotButtons() {
   <div class="group">
     <button
-      disabled={game.is_pinned or game.overlay.is_empty()}
-      on.click={game.lay_at_next_place()}
+      disabled={hand.is_pinned or hand.overlay.is_empty()}
+      on.click={hand.lay_at_next_place()}
     >
       <Icon name={icons.step_forward}/>"Next place"
     </button>
-    <button disabled={game.laid is none} on.click={game.turn()}>
+    <button disabled={hand.laid is none} on.click={hand.turn()}>
       <Icon name={icons.rotate_cw}/>"Turn"
     </button>
-    if game.is_pinned {
-      <button on.click={game.unpin()}>
+    if hand.is_pinned {
+      <button on.click={hand.unpin()}>
         <Icon name={icons.pin_off}/>"Unpin"
       </button>
     } else {
-      <button class="primary" disabled={not game.can_pin} on.click={game.pin()}>
+      <button class="primary" disabled={not hand.can_pin} on.click={hand.pin()}>
         <Icon name={icons.pin}/>"Pin"
       </button>
     }
@@ -57,7 +59,9 @@ view SnapshotButtons() {
 
 view HelpButtons() {
   <div class="group">
-    <button class="ghost" on.click={game.give_hint()}><Icon name={icons.lightbulb}/>"Hint"</button>
+    <button class="ghost" on.click={hand.ask_for_hint()}>
+      <Icon name={icons.lightbulb}/>"Hint"
+    </button>
     <IconButton
       label="Undo"
       icon={icons.undo_2}
@@ -94,8 +98,8 @@ view FinishButtons() {
     <IconButton
       label="Watch the flight"
       icon={icons.play}
-      disabled={game.is_replaying}
-      on.click={game.replay()}
+      disabled={painter.is_replaying}
+      on.click={painter.replay()}
     />
     <IconButton label="Play it again" icon={icons.rotate_ccw} on.click={game.start_over()}/>
   </div>

@@ -4,28 +4,40 @@ import ./art/motion { Photo, glide, is_at_rest }
 import ./art/replay { replay_seconds }
 import ./art/scene { Scene, paint_replay, paint_scene }
 import ./game
+import ./hand
 
 var map_canvas: HTMLCanvasElement? = none
 var photo: Photo? = none
 
+// The kite is flying over the finished map.
+pub var is_replaying = false
+
 live scene = Scene {
   survey: game.survey,
-  selected: game.selected,
-  overlay: game.overlay,
-  out_of_reach: game.out_of_reach,
-  laid: game.laid,
-  cursor: if game.tool == :snapshot { none } else { game.cursor },
+  selected: hand.selected,
+  overlay: hand.overlay,
+  out_of_reach: hand.out_of_reach,
+  laid: hand.laid,
+  cursor: if hand.tool == :snapshot { none } else { hand.cursor },
 }
 
 pub fn use_canvas(canvas: HTMLCanvasElement) { @map_canvas = canvas }
 
+fn wants_stillness() -> Bool { Window.matches_media("(prefers-reduced-motion: reduce)") }
+
+pub fn celebrate() { @is_replaying = not wants_stillness() }
+
+pub fn replay() { @is_replaying = true }
+
+pub fn end_replay() { @is_replaying = false }
+
 task paint_game {
-  run while @map_canvas is not none and not game.is_replaying
+  run while @map_canvas is not none and not @is_replaying
   restart on @scene
 
   canvas = @map_canvas else return
   var now = await Window.next_frame()
-  var seconds = if game.wants_stillness() { 1.0 } else { 1.0 / 60.0 }
+  var seconds = if wants_stillness() { 1.0 } else { 1.0 / 60.0 }
   loop {
     @photo = glide(@photo, @scene.selected, @scene.laid, seconds)
     paint_scene(canvas, @scene, @photo)
@@ -36,7 +48,7 @@ task paint_game {
 }
 
 task paint_flight {
-  run while game.is_replaying
+  run while @is_replaying
 
   canvas = @map_canvas else return
   @photo = none
@@ -47,5 +59,5 @@ task paint_flight {
     seconds = ((await Window.next_frame()) - start) / 1000.0
   }
 
-  game.end_replay()
+  end_replay()
 }

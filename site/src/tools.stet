@@ -2,7 +2,8 @@
 import browser
 import icons { Icon }
 import ./art/tiles { paint_swatch }
-import ./game { Tool }
+import ./game
+import ./hand { Tool }
 import ./rules/survey { Paint }
 
 pub const paints: [(Paint, Text); 4] = [
@@ -24,9 +25,9 @@ pub view Tools() {
 view ToolButton(tool: Tool, label: Str, children: view()) {
   <button
     class="plain"
-    aria-pressed={game.tool == tool}
+    aria-pressed={hand.tool == tool}
     disabled={game.is_solved}
-    on.click={game.take_up(tool)}
+    on.click={hand.take_up(tool)}
   >
     <span class="swatch">children()</span>
     {label}

@@ -3,6 +3,7 @@ import browser
 import ./art/markers { paint_inset }
 import ./art/photo { paint_print }
 import ./game
+import ./hand
 import ./rules/snapshot { Snapshot }
 
 pub view Tray() {
@@ -12,7 +13,7 @@ pub view Tray() {
     aria-label="Snapshots"
     data-count={game.overlays.size}
   >
-    for index, snapshot in game.puzzle.clues.snapshots key index {
+    for index, snapshot in game.survey.clues.snapshots key index {
       <li><Print index={index} snapshot={snapshot}/></li>
     }
   </ol>
@@ -27,8 +28,8 @@ view Print(index: Size, snapshot: Snapshot) {
     class.pinned={@pin is not none}
     aria-label="Snapshot {index + 1}"
     aria-describedby="fields-{index} places-{index}"
-    aria-pressed={game.selected == index}
-    on.click={game.select(index)}
+    aria-pressed={hand.selected == index}
+    on.click={hand.select(index)}
   >
     <span class="peg">"{index + 1}"</span>
     <canvas
@@ -52,8 +53,8 @@ view Print(index: Size, snapshot: Snapshot) {
         class="inset"
         width="96"
         height="96"
-        key={(@overlay, game.puzzle.clues.side)}
-        on.mount={paint_inset(element, @overlay, game.puzzle.clues.side)}
+        key={(@overlay, game.side)}
+        on.mount={paint_inset(element, @overlay, game.side)}
       ></canvas>
     </span>
   </button>

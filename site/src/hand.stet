@@ -1,0 +1,130 @@
+// What the player is holding, and what they can do with it.
+import ./advice { Advice, about_fixed_square, about_hint }
+import ./aim { Point }
+import ./game
+import ./painter
+import ./rules/chart { Square }
+import ./rules/snapshot { Placement }
+import ./rules/survey { Paint }
+
+// The eraser is a brush with no paint.
+pub type Tool = snapshot | brush(Paint?)
+
+pub var tool = Tool.snapshot
+
+// The snapshot whose overlay is on the map.
+pub var selected: Size = 0
+
+// Where that snapshot is lying, if it's being tried on the map and hasn't been pinned.
+pub var laid: Placement? = none
+
+// The square that was last pointed at.
+pub var cursor: Square? = none
+
+// This answers the last thing that was done, and goes with the next.
+pub var notice: Advice? = none
+
+pub live overlay = game.overlays[@selected]
+pub live out_of_reach = game.survey.fitting(@selected).filter(place => not @overlay.has(place))
+pub live is_pinned = game.survey.pins[@selected] is not none
+pub live can_pin = @laid is some(place) and game.survey.fitting(@selected).has(place)
+
+// Picks the loose snapshot that has the fewest places, and for the plainest reason.
+pub fn start_afresh() {
+  @cursor = none
+  easiest = game.survey.indexes().min_by(i => {
+    (game.survey.pins[i] is not none, game.overlays[i].size, game.survey.fitting(i).size)
+  })
+
+  select(easiest else 0)
+}
+
+pub fn let_go() {
+  @laid = none
+  @notice = none
+}
+
+pub fn select(index: Size) {
+  if index != @selected { @laid = none }
+  @selected = index
+  take_up(:snapshot)
+  painter.end_replay()
+}
+
+pub fn take_up(next_tool: Tool) {
+  @tool = next_tool
+  @notice = none
+  if next_tool != :snapshot { @laid = none }
+}
+
+pub fn point_at(square: Square?) { @cursor = square }
+
+fn lay(place: Placement) {
+  take_up(:snapshot)
+  if not @is_pinned { @laid = place }
+}
+
+pub fn lay_toward(point: Point) {
+  lay(point.placement(game.side, @overlay, @laid?.turn else 0))
+}
+
+pub fn turn() {
+  place = @laid else return
+  lay(place.turned())
+}
+
+// Steps through the overlay, and goes round again after its last place.
+pub fn lay_at_next_place() {
+  if @overlay.is_empty() { return }
+  current = @overlay.find_where(place => place == @laid) else -1
+  lay(@overlay[(current + 1) % @overlay.size])
+}
+
+pub fn pin() {
+  place = @laid else return
+  if not game.pin(@selected, place) { return }
+
+  // After a pin that can't be right, the button to unpin it should be at hand.
+  if not @overlay.is_empty() and nearest_loose_snapshot() is some(index) { select(index) }
+}
+
+// The neighbors in the series overlap the snapshot that's just been pinned, so they're next.
+fn nearest_loose_snapshot() -> Size? {
+  loose = game.survey.indexes().filter(i => game.survey.pins[i] is none)
+  loose.min_by(i => ((i - @selected).abs(), i < @selected))
+}
+
+// The snapshot stays lying where it was, so that it can be moved or pinned again.
+pub fn unpin() {
+  place = game.survey.pins[@selected] else return
+  game.unpin(@selected)
+  lay(place)
+}
+
+pub fn paint(square: Square) {
+  :brush(color) = @tool else return
+  if not game.paint(square, color) { @notice = about_fixed_square(game.survey, square) }
+}
+
+// A hint sets everything up, and leaves the move itself to the player.
+pub fn ask_for_hint() {
+  hint = game.take_hint() else return
+  match hint {
+    :wrong_pin(index) => select(index)
+    :wrong_paint(square) => hold_brush_over(square, none)
+    :step(step) => {
+      select(step.snapshot)
+      match step.finding {
+        :only_place(place) | :only_view(place, _) | :only_way_on(place) => lay(place)
+        :same_everywhere(square, color) => hold_brush_over(square, color)
+      }
+    }
+  }
+
+  @notice = about_hint(hint, game.survey)
+}
+
+fn hold_brush_over(square: Square, color: Paint?) {
+  take_up(:brush(color))
+  point_at(square)
+}
