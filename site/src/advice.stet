@@ -1,5 +1,5 @@
 // Puts the state of the game into words.
-import ./rules/chart { Square, squares }
+import ./rules/chart { Chart, Square, squares }
 import ./rules/deduction { Step }
 import ./rules/hint { Hint }
 import ./rules/overlay { Overlay }
@@ -105,6 +105,12 @@ pub fn about_fixed_square(survey: Survey, square: Square) -> Advice {
 const about_landmark = Advice {
   headline: "The windmill stays where it is.",
   detail: "It’s the one thing that you know for certain.",
+}
+
+// Reads the map out, for someone who can't see it.
+pub fn about_map(chart: Chart) -> Text {
+  known = squares(chart.side).filter_map(square => "{square.name()} {(try chart.at(square)).name}")
+  "{chart.side} by {chart.side} squares, with {listed(known)}."
 }
 
 pub fn about_square(survey: Survey, overlays: [Overlay], square: Square) -> Text {

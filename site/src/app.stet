@@ -3,14 +3,17 @@ import widgets/tooltips
 import ./board { Board }
 import ./coach { Coach }
 import ./flights { FlightPicker }
+import ./help { HelpButton }
+import ./keys
 import ./tools { Tools }
 import ./tray { Tray }
 
 view Page() {
-  <div class="page">
+  <div class="page" on.keydown={if flights.is_ready { keys.press(event) }}>
     <header>
       <h1><img src="/kite.svg" alt=""/>"Snapshots From a Kite"</h1>
       <FlightPicker/>
+      <HelpButton/>
     </header>
     if not flights.is_ready {
       <p class="waiting" role="status"><img src="/kite.svg" alt=""/>"The kite is going up…"</p>

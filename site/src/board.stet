@@ -1,6 +1,6 @@
 // The map on the page, and what the pointer does there.
 import browser
-import ./advice { about_square }
+import ./advice { about_map, about_square }
 import ./aim { Point, point_on_map }
 import ./game
 import ./hand
@@ -40,16 +40,21 @@ pub view Board() {
     id="map"
     width="1400"
     height="1400"
-    role="img"
+    role="application"
     aria-label="The map"
+    aria-describedby="map-in-words"
+    tabindex="0"
+    on.keydown.enter.prevent={if not event.repeat { hand.apply() }}
+    on.keydown.space.prevent={if not event.repeat { hand.apply() }}
     on.mount={painter.use_canvas(element)}
     on.pointerdown={press(event)}
     on.pointermove={move(event)}
     on.pointerup={release(event)}
     on.pointercancel={release(event)}
   ></canvas>
+  <p id="map-in-words" class="sr-only">{about_map(game.survey.chart)}</p>
   <p class="caption">
-    <span class="square">
+    <span class="square" aria-live="polite">
       if hand.cursor is some(square) { {about_square(game.survey, game.overlays, square)} }
     </span>
     <span class="progress">

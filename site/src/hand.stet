@@ -106,6 +106,37 @@ pub fn paint(square: Square) {
   if not game.paint(square, color) { @notice = about_fixed_square(game.survey, square) }
 }
 
+// Moves the snapshot or the brush by a square. If it isn't on the map yet, it starts at the
+// windmill.
+pub fn nudge(right: Int, down: Int) {
+  held = if @tool == :snapshot { @laid?.middle() } else { @cursor }
+  landmark = game.survey.clues.landmark
+  (x, y) = if held is some(from) {
+    (from.x + right, from.y + down)
+  } else {
+    (landmark.x, landmark.y)
+  }
+
+  if @tool == :snapshot {
+    inner = game.side - 2
+    lay(Placement { x: x.clamp(1, inner), y: y.clamp(1, inner), turn: @laid?.turn else 0 })
+    point_at(@laid?.middle())
+  } else {
+    point_at(Square { x: x.clamp(0, game.side - 1), y: y.clamp(0, game.side - 1) })
+  }
+}
+
+// Does the main thing that the tool is for.
+pub fn apply() {
+  if @tool == :snapshot {
+    return if @is_pinned { unpin() } else { pin() }
+  }
+
+  square = @cursor else return
+  game.begin_stroke()
+  paint(square)
+}
+
 // A hint sets everything up, and leaves the move itself to the player.
 pub fn ask_for_hint() {
   hint = game.take_hint() else return

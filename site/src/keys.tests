@@ -1,0 +1,54 @@
+import test_tabs { BrowserTab, css }
+import ./playing { advice, blank_map, drawn_map, open_game, places, solve_first_flight }
+
+with test_tabs
+
+fn press_all(tab: BrowserTab, keys: Str) {
+  for key in keys.words() { tab.press(key) }
+}
+
+test "a snapshot can be moved, turned and pinned with the keys" {
+  tab = open_game()
+  tab.click("Snapshot 5")
+  press_all(tab, "left left up right down t t t enter")
+  expect places(tab)[4] == "On C3"
+  expect tab.texts(css("#map-in-words")) == [
+    "5 by 5 squares, with B2 windmill, C2 crops, D2 roofs, B3 woods, C3 woods, D3 roofs, B4 water and C4 water.",
+  ]
+  press_all(tab, "[ p")
+  expect places(tab)[4] == "1 place"
+}
+
+test "the snapshots go round, and a whole flight can be played with two keys" {
+  tab = open_game()
+  press_all(tab, "] ]")
+  expect advice(tab).starts_with("Snapshot 1 ")
+  press_all(tab, "[ [")
+  for _ in 0..6 { press_all(tab, "n p") }
+  expect advice(tab).starts_with("A perfect survey!")
+}
+
+test "each square that's painted by key is its own step to undo" {
+  tab = open_game()
+  press_all(tab, "1 up up up p 2 right p 3 right p 4 right right p")
+  expect drawn_map(tab) == ".T~=R .X... ..... ..... ....."
+  press_all(tab, "ctrl+z ctrl+z ctrl+shift+z")
+  expect drawn_map(tab) == ".T~=. .X... ..... ..... ....."
+  press_all(tab, "e left space")
+  expect drawn_map(tab) == ".T~.. .X... ..... ..... ....."
+}
+
+test "no key changes a finished map" {
+  tab = open_game()
+  solve_first_flight(tab)
+  press_all(tab, "p ctrl+z h e up enter")
+  expect advice(tab).starts_with("A perfect survey!")
+}
+
+test "the help dialog keeps the keys from the game until it's closed" {
+  tab = open_game()
+  tab.click("How to play")
+  expect tab.has_text(css("dialog"), "it’s never mirrored")
+  press_all(tab, "n p escape")
+  expect tab.count(css("dialog")) == 0 and drawn_map(tab) == blank_map
+}
