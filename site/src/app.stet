@@ -1,6 +1,7 @@
 // Snapshots From a Kite. The puzzle's rules are in rules/, and its drawings are in art/.
 import widgets/tooltips
 import ./board { Board }
+import ./carrying { CarriedPrint }
 import ./coach { Coach }
 import ./flights { FlightPicker }
 import ./help { HelpButton }
@@ -22,6 +23,7 @@ view Page() {
       <div class="half"><Board/><Tools/></div>
       <div class="half"><Coach/><Tray/></div>
     </main>
+    <CarriedPrint/>
     <tooltips.Tooltips/>
   </div>
 }

@@ -1,5 +1,6 @@
 // The keyboard's commands. The same list drives the keys and the help dialog.
 import widgets/shortcuts { Command }
+import ./carrying
 import ./game
 import ./hand { Tool }
 
@@ -8,6 +9,7 @@ type Action =
   | next_place
   | turn
   | apply
+  | put_back
   | step_snapshot(Int)
   | take_up(Tool)
   | hint
@@ -24,6 +26,7 @@ const commands: List<Command<Action>> = [
   Command { id: :next_place, label: "Next place", keys: "n" },
   Command { id: :turn, label: "Turn", keys: "t" },
   Command { id: :apply, label: "Pin, unpin or paint", keys: "p" },
+  Command { id: :put_back, label: "Put the snapshot back", keys: "escape" },
   Command { id: :take_up(:snapshot), label: "Hold the snapshot", keys: "m" },
   Command { id: :take_up(:brush(:woods)), label: "Woods", keys: "1" },
   Command { id: :take_up(:brush(:water)), label: "Water", keys: "2" },
@@ -49,6 +52,7 @@ pub fn press(event: KeyEvent) {
     :next_place => hand.lay_at_next_place()
     :turn => hand.turn()
     :apply => if not event.repeat { hand.apply() }
+    :put_back => carrying.put_back()
     :step_snapshot(change) => hand.select((hand.selected + change).floor_mod(game.overlays.size))
     :take_up(tool) => hand.take_up(tool)
     :hint => hand.ask_for_hint()

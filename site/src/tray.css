@@ -39,6 +39,7 @@ li::before {
   box-shadow: var(--lift);
   color: var(--ink);
   cursor: pointer;
+  user-select: none;
   transform-origin: top;
   transition: rotate 0.2s, box-shadow 0.2s;
 }

@@ -2,6 +2,7 @@
 import browser
 import ./art/markers { paint_inset }
 import ./art/photo { paint_print }
+import ./carrying
 import ./game
 import ./hand
 import ./rules/snapshot { Snapshot }
@@ -12,6 +13,7 @@ pub view Tray() {
     class.solved={game.is_solved}
     aria-label="Snapshots"
     data-count={game.overlays.size}
+    on.touchmove={if carrying.drag.is_lifted { event.prevent_default() }}
   >
     for index, snapshot in game.survey.clues.snapshots key index {
       <li><Print index={index} snapshot={snapshot}/></li>
@@ -30,6 +32,7 @@ view Print(index: Size, snapshot: Snapshot) {
     aria-describedby="fields-{index} places-{index}"
     aria-pressed={hand.selected == index}
     on.click={hand.select(index)}
+    on.pointerdown={carrying.begin(index, event)}
   >
     <span class="peg">"{index + 1}"</span>
     <canvas

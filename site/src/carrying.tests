@@ -1,0 +1,37 @@
+import test_tabs { BrowserTab, css, wait }
+import ./playing { advice, blank_map, drawn_map, open_game, places, point_to }
+
+with test_tabs
+
+fn lift(tab: BrowserTab, print: Str) {
+  tab.point_at(print, 40.0, 40.0)
+  tab.pointer_down()
+  tab.point_at(print, 60.0, 60.0)
+}
+
+test "a print can be dragged onto the map" {
+  tab = open_game()
+  lift(tab, "Snapshot 6")
+  expect tab.count(css(".carried")) == 1
+  point_to(tab, "C2", facing: :south)
+  tab.pointer_up()
+  expect tab.count(css(".carried")) == 0
+  wait(500ms)
+  tab.click("Pin")
+  expect places(tab)[5] == "On C2"
+}
+
+test "a print that's dropped off the map, or whose drag is canceled, isn't laid" {
+  tab = open_game()
+  lift(tab, "Snapshot 6")
+  point_to(tab, "C2")
+  tab.point_at(css("h1"), 5.0, 5.0)
+  tab.pointer_up()
+  expect drawn_map(tab) == blank_map
+
+  lift(tab, "Snapshot 4")
+  point_to(tab, "B2")
+  tab.press("escape")
+  tab.pointer_up()
+  expect drawn_map(tab) == blank_map and advice(tab).starts_with("Snapshot 4 could go in 4 places.")
+}
