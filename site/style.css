@@ -33,18 +33,30 @@
   flex-wrap: wrap;
   align-items: center;
   gap: 0.5rem 1rem;
-  padding-block: 0.8rem;
+  padding-block: 0.6rem;
+}
+
+.page > header > img {
+  width: clamp(1.8rem, 4vw, 3rem);
+  margin-inline-end: -0.4rem;
+}
+
+hgroup {
+  flex: 1;
+  min-width: 13rem;
 }
 
 h1 {
-  display: flex;
-  align-items: center;
-  gap: 0.4rem;
-  margin: 0 auto 0 0;
-  font-size: clamp(1.2rem, 2.4vw, 1.75rem);
+  margin: 0;
+  font-size: clamp(1.2rem, 2.2vw, 1.65rem);
+  line-height: 1.15;
 }
 
-h1 img { width: 1.5em }
+hgroup p {
+  margin: 0;
+  color: light-dark(#27435a, #b9c6e0);
+  font-size: 0.85rem;
+}
 
 .page > main {
   display: grid;
@@ -75,4 +87,40 @@ h1 img { width: 1.5em }
 
 @keyframes appear {
   from { opacity: 0 }
+}
+
+/* On a narrow screen there's one column, with the snapshots right under the map. */
+@media (width < 56rem) and (orientation: portrait), (width < 36rem) {
+  .page > header { gap: 0.2rem 0.6rem }
+
+  .page > header .segmented {
+    order: 1;
+    flex: 1 0 12rem;
+  }
+
+  .page > header .segmented button {
+    flex: 1;
+    padding-inline: 0.3rem;
+  }
+
+  .page > header .stepper { order: 1 }
+
+  hgroup { min-width: 70% }
+
+  .page > main {
+    grid-template-columns: minmax(0, 1fr);
+    max-width: max(24rem, 100dvh - 31rem);
+  }
+
+  .half { display: contents }
+  .coach { order: 1 }
+
+  .tools {
+    order: 2;
+    margin-top: 0.6rem;
+  }
+}
+
+@media (width < 36rem), (width < 68rem) and (orientation: landscape) {
+  hgroup p { display: none }
 }

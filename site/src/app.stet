@@ -12,7 +12,11 @@ import ./tray { Tray }
 view Page() {
   <div class="page" on.keydown={if flights.is_ready { keys.press(event) }}>
     <header>
-      <h1><img src="/kite.svg" alt=""/>"Snapshots From a Kite"</h1>
+      <img src="/kite.svg" alt=""/>
+      <hgroup>
+        <h1>"Snapshots From a Kite"</h1>
+        <p>"Rebuild the map from the pictures that a spinning camera took."</p>
+      </hgroup>
       <FlightPicker/>
       <HelpButton/>
     </header>

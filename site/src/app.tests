@@ -1,7 +1,48 @@
-import test_tabs { css }
-import ./playing { open_game }
+import test_tabs { css, open_blank_tab, wait }
+import ./playing { advice, drawn_map, open_game, spot, wait_for_puzzle }
 
-test "the first flight's six snapshots are pegged out in order" with test_tabs {
+with test_tabs
+
+test "the first flight's six snapshots are pegged out in order" {
+  expect open_game().texts(css(".peg")) == ["1", "2", "3", "4", "5", "6"]
+}
+
+test "the largest puzzle fits across a small phone, with the selected print in sight" {
+  tab = open_blank_tab()
+  tab.resize(340, 700)
+  tab.set_reduced_motion(true)
+  tab.visit("/?wind=gale&flight=1")
+  wait_for_puzzle(tab)
+  for _ in 0..4 {
+    for _ in 0..4 { tab.press("]") }
+    wait(100ms)
+    print = tab.bounding_box(css(".print[aria-pressed=true]"))
+    expect 0.0 <= print.x and print.x + print.width <= 340.0
+  }
+
+  expect not tab.overflows_horizontally(css("html"))
+}
+
+test "a finger can lay a snapshot and paint a stroke" {
+  tab = open_blank_tab()
+  tab.add_touch_screen()
+  tab.resize(390, 900)
+  tab.visit("/")
+  wait_for_puzzle(tab)
+  tab.tap(css("#map"))
+  expect advice(tab).starts_with("Snapshot 5 fits here")
+  tab.tap("Pin")
+  tab.tap("Water")
+  ((from_x, y), (to_x, _)) = (spot(tab, 2.0, 4.0, 5), spot(tab, 4.0, 4.0, 5))
+  tab.finger_down(css("#map"), from_x, y)
+  tab.finger_move(css("#map"), to_x, y)
+  tab.finger_up()
+  expect drawn_map(tab) == "..... .X=R. .TTR. .~~.. ..~~~"
+}
+
+test "the page survives being used at random" {
+  set_time_limit(120s)
   tab = open_game()
-  expect tab.texts(css(".peg")) == ["1", "2", "3", "4", "5", "6"]
+  tab.set_frame_rate(4)
+  tab.run_random_steps(70)
 }

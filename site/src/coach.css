@@ -1,7 +1,8 @@
 .coach {
+  container-type: inline-size;
   display: grid;
   gap: 0.6rem;
-  padding: 0.8rem 1rem;
+  padding: 0.7rem clamp(0.5rem, 1.3vw, 1rem);
   border-inline-start: 5px solid var(--tone, light-dark(#8fa9bd, #66789c));
   border-radius: 8px;
   background: light-dark(#ffffffd9, #10182bd9);
@@ -35,4 +36,23 @@ strong {
 .moves {
   flex-wrap: wrap;
   justify-content: space-between;
+}
+
+@container (width < 31rem) {
+  p {
+    min-height: 4.3em;
+    font-size: 0.92em;
+  }
+
+  strong { font-size: 1.1em }
+
+  .group { gap: 0.2rem }
+
+  /* The buttons give up their pictures or their words, to stay on one row. */
+  .group > button:not(.ghost) > :global(svg),
+  .wordy {
+    display: none;
+  }
+
+  .group > button { padding-inline: 0.55rem }
 }

@@ -59,8 +59,8 @@ view SnapshotButtons() {
 
 view HelpButtons() {
   <div class="group">
-    <button class="ghost" on.click={hand.ask_for_hint()}>
-      <Icon name={icons.lightbulb}/>"Hint"
+    <button class="ghost" aria-label="Hint" on.click={hand.ask_for_hint()}>
+      <Icon name={icons.lightbulb}/><span class="wordy">"Hint"</span>
     </button>
     <IconButton
       label="Undo"

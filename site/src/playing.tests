@@ -35,7 +35,7 @@ pub fn wait_for_puzzle(tab: BrowserTab) {
 }
 
 // Gives a point of the map's canvas, whose margin is a twentieth of its width.
-fn spot(tab: BrowserTab, x: F64, y: F64, side: Int) -> (F64, F64) {
+pub fn spot(tab: BrowserTab, x: F64, y: F64, side: Int) -> (F64, F64) {
   width = tab.bounding_box(css("#map")).width
   (width * (0.05 + 0.9 * (x + 0.5) / F64(side)), width * (0.05 + 0.9 * (y + 0.5) / F64(side)))
 }

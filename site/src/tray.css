@@ -1,7 +1,7 @@
 .tray {
   --gap: 0.75rem;
   display: grid;
-  grid-template-columns: repeat(var(--columns, 3), minmax(0, 1fr));
+  grid-template-columns: repeat(auto-fill, minmax(max(5.1rem, 100% / var(--columns, 3) - var(--gap)), 1fr));
   gap: 1.5rem var(--gap);
   margin: 0;
   padding: 2rem 0 0;
@@ -11,6 +11,11 @@
 .tray[data-count="9"] { --columns: 5 }
 .tray[data-count="12"] { --columns: 6 }
 .tray[data-count="16"] { --columns: 6 }
+
+/* A tall window has room for more rows of larger prints. */
+@media (height > 54rem) {
+  .tray[data-count="12"] { --columns: 4 }
+}
 
 /* Each print brings its own stretch of the line that they all hang from. */
 li {
@@ -119,4 +124,22 @@ li .print[aria-pressed="true"] {
   width: 30%;
   min-width: 1.9rem;
   aspect-ratio: 1;
+}
+
+/* Where there's little room, the line is one row that scrolls sideways. */
+@media (width < 56rem) and (orientation: portrait), (width < 36rem), (height < 30rem) {
+  .tray {
+    position: relative;
+    grid-auto-columns: 5.6rem;
+    grid-auto-flow: column;
+    grid-template-columns: none;
+    margin-inline: -0.6rem;
+    padding: 1.1rem 0.9rem 0.8rem;
+    overflow-x: auto;
+    scrollbar-width: thin;
+  }
+}
+
+@media (prefers-reduced-motion: no-preference) {
+  .tray { scroll-behavior: smooth }
 }

@@ -8,7 +8,21 @@ import ./hand
 import ./rules/snapshot { Snapshot }
 
 pub view Tray() {
+  // On a phone the line scrolls, and the selected print shouldn't be left out of sight.
+  task reveal_selected {
+    restart on hand.selected, game.survey.clues
+
+    await next_draw()
+    line = document.element("ol#tray")
+    print = line.query_selector("[aria-pressed=true]")?.get_bounding_client_rect() else return
+    frame = line.get_bounding_client_rect()
+    if print.left < frame.left or print.right > frame.right {
+      line.scroll_left += print.left + print.width / 2.0 - (frame.left + frame.width / 2.0)
+    }
+  }
+
   <ol
+    id="tray"
     class="tray"
     class.solved={game.is_solved}
     aria-label="Snapshots"

@@ -1,6 +1,6 @@
 // Draws the map with everything that's on it.
 import browser
-import ../rules/chart { Chart, Square, squares }
+import ../rules/chart { Chart, Side, Square, squares }
 import ../rules/overlay { Overlay }
 import ../rules/snapshot { Placement, Snapshot }
 import ../rules/survey { Survey }
@@ -28,7 +28,7 @@ pub fn paint_scene(canvas: HTMLCanvasElement, scene: Scene, photo: Photo?) {
   pen = sheet_pen(canvas, survey.chart.side) else return
   draw_map(pen, survey.chart)
   draw_dog_ears(pen, survey)
-  draw_pins(pen, survey.pins, scene.selected)
+  draw_pins(pen, survey.pins, scene.selected, survey.chart.side)
   if scene.cursor is some(square) { draw_cursor(pen, square) }
 
   if survey.pins[scene.selected] is some(place) {
@@ -49,7 +49,7 @@ pub fn paint_scene(canvas: HTMLCanvasElement, scene: Scene, photo: Photo?) {
 pub fn paint_replay(canvas: HTMLCanvasElement, survey: Survey, seconds: F64) {
   pen = sheet_pen(canvas, survey.chart.side) else return
   draw_map(pen, survey.chart, spin: seconds * quarter_turn)
-  draw_pins(pen, survey.pins[..shots_taken(seconds, survey.pins.size)], none)
+  draw_pins(pen, survey.pins[..shots_taken(seconds, survey.pins.size)], none, survey.chart.side)
   draw_replay(pen, survey.pins.filter_map(pin => pin), seconds)
 }
 
@@ -75,7 +75,7 @@ fn draw_cursor(pen: Pen, square: Square) {
 }
 
 // A pin stands at each pinned snapshot's middle, and thread joins those that follow each other.
-fn draw_pins(pen: Pen, pins: [Placement?], selected: Size?) {
+fn draw_pins(pen: Pen, pins: [Placement?], selected: Size?, side: Side) {
   for i in 1..pins.size {
     (some(from), some(to)) = (pins[i - 1], pins[i]) else continue
     line_path(pen, [(middle_of(from.x), middle_of(from.y)), (middle_of(to.x), middle_of(to.y))])
@@ -85,7 +85,9 @@ fn draw_pins(pen: Pen, pins: [Placement?], selected: Size?) {
 
   for i, pin in pins {
     place = pin else continue
-    at(pen, middle_of(place.x), middle_of(place.y), () => {
+
+    // A larger map has smaller squares, but its numbers still have to be read.
+    at(pen, middle_of(place.x), middle_of(place.y), scale: (F64(side) / 5.0).sqrt(), () => {
       fill_circle(pen, 0.0, 0.0, 16.0, "white")
       fill_circle(pen, 0.0, 0.0, 13.5, if i == selected { kite_red } else { pin_blue })
       write(pen, "{i + 1}", 0.0, 1.0, 16.0, "white")
