@@ -17,7 +17,8 @@ pub fn listed(items: [Text]) -> Text {
   "{items[..items.size - 1].join(", ")} and {items[items.size - 1]}"
 }
 
-pub fn about_snapshot(survey: Survey, index: Size, overlay: Overlay, laid: Placement?) -> Advice {
+// `shown` is the snapshot's overlay, or none if the player has turned those off.
+pub fn about_snapshot(survey: Survey, index: Size, shown: Overlay?, laid: Placement?) -> Advice {
   name = "Snapshot {index + 1}"
   if survey.pins[index] is some(place) {
     return Advice {
@@ -26,7 +27,15 @@ pub fn about_snapshot(survey: Survey, index: Size, overlay: Overlay, laid: Place
     }
   }
 
-  if laid is some(place) { return about_place(survey, index, overlay, place) }
+  if laid is some(place) {
+    return about_clash(survey, index, place) else about_fit(name, shown, place)
+  }
+
+  overlay = shown else return Advice {
+    headline: "Where was snapshot {index + 1} taken?",
+    detail: "Drag it onto the map, and turn it until it matches what’s there.",
+  }
+
   if overlay.size == 1 {
     return Advice {
       headline: "{name} can only go in one place.",
@@ -40,23 +49,22 @@ pub fn about_snapshot(survey: Survey, index: Size, overlay: Overlay, laid: Place
   }
 }
 
-fn about_place(survey: Survey, index: Size, overlay: Overlay, place: Placement) -> Advice {
-  name = "Snapshot {index + 1}"
+fn about_clash(survey: Survey, index: Size, place: Placement) -> Advice? {
   clashes = survey.clues.snapshots[index].clashes(place, survey.chart)
-  if clashes.any(square => survey.chart.at(square) is none) {
-    return Advice {
-      tone: :bad,
-      headline: "{name} doesn’t fit here.",
-      detail: "There’s only one windmill, and it’s on {survey.clues.landmark.name()}.",
-    }
+  if clashes.is_empty() { return none }
+  detail = if clashes.any(square => survey.chart.at(square) is none) {
+    "There’s only one windmill, and it’s on {survey.clues.landmark.name()}."
+  } else {
+    "It clashes with the map on {listed(clashes.map(square => square.name()))}."
   }
 
-  if not clashes.is_empty() {
-    return Advice {
-      tone: :bad,
-      headline: "{name} doesn’t fit here.",
-      detail: "It clashes with the map on {listed(clashes.map(square => square.name()))}.",
-    }
+  Advice { tone: :bad, headline: "Snapshot {index + 1} doesn’t fit here.", detail }
+}
+
+fn about_fit(name: Str, shown: Overlay?, place: Placement) -> Advice {
+  overlay = shown else return Advice {
+    headline: "{name} fits here.",
+    detail: "Pin it if you’re sure. It has to be one or two squares from the shots before and after it.",
   }
 
   if not overlay.has(place) {
@@ -89,7 +97,7 @@ pub fn about_brush(paint: Paint?) -> Advice {
 
   Advice {
     headline: "Painting {terrain.name}.",
-    detail: "Press or drag over the squares that you’re sure of, and the overlays will shrink.",
+    detail: "Press or drag over the squares that you’re sure of.",
   }
 }
 
@@ -113,8 +121,9 @@ pub fn about_map(chart: Chart) -> Text {
   "{chart.side} by {chart.side} squares, with {listed(known)}."
 }
 
-pub fn about_square(survey: Survey, overlays: [Overlay], square: Square) -> Text {
+pub fn about_square(survey: Survey, shown: List<Overlay>?, square: Square) -> Text {
   state = "{square.name()}: {survey.chart.at(square)?.name else "blank"}."
+  overlays = shown else return state
   numbers = witnesses(survey, overlays, square).map(index => "{index + 1}")
   match numbers.size {
     0 => "{state} No snapshot can show it."

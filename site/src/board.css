@@ -11,14 +11,24 @@
 
 .caption {
   display: flex;
-  justify-content: space-between;
-  gap: 1rem;
+  align-items: center;
+  gap: 0.9rem;
   margin: 0.45rem 0.2rem;
   font-size: 0.9rem;
   white-space: nowrap;
 }
 
 .square {
+  flex: 1;
   overflow: hidden;
   text-overflow: ellipsis;
+}
+
+label { font-size: inherit }
+
+/* A phone has room for either the square or the count. */
+@media (width < 36rem) {
+  .square:not(:empty) + .progress { display: none }
+
+  .caption { font-size: 0.78rem }
 }

@@ -5,6 +5,7 @@ import ./aim { Point, point_on_map }
 import ./game
 import ./hand
 import ./painter
+import ./saves
 
 // Only the pointer that began a drag can go on with it.
 data Drag { pointer: Int, last: Point }
@@ -55,10 +56,19 @@ pub view Board() {
   <p id="map-in-words" class="sr-only">{about_map(game.survey.chart)}</p>
   <p class="caption">
     <span class="square" aria-live="polite">
-      if hand.cursor is some(square) { {about_square(game.survey, game.overlays, square)} }
+      if hand.cursor is some(square) { {about_square(game.survey, game.shown_overlays, square)} }
     </span>
     <span class="progress">
       "{game.survey.chart.filled_count()} of {game.side * game.side} squares"
     </span>
+    <label>
+      <input
+        type="checkbox"
+        role="switch"
+        checked={saves.shows_overlays}
+        on.change={saves.show_overlays(checked)}
+      />
+      "Overlays"
+    </label>
   </p>
 }

@@ -1,6 +1,7 @@
-import test_tabs
+import test_tabs { css }
 import ./playing {
   advice, blank_map, color_in, drawn_map, markers, open_game, pin_on, places, point_to, press_on,
+  wait_for_puzzle,
 }
 
 with test_tabs
@@ -75,4 +76,21 @@ test "a pinned snapshot won't move until it's unpinned, which clears its fields"
   tab.click("Unpin")
   tab.click("Snapshot 1")
   expect drawn_map(tab) == blank_map and places(tab)[0] == "23 places"
+}
+
+test "with the overlays off, nothing gives a snapshot's place away, and it's turned by hand" {
+  tab = open_game()
+  tab.click("Overlays")
+  tab.reload()
+  wait_for_puzzle(tab)
+  expect markers(tab).is_empty() and places(tab).join("") == "" and tab.is_disabled("Next place")
+  expect advice(tab).starts_with("Where was snapshot 5 taken?")
+
+  press_on(tab, "C3", facing: :west)
+  expect tab.is_disabled("Pin") and tab.texts(css(".square")) == ["C3: blank."]
+  for _ in 0..3 { tab.click("Turn") }
+  expect advice(tab).starts_with("Snapshot 5 fits here. Pin it if you’re sure.")
+  tab.click("Pin")
+  tab.click("Overlays")
+  expect markers(tab) == ["C2 south"]
 }

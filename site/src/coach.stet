@@ -15,7 +15,8 @@ fn current_advice() -> Advice {
   if hand.notice is some(notice) { return notice }
   if about_trouble(game.survey, game.overlays) is some(trouble) { return trouble }
   match hand.tool {
-    :snapshot => about_snapshot(game.survey, hand.selected, hand.overlay, hand.laid)
+    :snapshot =>
+      about_snapshot(game.survey, hand.selected, game.shown_overlays?.get(hand.selected), hand.laid)
     :brush(paint) => about_brush(paint)
   }
 }

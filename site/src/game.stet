@@ -6,6 +6,7 @@ import ./rules/chart { Square }
 import ./rules/flight_id { FlightId }
 import ./rules/hint { Hint, find_hint }
 import ./rules/logbook { Entry }
+import ./rules/overlay { Overlay }
 import ./rules/puzzle { Puzzle }
 import ./rules/setter { set_puzzle }
 import ./rules/snapshot { Placement }
@@ -30,6 +31,7 @@ var is_stroke_recorded = false
 
 pub live side = @survey.clues.side
 pub live overlays = @survey.overlays()
+pub live shown_overlays: List<Overlay>? = if saves.shows_overlays { @overlays } else { none }
 pub live is_untouched = @survey == Survey(@puzzle.clues)
 pub live is_solved = @puzzle.is_solved_by(@survey)
 pub live can_undo = @history.can_undo()

@@ -6,6 +6,7 @@ import ./painter
 import ./rules/chart { Square }
 import ./rules/snapshot { Placement }
 import ./rules/survey { Paint }
+import ./saves
 
 // The eraser is a brush with no paint.
 pub type Tool = snapshot | brush(Paint?)
@@ -24,8 +25,11 @@ pub var cursor: Square? = none
 // This answers the last thing that was done, and goes with the next.
 pub var notice: Advice? = none
 
-pub live overlay = game.overlays[@selected]
-pub live out_of_reach = game.survey.fitting(@selected).filter(place => not @overlay.has(place))
+pub live overlay = game.shown_overlays?.get(@selected) else []
+
+pub live out_of_reach =
+  game.survey.fitting(@selected).filter(place => saves.shows_overlays and not @overlay.has(place))
+
 pub live is_pinned = game.survey.pins[@selected] is not none
 pub live can_pin = @laid is some(place) and game.survey.fitting(@selected).has(place)
 
@@ -85,7 +89,9 @@ pub fn pin() {
   if not game.pin(@selected, place) { return }
 
   // After a pin that can't be right, the button to unpin it should be at hand.
-  if not @overlay.is_empty() and nearest_loose_snapshot() is some(index) { select(index) }
+  if not game.overlays[@selected].is_empty() and nearest_loose_snapshot() is some(index) {
+    select(index)
+  }
 }
 
 // The neighbors in the series overlap the snapshot that's just been pinned, so they're next.

@@ -56,6 +56,7 @@ view Rules() {
     <canvas width="120" height="120" on.mount={paint_marker_key(element, false)}></canvas>
     <span>"It fits the map here too, but the camera couldn’t have drifted this way."</span>
   </p>
+  <p>"For a harder game, switch the overlays off and find each place by eye."</p>
 }
 
 view Tips() {

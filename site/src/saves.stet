@@ -1,4 +1,4 @@
-// Keeps the logbook in the browser.
+// Keeps the logbook and the settings in the browser.
 import storage
 import ./game
 import ./rules/logbook { Entry, Logbook }
@@ -8,3 +8,10 @@ live slot = storage.slot("logbook", Logbook {}, on.outside_change: game.catch_up
 pub live book = @slot.value
 
 pub fn record(entry: Entry, is_finished: Bool) { @slot.change(it => it.record(entry, is_finished)) }
+
+live overlay_setting = storage.slot("shows overlays", true)
+
+// With the overlays off, the player finds each snapshot's place by eye.
+pub live shows_overlays = @overlay_setting.value
+
+pub fn show_overlays(is_on: Bool) { @overlay_setting.set(is_on) }

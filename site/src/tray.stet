@@ -5,6 +5,7 @@ import ./art/photo { paint_print }
 import ./carrying
 import ./game
 import ./hand
+import ./rules/overlay { Overlay }
 import ./rules/snapshot { Snapshot }
 
 pub view Tray() {
@@ -36,8 +37,12 @@ pub view Tray() {
 }
 
 view Print(index: Size, snapshot: Snapshot) {
-  live overlay = game.overlays.get(index) else []
   live pin = game.survey.pins.get(index) else none
+  live overlay: Overlay = if @pin is some(place) {
+    [place]
+  } else {
+    game.shown_overlays?.get(index) else []
+  }
 
   <button
     class="print plain"
@@ -62,7 +67,7 @@ view Print(index: Size, snapshot: Snapshot) {
       <span id="places-{index}" class="places" class.few={@overlay.size <= 1}>
         if @pin is some(place) {
           "On {place.middle().name()}"
-        } else {
+        } else if game.shown_overlays is not none {
           {@overlay.size.with_noun("place", "places")}
         }
       </span>
