@@ -1,7 +1,5 @@
 // Puts the state of the game into words.
 import ./rules/chart { Chart, Square, squares }
-import ./rules/deduction { Step }
-import ./rules/hint { Hint }
 import ./rules/overlay { Overlay }
 import ./rules/snapshot { Placement }
 import ./rules/survey { Paint, Survey }
@@ -9,7 +7,8 @@ import ./rules/tally { Tally }
 
 pub type Tone = plain | good | bad | hint
 
-pub data Advice { tone: Tone = :plain, headline: Text, detail: Text }
+// If the advice is about one square, the map picks that out.
+pub data Advice { tone: Tone = :plain, headline: Text, detail: Text, square: Square? = none }
 
 // Gives "a", "a and b", or "a, b and c".
 pub fn listed(items: [Text]) -> Text {
@@ -163,39 +162,6 @@ fn trouble(headline: Str) -> Advice {
     tone: :bad,
     headline,
     detail: "A pin or a painted square has to be wrong. Undo, or ask for a hint.",
-  }
-}
-
-pub fn about_hint(hint: Hint, survey: Survey) -> Advice {
-  (headline, detail) = match hint {
-    :wrong_pin(index) =>
-      ("Snapshot {index + 1} wasn’t taken like that.", "Unpin it, and look again.")
-    :wrong_paint(square) => (
-      "{square.name()} isn’t {survey.chart.at(square)?.name else "blank"}.",
-      "Rub it out, and look again.",
-    )
-    :step(step) => explain(step)
-  }
-
-  Advice { tone: :hint, headline, detail }
-}
-
-fn explain(step: Step) -> (Text, Text) {
-  number = step.snapshot + 1
-  pin_it = "Pin snapshot {number} here."
-  match step.finding {
-    :only_place(_) =>
-      (pin_it, "It’s the only place that fits the map and is within the camera’s reach.")
-    :only_view(_, square) => (
-      pin_it,
-      "Every square is clear in some snapshot, and there’s no other way to get a view of {square.name()}.",
-    )
-    :only_way_on(_) =>
-      (pin_it, "Each of its other places would leave another snapshot with nowhere to go.")
-    :same_everywhere(square, paint) => (
-      "Paint {paint.name} on {square.name()}.",
-      "That’s what snapshot {number} shows there, whichever of its places it was taken from.",
-    )
   }
 }
 

@@ -1,6 +1,7 @@
 import test_tabs { wait }
 import ./playing {
-  advice, blank_map, drawn_map, first_land, open_game, pin_on, places, press_on, solve_first_flight,
+  advice, blank_map, color_in, point_to, drawn_map, first_land, open_game, pin_on, places, press_on,
+  solve_first_flight,
 }
 
 with test_tabs
@@ -84,4 +85,15 @@ test "a double click on Pin doesn't undo itself" {
   press_on(tab, "B2", facing: :north)
   tab.double_click("Pin")
   expect places(tab)[3] == "On B2"
+}
+
+test "the square that a hint is about stays ringed while the pointer moves" {
+  tab = open_game()
+  tab.click("Woods")
+  press_on(tab, "E5")
+  tab.click("Hint")
+  point_to(tab, "A1")
+  wait(100ms)
+  ring = color_in(tab, "E5", 0.0, -0.46)
+  expect (ring.r, ring.g, ring.b) == (0xe8, 0x9a, 0x00)
 }

@@ -1,7 +1,8 @@
 // What the player is holding, and what they can do with it.
-import ./advice { Advice, about_fixed_square, about_hint }
+import ./advice { Advice, about_fixed_square }
 import ./aim { Point }
 import ./game
+import ./hint_advice { about_hint }
 import ./painter
 import ./rules/chart { Square }
 import ./rules/snapshot { Placement }

@@ -19,6 +19,7 @@ live scene = Scene {
   out_of_reach: hand.out_of_reach,
   laid: hand.laid,
   cursor: if hand.tool == :snapshot { none } else { hand.cursor },
+  hinted: hand.notice?.square,
 }
 
 pub fn use_canvas(canvas: HTMLCanvasElement) { @map_canvas = canvas }

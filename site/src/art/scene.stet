@@ -21,6 +21,7 @@ pub data Scene {
   out_of_reach: Overlay,
   laid: Placement?,
   cursor: Square?,
+  hinted: Square?,
 }
 
 pub fn paint_scene(canvas: HTMLCanvasElement, scene: Scene, photo: Photo?) {
@@ -29,15 +30,20 @@ pub fn paint_scene(canvas: HTMLCanvasElement, scene: Scene, photo: Photo?) {
   draw_map(pen, survey.chart)
   draw_dog_ears(pen, survey)
   draw_pins(pen, survey.pins, scene.selected, survey.chart.side)
-  if scene.cursor is some(square) { draw_cursor(pen, square) }
-
   if survey.pins[scene.selected] is some(place) {
     draw_frame(pen, place)
     draw_loose_photo(pen, scene, photo)
-    return
+  } else {
+    draw_overlay(pen, scene, photo)
   }
 
-  draw_tint(pen, scene.overlay, survey.chart)
+  if scene.cursor is some(square) { draw_ring(pen, square, 3.5, pin_blue) }
+  if scene.hinted is some(square) { draw_ring(pen, square, 8.0, "#e89a00") }
+}
+
+// The red markers go over the photo, so that they can still be pressed.
+fn draw_overlay(pen: Pen, scene: Scene, photo: Photo?) {
+  draw_tint(pen, scene.overlay, scene.survey.chart)
   for place in scene.out_of_reach { draw_faint_marker(pen, place) }
   draw_loose_photo(pen, scene, photo)
   for place in scene.overlay {
@@ -66,11 +72,11 @@ fn draw_dog_ears(pen: Pen, survey: Survey) {
   }
 }
 
-fn draw_cursor(pen: Pen, square: Square) {
+fn draw_ring(pen: Pen, square: Square, width: F64, color: Str) {
   at(pen, middle_of(square.x), middle_of(square.y), () => {
-    square_path(pen, 94.0, 8.0)
-    stroke(pen, 8.0, "white")
-    stroke(pen, 3.5, pin_blue)
+    square_path(pen, 92.0, 8.0)
+    stroke(pen, width + 4.5, "white")
+    stroke(pen, width, color)
   })
 }
 
