@@ -43,7 +43,7 @@ fn Answer.shows_clearly(self, clues: Clues, square: Square) -> Bool {
 
 // Tests an answer against the rules.
 pub fn Answer.check(self, clues: Clues) -> Bool {
-  claim if result { @explains(clues) }
+  claim result == @explains(clues)
 
   if @land.side != clues.side or @flight.size != clues.snapshots.size { return false }
   for i, place in @flight {

@@ -46,6 +46,15 @@ test "whatever has been guessed, the hints lead to the whole map" (
     }
   }
 
-  while find_hint(puzzle, survey) is some(hint) { follow(edit survey, hint) }
+  while find_hint(puzzle, survey) is some(hint) {
+    before = survey.overlays()
+    follow(edit survey, hint)
+
+    // A step adds detail, so no overlay gains a place.
+    for i, overlay in survey.overlays() {
+      expect hint is not :step(_) or overlay.all(place => before[i].has(place))
+    }
+  }
+
   expect survey.chart == puzzle.answer.land
 }

@@ -28,6 +28,8 @@ pub const corners: [Field; 4] = [0, 2, 6, 8]
 
 // Returns the field that lies on a square, or none if the snapshot doesn't reach it.
 pub fn Placement.field_on(self, square: Square) -> Field? {
+  claim (result is none) == ((square.x - @x).abs() > 1 or (square.y - @y).abs() > 1)
+
   (right, down) = (square.x - @x, square.y - @y)
   if right.abs() > 1 or down.abs() > 1 { return none }
   match @turn {

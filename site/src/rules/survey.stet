@@ -70,6 +70,7 @@ pub fn Survey.is_fixed(self, square: Square) -> Bool {
 
 // Paints a square, or rubs it out if `paint` is none. Returns false if it's fixed or off the map.
 pub fn Survey.paint(edit self, square: Square, paint: Paint?) -> ignorable Bool {
+  claim result == (square.is_within(@chart.side) and not (old self).is_fixed(square))
   claim @clues == old @clues and @pins == old @pins
   claim if result { @chart.at(square) == paint } else { identical(self, old self) }
   claim every other: Square {
@@ -118,6 +119,7 @@ pub fn Survey.unpin(edit self, index: Size) {
 // Gives each snapshot's possible positions. A pinned snapshot has just the one.
 pub fn Survey.overlays(self) -> List<Overlay> {
   claim result.size == @pins.size
+  claim every i in 0..result.size { result[i].all(place => @fitting(i).has(place)) }
 
   // If the rest of the map could still be filled in so that a snapshot was taken at some place,
   // then its overlay has that place.
