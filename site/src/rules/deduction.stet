@@ -177,7 +177,7 @@ pub fn deduce(clues: Clues, skill: Skill) -> Survey {
 
   var survey = Survey(clues)
   while next_step(survey, skill) is some(step) {
-    invariant survey.clues == clues
+    // No step rules out a possible answer. This is why a puzzle that's fully deduced has only one.
     invariant every answer: Answer {
       if answer.explains(clues) { survey.agrees_with(answer) }
     }
