@@ -98,7 +98,7 @@ pub fn drawn_map(tab: BrowserTab, side: Int = 5) -> Text {
 }
 
 // A blurred field reads as blank.
-fn letter_for(color: TestColor) -> Text {
+pub fn letter_for(color: TestColor) -> Text {
   if min(color.r, min(color.g, color.b)) > 150 { return "." }
   if color.b > color.g {
     return if color.r > color.g { "X" } else { "~" }

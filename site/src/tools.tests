@@ -1,6 +1,7 @@
-import test_tabs { css }
+import test_tabs { css, open_blank_tab }
 import ./playing {
-  advice, blank_map, drawn_map, markers, open_game, pin_on, places, point_to, press_on,
+  advice, blank_map, color_in, spot, wait_for_puzzle, drawn_map, markers, open_game, pin_on, places,
+  point_to, press_on,
 }
 
 with test_tabs
@@ -87,4 +88,36 @@ test "after a pin that can't be right, its snapshot stays picked" {
   tab = open_game()
   pin_on(tab, 3, "D4", :north)
   expect places(tab)[2] == "On D4" and tab.is_visible("Unpin")
+}
+
+test "a painted square has a corner turned down until a pinned snapshot confirms it" {
+  tab = open_game()
+  tab.click("Water")
+  press_on(tab, "B4")
+  _ = drawn_map(tab)
+  expect color_in(tab, "B4", -0.32, 0.32).r == 0xdc
+  pin_on(tab, 5, "C3", :west)
+  _ = drawn_map(tab)
+  expect color_in(tab, "B4", -0.32, 0.32).r == 0x4b
+}
+
+test "only the main button paints, and a stroke that's interrupted is over" {
+  tab = open_blank_tab()
+  tab.add_touch_screen()
+  tab.visit("/")
+  wait_for_puzzle(tab)
+  tab.click("Roofs")
+  tab.right_click(css("#map"))
+
+  ((left, y), (right, _)) = (spot(tab, 0.0, 4.0, 5), spot(tab, 4.0, 4.0, 5))
+  tab.finger_down(css("#map"), left, y)
+  tab.cancel_touch()
+  point_to(tab, "E1")
+  expect drawn_map(tab) == "..... .X... ..... ..... R...."
+
+  // A second finger begins its own stroke, and doesn't draw a line from the first.
+  tab.finger_down(css("#map"), left, y)
+  tab.finger_down(css("#map"), right, y, finger: 2)
+  tab.finger_move(css("#map"), left + 5.0, y)
+  expect drawn_map(tab) == "..... .X... ..... ..... R...R"
 }

@@ -1,5 +1,8 @@
-import test_tabs { css }
-import ./playing { color_in, markers, open_game, places }
+import test_tabs { BrowserTab, css }
+import ./playing { color_in, letter_for, markers, open_game, pin_on, places, wait_for_puzzle }
+
+import ./rules/setter { set_puzzle }
+import ./rules/sketches { snapshot_of }
 
 with test_tabs
 
@@ -30,4 +33,31 @@ test "a print's inset marks where its middle could be, and what it could cover" 
   step = tab.bounding_box(inset).width / 5.0
   greens = [1.5, 2.5, 3.5].map(at => tab.color_at(inset, at * step, at * step).g)
   expect greens == [0x35, 0xc4, 0xe2]
+}
+
+fn drawn_print(tab: BrowserTab, number: Int) -> Text {
+  photo = css(".tray li:nth-child({number}) .photo")
+  step = tab.bounding_box(photo).width / 3.0
+  letters = List.filled_by(9, field => {
+    letter_for(tab.color_at(photo, (F64(field % 3) + 0.8) * step, (F64(field / 3) + 0.66) * step))
+  })
+
+  letters.chunks(3).map(row => row.join("")).join(" ")
+}
+
+test "each print shows its own snapshot, and is redrawn for the next flight" {
+  tab = open_game()
+  expect [1, 5].map(number => drawn_print(tab, number)) == [".R. RR= TT.", "~TX ~T= .RR"]
+
+  tab.click("Later flight")
+  wait_for_puzzle(tab)
+  for index, snapshot in set_puzzle(:zephyr, 2).clues.snapshots {
+    expect snapshot_of(drawn_print(tab, index + 1)) == snapshot
+  }
+}
+
+test "a pinned print turns to match the map" {
+  tab = open_game()
+  pin_on(tab, 5, "C3", :west)
+  expect tab.attribute(css(".pinned .photo"), "style")?.contains("rotate: 270deg") == true
 }
