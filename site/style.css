@@ -91,19 +91,23 @@ hgroup p {
 
 /* On a narrow screen there's one column, with the snapshots right under the map. */
 @media (width < 56rem) and (orientation: portrait), (width < 36rem) {
-  .page > header { gap: 0.2rem 0.6rem }
+  .page > header { gap: 0.2rem }
 
   .page > header .segmented {
     order: 1;
-    flex: 1 0 12rem;
+    flex: 1 1 11rem;
+    min-width: 0;
   }
 
   .page > header .segmented button {
     flex: 1;
-    padding-inline: 0.3rem;
+    padding-inline: 0.1rem;
+    font-size: 0.82rem;
   }
 
   .page > header .stepper { order: 1 }
+
+  .page > header > img { margin-inline-end: 0.2rem }
 
   hgroup { min-width: 70% }
 

@@ -30,5 +30,12 @@ label { font-size: inherit }
 @media (width < 36rem) {
   .square:not(:empty) + .progress { display: none }
 
-  .caption { font-size: 0.78rem }
+  .caption {
+    min-height: 2.3em;
+    margin-block: 0.25rem;
+    font-size: 0.78rem;
+    line-height: 1.15;
+  }
+
+  .square { white-space: normal }
 }
