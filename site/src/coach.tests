@@ -1,6 +1,6 @@
 import test_tabs { wait }
 import ./playing {
-  advice, blank_map, color_in, point_to, drawn_map, first_land, open_game, pin_on, places, press_on,
+  advice, blank_map, color_in, drawn_map, first_land, open_game, pin_on, places, point_to, press_on,
   solve_first_flight,
 }
 

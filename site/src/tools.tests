@@ -1,7 +1,7 @@
 import test_tabs { css, open_blank_tab }
 import ./playing {
-  advice, blank_map, color_in, spot, wait_for_puzzle, drawn_map, markers, open_game, pin_on, places,
-  point_to, press_on,
+  advice, blank_map, color_in, drawn_map, markers, open_game, pin_on, places, point_to, press_on,
+  spot, wait_for_puzzle,
 }
 
 with test_tabs

@@ -1,7 +1,7 @@
 // Draws the sheet of paper that the map is on. The origin is the map's top left corner.
 import browser
-import ../rules/chart { Chart, Coordinate, Side, Square, column_name, squares }
-import ./drawing { Pen, at, fill_box, fill_circle, fresh_pen, ink, paper, stroke, write }
+import ../rules/chart { Chart, Side, Square, column_name, squares }
+import ./drawing { Pen, at, fill_box, fresh_pen, ink, paper, stroke, write }
 import ./motion { Pose }
 import ./tiles { draw_grid, draw_tile, draw_windmill, tile_width }
 

@@ -1,4 +1,4 @@
-import ./chart { Square, Terrain, squares }
+import ./chart { Terrain }
 import ./sketches { sketch_of }
 
 test "each wind's puzzles have its size, some blur, and an opening" (wind: Wind, number: u16) {

@@ -1,7 +1,7 @@
 // The player's work so far: squares that are painted by hand, and snapshots that are pinned down.
 import ./chart { Chart, Square, Terrain }
 import ./clues { Answer, Clues }
-import ./overlay { Overlay, fitting, is_flight, keep_within_reach, keeps }
+import ./overlay { Overlay, fitting, keep_within_reach, keeps }
 import ./snapshot { Placement }
 
 pub type Paint = Terrain where it != :windmill
