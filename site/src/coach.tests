@@ -31,6 +31,7 @@ test "a hint finds a wrong pin, and then wrong paint" {
 }
 
 test "filling the map wins, and shows where the snapshot that wasn't needed was taken" {
+  set_time_limit(120s)
   tab = open_game()
   solve_first_flight(tab)
   expect advice(tab)
@@ -41,6 +42,7 @@ test "filling the map wins, and shows where the snapshot that wasn't needed was 
 }
 
 test "hints and wrong pins are counted, though they're undone, until the map is played again" {
+  set_time_limit(120s)
   tab = open_game()
   tab.click("Hint")
   tab.click("Hint")

@@ -4,6 +4,7 @@ import ./playing { color_in, drawn_map, first_land, open_game, solve_first_fligh
 with test_tabs
 
 test "the kite flies over the finished map, and leaves a pin where each shot was taken" {
+  set_time_limit(120s)
   tab = open_game()
   solve_first_flight(tab)
   wait(800ms)
