@@ -1,7 +1,6 @@
 import test_tabs { BrowserTab, css }
 import ./playing { color_in, letter_for, markers, open_game, pin_on, places, wait_for_puzzle }
-
-import ./rules/setter { set_puzzle }
+import ./rules/setter { Wind, set_puzzle }
 import ./rules/sketches { snapshot_of }
 
 with test_tabs
@@ -53,6 +52,17 @@ test "each print shows its own snapshot, and is redrawn for the next flight" {
   wait_for_puzzle(tab)
   for index, snapshot in set_puzzle(:zephyr, 2).clues.snapshots {
     expect snapshot_of(drawn_print(tab, index + 1)) == snapshot
+  }
+}
+
+// The rules' tests run as native code, and the page runs as JavaScript.
+test "the page sets the same flights as the rules' tests hold fixed" {
+  set_time_limit(120s)
+  for wind in Wind.all {
+    tab = open_game(address: "/?wind={wind.name}&flight=9999")
+    drawn = List.filled_by(places(tab).size, index => snapshot_of(drawn_print(tab, index + 1)))
+    expect drawn == set_puzzle(wind, 9999).clues.snapshots and tab.is_disabled("Later flight")
+    tab.close()
   }
 }
 

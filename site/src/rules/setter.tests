@@ -1,5 +1,7 @@
+import codec
+import sha256 { sha256 }
 import ./chart { Terrain }
-import ./sketches { sketch_of }
+import ./sketches { sketch_of, sketch_of_snapshot }
 
 test "each wind's puzzles have its size, some blur, and an opening" (wind: Wind, number: u16) {
   set_time_limit(120s)
@@ -22,6 +24,51 @@ test "a numbered flight is always over the same land" {
   expect sketch_of(set_puzzle(:zephyr, 1).answer.land) == "===TT =X=RR ~TTR~ ~~~TT RR~~~"
   expect sketch_of(set_puzzle(:gale, 1).answer.land)
     == "R~RR==== RRR===TT ===RRTTT =~~~R==T =~=~~~TT ~~RR=~TT =TTR=~~~ XTTTT~~~"
+}
+
+// Writes out a whole puzzle: its land, and then each snapshot with its place and its turn.
+fn written_out(puzzle: Puzzle) -> List<Text> {
+  var lines: List<Text> = [sketch_of(puzzle.answer.land)]
+  for i, place in puzzle.answer.flight {
+    snapshot = sketch_of_snapshot(puzzle.clues.snapshots[i])
+    lines.push("{snapshot} on {place.middle().name()}, turn {place.turn}")
+  }
+
+  lines
+}
+
+test "the first flight always has the same snapshots, blurs and places" {
+  expect written_out(set_puzzle(:zephyr, 1)) == [
+    "===TT =X=RR ~TTR~ ~~~TT RR~~~",
+    ".R. RR= TT. on D2, turn 2",
+    ".~T ~TR ~T~ on D4, turn 3",
+    "~T. ~~~ RR~ on B4, turn 0",
+    "~== TX= T== on B2, turn 3",
+    "~TX ~T= .RR on C3, turn 3",
+    "RTT R=X T=. on C2, turn 2",
+  ]
+}
+
+// The first dozen flights, a dozen from across the series, and the last.
+fn sample_numbers() -> List<Int> {
+  List.filled_by(12, i => i + 1) + List.filled_by(12, i => 777 * (i + 1)) + [9999]
+}
+
+fn fingerprint(wind: Wind) -> Text {
+  lines = sample_numbers().flat_map(number => written_out(set_puzzle(wind, number)))
+  codec.hex(sha256(lines.join("\n"))[..8])
+}
+
+// If this fails, people's saves and links would open other puzzles. So undo the change to the
+// setter, the countryside or the deduction, and don't update these.
+test "each wind's flights always have the same land, snapshots, blurs and places" {
+  set_time_limit(120s)
+  expect Wind.all.map(wind => (wind.name, fingerprint(wind))) == [
+    ("zephyr", "10d8ca423822f071"),
+    ("breeze", "513785616ae24634"),
+    ("gust", "7219848df9b32f73"),
+    ("gale", "43b2acf867d4e2a6"),
+  ]
 }
 
 // This model shares no code with the rules. It turns a picture by shuffling its fields.

@@ -35,6 +35,16 @@ pub fn snapshot_of(sketch: Str) -> Snapshot {
   snapshot
 }
 
+pub fn sketch_of_snapshot(snapshot: Snapshot) -> Text {
+  var sketch = ""
+  for field, seen in snapshot.fields {
+    if field % 3 == 0 and field > 0 { sketch.push(' ') }
+    sketch.push(letter_of(seen))
+  }
+
+  sketch
+}
+
 // Returns the square that has a name such as "B3".
 pub fn square_at(name: Str) -> Square { Square { x: Int(name[0] - 'A'), y: Int(name[1] - '1') } }
 
