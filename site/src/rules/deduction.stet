@@ -43,6 +43,15 @@ pub fn next_step(survey: Survey, skill: Skill) -> Step? {
     if result is some(step) and is_open(answer, survey) { step.is_true_of(answer) }
   }
 
+  // Placing never compares places, and only trying looks ahead.
+  claim if result is some(step) {
+    match step.finding {
+      :only_place(_) => true
+      :same_everywhere(_, _) | :only_view(_, _) => skill != :placing
+      :only_way_on(_) => skill == :trying
+    }
+  }
+
   overlays = survey.overlays()
   if find_only_place(survey, overlays) is some(step) { return step }
   if skill == :placing { return none }
@@ -171,6 +180,7 @@ fn take_step(edit survey: Survey, step: Step) -> Bool {
 
 // Goes as far as the skill allows. Whatever it paints or pins is so in every possible answer.
 pub fn deduce(clues: Clues, skill: Skill) -> Survey {
+  claim result.clues == clues
   claim every answer: Answer {
     if answer.explains(clues) { result.agrees_with(answer) }
   }

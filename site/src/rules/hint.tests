@@ -1,3 +1,4 @@
+import ./flight_id { FlightNumber }
 import ./setter { Wind, set_puzzle }
 import ./sketches { small_answer, small_clues, square_at }
 import ./survey { Paint }
@@ -22,6 +23,33 @@ fn follow(edit survey: Survey, hint: Hint) {
       :only_place(place) | :only_view(place, _) | :only_way_on(place) =>
         expect survey.pin(step.snapshot, place)
     }
+  }
+}
+
+// The rows are those of the table in README.md. A hint is always the easiest step that there is.
+test "each wind's hints call for the reasoning that it promises" (
+  wind: Wind,
+  number: FlightNumber,
+) {
+  set_time_limit(120s)
+  puzzle = set_puzzle(wind, number)
+  var survey = Survey(puzzle.clues), compares = 0, looks_ahead = 0
+  while find_hint(puzzle, survey) is some(:step(step)) {
+    match step.finding {
+      :only_place(_) => {}
+      :same_everywhere(_, _) | :only_view(_, _) => compares += 1
+      :only_way_on(_) => looks_ahead += 1
+    }
+
+    follow(edit survey, :step(step))
+  }
+
+  expect puzzle.is_solved_by(survey)
+  expect match wind {
+    :zephyr => compares == 0 and looks_ahead == 0
+    :breeze => compares > 0 and looks_ahead == 0
+    :gust => compares + looks_ahead > 0
+    :gale => looks_ahead > 0
   }
 }
 

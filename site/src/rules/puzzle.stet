@@ -19,9 +19,24 @@ spec fn is_same(a: Answer, b: Answer) -> Bool {
   }
 }
 
+// With this skill, the deduction pins every snapshot and fills every square.
+pub spec fn is_deducible(clues: Clues, skill: Skill) -> Bool {
+  deduce(clues, skill) returns _ and is_complete(deduce(clues, skill))
+}
+
+spec fn is_complete(survey: Survey) -> Bool {
+  survey.pins.all(pin => pin is not none) and every square: Square {
+    if square.is_within(survey.clues.side) { survey.chart.at(square) is not none }
+  }
+}
+
 // Returns none unless the answer obeys the rules, and all of it can be deduced with this skill.
 pub fn Puzzle.of(clues: Clues, answer: Answer, skill: Skill) -> Puzzle? {
   claim if result is some(puzzle) { puzzle.clues == clues and puzzle.answer == answer }
+  claim (result is not none)
+    == (answer.explains(clues)
+      and clues.snapshots.all(snapshot => snapshot.is_blurred_only_at_corners())
+      and is_deducible(clues, skill))
 
   if not clues.snapshots.all(snapshot => snapshot.is_blurred_only_at_corners()) { return none }
   if not answer.check(clues) { return none }

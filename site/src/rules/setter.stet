@@ -5,7 +5,7 @@ import ./clues { Answer, Clues }
 import ./countryside
 import ./deduction { Skill, next_step }
 import ./overlay { placements }
-import ./puzzle { Puzzle }
+import ./puzzle { Puzzle, is_deducible }
 import ./snapshot { Placement, corners, is_one_drift, photograph }
 import ./survey { Survey }
 
@@ -19,8 +19,24 @@ pub table Wind | label: Str | side: Side | shots: Size | most_blurs: Size | skil
   gale   | "Gale"   | 8 | 16 | 32 | :trying    | :comparing
 }
 
+// This is what README.md promises of each wind. It's spelled out again, so that a slip in the
+// table above can't change the promise too.
+spec fn suits(clues: Clues, wind: Wind) -> Bool {
+  size = (clues.side, clues.snapshots.size)
+  match wind {
+    :zephyr => size == (5, 6) and is_deducible(clues, :placing)
+    :breeze =>
+      size == (6, 9) and is_deducible(clues, :comparing) and not is_deducible(clues, :placing)
+    :gust => size == (7, 12) and is_deducible(clues, :trying) and not is_deducible(clues, :placing)
+    :gale =>
+      size == (8, 16) and is_deducible(clues, :trying) and not is_deducible(clues, :comparing)
+  }
+}
+
 // The same wind and number always give the same puzzle.
 pub fn set_puzzle(wind: Wind, number: Int) -> Puzzle {
+  claim suits(result.clues, wind)
+
   var rng = random.stream(number, Int(wind))
   loop {
     sharp = try_sharp_puzzle(wind, edit rng) else continue
@@ -30,7 +46,13 @@ pub fn set_puzzle(wind: Wind, number: Int) -> Puzzle {
   }
 }
 
+spec fn is_within_limits(clues: Clues, wind: Wind) -> Bool {
+  clues.side == wind.side and clues.snapshots.size == wind.shots and is_deducible(clues, wind.skill)
+}
+
 fn try_sharp_puzzle(wind: Wind, edit rng: Rng) -> Puzzle? {
+  claim if result is some(puzzle) { is_within_limits(puzzle.clues, wind) }
+
   flight = try try_flight(wind, edit rng)
   (land, landmark) = countryside.invent(wind.side, edit rng)
   snapshots = flight.map(place => photograph(land, place))
@@ -45,6 +67,8 @@ fn accept(clues: Clues, answer: Answer, wind: Wind) -> Puzzle? {
 
 // Lets the camera wander, mostly toward land that it hasn't seen. Returns none if it misses some.
 fn try_flight(wind: Wind, edit rng: Rng) -> List<Placement>? {
+  claim if result is some(flight) { flight.size == wind.shots }
+
   spots = placements(wind.side).filter(place => place.turn == 0)
   var flight = List<Placement>(), seen = Chart(wind.side)
   var choices = copy spots
@@ -74,6 +98,9 @@ fn appeal(spot: Placement, seen: Chart) -> F64 {
 
 // Tries the corners in a random order, and blurs each one that the puzzle can do without.
 fn blur(sharp: Puzzle, wind: Wind, edit rng: Rng) -> Puzzle {
+  proved require is_within_limits(sharp.clues, wind)
+  claim is_within_limits(result.clues, wind)
+
   var order = List.filled_by(4 * wind.shots, i => (i / 4, corners[i % 4]))
   rng.shuffle(edit order)
 
