@@ -1,6 +1,6 @@
 import test_tabs { css, open_tab, wait }
 import ./playing {
-  advice, drawn_map, open_game, places, press_on, solve_first_flight, wait_for_puzzle,
+  advice, drawn_map, follow_hints, open_game, places, solve_first_flight, wait_for_puzzle,
 }
 
 with test_tabs
@@ -48,14 +48,7 @@ test "a gale can be played to the end by doing what each hint says" {
   set_time_limit(120s)
   tab = open_game(address: "/?wind=gale&flight=1")
   tab.set_frame_rate(4)
-  while tab.is_visible("Hint") {
-    tab.click("Hint")
-    match advice(tab).words().list() {
-      ["Paint", _, "on", square, ..] => press_on(tab, square, side: 8)
-      else => tab.click("Pin")
-    }
-  }
-
+  follow_hints(tab, side: 8)
   expect advice(tab).ends_with("and no wrong pins.")
   tab.click("Snapshot 1")
   expect drawn_map(tab, side: 8)

@@ -114,3 +114,14 @@ pub fn solve_first_flight(tab: BrowserTab) {
   pin_on(tab, 2, "D4", :west)
   pin_on(tab, 1, "D2", :south)
 }
+
+// Plays the flight that's open to its end, by doing what each hint says.
+pub fn follow_hints(tab: BrowserTab, side: Int = 5) {
+  while tab.is_visible("Hint") {
+    tab.click("Hint")
+    match advice(tab).words().list() {
+      ["Paint", _, "on", square, ..] => press_on(tab, square, side: side)
+      else => tab.click("Pin")
+    }
+  }
+}

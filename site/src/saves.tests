@@ -1,7 +1,7 @@
 import test_tabs { role, wait }
 import ./playing {
-  advice, blank_map, drawn_map, open_game, pin_on, places, press_on, solve_first_flight,
-  wait_for_puzzle,
+  advice, blank_map, drawn_map, follow_hints, open_game, pin_on, places, press_on,
+  solve_first_flight, wait_for_puzzle,
 }
 
 with test_tabs
@@ -43,6 +43,26 @@ test "a finished flight is ticked, even while it's played again" {
   expect advice(tab).starts_with("A perfect survey!")
   tab.click("Play it again")
   expect tab.is_visible(role(:img, "Finished"))
+}
+
+test "flights that are finished in two tabs each keep their tick, and no other gets one" {
+  set_time_limit(120s)
+  (first, second) = (open_game(), open_game(address: "/?wind=zephyr&flight=3"))
+  first.set_frame_rate(4)
+  second.set_frame_rate(4)
+  pin_on(first, 5, "C3", :west)
+  follow_hints(second)
+  follow_hints(first)
+  second.close()
+
+  var ticked = List<Text>()
+  for flight in ["zephyr&flight=1", "zephyr&flight=2", "zephyr&flight=3", "breeze&flight=1"] {
+    first.visit("/?wind={flight}")
+    wait_for_puzzle(first)
+    if first.is_visible(role(:img, "Finished")) { ticked.push(flight) }
+  }
+
+  expect ticked == ["zephyr&flight=1", "zephyr&flight=3"]
 }
 
 test "two tabs on one flight follow each other, and Undo can't erase the other's work" {

@@ -42,13 +42,30 @@ pub data Logbook { entries: List<Entry> = [], finished: List<FlightId> = [] }
 Logbook is Json
 
 pub fn Logbook.entry(self, flight: FlightId) -> Entry {
+  // A flight never opens with another's work, and one that hasn't been played opens blank.
+  claim result.flight == flight
+  claim if @entries.any(entry => entry.flight == flight) {
+    @entries.has(result)
+  } else {
+    result == Entry { flight }
+  }
+
   @entries.first_where(entry => entry.flight == flight) else Entry { flight }
 }
 
 pub fn Logbook.record(edit self, entry: Entry, is_finished: Bool) {
   // Playing one flight never loses the work on another.
   claim every other in old @entries { other.flight == entry.flight or @entries.has(other) }
-  claim @entries.last() == entry
+  claim every other: FlightId {
+    other == entry.flight or @entry(other) == (old self).entry(other)
+  }
+
+  claim @entries.last() == entry and @entry(entry.flight) == entry
+
+  // No tick is ever taken off, and only finishing a flight earns one.
+  claim every flight: FlightId {
+    @finished.has(flight) == (old @finished.has(flight) or (is_finished and flight == entry.flight))
+  }
 
   @entries.retain(other => other.flight != entry.flight)
   @entries.push(entry)
