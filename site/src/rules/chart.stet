@@ -33,6 +33,8 @@ pub fn squares(side: Side) -> List<Square> {
 }
 
 pub type Chart { pub readonly side: Side, cells: [Terrain?; longest_side * longest_side] }
+  // Nothing lies beyond the edge, so two charts that look the same are equal.
+  claim every square: Square { square.is_within(@side) or @at(square) is none }
 
 pub fn Chart.new(side: Side) -> Chart {
   claim result.side == side
@@ -45,6 +47,7 @@ pub fn Chart.new(side: Side) -> Chart {
 pub fn Chart.at(self, square: Square) -> Terrain? { @cells[square.y * longest_side + square.x] }
 
 pub fn Chart.set(edit self, square: Square, terrain: Terrain?) {
+  require square.is_within(@side)
   claim @side == old @side and @at(square) == terrain
   claim every other: Square { other == square or @at(other) == (old self).at(other) }
 
@@ -66,5 +69,15 @@ pub spec fn Chart.is_part_of(self, other: Chart) -> Bool {
     } else {
       other.at(square) == @at(square)
     }
+  }
+}
+
+pub proof fn alike_is_equal(a: Chart, b: Chart) {
+  require a.side == b.side and every square: Square { a.at(square) == b.at(square) }
+  claim a == b
+
+  prove every i in 0..a.cells.size { a.cells[i] == b.cells[i] } by {
+    spec square = Square { x: i % longest_side, y: i / longest_side }
+    prove a.at(square) == b.at(square)
   }
 }

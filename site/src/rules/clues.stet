@@ -5,6 +5,7 @@ import ./snapshot { Placement, Snapshot }
 
 // The snapshots are in the order that they were taken.
 pub data Clues { side: Side, landmark: Square, snapshots: List<Snapshot> }
+  where landmark.is_within(side)
 
 // A whole map, and the place where each snapshot was taken.
 pub data Answer { land: Chart, flight: List<Placement> }

@@ -1,5 +1,5 @@
 // The player's work so far: squares that are painted by hand, and snapshots that are pinned down.
-import ./chart { Chart, Square, Terrain }
+import ./chart { Chart, Square, Terrain, alike_is_equal }
 import ./clues { Answer, Clues }
 import ./overlay { Overlay, fitting, keep_within_reach, keeps }
 import ./snapshot { Placement }
@@ -16,6 +16,15 @@ pub type Survey {
   claim @pins.size == @clues.snapshots.size and @chart.side == @clues.side
   // The landmark stays where it is.
   claim @ink.at(@clues.landmark) == :windmill and @chart.at(@clues.landmark) == :windmill
+  claim every square: Square { @ink.at(square) != :windmill or square == @clues.landmark }
+  // The map has all of the ink, even under a pin, and nothing else but what the pins show.
+  claim @ink.is_part_of(@chart)
+  claim every square: Square {
+    if is_unshown(@clues, @pins, square) { @chart.at(square) == @ink.at(square) }
+  }
+  claim every pin in @pins {
+    if pin is some(place) { place.is_within(@clues.side) }
+  }
   // The map never disagrees with a pinned snapshot.
   claim every i in 0..@pins.size {
     every square: Square {
@@ -27,8 +36,15 @@ fn pin_shows(clues: Clues, pins: [Placement?], index: Size, square: Square) -> T
   clues.snapshots[index].shows(try pins[index], square)
 }
 
+spec fn is_unshown(clues: Clues, pins: [Placement?], square: Square) -> Bool {
+  every i in 0..pins.size { pin_shows(clues, pins, i, square) is none }
+}
+
 fn first_pin_showing(clues: Clues, pins: [Placement?], square: Square) -> Size? {
-  claim (result is none) == every i in 0..pins.size { pin_shows(clues, pins, i, square) is none }
+  claim (result is none) == is_unshown(clues, pins, square)
+  claim if result is some(i) {
+    i < pins.size and pin_shows(clues, pins, i, square) is not none
+  }
 
   for i in 0..pins.size {
     if pin_shows(clues, pins, i, square) is not none { return i }
@@ -38,7 +54,8 @@ fn first_pin_showing(clues: Clues, pins: [Placement?], square: Square) -> Size? 
 }
 
 pub fn Survey.new(clues: Clues) -> Survey {
-  claim result.clues == clues
+  claim result.clues == clues and result.pins.all(pin => pin is none)
+  claim every square: Square { square == clues.landmark or result.ink.at(square) is none }
   claim every answer: Answer {
     if answer.explains(clues) { result.agrees_with(answer) }
   }
@@ -73,9 +90,12 @@ pub fn Survey.paint(edit self, square: Square, paint: Paint?) -> ignorable Bool 
   claim result == (square.is_within(@chart.side) and not (old self).is_fixed(square))
   claim @clues == old @clues and @pins == old @pins
   claim if result { @chart.at(square) == paint } else { identical(self, old self) }
+  claim if result { @ink.at(square) == paint }
   claim every other: Square {
     other == square or @chart.at(other) == (old @chart).at(other)
   }
+
+  claim every other: Square { other == square or @ink.at(other) == (old @ink).at(other) }
 
   if not square.is_within(@chart.side) or @is_fixed(square) { return false }
   @ink.set(square, paint)
@@ -88,7 +108,7 @@ pub fn Survey.pin(edit self, index: Size, place: Placement) -> ignorable Bool {
   require index < @pins.size
   spec snapshot = (old @clues).snapshots[index]
   claim result == (old @pins[index] is none and snapshot.fits(place, old @chart))
-  claim @clues == old @clues
+  claim @clues == old @clues and @ink == old @ink
   claim if result { @pins[index] == place } else { identical(self, old self) }
   claim every i in 0..@pins.size { i == index or @pins[i] == (old @pins)[i] }
   claim if result {
@@ -109,11 +129,48 @@ pub fn Survey.pin(edit self, index: Size, place: Placement) -> ignorable Bool {
 // Takes a snapshot off the map, along with the squares that came from it alone.
 pub fn Survey.unpin(edit self, index: Size) {
   require index < @pins.size
+  claim @clues == old @clues and @ink == old @ink and @pins[index] is none
+  claim every i in 0..@pins.size { i == index or @pins[i] == (old @pins)[i] }
+
+  // A square that another pin shows stays as it was, and any other goes back to its ink.
+  claim every square: Square {
+    @chart.at(square)
+      == if is_unshown(@clues, @pins, square) { @ink.at(square) } else { (old @chart).at(square) }
+  }
 
   place = @pins[index].take() else return
-  for square in place.squares() {
+  covered = place.squares()
+  for done, square in covered {
+    invariant every other: Square {
+      @chart.at(other)
+        == if covered[..done].has(other) and is_unshown(@clues, @pins, other) {
+          @ink.at(other)
+        } else {
+          (old @chart).at(other)
+        }
+    }
+
     if first_pin_showing(@clues, @pins, square) is none { @chart.set(square, @ink.at(square)) }
   }
+}
+
+// The ink and the pins decide the whole map, whatever order the moves were made in.
+pub proof fn ink_and_pins_are_all(a: Survey, b: Survey) {
+  require a.clues == b.clues and a.ink == b.ink and a.pins == b.pins
+  claim a == b
+
+  alike_is_equal(a.chart, b.chart)
+}
+
+// Trying a pin costs nothing, since unpinning it leaves the work just as it was. This is never run.
+pub fn unpinning_undoes_a_pin(survey: Survey, index: Size, place: Placement) -> Bool {
+  require index < survey.pins.size
+  claim result
+
+  var tried = copy survey
+  if tried.pin(index, place) { tried.unpin(index) }
+  proof ink_and_pins_are_all(tried, survey)
+  tried == survey
 }
 
 // Gives each snapshot's possible positions. A pinned snapshot has just the one.
