@@ -73,11 +73,11 @@ pub spec fn Chart.is_part_of(self, other: Chart) -> Bool {
 }
 
 pub proof fn alike_is_equal(a: Chart, b: Chart) {
-  require a.side == b.side and every square: Square { a.at(square) == b.at(square) }
-  claim a == b
+  spec are_alike = a.side == b.side and every square: Square { a.at(square) == b.at(square) }
+  claim if are_alike { a == b }
 
-  prove every i in 0..a.cells.size { a.cells[i] == b.cells[i] } by {
+  prove every i in 0..a.cells.size { not are_alike or a.cells[i] == b.cells[i] } by {
     spec square = Square { x: i % longest_side, y: i / longest_side }
-    prove a.at(square) == b.at(square)
+    prove not are_alike or a.at(square) == b.at(square)
   }
 }

@@ -1,5 +1,5 @@
 // A puzzle that's fit to play. The page can't hold one that breaks these rules.
-import ./chart { Square, squares }
+import ./chart { Square, alike_is_equal, squares }
 import ./clues { Answer, Clues }
 import ./deduction { Skill, deduce }
 import ./survey { Survey }
@@ -46,11 +46,38 @@ pub fn Puzzle.of(clues: Clues, answer: Answer, skill: Skill) -> Puzzle? {
   Puzzle { clues, answer }
 }
 
-pub fn Puzzle.is_solved_by(self, survey: Survey) -> Bool { survey.chart == @answer.land }
+pub fn Puzzle.is_solved_by(self, survey: Survey) -> Bool {
+  // You win exactly when every square is right, whether by pins or by paint.
+  claim result
+    == (survey.chart.side == @clues.side and every square: Square {
+      if square.is_within(@clues.side) { survey.chart.at(square) == @answer.land.at(square) }
+    })
+
+  // Nobody wins with a blank square, or loses with a map that explains the snapshots.
+  claim every square: Square {
+    if result and square.is_within(@clues.side) { survey.chart.at(square) is not none }
+  }
+
+  claim every other: Answer {
+    if other.explains(@clues) and survey.chart == other.land { result }
+  }
+
+  proof alike_is_equal(survey.chart, @answer.land)
+  survey.chart == @answer.land
+}
 
 // Gives the survey that has every snapshot pinned where it was taken.
 pub fn Puzzle.solution(self) -> Survey {
+  claim result.clues == @clues and @is_solved_by(result)
+  claim every i in 0..result.pins.size { result.pins[i] == @answer.flight[i] }
+
   var survey = Survey(@clues)
-  for index, place in @answer.flight { survey.pin(index, place) }
+  for index, place in @answer.flight {
+    invariant survey.clues == @clues and survey.agrees_with(@answer)
+    invariant every i in 0..survey.pins.size { (survey.pins[i] is none) == (i >= index) }
+
+    survey.pin(index, place)
+  }
+
   survey
 }
