@@ -1,4 +1,4 @@
-import test_tabs { role, wait }
+import test_tabs { css, open_blank_tab, role, wait }
 import ./playing {
   advice, blank_map, drawn_map, follow_hints, open_game, pin_on, places, press_on,
   solve_first_flight, wait_for_puzzle,
@@ -18,6 +18,34 @@ test "paint, pins and the tally all outlast a reload" {
   tab.click("Start over")
   solve_first_flight(tab)
   expect advice(tab).ends_with("with 1 hint and no wrong pins.")
+}
+
+// People have saves like this one, so it has to go on opening the same work.
+const first_release_save = """
+  \{"entries": [
+    \{"flight": \{"wind": "zephyr", "number": 1}, "dabs": [],
+      "pins": [null, null, null, null, \{"x": 2, "y": 2, "turn": 3}, null],
+      "tally": \{"hints": 3, "wrong_pins": 2}},
+    \{"flight": \{"wind": "gale", "number": 1},
+      "dabs": [\{"square": \{"x": 7, "y": 1}, "paint": "woods"}],
+      "pins": [], "tally": \{"hints": 0, "wrong_pins": 0}}],
+    "finished": [\{"wind": "zephyr", "number": 1}]}
+  """
+
+test "a save from the first release opens with its paint, pins, tally and tick" {
+  tab = open_blank_tab()
+  tab.store(:local, "logbook", first_release_save)
+  tab.visit("/")
+  wait_for_puzzle(tab)
+  expect tab.texts(css("#map-in-words")) == ["8 by 8 squares, with H2 woods and A8 windmill."]
+
+  tab.click("Zephyr")
+  wait_for_puzzle(tab)
+  expect drawn_map(tab) == "..... .X=R. .TTR. .~~.. ....."
+    and tab.is_visible(role(:img, "Finished"))
+  tab.click("Start over")
+  solve_first_flight(tab)
+  expect advice(tab).ends_with("with 3 hints and 2 wrong pins.")
 }
 
 test "each flight keeps its own work, and the page opens on the latest" {

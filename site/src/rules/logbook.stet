@@ -1,12 +1,12 @@
 // What's kept between visits. An entry has the player's moves and not the puzzle, which is set
 // again from its flight's wind and number.
 import json { Json }
-import ./chart { Square, squares }
+import ./chart { Square, alike_is_equal, squares }
 import ./clues { Clues }
 import ./flight_id { FlightId }
 import ./setter { Wind }
 import ./snapshot { Placement }
-import ./survey { Paint, Survey }
+import ./survey { Paint, Survey, ink_and_pins_are_all }
 import ./tally { Tally }
 
 pub data Dab { square: Square, paint: Paint }
@@ -18,7 +18,20 @@ pub data Entry {
   tally: Tally = Tally {},
 }
 
+// The entry has the survey's pins, and a dab for each square that was painted and for no other.
+spec fn Entry.holds(self, survey: Survey) -> Bool {
+  @pins == survey.pins
+    and (every dab in @dabs { survey.ink.at(dab.square) == dab.paint })
+    and every square: Square {
+      survey.ink.at(square) is none
+        or square == survey.clues.landmark
+        or @dabs.any(dab => dab.square == square)
+    }
+}
+
 pub fn Entry.of(flight: FlightId, survey: Survey, tally: Tally) -> Entry {
+  claim result.flight == flight and result.tally == tally and result.holds(survey)
+
   dabs = squares(survey.ink.side).filter_map(square => {
     Dab { square, paint: try Paint.of(try survey.ink.at(square)) }
   })
@@ -28,10 +41,49 @@ pub fn Entry.of(flight: FlightId, survey: Survey, tally: Tally) -> Entry {
 
 // The moves are made again under the game's rules, so any that don't make sense are left out.
 pub fn Entry.survey(self, clues: Clues) -> Survey {
+  claim result.clues == clues
+  claim every saved: Survey {
+    if saved.clues == clues and @holds(saved) { result == saved }
+  }
+
   var survey = Survey(clues)
-  for dab in @dabs { survey.paint(dab.square, dab.paint) }
+  for done, dab in @dabs {
+    invariant survey.clues == clues and survey.pins.all(pin => pin is none)
+    invariant every saved: Survey {
+      if saved.clues == clues and @holds(saved) {
+        survey.ink.is_part_of(saved.ink)
+          and every i in 0..done { survey.ink.at(@dabs[i].square) == @dabs[i].paint }
+      }
+    }
+
+    survey.paint(dab.square, dab.paint)
+  }
+
+  prove every saved: Survey {
+    if saved.clues == clues and @holds(saved) { survey.ink == saved.ink }
+  } by {
+    alike_is_equal(survey.ink, saved.ink)
+  }
+
   for index, pin in @pins {
+    invariant survey.clues == clues
+    invariant every saved: Survey {
+      if saved.clues == clues and @holds(saved) {
+        survey.ink == saved.ink
+          and survey.chart.is_part_of(saved.chart)
+          and every i in 0..@pins.size {
+            survey.pins[i] == if i < index { @pins[i] } else { none }
+          }
+      }
+    }
+
     if pin is some(place) and index < clues.snapshots.size { survey.pin(index, place) }
+  }
+
+  prove every saved: Survey {
+    if saved.clues == clues and @holds(saved) { survey == saved }
+  } by {
+    ink_and_pins_are_all(survey, saved)
   }
 
   survey
@@ -70,6 +122,26 @@ pub fn Logbook.record(edit self, entry: Entry, is_finished: Bool) {
   @entries.retain(other => other.flight != entry.flight)
   @entries.push(entry)
   if is_finished and not @finished.has(entry.flight) { @finished.push(entry.flight) }
+}
+
+// Saving a flight and opening it again gives back the same paint, pins, map and tally, whatever
+// else the logbook has. This is never run.
+pub fn a_save_brings_back_the_same_work(
+  take book: Logbook,
+  flight: FlightId,
+  survey: Survey,
+  tally: Tally,
+  is_finished: Bool,
+) -> Bool {
+  claim result
+
+  book.record(Entry.of(flight, survey, tally), is_finished)
+  saved = book.entry(flight)
+  saved.survey(survey.clues) == survey and saved.tally == tally
+}
+
+pub proof fn reads_back_from_json(book: Logbook) {
+  claim json.try_decode<Logbook>(json.encode(book)) == book
 }
 
 pub fn Logbook.latest_flight(self) -> FlightId { @entries.last()?.flight else FlightId {} }
