@@ -37,6 +37,17 @@ pub live is_solved = @puzzle.is_solved_by(@survey)
 pub live can_undo = @history.can_undo()
 pub live can_redo = @history.can_redo()
 
+// The page's tests check these after every event. The work that's on the screen has been saved, and
+// a finished map has its tick and has every snapshot pinned where it was taken.
+tested claim if @flight is some(current) {
+  saved = saves.book.entry(current)
+  saved.survey(@puzzle.clues) == @survey and saved.tally == @tally
+}
+
+tested claim if @flight is some(current) and @is_solved {
+  saves.book.finished.has(current) and @survey == @puzzle.solution()
+}
+
 pub fn begin(next_flight: FlightId, next_puzzle: Puzzle) {
   @flight = next_flight
   @puzzle = next_puzzle
