@@ -2,6 +2,8 @@
 import ./chart { Chart, Side }
 import ./snapshot { Placement, Snapshot, is_one_drift }
 
+part proofs/overlay
+
 pub type Overlay = List<Placement>
 
 // Lists every placement at which the snapshot fits the chart, and no other.
@@ -53,6 +55,16 @@ pub spec fn keeps(overlays: [Overlay], flight: [Placement]) -> Bool {
   overlays.size == flight.size and every i in 0..flight.size { overlays[i].has(flight[i]) }
 }
 
+// Some whole flight, with a place from each overlay, takes snapshot `index` at `place`.
+pub spec fn is_on_a_flight(overlays: [Overlay], index: Int, place: Placement) -> Bool {
+  any flight: List<Placement> {
+    is_flight(flight)
+      and keeps(overlays, flight)
+      and 0 <= index < flight.size
+      and flight[index] == place
+  }
+}
+
 // Leaves out the placements that the camera couldn't have drifted to, or on from. If the overlays
 // allow no flight at all, they all end up empty.
 pub fn keep_within_reach(edit overlays: List<Overlay>) {
@@ -63,8 +75,29 @@ pub fn keep_within_reach(edit overlays: List<Overlay>) {
 
   claim every i in 0..overlays.size { overlays[i].all(place => (old overlays)[i].has(place)) }
 
-  for i in 1..overlays.size { overlays[i] = reached_from(overlays[i - 1], overlays[i]) }
-  for i in reverse 1..overlays.size { overlays[i - 1] = reached_from(overlays[i], overlays[i - 1]) }
+  // It leaves out all that it can.
+  claim every i in 0..overlays.size {
+    every place in overlays[i] { is_on_a_flight(overlays, i, place) }
+  }
+
+  for i in 1..overlays.size {
+    invariant every j in 1..i { is_reached_from(overlays[j - 1], overlays[j]) }
+
+    overlays[i] = reached_from(overlays[i - 1], overlays[i])
+  }
+
+  for i in reverse 1..overlays.size {
+    invariant every j in 1..overlays.size { is_reached_from(overlays[j - 1], overlays[j]) }
+    invariant every j in i..overlays.size { is_reached_from(overlays[j], overlays[j - 1]) }
+
+    overlays[i - 1] = reached_from(overlays[i], overlays[i - 1])
+  }
+
+  prove every i in 0..overlays.size {
+    every place in overlays[i] { is_on_a_flight(overlays, i, place) }
+  } by {
+    linked_places_are_on_flights(overlays, i)
+  }
 }
 
 fn reached_from(neighbor: [Placement], overlay: [Placement]) -> Overlay {

@@ -1,7 +1,7 @@
 // The player's work so far: squares that are painted by hand, and snapshots that are pinned down.
 import ./chart { Chart, Square, Terrain, alike_is_equal }
 import ./clues { Answer, Clues }
-import ./overlay { Overlay, fitting, keep_within_reach, keeps }
+import ./overlay { Overlay, fitting, is_flight, is_on_a_flight, keep_within_reach, keeps }
 import ./snapshot { Placement }
 
 pub type Paint = Terrain where it != :windmill
@@ -72,6 +72,24 @@ pub spec fn Survey.agrees_with(self, answer: Answer) -> Bool {
     and every i in 0..@pins.size { @pins[i] is none or @pins[i] == answer.flight[i] }
 }
 
+// The other survey has all of this one's squares and pins, and perhaps more.
+pub spec fn Survey.is_part_of(self, other: Survey) -> Bool {
+  @clues == other.clues
+    and @chart.is_part_of(other.chart)
+    and every i in 0..@pins.size { @pins[i] is none or @pins[i] == other.pins[i] }
+}
+
+// The camera could have drifted like this, with each snapshot on its pin or fitting the map.
+pub spec fn Survey.allows(self, flight: [Placement]) -> Bool {
+  flight.size == @pins.size and is_flight(flight) and every i in 0..flight.size {
+    if @pins[i] is some(pin) {
+      flight[i] == pin
+    } else {
+      @clues.snapshots[i].fits(flight[i], @chart)
+    }
+  }
+}
+
 // Lists the snapshots' indexes, which are one less than their numbers.
 pub fn Survey.indexes(self) -> List<Size> { List.filled_by(@pins.size, i => i) }
 
@@ -91,6 +109,7 @@ pub fn Survey.paint(edit self, square: Square, paint: Paint?) -> ignorable Bool 
   claim @clues == old @clues and @pins == old @pins
   claim if result { @chart.at(square) == paint } else { identical(self, old self) }
   claim if result { @ink.at(square) == paint }
+  claim if (old @chart).at(square) is none { (old self).is_part_of(self) }
   claim every other: Square {
     other == square or @chart.at(other) == (old @chart).at(other)
   }
@@ -108,7 +127,7 @@ pub fn Survey.pin(edit self, index: Size, place: Placement) -> ignorable Bool {
   require index < @pins.size
   spec snapshot = (old @clues).snapshots[index]
   claim result == (old @pins[index] is none and snapshot.fits(place, old @chart))
-  claim @clues == old @clues and @ink == old @ink
+  claim @clues == old @clues and @ink == old @ink and (old self).is_part_of(self)
   claim if result { @pins[index] == place } else { identical(self, old self) }
   claim every i in 0..@pins.size { i == index or @pins[i] == (old @pins)[i] }
   claim if result {
@@ -118,7 +137,18 @@ pub fn Survey.pin(edit self, index: Size, place: Placement) -> ignorable Bool {
   }
 
   if @pins[index] is not none or not @clues.snapshots[index].fits(place, @chart) { return false }
-  for square in place.squares() {
+  covered = place.squares()
+  for done, square in covered {
+    // The prover can do without this, but then takes many times as long.
+    invariant every other: Square {
+      @chart.at(other)
+        == if covered[..done].has(other) and snapshot.shows(place, other) is not none {
+          snapshot.shows(place, other)
+        } else {
+          (old @chart).at(other)
+        }
+    }
+
     if @clues.snapshots[index].shows(place, square) is some(terrain) { @chart.set(square, terrain) }
   }
 
@@ -184,9 +214,28 @@ pub fn Survey.overlays(self) -> List<Overlay> {
     if answer.explains(@clues) and @agrees_with(answer) { keeps(result, answer.flight) }
   }
 
+  // They have the places of every flight that the survey allows, and no others.
+  claim every flight: List<Placement> {
+    @allows(flight) == (is_flight(flight) and keeps(result, flight))
+  }
+
+  claim every i in 0..result.size {
+    every place in result[i] { is_on_a_flight(result, i, place) }
+  }
+
   var overlays = List.filled_by(@pins.size, i => @fitting(i))
   keep_within_reach(edit overlays)
   overlays
+}
+
+// As the map gains detail, no snapshot gains a place.
+pub proof fn overlays_shrink(before: Survey, after: Survey, index: Size, place: Placement) {
+  require before.is_part_of(after) and index < after.pins.size
+  claim if after.overlays()[index].has(place) { before.overlays()[index].has(place) }
+
+  prove every flight: List<Placement> {
+    if after.allows(flight) { before.allows(flight) }
+  }
 }
 
 // Lists the placements that fit the map, whether or not the camera could have drifted to them.
