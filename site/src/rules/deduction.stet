@@ -4,7 +4,7 @@ import ./chart { Square, squares }
 import ./clues { Answer, Clues }
 import ./overlay { Overlay, keeps }
 import ./snapshot { Placement }
-import ./survey { Paint, Survey }
+import ./survey { Paint, Survey, ink_and_pins_are_all }
 
 // How much reasoning a puzzle may ask for. Each skill takes in the ones before it.
 pub type Skill = placing | comparing | trying
@@ -32,6 +32,54 @@ pub spec fn Step.is_true_of(self, answer: Answer) -> Bool {
   }
 }
 
+// The reason that a hint gives for the step is true of these overlays, and there's a move to make.
+pub spec fn Step.has_true_reason(self, survey: Survey, overlays: [Overlay]) -> Bool {
+  if not (@snapshot < overlays.size == survey.pins.size) { return false }
+  overlay = overlays[@snapshot]
+  picture = survey.clues.snapshots[@snapshot]
+  survey.pins[@snapshot] is none and match @finding {
+    :only_place(place) => overlay.has(place) and overlay.all(other => other == place)
+    :only_view(place, square) => overlay.has(place)
+      and picture.shows(place, square) is not none
+      and is_only_view(@snapshot, place, square, survey.clues, overlays)
+    :same_everywhere(square, paint) => survey.chart.at(square) is none
+      and not overlay.is_empty()
+      and overlay.all(place => picture.shows(place, square) == paint)
+    :only_way_on(place) => overlay.has(place)
+      and overlay.all(other => other == place or strands_another(survey, @snapshot, other))
+  }
+}
+
+// No other snapshot shows the square from any of its places, and nor does this one from elsewhere.
+spec fn is_only_view(
+  snapshot: Size,
+  place: Placement,
+  square: Square,
+  clues: Clues,
+  overlays: [Overlay],
+) -> Bool {
+  overlays.size == clues.snapshots.size and every i in 0..overlays.size {
+    every other in overlays[i] {
+      clues.snapshots[i].shows(other, square) is none or (i == snapshot and other == place)
+    }
+  }
+}
+
+// With the snapshot pinned there, some other would have no place.
+spec fn strands_another(survey: Survey, snapshot: Size, place: Placement) -> Bool {
+  every pinned: Survey {
+    if is_with_pin(pinned, survey, snapshot, place) {
+      any other in 0..pinned.pins.size { other != snapshot and pinned.overlays()[other].is_empty() }
+    }
+  }
+}
+
+spec fn is_with_pin(after: Survey, before: Survey, snapshot: Size, place: Placement) -> Bool {
+  after.clues == before.clues and after.ink == before.ink and every i in 0..after.pins.size {
+    after.pins[i] == if i == snapshot { some(place) } else { before.pins[i] }
+  }
+}
+
 // The answer obeys the rules, and nothing in the survey has ruled it out.
 spec fn is_open(answer: Answer, survey: Survey) -> Bool {
   answer.explains(survey.clues) and survey.agrees_with(answer)
@@ -42,6 +90,8 @@ pub fn next_step(survey: Survey, skill: Skill) -> Step? {
   claim every answer: Answer {
     if result is some(step) and is_open(answer, survey) { step.is_true_of(answer) }
   }
+
+  claim if result is some(step) { step.has_true_reason(survey, survey.overlays()) }
 
   // Placing never compares places, and only trying looks ahead.
   claim if result is some(step) {
@@ -62,6 +112,8 @@ pub fn next_step(survey: Survey, skill: Skill) -> Step? {
 }
 
 fn find_only_place(survey: Survey, overlays: [Overlay]) -> Step? {
+  proved require overlays == survey.overlays()
+  claim if result is some(step) { step.has_true_reason(survey, overlays) }
   claim every answer: Answer {
     if result is some(step) and keeps(overlays, answer.flight) { step.is_true_of(answer) }
   }
@@ -76,6 +128,8 @@ fn find_only_place(survey: Survey, overlays: [Overlay]) -> Step? {
 }
 
 fn find_same_everywhere(survey: Survey, overlays: [Overlay]) -> Step? {
+  proved require overlays == survey.overlays()
+  claim if result is some(step) { step.has_true_reason(survey, overlays) }
   claim every answer: Answer {
     if result is some(step) and answer.explains(survey.clues) and keeps(overlays, answer.flight) {
       step.is_true_of(answer)
@@ -99,6 +153,8 @@ fn find_same_everywhere(survey: Survey, overlays: [Overlay]) -> Step? {
 }
 
 fn find_only_view(survey: Survey, overlays: [Overlay]) -> Step? {
+  proved require overlays == survey.overlays()
+  claim if result is some(step) { step.has_true_reason(survey, overlays) }
   claim every answer: Answer {
     if result is some(step) and answer.explains(survey.clues) and keeps(overlays, answer.flight) {
       step.is_true_of(answer)
@@ -118,12 +174,11 @@ fn find_only_view(survey: Survey, overlays: [Overlay]) -> Step? {
 // Returns the snapshot and the placement that show the square clearly, if there's just one.
 fn only_view_of(square: Square, clues: Clues, overlays: [Overlay]) -> (Size, Placement)? {
   require overlays.size == clues.snapshots.size
-  claim if result is some(view) {
-    every i in 0..overlays.size {
-      every place in overlays[i] {
-        clues.snapshots[i].shows(place, square) is none or view == (i, place)
-      }
-    }
+  claim if result is some((snapshot, place)) {
+    snapshot < overlays.size
+      and overlays[snapshot].has(place)
+      and clues.snapshots[snapshot].shows(place, square) is not none
+      and is_only_view(snapshot, place, square, clues, overlays)
   }
 
   views = List.filled_by(
@@ -137,6 +192,8 @@ fn only_view_of(square: Square, clues: Clues, overlays: [Overlay]) -> (Size, Pla
 }
 
 fn find_only_way_on(survey: Survey, overlays: [Overlay]) -> Step? {
+  proved require overlays == survey.overlays()
+  claim if result is some(step) { step.has_true_reason(survey, overlays) }
   claim every answer: Answer {
     if result is some(step) and is_open(answer, survey) and keeps(overlays, answer.flight) {
       step.is_true_of(answer)
@@ -159,8 +216,17 @@ fn is_dead_end(survey: Survey, snapshot: Size, place: Placement) -> Bool {
     if result and is_open(answer, survey) { answer.flight[snapshot] != place }
   }
 
+  claim if result { strands_another(survey, snapshot, place) }
+
   var trial = copy survey
-  trial.pin(snapshot, place) and trial.overlays().any(overlay => overlay.is_empty())
+  if not trial.pin(snapshot, place) { return false }
+  prove every pinned: Survey {
+    if is_with_pin(pinned, survey, snapshot, place) { pinned == trial }
+  } by {
+    ink_and_pins_are_all(pinned, trial)
+  }
+
+  trial.overlays().any(overlay => overlay.is_empty())
 }
 
 // Returns false if the survey wouldn't take the step.

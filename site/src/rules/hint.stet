@@ -13,9 +13,29 @@ pub fn find_hint(puzzle: Puzzle, survey: Survey) -> Hint? {
   // A hint never misleads.
   claim match result {
     some(:wrong_pin(i)) => survey.pins[i] is not none and survey.pins[i] != answer.flight[i]
-    some(:wrong_paint(square)) => not is_right(survey, puzzle, square)
+    some(:wrong_paint(square)) =>
+      survey.chart.at(square) is not none and survey.chart.at(square) != answer.land.at(square)
     some(:step(step)) => step.is_true_of(answer)
     none => true
+  }
+
+  // Its reason is true, and its move can be made. It never passes over a mistake.
+  claim match result {
+    some(:wrong_pin(_)) => true
+    some(:wrong_paint(square)) =>
+      square.is_within(survey.chart.side) and not survey.is_fixed(square)
+    some(:step(step)) =>
+      survey.agrees_with(answer) and step.has_true_reason(survey, survey.overlays())
+    none => survey.agrees_with(answer)
+  }
+
+  claim if result is some(:step(step)) {
+    match step.finding {
+      :only_place(place) | :only_view(place, _) | :only_way_on(place) =>
+        survey.clues.snapshots[step.snapshot].fits(place, survey.chart)
+      :same_everywhere(square, _) =>
+        square.is_within(survey.chart.side) and not survey.is_fixed(square)
+    }
   }
 
   for i, pin in survey.pins {

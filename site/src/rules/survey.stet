@@ -100,6 +100,8 @@ pub fn Survey.pin_showing(self, square: Square) -> Size? {
 
 // The landmark can't be painted over, and nor can a square that a pinned snapshot shows.
 pub fn Survey.is_fixed(self, square: Square) -> Bool {
+  claim result == (square == @clues.landmark or not is_unshown(@clues, @pins, square))
+
   square == @clues.landmark or @pin_showing(square) is not none
 }
 

@@ -1,0 +1,42 @@
+import ./rules/deduction { Finding }
+import ./rules/sketches { small_clues, square_at }
+import ./rules/snapshot { Placement }
+
+// Gives the words, and the square that's ringed on the map.
+fn said(hint: Hint) -> (Text, Text?) {
+  var survey = Survey(small_clues)
+  survey.paint(square_at("D2"), :roofs)
+  advice = about_hint(hint, survey)
+  ("{advice.headline} {advice.detail}", advice.square?.name())
+}
+
+fn for_third(finding: Finding) -> Hint { :step(Step { snapshot: 2, finding }) }
+
+const place = Placement { x: 1, y: 2, turn: 1 }
+
+test "each step is given its own reason, which names the right snapshot and square" {
+  expect said(for_third(:only_place(place)))
+    == (
+      "Pin snapshot 3 here. It’s the only place that fits the map and is within the camera’s reach.",
+      none,
+    )
+  expect said(for_third(:only_view(place, square_at("A4"))))
+    == (
+      "Pin snapshot 3 here. Every square is clear in some snapshot, and nothing else could show A4.",
+      "A4",
+    )
+  expect said(for_third(:only_way_on(place)))
+    == (
+      "Pin snapshot 3 here. Anywhere else, it would leave another snapshot with nowhere to go.",
+      none,
+    )
+  expect said(for_third(:same_everywhere(square_at("C2"), :water)))
+    == ("Paint water on C2. That’s what snapshot 3 shows there, from each of its places.", "C2")
+}
+
+test "a mistake is named, and the right answer isn't given away" {
+  expect said(:wrong_pin(1))
+    == ("Snapshot 2 wasn’t taken like that. Unpin it, and look again.", none)
+  expect said(:wrong_paint(square_at("D2")))
+    == ("D2 isn’t roofs. Rub it out, and look again.", "D2")
+}
