@@ -1,5 +1,6 @@
 // Puts the state of the game into words.
-import ./rules/chart { Chart, Square, squares }
+import ./rules/chart { Chart, Square, alike_is_equal, squares }
+import ./rules/clues { Answer }
 import ./rules/overlay { Overlay }
 import ./rules/snapshot { Placement }
 import ./rules/survey { Paint, Survey }
@@ -134,6 +135,13 @@ pub fn about_square(survey: Survey, shown: List<Overlay>?, square: Square) -> Te
 
 // Lists the snapshots that show the square clearly from some place in their overlays.
 fn witnesses(survey: Survey, overlays: [Overlay], square: Square) -> List<Size> {
+  require overlays.size == survey.pins.size
+  claim every i: Size {
+    result.has(i)
+      == (i < overlays.size
+        and any place in overlays[i] { survey.clues.snapshots[i].shows(place, square) is not none })
+  }
+
   survey.indexes().filter(
     i => overlays[i].any(place => survey.clues.snapshots[i].shows(place, square) is not none)
   )
@@ -141,6 +149,15 @@ fn witnesses(survey: Survey, overlays: [Overlay], square: Square) -> List<Size> 
 
 // Says so if the rules alone show that something on an unsolved map is wrong.
 pub fn about_trouble(survey: Survey, overlays: [Overlay]) -> Advice? {
+  // Someone who has made no mistake is never told that they have.
+  claim every answer: Answer {
+    if overlays == survey.overlays()
+        and answer.explains(survey.clues)
+        and survey.agrees_with(answer) {
+      result is none or survey.chart == answer.land
+    }
+  }
+
   if overlays.any(overlay => overlay.is_empty()) {
     stuck = survey.indexes().first_where(i => survey.fitting(i).is_empty())
       else return trouble("The camera couldn’t have drifted like this.")
@@ -154,6 +171,12 @@ pub fn about_trouble(survey: Survey, overlays: [Overlay]) -> Advice? {
   }
 
   if survey.chart.filled_count() < all_squares.size { return none }
+  prove every answer: Answer {
+    if survey.agrees_with(answer) { survey.chart == answer.land }
+  } by {
+    alike_is_equal(survey.chart, answer.land)
+  }
+
   trouble("The map is full, but no one flight could have seen it all.")
 }
 
