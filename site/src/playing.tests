@@ -34,11 +34,17 @@ pub fn wait_for_puzzle(tab: BrowserTab) {
   wait(300ms)
 }
 
-// Gives a point of the map's canvas, whose margin is a twentieth of its width.
+// Turns a column or a row into pixels on the map's canvas, whose margin is a twentieth of its width.
+pub fn across_sheet(coordinate: F64, width: F64, side: Int) -> F64 {
+  width * (0.05 + 0.9 * (coordinate + 0.5) / F64(side))
+}
+
 pub fn spot(tab: BrowserTab, x: F64, y: F64, side: Int) -> (F64, F64) {
   width = tab.bounding_box(css("#map")).width
-  (width * (0.05 + 0.9 * (x + 0.5) / F64(side)), width * (0.05 + 0.9 * (y + 0.5) / F64(side)))
+  (across_sheet(x, width, side), across_sheet(y, width, side))
 }
+
+pub fn is_red(color: TestColor) -> Bool { color.r > 170 and color.g < 58 and color.b < 46 }
 
 pub fn color_in(tab: BrowserTab, name: Str, right: F64, down: F64, side: Int = 5) -> TestColor {
   square = square_at(name)
@@ -53,7 +59,7 @@ pub fn markers(tab: BrowserTab) -> List<Text> {
   for name in ["B2", "C2", "D2", "B3", "C3", "D3", "B4", "C4", "D4"] {
     for facing in Facing.all {
       color = color_in(tab, name, facing.right, facing.down)
-      if color.r > 170 and color.g < 58 and color.b < 46 { found.push("{name} {facing.name}") }
+      if is_red(color) { found.push("{name} {facing.name}") }
     }
   }
 

@@ -1,0 +1,126 @@
+// Reads the overlays back from the canvases, on every size of map, and compares them with the lists
+// that the rules give.
+import json
+import test_tabs { BrowserTab, TestColor, css, open_blank_tab, wait }
+import ../playing { Facing, across_sheet, is_red, open_game, places, wait_for_puzzle }
+import ../rules/flight_id { FlightId }
+import ../rules/logbook { Entry, Logbook }
+import ../rules/overlay { Overlay, placements }
+import ../rules/setter { Wind, set_puzzle }
+import ../rules/survey { Survey }
+import ../rules/tally { Tally }
+
+with test_tabs
+
+// Gives the color at an offset from the middle of each placement's square.
+fn colors(tab: BrowserTab, side: Side, offset: fn(Facing) -> (F64, F64)) -> List<TestColor> {
+  width = tab.bounding_box(css("#map")).width
+  placements(side).map(place => {
+    (right, down) = offset(Facing.all[place.turn])
+    (x, y) = (F64(place.x) + right, F64(place.y) + down)
+    tab.color_at(css("#map"), across_sheet(x, width, side), across_sheet(y, width, side))
+  })
+}
+
+// Returns the red markers and the faint ones. A marker is there if its spot differs from the
+// ground. That's the rest of the square if it's blank, or else the same spot with the overlays off.
+fn drawn_markers(tab: BrowserTab, chart: Chart) -> (Overlay, Overlay) {
+  tab.click("Overlays")
+  wait(500ms)
+  bare = colors(tab, chart.side, facing => (facing.right, facing.down))
+  tab.click("Overlays")
+  wait(500ms)
+  marked = colors(tab, chart.side, facing => (facing.right, facing.down))
+  tints = colors(tab, chart.side, _ => (0.3, 0.3))
+
+  var red = Overlay(), faint = Overlay()
+  for i, place in placements(chart.side) {
+    ground = if chart.at(place.middle()) is none { tints[i] } else { bare[i] }
+    if marked[i] == ground { continue }
+    if is_red(marked[i]) { red.push(place) } else { faint.push(place) }
+  }
+
+  (red, faint)
+}
+
+// In reading order, a square is "o" if the snapshot's middle could be there, and else "+" if the
+// snapshot could cover it.
+fn drawn_inset(tab: BrowserTab, number: Int, side: Side) -> Text {
+  inset = css(".tray li:nth-child({number}) .inset")
+  step = tab.bounding_box(inset).width / F64(side)
+  letters = squares(side).map(square => {
+    match tab.color_at(inset, (F64(square.x) + 0.5) * step, (F64(square.y) + 0.5) * step).g {
+      0x35 => "o"
+      0xc4 => "+"
+      0xe2 => "."
+      else => "?"
+    }
+  })
+
+  letters.join("")
+}
+
+fn inset_of(overlay: [Placement], side: Side) -> Text {
+  letters = squares(side).map(square => {
+    gaps = overlay.map(place => max((place.x - square.x).abs(), (place.y - square.y).abs()))
+    if gaps.has(0) { "o" } else if gaps.has(1) { "+" } else { "." }
+  })
+
+  letters.join("")
+}
+
+// Picks a snapshot, checks all that's shown of its overlay, and returns its red and faint markers.
+fn expect_overlay_drawn(tab: BrowserTab, survey: Survey, number: Int) -> (Overlay, Overlay) {
+  overlay = survey.overlays()[number - 1]
+  tab.click("Snapshot {number}")
+  (red, faint) = drawn_markers(tab, survey.chart)
+  expect red == overlay
+  expect faint == survey.fitting(number - 1).filter(place => not overlay.has(place))
+  expect drawn_inset(tab, number, survey.chart.side) == inset_of(overlay, survey.chart.side)
+  expect places(tab)[number - 1] == overlay.size.with_noun("place", "places")
+  (red, faint)
+}
+
+// Each pair is a flight and one of its snapshots. Between them they reach the whole map.
+fn samples(wind: Wind) -> List<(Int, Int)> {
+  match wind {
+    :zephyr => [(12, 3), (1, 3), (2, 2), (9, 3), (8, 6)]
+    :breeze => [(9, 9), (4, 7), (10, 2), (1, 1)]
+    :gust => [(2, 6), (2, 12), (1, 7), (1, 1)]
+    :gale => [(8, 6), (2, 13), (2, 9), (1, 1)]
+  }
+}
+
+test "every place that fits is drawn, red or faint, anywhere on any size of map" {
+  set_time_limit(120s)
+  wind = each(Wind.zephyr, Wind.breeze, Wind.gust, Wind.gale)
+  var all_red = Overlay(), all_faint = Overlay()
+  for (flight, number) in samples(wind) {
+    tab = open_game(address: "/?wind={wind.name}&flight={flight}")
+    (red, faint) = expect_overlay_drawn(tab, Survey(set_puzzle(wind, flight).clues), number)
+    all_red.extend(red)
+    all_faint.extend(faint)
+    tab.close()
+  }
+
+  for place in placements(wind.side) {
+    expect all_red.has(place) and all_faint.any(other => other.middle() == place.middle())
+  }
+}
+
+test "on a large map that's partly filled, the markers are drawn over the land too" {
+  set_time_limit(120s)
+  puzzle = set_puzzle(:gale, 1)
+  var survey = Survey(puzzle.clues)
+  for index in [2, 12] { expect survey.pin(index, puzzle.answer.flight[index]) }
+  entry = Entry.of(FlightId { wind: :gale }, survey, Tally {})
+  tab = open_blank_tab()
+  tab.store(:local, "logbook", json.encode(Logbook { entries: [entry] }))
+  tab.visit("/")
+  wait_for_puzzle(tab)
+
+  for number in [1, 11, 14] {
+    (red, faint) = expect_overlay_drawn(tab, survey, number)
+    expect (red + faint).any(place => survey.chart.at(place.middle()) is not none)
+  }
+}
