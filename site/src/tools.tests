@@ -121,3 +121,27 @@ test "only the main button paints, and a stroke that's interrupted is over" {
   tab.finger_move(css("#map"), left + 5.0, y)
   expect drawn_map(tab) == "..... .X... ..... ..... R...R"
 }
+
+// A finger that's canceled never moves again, but a mouse or a pen goes on as the same pointer.
+test "a stroke ends when the browser cancels its pointer, though that pointer moves on" {
+  tab = open_game()
+  tab.click("Roofs")
+  point_to(tab, "A5")
+  tab.pointer_down()
+  point_to(tab, "B5")
+  tab.fire_event(css("#map"), "pointercancel")
+  point_to(tab, "E5")
+  expect drawn_map(tab) == "..... .X... ..... ..... RR..."
+}
+
+test "a stroke that's let go off the map is over" {
+  tab = open_game()
+  tab.click("Roofs")
+  point_to(tab, "A1")
+  tab.pointer_down()
+  (x, y) = spot(tab, 0.0, -1.0, 5)
+  tab.point_at(css("#map"), x, y)
+  tab.pointer_up()
+  point_to(tab, "E5")
+  expect drawn_map(tab) == "R.... .X... ..... ..... ....."
+}
