@@ -1,3 +1,7 @@
+import ./art/markers { marker_point }
+import ./art/tiles { tile_width }
+import ./rules/overlay { placements }
+
 expect point_on_map(50.0, 950.0, 1000.0, 6) == Point { x: 0.0, y: 6.0 }
 
 test "the margin isn't a square" {
@@ -15,4 +19,14 @@ test "a snapshot turns to the nearest marker on its square" {
   expect Point { x: 1.8, y: 2.6 }.placement(5, overlay, 0) == overlay[0]
   expect Point { x: 1.2, y: 2.5 }.placement(5, overlay, 0) == overlay[1]
   expect Point { x: 2.2, y: 2.5 }.placement(5, overlay, 3) == Placement { x: 2, y: 2, turn: 3 }
+}
+
+test "every marker can be pressed, even when all the others are there too" {
+  for side in 5..=8 {
+    for place in placements(side) {
+      (x, y) = marker_point(place)
+      point = Point { x: x / tile_width, y: y / tile_width }
+      expect point.placement(side, placements(side), 0) == place
+    }
+  }
 }
