@@ -1,4 +1,4 @@
-import test_tabs { css }
+import test_tabs { css, wait }
 import ./playing {
   advice, blank_map, color_in, drawn_map, markers, open_game, pin_on, places, point_to, press_on,
   wait_for_puzzle,
@@ -34,6 +34,21 @@ test "a snapshot that clashes is crossed where it does, and can't be pinned" {
 
   _ = drawn_map(tab)
   (cross, tick) = (color_in(tab, "B3", 0.41, -0.32), color_in(tab, "C2", 0.41, -0.32))
+  expect (cross.r, cross.g) == (0xb3, 0x14) and (tick.r, tick.g) == (0x14, 0x80)
+}
+
+test "a snapshot is ticked and crossed in the far corner of the largest map too" {
+  tab = open_game(address: "/?wind=gale&flight=1")
+  tab.click("Overlays")
+  tab.click("Woods")
+  for name in ["H7", "G8"] { press_on(tab, name, side: 8) }
+  tab.click("Snapshot 4")
+  press_on(tab, "H8", side: 8)
+  expect advice(tab) == "Snapshot 4 doesn’t fit here. It clashes with the map on G8."
+
+  wait(500ms)
+  cross = color_in(tab, "G8", 0.41, -0.32, side: 8)
+  tick = color_in(tab, "H7", 0.41, -0.32, side: 8)
   expect (cross.r, cross.g) == (0xb3, 0x14) and (tick.r, tick.g) == (0x14, 0x80)
 }
 
@@ -76,6 +91,17 @@ test "a pinned snapshot won't move until it's unpinned, which clears its fields"
   tab.click("Unpin")
   tab.click("Snapshot 1")
   expect drawn_map(tab) == blank_map and places(tab)[0] == "23 places"
+}
+
+test "unpinning is a step of its own to undo and redo" {
+  tab = open_game()
+  pin_on(tab, 5, "C3", :west)
+  tab.click("Snapshot 5")
+  tab.click("Unpin")
+  tab.click("Undo")
+  expect places(tab)[4] == "On C3"
+  tab.click("Redo")
+  expect places(tab)[4] == "1 place"
 }
 
 test "with the overlays off, nothing gives a snapshot's place away, and it's turned by hand" {

@@ -1,7 +1,8 @@
 import test_tabs { css, open_tab, wait }
 import ./playing {
-  advice, drawn_map, follow_hints, open_game, places, solve_first_flight, wait_for_puzzle,
+  advice, color_in, drawn_map, follow_hints, open_game, places, solve_first_flight, wait_for_puzzle,
 }
+import ./rules/setter { set_puzzle }
 
 with test_tabs
 
@@ -53,4 +54,10 @@ test "a gale can be played to the end by doing what each hint says" {
   tab.click("Snapshot 1")
   expect drawn_map(tab, side: 8)
     == "R~RR==== RRR===TT ===RRTTT =~~~R==T =~=~~~TT ~~RR=~TT =TTR=~~~ XTTTT~~~"
+
+  // Each shot has its pin. The first is red, since it's picked.
+  for index, place in set_puzzle(:gale, 1).answer.flight {
+    pin = color_in(tab, place.middle().name(), 0.0, 0.14, side: 8)
+    expect (pin.r, pin.g, pin.b) == if index == 0 { (0xd8, 0x35, 0x2a) } else { (0x22, 0x40, 0x5e) }
+  }
 }

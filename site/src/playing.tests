@@ -34,7 +34,8 @@ pub fn wait_for_puzzle(tab: BrowserTab) {
   wait(300ms)
 }
 
-// Turns a column or a row into pixels on the map's canvas, whose margin is a twentieth of its width.
+// Turns a column or a row into pixels on the map's canvas, whose margin is a twentieth of its
+// width.
 pub fn across_sheet(coordinate: F64, width: F64, side: Int) -> F64 {
   width * (0.05 + 0.9 * (coordinate + 0.5) / F64(side))
 }
@@ -125,6 +126,11 @@ pub fn solve_first_flight(tab: BrowserTab) {
 pub fn follow_hints(tab: BrowserTab, side: Int = 5) {
   while tab.is_visible("Hint") {
     tab.click("Hint")
+
+    // Its reason is about one snapshot's places, so that snapshot's overlay has to be on the map.
+    picked = tab.texts(css(".print[aria-pressed=true] .peg")).join("")
+    expect advice(tab).contains("snapshot {picked} ")
+
     match advice(tab).words().list() {
       ["Paint", _, "on", square, ..] => press_on(tab, square, side: side)
       else => tab.click("Pin")

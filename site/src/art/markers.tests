@@ -124,3 +124,16 @@ test "on a large map that's partly filled, the markers are drawn over the land t
     expect (red + faint).any(place => survey.chart.at(place.middle()) is not none)
   }
 }
+
+test "with the overlays off, there's no marker of either kind, and no print has an inset" {
+  tab = open_game()
+  tab.click("Snapshot 3")
+  tab.click("Overlays")
+  wait(500ms)
+  spots = colors(tab, 5, facing => (facing.right, facing.down))
+  grounds = colors(tab, 5, _ => (0.3, 0.3))
+
+  // The first four are on the windmill's square.
+  expect spots[4..] == grounds[4..] and grounds[4..].all(ground => ground == grounds[4])
+  for number in 1..=6 { expect drawn_inset(tab, number, 5) == ".".repeat(25) }
+}
