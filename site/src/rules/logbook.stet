@@ -48,7 +48,6 @@ pub fn Entry.survey(self, clues: Clues) -> Survey {
 
   var survey = Survey(clues)
   for done, dab in @dabs {
-    invariant survey.clues == clues and survey.pins.all(pin => pin is none)
     invariant every saved: Survey {
       if saved.clues == clues and @holds(saved) {
         survey.ink.is_part_of(saved.ink)
@@ -66,7 +65,6 @@ pub fn Entry.survey(self, clues: Clues) -> Survey {
   }
 
   for index, pin in @pins {
-    invariant survey.clues == clues
     invariant every saved: Survey {
       if saved.clues == clues and @holds(saved) {
         survey.ink == saved.ink

@@ -40,9 +40,6 @@ proof fn walk_drifts(overlays: [Overlay], index: Size, place: Placement, other: 
   require is_linked(overlays) and index < overlays.size and 1 <= other < overlays.size
   require overlays[index].has(place)
   claim is_one_drift(walk(overlays, index, place, other - 1), walk(overlays, index, place, other))
-
-  prove is_reached_from(overlays[other], overlays[other - 1])
-  prove is_reached_from(overlays[other - 1], overlays[other])
 }
 
 proof fn linked_place_is_on_a_flight(overlays: [Overlay], index: Size, place: Placement) {
