@@ -32,30 +32,42 @@ Where the brief was silent, these were decided:
 
 ### Proved
 
-These are claims in site/src/rules, and hold for every input.
+These are claims in site/src/rules and site/src/advice.stet, and hold for every input. They're about values, and about calls that return. None says what the page draws, or that it calls these rules rightly.
 
 - **Turned, never mirrored.** Every placement lays a snapshot as it was printed, or turned by quarter turns.
 - **Every puzzle is honest.** Its snapshots are true pictures from one flight that drifts one or two squares a shot. Only corners are blurred, and every square is clear in at least one snapshot.
-- **Every puzzle has one answer.** No other map or flight could have given its snapshots. This rule and the last are checked on every puzzle that the setter proposes, and again for each corner that it blurs, by deducing the whole answer. What's proved is that the check lets no bad puzzle through, since no step of the deduction can rule out a possible answer.
-- **Overlays never drop a placement that fits.** The list of fitting placements has all of them and no others, and can only shrink as the map gains detail. The drift never rules out a placement that some answer agreeing with your paint and pins would use.
-- **The map never disagrees with a pinned snapshot,** and the windmill can't be painted over. A loose snapshot can be pinned exactly where it fits.
-- **A hint never misleads.** What it says to pin or paint is right, and what it calls a mistake is one.
-- Saving one flight keeps the logbook's entries for the others.
+- **Every puzzle has one answer.** No other map or flight could have given its snapshots.
+- **Every puzzle has its wind's size and difficulty,** as in the table above. With all its blurs, the game's deduction finishes it by that wind's reasoning, and gets stuck if it's denied what the table calls for. That deduction weighs up at most four places for a snapshot, so a person may find another way, and that it overlooks no step is only tested.
+- **Overlays never drop a placement that fits.** The list of fitting placements has all of them and no others. A snapshot's places are exactly those on some whole flight that keeps to the drift and the pins, with every snapshot fitting the map. So they include any that an answer agreeing with your work would use. Both lists can only shrink as the map gains detail.
+- **The map is just the windmill, your paint and the pinned snapshots,** and never disagrees with any of them. The windmill can't be painted over, and a loose snapshot can be pinned exactly where it fits.
+- **Unpinning takes away only what that pin alone showed.** Paint and other pins stay, and pinning and then unpinning leaves the work as it was.
+- **A map wins exactly when every square is right.** The finished map that's then shown is right too, with each snapshot pinned where it was taken.
+- **A hint never misleads.** What it says to pin or paint is right, and can be done. What it calls a mistake is one, and it never passes over a mistake. Its reason is true of the overlays as they stand. That is, the snapshot has no other place, or nothing else could show the square, or it shows the same there from each place, or each other place would leave another snapshot with none.
+- **The warning that a pin or a square has to be wrong** never comes on an unfinished map that has no mistake. It doesn't catch every mistake.
+- **A save brings back the same work:** the paint, even under a pin, and the pins, the map and the tally. The logbook reads back the same from JSON.
+- **Saving one flight changes no other's work or tick.** A tick is only given by a save that says its flight is finished, and is never taken off.
+
+### Checked at run time
+
+The setter isn't proved to propose good puzzles. That a puzzle is honest, has one answer and has its wind's difficulty is checked on each that it proposes, by deducing the whole answer, and a corner is only blurred if the answer can still be deduced. What's proved is that those checks let no bad puzzle through, since no step of the deduction can rule out a possible answer.
+
+Indexes, ranges and `require` lines that the compiler can't prove are checked as the page runs.
 
 ### Only tested
 
-- That the setter always comes up with a puzzle, of the wind's size and difficulty. A separate search of every flight also confirms that 20 of the smaller puzzles have one answer.
-- That the drift rules out all that it can, so that the red markers only shrink too.
+- **That a flight is the same for everyone.** Saves and links hold only a wind and a number, so a change to the setter, the countryside or the deduction could change the puzzle that they open. The tests hold the land, snapshots, blurs and places of 25 flights of each wind fixed, and check on one of each that the page's JavaScript sets the same snapshots.
+- **That the setter always comes up with a puzzle.** slow/every_flight.stet sets all 39,996, and holds every one fixed. It takes a few minutes and the gate leaves it out, so after such a change run `stet build slow/every_flight.stet && tmp/every_flight`.
 - That there's always a hint, and that following them finishes the map whatever was guessed before.
-- All that's on the page: the drawings, which tests read back from the canvases, the wording of advice and hints, the pointer, touch and keys, winning and its tally, undo, and saving, with two tabs as well.
-
-Saves and links hold only a flight's wind and number, so a change to the setter or to the deduction can change the puzzle that they open. A test holds two flights' land fixed to catch that.
+- That the rules as they're written in the claims are the ones meant. A separate search of every flight confirms that 20 of the smaller puzzles have one answer.
+- **What's drawn,** which tests read back from the canvases. Red markers are read at every place and turn on all four sizes of map, and faint ones on every square that can have one.
+- **That the page saves, ticks and wins when it should.** After every event in every page test, two tested claims in game.stet check that the work on the screen is in the logbook, and that a finished map has its tick and its pins. There are tests with two tabs, and with a save from the first release. The browser has no lock on its storage, so if two tabs save within a few milliseconds, one of those saves can be lost.
+- The rest of the page: the wording of advice and hints, the pointer, touch and keys, the tally, and undo.
 
 ## The code
 
 | In site/src | |
 |-|-|
-| rules/ | The puzzle, with no page in it. Start with clues.stet, and then deduction.stet and puzzle.stet |
+| rules/ | The puzzle, with no page in it. Start with clues.stet, and then deduction.stet and puzzle.stet. Its proofs/ has one longer proof |
 | art/ | What's drawn on the canvases |
 | game.stet, hand.stet | The work so far, and what the player is holding |
 | the rest | The views, their input and their words |
