@@ -20,6 +20,25 @@ test "paint, pins and the tally all outlast a reload" {
   expect advice(tab).ends_with("with 1 hint and no wrong pins.")
 }
 
+// A test can't kill its browser. This takes what that may lose, which is anything in `:local`.
+test "paint, pins, the tally and a tick all outlast a browser that's killed" {
+  tab = open_game()
+  solve_first_flight(tab)
+  tab.click("Play it again")
+  tab.click("Hint")
+  tab.click("Pin")
+  tab.click("Roofs")
+  press_on(tab, "A5")
+  for key in tab.stored_keys(:local) { tab.store(:local, key, none, is_heard: false) }
+  tab.reload()
+  wait_for_puzzle(tab)
+  expect drawn_map(tab) == "..... .X=R. .TTR. .~~.. R...." and places(tab)[4] == "On C3"
+  expect tab.is_visible(role(:img, "Finished"))
+  tab.click("Start over")
+  solve_first_flight(tab)
+  expect advice(tab).ends_with("with 1 hint and no wrong pins.")
+}
+
 // People have saves like this one, so it has to go on opening the same work.
 const first_release_save = """
   \{"entries": [
