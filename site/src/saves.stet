@@ -3,7 +3,12 @@ import storage
 import ./game
 import ./rules/logbook { Entry, Logbook }
 
-live slot = storage.slot("logbook", Logbook {}, on.outside_change: game.catch_up())
+// The first release kept the logbook here. It's only read, to start the one below.
+live first_slot = storage.slot("logbook", Logbook {})
+
+// `:unsent` is the area that outlasts a crash.
+live slot =
+  storage.slot("logbook", @first_slot.value, area: :unsent, on.outside_change: game.catch_up())
 
 pub live book = @slot.value
 

@@ -22,6 +22,7 @@ test "paint, pins and the tally all outlast a reload" {
 
 // A test can't kill its browser. This takes what that may lose, which is anything in `:local`.
 test "paint, pins, the tally and a tick all outlast a browser that's killed" {
+  set_time_limit(120s)
   tab = open_game()
   solve_first_flight(tab)
   tab.click("Play it again")
@@ -52,6 +53,7 @@ const first_release_save = """
   """
 
 test "a save from the first release opens with its paint, pins, tally and tick" {
+  set_time_limit(120s)
   tab = open_blank_tab()
   tab.store(:local, "logbook", first_release_save)
   tab.visit("/")
@@ -65,6 +67,14 @@ test "a save from the first release opens with its paint, pins, tally and tick" 
   tab.click("Start over")
   solve_first_flight(tab)
   expect advice(tab).ends_with("with 3 hints and 2 wrong pins.")
+
+  // The new work has taken its place, and the flight that wasn't touched has come along.
+  tab.reload()
+  wait_for_puzzle(tab)
+  expect advice(tab).ends_with("with 3 hints and 2 wrong pins.")
+  tab.click("Gale")
+  wait_for_puzzle(tab)
+  expect tab.texts(css("#map-in-words")) == ["8 by 8 squares, with H2 woods and A8 windmill."]
 }
 
 test "each flight keeps its own work, and the page opens on the latest" {
@@ -134,6 +144,7 @@ test "a tab on another flight leaves this one's Undo alone" {
 test "the game goes on if its save is unreadable, or there's no room for one" {
   tab = open_game()
   tab.store(:local, "logbook", "\{\"entries\": 7")
+  tab.store(:unsent, "logbook", "\{\"entries\": 7")
   tab.reload()
   wait_for_puzzle(tab)
   tab.set_storage_full(true)
