@@ -23,8 +23,8 @@ pub table Facing | right: F64 | down: F64 {
   west           | -0.22      | 0.0
 }
 
-pub fn open_game(address: Str = "/") -> BrowserTab {
-  tab = open_tab(address)
+pub fn open_game(address: Str = "/", browser: Str = "tab") -> BrowserTab {
+  tab = open_tab(address, browser: browser)
   wait_for_puzzle(tab)
   tab
 }

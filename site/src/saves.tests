@@ -1,4 +1,4 @@
-import test_tabs { css, open_blank_tab, role, wait }
+import test_tabs { BrowserTab, css, open_blank_tab, role, wait }
 import ./playing {
   advice, blank_map, drawn_map, follow_hints, open_game, pin_on, places, press_on,
   solve_first_flight, wait_for_puzzle,
@@ -139,6 +139,47 @@ test "a tab on another flight leaves this one's Undo alone" {
   wait(1s)
   first.click("Undo")
   expect drawn_map(first) == blank_map
+}
+
+// Another tab plays on, and this one doesn't hear of it. That's so for a few milliseconds after any
+// save, and for as long as a tab is frozen.
+fn play_unheard(tab: BrowserTab, address: Str, keys: Str) {
+  other = open_game(address: address, browser: "other")
+  other.store(:unsent, "logbook", tab.stored(:unsent, "logbook"))
+  wait(1s)
+  for key in keys.words() { other.press(key) }
+  tab.store(:unsent, "logbook", other.stored(:unsent, "logbook"), is_heard: false)
+}
+
+test "opening a flight doesn't erase what another tab has just done there" {
+  tab = open_game()
+  play_unheard(tab, "/?wind=zephyr&flight=2", "n p")
+  tab.click("Later flight")
+  wait_for_puzzle(tab)
+  tab.reload()
+  wait_for_puzzle(tab)
+  expect tab.count(css(".pinned")) == 1
+}
+
+test "nothing that's done in a tab that's behind erases what another has just done" {
+  set_time_limit(120s)
+  tab = open_game()
+  for key in "n p 4 up up p up p ctrl+z".words() { tab.press(key) }
+  play_unheard(tab, "/", "n p")
+  match each("hint", "paint", "pin", "unpin", "undo", "redo", "start over") {
+    "hint" => tab.click("Hint")
+    "paint" => press_on(tab, "A5")
+    "pin" => pin_on(tab, 3, "B4", :north)
+    "unpin" => for key in ["[", "p"] { tab.press(key) }
+    "undo" => tab.click("Undo")
+    "redo" => tab.click("Redo")
+    else => tab.click("Start over")
+  }
+
+  expect places(tab)[4..] == ["On C3", "On C2"]
+  tab.reload()
+  wait_for_puzzle(tab)
+  expect places(tab)[4..] == ["On C3", "On C2"]
 }
 
 test "the game goes on if its save is unreadable, or there's no room for one" {
