@@ -49,6 +49,9 @@ tested claim if @flight is some(current) and @is_solved {
 }
 
 pub fn begin(next_flight: FlightId, next_puzzle: Puzzle) {
+  // Only the player's own moves are saved, so a tab that's loading can't race one that's in use.
+  claim never uses saves.record
+
   @flight = next_flight
   @puzzle = next_puzzle
   load(saves.book.entry(next_flight))

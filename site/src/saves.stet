@@ -1,7 +1,10 @@
 // Keeps the logbook and the settings in the browser.
 import storage
 import ./game
+import ./rules/flight_id { FlightId }
 import ./rules/logbook { Entry, Logbook }
+import ./rules/survey { Survey }
+import ./rules/tally { Tally }
 
 // The first release kept the logbook here. It's only read, to start the one below.
 live first_slot = storage.slot("logbook", Logbook {})
@@ -12,7 +15,21 @@ live slot =
 
 pub live book = @slot.value
 
-pub fn record(entry: Entry, is_finished: Bool) { @slot.change(it => it.record(entry, is_finished)) }
+// A save replaces all of a flight's work, so it takes one of these, to show that this tab has seen
+// that work.
+pub check UpToDate { pub flight: FlightId }
+
+// Takes in any save that this tab hasn't heard of, and returns none if that changed the flight.
+pub fn check_up_to_date(flight: FlightId) -> UpToDate? {
+  seen = @book.entry(flight)
+  @slot.read_again()
+  if @book.entry(flight) == seen { UpToDate { flight } } else { none }
+}
+
+pub fn record(checked: UpToDate, survey: Survey, tally: Tally, is_finished: Bool) {
+  entry = Entry.of(checked.flight, survey, tally)
+  @slot.change(it => it.record(entry, is_finished))
+}
 
 live overlay_setting = storage.slot("shows overlays", true)
 
