@@ -60,7 +60,8 @@ Indexes, ranges and `require` lines that the compiler can't prove are checked as
 - That there's always a hint, and that following them finishes the map whatever was guessed before.
 - That the rules as they're written in the claims are the ones meant. A separate search of every flight confirms that 20 of the smaller puzzles have one answer.
 - **What's drawn,** which tests read back from the canvases. Red markers are read at every place and turn on all four sizes of map, and faint ones on every square that can have one.
-- **That the page saves, ticks and wins when it should.** After every event in every page test, two tested claims in game.stet check that the work on the screen is in the logbook, and that a finished map has its tick and its pins. There are tests with two tabs, and with a save from the first release. The logbook is kept in the area of storage that outlasts a crash. The tests stand in for a crash by wiping the ordinary area. The browser has no lock on its storage, so if two tabs save within a few milliseconds, one of those saves can be lost.
+- **That the page saves, ticks and wins when it should.** After every event in every page test, two tested claims in game.stet check that the work on the screen is in the logbook, and that a finished map has its tick and its pins. There are tests with two tabs, and with a save from the first release. The logbook is kept in the area of storage that outlasts a crash. The tests stand in for a crash by wiping the ordinary area.
+- **That one tab doesn't erase another's work.** The compiler checks that opening a flight saves no work, and that every save follows a fresh look at what's stored. Each kind of move is tested in a tab that has missed another's save. The browser has no lock on its storage, so if moves are made in two tabs within a few milliseconds, one of them can still be lost.
 - The rest of the page: the wording of advice and hints, the pointer, touch and keys, the tally, and undo.
 
 ## The code

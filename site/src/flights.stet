@@ -14,7 +14,7 @@ pub var is_ready = false
 
 task open_first_flight {
   linked = FlightId.parse(router.query("wind") else "", router.query("flight") else "1")
-  open(linked else saves.book.latest_flight())
+  open(linked else saves.bookmarks.latest())
 }
 
 action open(flight: FlightId) {
@@ -32,7 +32,7 @@ action open(flight: FlightId) {
 }
 
 pub fn choose_wind(wind: Wind) {
-  if wind != @chosen.wind { open(saves.book.latest_flight_in(wind)) }
+  if wind != @chosen.wind { open(saves.bookmarks.latest_in(wind)) }
 }
 
 pub fn step(change: Int) {

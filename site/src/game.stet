@@ -12,7 +12,7 @@ import ./rules/setter { set_puzzle }
 import ./rules/snapshot { Placement }
 import ./rules/survey { Paint, Survey }
 import ./rules/tally { Tally }
-import ./saves
+import ./saves { UpToDate }
 
 // This stands in, unseen, until the first flight has been opened.
 const first_puzzle = set_puzzle(:zephyr, 1)
@@ -55,7 +55,7 @@ pub fn begin(next_flight: FlightId, next_puzzle: Puzzle) {
   @flight = next_flight
   @puzzle = next_puzzle
   load(saves.book.entry(next_flight))
-  save()
+  saves.bookmark(next_flight)
 }
 
 // Another tab has saved. If it's on the same flight, this one carries on from there.
@@ -72,25 +72,28 @@ fn load(entry: Entry) {
   hand.start_afresh()
 }
 
-fn save() {
-  current = @flight else return
-  saves.record(Entry.of(current, @survey, @tally), @is_solved)
-}
+// Each move begins with this. If it gives none, another tab has changed the map that the move was
+// meant for. So the move is dropped, and the player sees that tab's work.
+fn check_up_to_date() -> UpToDate? { saves.check_up_to_date(try @flight) }
 
-// Returns false if the snapshot doesn't fit there.
+fn save(checked: UpToDate) { saves.record(checked, @survey, @tally, @is_solved) }
+
+// Returns false if the snapshot wasn't pinned.
 pub fn pin(index: Size, place: Placement) -> Bool {
+  checked = check_up_to_date() else return false
   var next = copy @survey
   if not next.pin(index, place) { return false }
   if place != @puzzle.answer.flight[index] { @tally.wrong_pins += 1 }
-  make_move(next)
+  make_move(next, checked)
   true
 }
 
 pub fn unpin(index: Size) {
   if @is_solved { return }
+  checked = check_up_to_date() else return
   var next = copy @survey
   next.unpin(index)
-  make_move(next)
+  make_move(next, checked)
 }
 
 pub fn begin_stroke() { @is_stroke_recorded = false }
@@ -98,61 +101,66 @@ pub fn begin_stroke() { @is_stroke_recorded = false }
 // Returns false if the square is fixed as something else.
 pub fn paint(square: Square, color: Paint?) -> Bool {
   if @survey.chart.at(square) == color { return true }
+  checked = check_up_to_date() else return true
   var next = copy @survey
   if not next.paint(square, color) { return false }
-  if @is_stroke_recorded { show(next) } else { make_move(next) }
+  if @is_stroke_recorded { show(next, checked) } else { make_move(next, checked) }
   @is_stroke_recorded = true
   true
 }
 
 pub fn take_hint() -> Hint? {
+  checked = try check_up_to_date()
   hint = try find_hint(@puzzle, @survey)
   if not @has_had_hint { @tally.hints += 1 }
   @has_had_hint = true
-  save()
+  save(checked)
   hint
 }
 
 // A finished map gets a fresh tally. On any other, this is a move like the rest, and can be undone.
 pub fn start_over() {
+  checked = check_up_to_date() else return
   if @is_solved {
     @tally = Tally {}
-    show(Survey(@puzzle.clues))
+    show(Survey(@puzzle.clues), checked)
   } else {
-    make_move(Survey(@puzzle.clues))
+    make_move(Survey(@puzzle.clues), checked)
   }
 
   hand.start_afresh()
 }
 
 pub fn undo() {
+  checked = check_up_to_date() else return
   var next = copy @survey
-  if @history.undo(edit next) { travel_to(next) }
+  if @history.undo(edit next) { travel_to(next, checked) }
 }
 
 pub fn redo() {
+  checked = check_up_to_date() else return
   var next = copy @survey
-  if @history.redo(edit next) { travel_to(next) }
+  if @history.redo(edit next) { travel_to(next, checked) }
 }
 
 // If going back or forward moves a pin, its snapshot is the one to look at.
-fn travel_to(next: Survey) {
+fn travel_to(next: Survey, checked: UpToDate) {
   if next.indexes().first_where(i => next.pins[i] != @survey.pins[i]) is some(moved) {
     hand.select(moved)
   }
 
-  show(next)
+  show(next, checked)
 }
 
-fn make_move(next: Survey) {
+fn make_move(next: Survey, checked: UpToDate) {
   @history.record(@survey)
-  show(next)
+  show(next, checked)
 }
 
-fn show(next: Survey) {
+fn show(next: Survey, checked: UpToDate) {
   set_survey(next)
   if @is_solved { finish() }
-  save()
+  save(checked)
 }
 
 // Every change to the survey comes through here, and ends whatever was under way.

@@ -1,6 +1,7 @@
 // Keeps the logbook and the settings in the browser.
 import storage
 import ./game
+import ./rules/bookmarks { Bookmarks }
 import ./rules/flight_id { FlightId }
 import ./rules/logbook { Entry, Logbook }
 import ./rules/survey { Survey }
@@ -29,7 +30,16 @@ pub fn check_up_to_date(flight: FlightId) -> UpToDate? {
 pub fn record(checked: UpToDate, survey: Survey, tally: Tally, is_finished: Bool) {
   entry = Entry.of(checked.flight, survey, tally)
   @slot.change(it => it.record(entry, is_finished))
+  bookmark(checked.flight)
 }
+
+// Until there are any, the order of the logbook stands in.
+live bookmark_slot =
+  storage.slot("bookmarks", Bookmarks { flights: @book.entries.map(entry => entry.flight) })
+
+pub live bookmarks = @bookmark_slot.value
+
+pub fn bookmark(flight: FlightId) { @bookmark_slot.change(it => it.mark(flight)) }
 
 live overlay_setting = storage.slot("shows overlays", true)
 

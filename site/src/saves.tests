@@ -91,6 +91,13 @@ test "each flight keeps its own work, and the page opens on the latest" {
   expect open_game().address() == "/?wind=gust&flight=2"
 }
 
+test "the page opens on the flight that was played last, though another was opened since" {
+  first = open_game()
+  _ = open_game(address: "/?wind=breeze&flight=1")
+  pin_on(first, 5, "C3", :west)
+  expect open_game().address() == "/?wind=zephyr&flight=1"
+}
+
 test "a finished flight is ticked, even while it's played again" {
   tab = open_game()
   expect not tab.is_visible(role(:img, "Finished"))
@@ -176,10 +183,11 @@ test "nothing that's done in a tab that's behind erases what another has just do
     else => tab.click("Start over")
   }
 
-  expect places(tab)[4..] == ["On C3", "On C2"]
+  both_pins: List<Text> = ["On D2", "1 place", "1 place", "1 place", "On C3", "1 place"]
+  expect places(tab) == both_pins
   tab.reload()
   wait_for_puzzle(tab)
-  expect places(tab)[4..] == ["On C3", "On C2"]
+  expect places(tab) == both_pins
 }
 
 test "the game goes on if its save is unreadable, or there's no room for one" {
@@ -190,5 +198,6 @@ test "the game goes on if its save is unreadable, or there's no room for one" {
   wait_for_puzzle(tab)
   tab.set_storage_full(true)
   pin_on(tab, 5, "C3", :west)
-  expect places(tab)[4] == "On C3"
+  pin_on(tab, 4, "B2", :west)
+  expect places(tab)[3..5] == ["On B2", "On C3"]
 }

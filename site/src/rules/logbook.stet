@@ -4,7 +4,6 @@ import json { Json }
 import ./chart { Square, alike_is_equal, squares }
 import ./clues { Clues }
 import ./flight_id { FlightId }
-import ./setter { Wind }
 import ./snapshot { Placement }
 import ./survey { Paint, Survey, ink_and_pins_are_all }
 import ./tally { Tally }
@@ -140,10 +139,4 @@ pub fn a_save_brings_back_the_same_work(
 
 pub proof fn reads_back_from_json(book: Logbook) {
   claim json.try_decode<Logbook>(json.encode(book)) == book
-}
-
-pub fn Logbook.latest_flight(self) -> FlightId { @entries.last()?.flight else FlightId {} }
-
-pub fn Logbook.latest_flight_in(self, wind: Wind) -> FlightId {
-  @entries.last_where(entry => entry.flight.wind == wind)?.flight else FlightId { wind }
 }

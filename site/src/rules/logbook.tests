@@ -11,14 +11,3 @@ test "an entry brings back the same survey, with the paint that's under a pin" {
 test "any entry at all gives a survey that still has its landmark" (entry: Entry) {
   expect entry.survey(small_clues).chart.at(small_clues.landmark) == :windmill
 }
-
-test "each wind remembers its own latest flight" {
-  var logbook = Logbook {}
-  for (wind, number) in [(Wind.gust, 7), (Wind.gust, 3), (Wind.gale, 2)] {
-    logbook.record(Entry { flight: FlightId { wind, number } }, false)
-  }
-
-  expect logbook.latest_flight() == FlightId { wind: :gale, number: 2 }
-  expect logbook.latest_flight_in(:gust).number == 3
-  expect logbook.latest_flight_in(:breeze) == FlightId { wind: :breeze, number: 1 }
-}
