@@ -148,6 +148,22 @@ test "a tab on another flight leaves this one's Undo alone" {
   expect drawn_map(first) == blank_map
 }
 
+test "starting over can be undone after a hint in another tab, and that hint counts" {
+  set_time_limit(120s)
+  (first, second) = (open_game(), open_game())
+  pin_on(first, 5, "C3", :west)
+  first.click("Start over")
+  wait(1s)
+  second.click("Hint")
+  wait(1s)
+  expect first.is_enabled("Undo")
+  first.click("Undo")
+  expect places(first)[4] == "On C3"
+  first.click("Start over")
+  solve_first_flight(first)
+  expect advice(first).ends_with("with 1 hint and no wrong pins.")
+}
+
 // Another tab plays on, and this one doesn't hear of it. That's so for a few milliseconds after any
 // save, and for as long as a tab is frozen.
 fn play_unheard(tab: BrowserTab, address: Str, keys: Str) {
