@@ -164,6 +164,19 @@ test "starting over can be undone after a hint in another tab, and that hint cou
   expect advice(first).ends_with("with 1 hint and no wrong pins.")
 }
 
+test "whatever another tab does that leaves the map as it is, this one keeps its Undo and its hand" {
+  set_time_limit(120s)
+  (first, second) = (open_game(), open_game())
+  pin_on(first, 5, "C3", :west)
+  first.click("Next place")
+  wait(1s)
+  second.click(each("Hint", "Next place", "Overlays", "Woods", "Later flight", "Breeze"))
+  wait(1s)
+  second.reload()
+  wait_for_puzzle(second)
+  expect first.is_enabled("Undo") and advice(first).starts_with("Snapshot 6 fits here")
+}
+
 // Another tab plays on, and this one doesn't hear of it. That's so for a few milliseconds after any
 // save, and for as long as a tab is frozen.
 fn play_unheard(tab: BrowserTab, address: Str, keys: Str) {
