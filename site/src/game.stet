@@ -62,7 +62,7 @@ pub fn begin(next_flight: FlightId, next_puzzle: Puzzle) {
 pub fn catch_up() {
   current = @flight else return
   saved = saves.book.entry(current)
-  if saved.survey(@puzzle.clues) != @survey or saved.tally != @tally { load(saved) }
+  if saved.survey(@puzzle.clues) == @survey { @tally = saved.tally } else { load(saved) }
 }
 
 fn load(entry: Entry) {
