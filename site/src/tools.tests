@@ -145,3 +145,15 @@ test "a stroke that's let go off the map is over" {
   point_to(tab, "E5")
   expect drawn_map(tab) == "R.... .X... ..... ..... ....."
 }
+
+// A context menu takes the release, so all that the map hears is that it has lost the pointer.
+test "a stroke ends when its pointer is lost, though the map never hears it let go" {
+  tab = open_game()
+  tab.click("Roofs")
+  point_to(tab, "A5")
+  tab.pointer_down()
+  point_to(tab, "B5")
+  tab.fire_event(css("#map"), "lostpointercapture")
+  point_to(tab, "E5")
+  expect drawn_map(tab) == "..... .X... ..... ..... RR..."
+}
