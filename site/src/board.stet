@@ -52,6 +52,7 @@ pub view Board() {
     on.pointermove={move(event)}
     on.pointerup={release(event)}
     on.pointercancel={release(event)}
+    on.lostpointercapture={release(event)}
   ></canvas>
   <p id="map-in-words" class="sr-only">{about_map(game.survey.chart)}</p>
   <p class="caption">
