@@ -35,3 +35,11 @@ test "a print that's dropped off the map, or whose drag is canceled, isn't laid"
   tab.pointer_up()
   expect drawn_map(tab) == blank_map and advice(tab).starts_with("Snapshot 4 could go in 4 places.")
 }
+
+test "a print that's pressed as another flight opens isn't lifted there" {
+  tab = open_game(address: "/?wind=gale&flight=1")
+  tab.finger_down("Snapshot 16", 40.0, 40.0)
+  tab.press_in("Zephyr", "enter")
+  wait(2s)
+  expect tab.count(css(".carried")) == 0 and advice(tab).starts_with("Snapshot 5 can only go")
+}
