@@ -1,5 +1,5 @@
 import test_tabs { BrowserTab, css, wait }
-import ./playing { advice, blank_map, drawn_map, open_game, places, point_to }
+import ./playing { advice, blank_map, drawn_map, open_game, places, point_to, wait_for_puzzle }
 
 with test_tabs
 
@@ -42,4 +42,27 @@ test "a print that's pressed as another flight opens isn't lifted there" {
   tab.press_in("Zephyr", "enter")
   wait(2s)
   expect tab.count(css(".carried")) == 0 and advice(tab).starts_with("Snapshot 5 can only go")
+}
+
+test "whatever is in hand as another flight opens, that flight starts afresh" {
+  set_time_limit(120s)
+  tab = open_game(address: "/?wind=breeze&flight=1")
+  print = each("Snapshot 2", "Snapshot 9")
+  match each("pressed", "lifted", "laid") {
+    "pressed" => {
+      tab.point_at(print, 40.0, 40.0)
+      tab.pointer_down()
+    }
+    "lifted" => lift(tab, print)
+    else => {
+      lift(tab, print)
+      point_to(tab, "C3")
+    }
+  }
+
+  tab.press_in("Zephyr", "enter")
+  wait_for_puzzle(tab)
+  point_to(tab, "D2")
+  tab.pointer_up()
+  expect drawn_map(tab) == blank_map and advice(tab).starts_with("Snapshot 5 can only go")
 }
