@@ -2,6 +2,7 @@
 import icons { Icon }
 import router
 import worker
+import ./carrying
 import ./icon_button { IconButton }
 import ./game
 import ./rules/flight_id { FlightId }
@@ -22,6 +23,7 @@ action open(flight: FlightId) {
 
   @chosen = flight
   @is_ready = false
+  carrying.put_back()
   router.replace("?wind={flight.wind.name}&flight={flight.number}")
 
   // A large puzzle can take a second to set, so that's done on another core if there is one.
