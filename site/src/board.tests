@@ -61,6 +61,15 @@ test "the advice explains a second windmill, and a place that's out of reach" {
   expect advice(tab).starts_with("Snapshot 3 fits here, but it’s out of reach.")
 }
 
+test "pressing a faint marker lays the snapshot the way that it points, where it does fit" {
+  tab = open_game()
+  tab.click("Woods")
+  press_on(tab, "E4")
+  tab.click("Snapshot 3")
+  press_on(tab, "D4", facing: :east)
+  expect advice(tab).starts_with("Snapshot 3 fits here, but it’s out of reach.")
+}
+
 test "a snapshot follows a drag, stops at the map's edge, and stays where it's let go" {
   tab = open_game()
   tab.click("Snapshot 2")
