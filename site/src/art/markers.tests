@@ -2,7 +2,7 @@
 // that the rules give.
 import json
 import test_tabs { BrowserTab, TestColor, css, open_blank_tab, wait }
-import ../playing { Facing, across_sheet, is_red, open_game, places, wait_for_puzzle }
+import ../playing { Facing, across_sheet, is_red, open_game, places, press_on, wait_for_puzzle }
 import ../rules/flight_id { FlightId }
 import ../rules/logbook { Entry, Logbook }
 import ../rules/overlay { Overlay, placements }
@@ -136,4 +136,21 @@ test "with the overlays off, there's no marker of either kind, and no print has 
   // The first four are on the windmill's square.
   expect spots[4..] == grounds[4..] and grounds[4..].all(ground => ground == grounds[4])
   for number in 1..=6 { expect drawn_inset(tab, number, 5) == ".".repeat(25) }
+}
+
+// A pinned print says where it is, and turns to match the map.
+test "pressing any marker that's drawn, red or faint, lays the snapshot just as it points" {
+  set_time_limit(120s)
+  tab = open_game()
+  tab.set_frame_rate(4)
+  tab.click("Snapshot 3")
+  (red, faint) = drawn_markers(tab, Survey(set_puzzle(:zephyr, 1).clues).chart)
+  expect red.size == 9 and faint.size == 12
+  for place in red + faint {
+    press_on(tab, place.middle().name(), facing: Facing.all[place.turn])
+    tab.press("p")
+    expect places(tab)[2] == "On {place.middle().name()}"
+    expect tab.attribute(css(".pinned .photo"), "style") == "rotate: {90 * place.turn}deg;"
+    tab.press("ctrl+z")
+  }
 }
