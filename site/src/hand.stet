@@ -70,7 +70,7 @@ fn lay(place: Placement) {
 }
 
 pub fn lay_toward(point: Point) {
-  lay(point.placement(game.side, @overlay, @laid?.turn else 0))
+  lay(point.placement(game.side, @overlay + @out_of_reach, @laid?.turn else 0))
 }
 
 pub fn turn() {
