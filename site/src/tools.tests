@@ -75,6 +75,16 @@ test "the caption names the snapshots that can show the square under the pointer
   expect tab.texts(css(".square")) == ["B3: woods. Snapshots 3, 4, 5 and 6 can show it."]
 }
 
+test "after a mistake, the caption doesn't say that no snapshot can show what a pinned one does" {
+  tab = open_game()
+  pin_on(tab, 5, "C3", :west)
+  tab.click("Water")
+  press_on(tab, "A1")
+  point_to(tab, "C3")
+  expect advice(tab).starts_with("Snapshot 4 has nowhere left to go.")
+  expect tab.texts(css(".square")) == ["C3: woods."]
+}
+
 test "paint that leaves a snapshot nowhere to go is pointed out" {
   tab = open_game()
   tab.click("Water")
