@@ -24,3 +24,27 @@ test "a square that's left out of every snapshot is trouble" {
   clues.snapshots.truncate(1)
   expect trouble_with(Survey(clues)) == "No snapshot can show D1 now."
 }
+
+type Index = Int where 0 <= it < 4
+type Guess = paint(Square, Paint) | pin(Index, Placement) | pin_rightly(Index)
+
+test "a caption that names the snapshots for a square never leaves out one that's pinned over it" (
+  guesses: List<Guess>,
+) {
+  var survey = Survey(small_clues)
+  for guess in guesses {
+    match guess {
+      :paint(square, paint) => survey.paint(square, paint)
+      :pin(index, place) => survey.pin(index, place)
+      :pin_rightly(index) => survey.pin(index, small_answer.flight[index])
+    }
+  }
+
+  overlays = survey.overlays()
+  for square in squares(small_clues.side) {
+    index = survey.pin_showing(square) else continue
+    (_, rest) = about_square(survey, overlays, square).cut('.')
+    named = rest else ""
+    expect named.contains("{index + 1}") or (named == "" and trouble_with(survey) is not none)
+  }
+}
