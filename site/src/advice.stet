@@ -124,6 +124,9 @@ pub fn about_map(chart: Chart) -> Text {
 pub fn about_square(survey: Survey, shown: List<Overlay>?, square: Square) -> Text {
   state = "{square.name()}: {survey.chart.at(square)?.name else "blank"}."
   overlays = shown else return state
+
+  // When a mistake leaves no flight, every overlay is empty, which says nothing about this square.
+  if overlays.any(overlay => overlay.is_empty()) { return state }
   numbers = witnesses(survey, overlays, square).map(index => "{index + 1}")
   match numbers.size {
     0 => "{state} No snapshot can show it."
