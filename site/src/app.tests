@@ -1,5 +1,5 @@
 import test_tabs { css, open_blank_tab, wait }
-import ./playing { advice, drawn_map, open_game, spot, wait_for_puzzle }
+import ./playing { advice, drawn_map, open_game, pin_on, point_to, spot, wait_for_puzzle }
 
 with test_tabs
 
@@ -21,6 +21,15 @@ test "the largest puzzle fits across a small phone, with the selected print in s
   }
 
   expect not tab.overflows_horizontally(css("html"))
+}
+
+test "a small laptop has room for the whole caption" {
+  tab = open_game()
+  tab.resize(1366, 650)
+  pin_on(tab, 5, "C3", :west)
+  point_to(tab, "B3")
+  expect tab.texts(css(".square")) == ["B3: woods. Snapshots 3, 4, 5 and 6 can show it."]
+  expect not tab.overflows_horizontally(css(".square"))
 }
 
 test "a finger can lay a snapshot and paint a stroke" {
