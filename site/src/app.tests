@@ -1,5 +1,7 @@
-import test_tabs { css, open_blank_tab, wait }
-import ./playing { advice, drawn_map, open_game, pin_on, point_to, spot, wait_for_puzzle }
+import test_tabs { BrowserTab, css, open_blank_tab, wait }
+import ./playing {
+  advice, drawn_map, follow_hints, open_game, pin_on, point_to, spot, wait_for_puzzle,
+}
 
 with test_tabs
 
@@ -30,6 +32,28 @@ test "a small laptop has room for the whole caption" {
   point_to(tab, "B3")
   expect tab.texts(css(".square")) == ["B3: woods. Snapshots 3, 4, 5 and 6 can show it."]
   expect not tab.overflows_horizontally(css(".square"))
+}
+
+test "in any window, a long caption is whole, and doesn't push the tools about" {
+  set_time_limit(120s)
+  tab = open_game(address: "/?wind=gale&flight=1")
+  tab.set_frame_rate(4)
+  follow_hints(tab, side: 8)
+  tab.click("Snapshot 1")
+  for width in [340, 390, 600, 768, 844, 1024, 1366, 1920] {
+    for height in [390, 650, 800, 1024] {
+      tab.resize(width, height)
+      tab.point_at(css("#map"), 5.0, 5.0)
+      room = tools_below_map(tab)
+      point_to(tab, "C6", side: 8)
+      expect tab.texts(css(".square")) == ["C6: roofs. Snapshots 12, 13, 14 and 15 can show it."]
+      expect not tab.overflows_horizontally(css(".square")) and tools_below_map(tab) == room
+    }
+  }
+}
+
+fn tools_below_map(tab: BrowserTab) -> F64 {
+  (tab.bounding_box(css(".tools")).y - tab.bounding_box(css("#map")).y).round()
 }
 
 test "a finger can lay a snapshot and paint a stroke" {
