@@ -9,33 +9,32 @@
   touch-action: none;
 }
 
+/* There's room for two lines, so that the tools below stay put. */
 .caption {
+  container-type: inline-size;
   display: flex;
   align-items: center;
   gap: 0.9rem;
-  margin: 0.45rem 0.2rem;
+  min-height: 2.3em;
+  margin: 0.2rem;
   font-size: 0.9rem;
   white-space: nowrap;
 }
 
 .square {
   flex: 1;
-  overflow: hidden;
-  text-overflow: ellipsis;
+  line-height: 1.15;
+  white-space: normal;
 }
 
 label { font-size: inherit }
 
-/* A phone has room for either the square or the count. */
-@media (width < 36rem) {
+/* A small map has room for either the square or the count. */
+@container (width < 30rem) {
+  .square { font-size: 0.78rem }
   .square:not(:empty) + .progress { display: none }
+}
 
-  .caption {
-    min-height: 2.3em;
-    margin-block: 0.25rem;
-    font-size: 0.78rem;
-    line-height: 1.15;
-  }
-
-  .square { white-space: normal }
+@media (width < 36rem) {
+  .caption { font-size: 0.78rem }
 }
