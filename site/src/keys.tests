@@ -52,3 +52,10 @@ test "the help dialog keeps the keys from the game until it's closed" {
   press_all(tab, "n p escape")
   expect tab.count(css("dialog")) == 0 and drawn_map(tab) == blank_map
 }
+
+test "the keys are listed in a window that's narrow or zoomed in" {
+  tab = open_game()
+  tab.resize(640, 400)
+  tab.press_in("How to play", "enter")
+  expect tab.texts(css("dialog summary")) == ["If you’re stuck", "Keys"]
+}
