@@ -59,3 +59,20 @@ test "the keys are listed in a window that's narrow or zoomed in" {
   tab.press_in("How to play", "enter")
   expect tab.texts(css("dialog summary")) == ["If you’re stuck", "Keys"]
 }
+
+fn whole_help(tab: BrowserTab, width: Int) -> List<Text> {
+  tab.resize(width, 800)
+  tab.click("How to play")
+  for part in tab.texts(css("dialog summary")) { tab.press_in(css("summary", text: part), "enter") }
+  expect not tab.overflows_horizontally(css("dialog"))
+  help = tab.texts(css("dialog"))
+  tab.press("escape")
+  help
+}
+
+test "the help says the same at any width" {
+  tab = open_game()
+  widest = whole_help(tab, 1920)
+  expect widest[0].contains("Pin, unpin or paint")
+  for width in [340, 640, 1024] { expect whole_help(tab, width) == widest }
+}
