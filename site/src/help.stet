@@ -24,7 +24,7 @@ pub view HelpButton() {
         <summary>"If you’re stuck"</summary>
         <Tips/>
       </details>
-      <details class="wide-only">
+      <details>
         <summary>"Keys"</summary>
         <KeySheet/>
       </details>
