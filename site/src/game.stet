@@ -109,9 +109,10 @@ pub fn paint(square: Square, color: Paint?) -> Bool {
   true
 }
 
+// Returns none if another tab has just changed the map.
 pub fn take_hint() -> Hint? {
   checked = try check_up_to_date()
-  hint = try find_hint(@puzzle, @survey)
+  hint = find_hint(@puzzle, @survey) else panic("an unfinished map always has a hint")
   if not @has_had_hint { @tally.hints += 1 }
   @has_had_hint = true
   save(checked)

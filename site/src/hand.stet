@@ -41,7 +41,7 @@ pub fn start_afresh() {
     (game.survey.pins[i] is not none, game.overlays[i].size, game.survey.fitting(i).size)
   })
 
-  select(easiest else 0)
+  select(easiest else panic("every puzzle has snapshots"))
 }
 
 pub fn let_go() {

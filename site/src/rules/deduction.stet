@@ -258,7 +258,7 @@ pub fn deduce(clues: Clues, skill: Skill) -> Survey {
       if answer.explains(clues) { survey.agrees_with(answer) }
     }
 
-    if not take_step(edit survey, step) { break }
+    if not take_step(edit survey, step) { panic("a step is always a move that can be made") }
   }
 
   survey
