@@ -8,6 +8,15 @@ A puzzle in a web page. A camera hung from a kite and took a numbered series of 
 
 It's written in Stet, whose pages are experimental. It needs Node 22.15 or later to build, and has only been tried in Chromium.
 
+## Questions for the owner
+
+The brief doesn't settle these.
+
+1. **Should a place that fits, but that the drift rules out, count as part of the overlay?** The map draws it as a faint marker, but a print's count, its inset and Next place leave it out. So after a mistake that leaves no flight, every loose print says "0 places". They could count all that fit, which would make the puzzles harder to read.
+2. **Must every gale need looking ahead?** The game compares at most four places for a snapshot. Someone who compares more can finish 63 of the 9,999 gales without looking ahead, such as flight 36. Mending that would change those flights, under people's saves and links.
+3. **Should Start over and Play it again ask first?** Each clears the map with one press. Start over can be undone until the page is reloaded, another flight is opened or another tab changes the map. Play it again can't be, and keeps only the tick.
+4. **Should each flight be saved by itself?** They're all in one logbook. So if moves are made in two tabs within a few milliseconds, one can be lost. And if any of the logbook can't be read, the page carries on without it and doesn't say so, though the text is kept under "logbook.unread". `storage.records` would confine both to one flight, but the logbook's claims would no longer cover saving.
+
 ## Playing
 
 Pick a snapshot, and the map shows its overlay: a red marker on each square where its middle could go, pointing the way that its top would face. Press a marker or drag the print over to try it, and **Pin** it to copy its fields to the map. You can also paint squares by hand. Either way, the other overlays shrink. **Hint** gives the next step and the reason for it, and "How to play" lists the keys. For a harder game, switch the overlays off.
@@ -17,7 +26,7 @@ Pick a snapshot, and the map shows its overlay: a red marker on each square wher
 | Zephyr | 5 by 5 | 6 | Some snapshot always has just one place |
 | Breeze | 6 by 6 | 9 | Comparing a snapshot's places, or asking which snapshot could show a square |
 | Gust | 7 by 7 | 12 | The same, or looking one pin ahead |
-| Gale | 8 by 8 | 16 | Looking ahead, at least once |
+| Gale | 8 by 8 | 16 | Looking ahead, at least once, unless you compare more than four places for a snapshot |
 
 Each wind has 9,999 numbered flights. A flight is the same for everyone, so its address can be shared. Your work on each is kept in the browser.
 
@@ -29,6 +38,7 @@ Where the brief was silent, these were decided:
 - The landmark is the map's only windmill.
 - A placement *fits* if no clear field clashes with the map. A loose snapshot's overlay draws all of those. The ones that the drift rules out are faint, and aren't counted among its places.
 - You win when the map is right, whether by pins or by paint.
+- Tabs on the same flight follow each other. If a tab has missed another's change to that flight, its next move is dropped, and it shows the other's work.
 
 ### Proved
 
@@ -51,6 +61,8 @@ These are claims in site/src/rules and site/src/advice.stet, and hold for every 
 
 The setter isn't proved to propose good puzzles. That a puzzle is honest, has one answer and has its wind's difficulty is checked on each that it proposes, by deducing the whole answer, and a corner is only blurred if the answer can still be deduced. What's proved is that those checks let no bad puzzle through, since no step of the deduction can rule out a possible answer.
 
+That an unfinished map has a hint is checked whenever one is asked for.
+
 Indexes, ranges and `require` lines that the compiler can't prove are checked as the page runs.
 
 ### Only tested
@@ -61,8 +73,8 @@ Indexes, ranges and `require` lines that the compiler can't prove are checked as
 - That the rules as they're written in the claims are the ones meant. A separate search of every flight confirms that 20 of the smaller puzzles have one answer.
 - **What's drawn,** which tests read back from the canvases. Red markers are read at every place and turn on all four sizes of map, and faint ones on every square that can have one.
 - **That the page saves, ticks and wins when it should.** After every event in every page test, two tested claims in game.stet check that the work on the screen is in the logbook, and that a finished map has its tick and its pins. There are tests with two tabs, and with a save from the first release. The logbook is kept in the area of storage that outlasts a crash. The tests stand in for a crash by wiping the ordinary area.
-- **That one tab doesn't erase another's work.** The compiler checks that opening a flight saves no work, and that every save follows a fresh look at what's stored. Each kind of move is tested in a tab that has missed another's save. The browser has no lock on its storage, so if moves are made in two tabs within a few milliseconds, one of them can still be lost.
-- The rest of the page: the wording of advice and hints, the pointer, touch and keys, the tally, and undo.
+- **That one tab doesn't erase another's work.** The compiler checks that opening a flight saves no work, and that every save follows a fresh look at what's stored. Each kind of move is tested in a tab that has missed another's save. That doesn't cover moves in two tabs at the same moment (question 4).
+- The rest of the page: the wording of advice, hints and the caption, the pointer, touch and keys, the tally, and undo.
 
 ## The code
 
