@@ -13,7 +13,7 @@ It's written in Stet, whose pages are experimental. It needs Node 22.15 or later
 The brief doesn't settle these.
 
 1. **Should a place that fits, but that the drift rules out, count as part of the overlay?** The map draws it as a faint marker, but a print's count, its inset and Next place leave it out. So after a mistake that leaves no flight, every loose print says "0 places". They could count all that fit, which would make the puzzles harder to read.
-2. **Must every gale need looking ahead?** The game compares at most four places for a snapshot. Someone who compares more can finish 63 of the 9,999 gales without looking ahead, such as flight 36. Mending that would change those flights, under people's saves and links.
+2. **Must every gale need looking ahead?** The game compares at most four places for a snapshot. Someone who compares more can finish at least 63 of the 9,999 gales without looking ahead, such as flight 36. Mending that would change those flights, under people's saves and links.
 3. **Should Start over and Play it again ask first?** Each clears the map with one press. Start over can be undone until the page is reloaded, another flight is opened or another tab changes the map. Play it again can't be, and keeps only the tick.
 4. **Should each flight be saved by itself?** They're all in one logbook. So if moves are made in two tabs within a few milliseconds, one can be lost. And if any of the logbook can't be read, the page carries on without it and doesn't say so, though the text is kept under "logbook.unread". `storage.records` would confine both to one flight, but the logbook's claims would no longer cover saving.
 
