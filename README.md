@@ -8,15 +8,6 @@ A puzzle in a web page. A camera hung from a kite and took a numbered series of 
 
 It's written in Stet, whose pages are experimental. It needs Node 22.15 or later to build, and has only been tried in Chromium.
 
-## Questions for the owner
-
-The brief doesn't settle these.
-
-1. **Should a place that fits, but that the drift rules out, count as part of the overlay?** The map draws it as a faint marker, but a print's count, its inset and Next place leave it out. So after a mistake that leaves no flight, every loose print says "0 places". They could count all that fit, which would make the puzzles harder to read.
-2. **Must every gale need looking ahead?** The game compares at most four places for a snapshot. Someone who compares more can finish at least 63 of the 9,999 gales without looking ahead, such as flight 36. Mending that would change those flights, under people's saves and links.
-3. **Should Start over and Play it again ask first?** Each clears the map with one press. Start over can be undone until the page is reloaded, another flight is opened or another tab changes the map. Play it again can't be, and keeps only the tick.
-4. **Should each flight be saved by itself?** They're all in one logbook. So if moves are made in two tabs within a few milliseconds, one can be lost. And if any of the logbook can't be read, the page carries on without it and doesn't say so, though the text is kept under "logbook.unread". `storage.records` would confine both to one flight, but the logbook's claims would no longer cover saving.
-
 ## Playing
 
 Pick a snapshot, and the map shows its overlay: a red marker on each square where its middle could go, pointing the way that its top would face. Press a marker or drag the print over to try it, and **Pin** it to copy its fields to the map. You can also paint squares by hand. Either way, the other overlays shrink. **Hint** gives the next step and the reason for it, and "How to play" lists the keys. For a harder game, switch the overlays off.
@@ -36,9 +27,12 @@ Where the brief was silent, these were decided:
 
 - A drift is counted across and down, so a diagonal step is two squares. The camera never stays put, and a snapshot never hangs over the map's edge.
 - The landmark is the map's only windmill.
-- A placement *fits* if no clear field clashes with the map. A loose snapshot's overlay draws all of those. The ones that the drift rules out are faint, and aren't counted among its places.
+- A placement *fits* if no clear field clashes with the map. A loose snapshot's overlay draws all of those. The ones that the drift rules out are faint, and aren't counted among its places. So a print's count, its inset and Next place leave them out, and after a mistake that leaves no flight, every loose print says "0 places". The faint markers are what keep the brief's promise.
+- No flight ever changes, since saves and links depend on it. So a few gales can be finished without looking ahead, by someone who compares more than four places for a snapshot. That's at least 63 of the 9,999, such as flight 36.
 - You win when the map is right, whether by pins or by paint.
-- Tabs on the same flight follow each other. If a tab has missed another's change to that flight, its next move is dropped, and it shows the other's work.
+- Tabs on the same flight follow each other. If a tab has missed another's change to that flight, its next move is dropped, and it shows the other's work. Two moves in two tabs within a few milliseconds may lose one, since nobody plays that fast.
+- Start over and Play it again ask first, with the focus on "Keep it". That answer or Escape changes nothing, and the game's keys do nothing meanwhile. If this flight's map changes, as from another tab, the question closes and nothing is cleared.
+- Start over can be undone until the page is reloaded, another flight is opened or another tab changes the map. Play it again can't be, and keeps only the tick.
 
 ### Proved
 
@@ -73,7 +67,7 @@ Indexes, ranges and `require` lines that the compiler can't prove are checked as
 - That the rules as they're written in the claims are the ones meant. A separate search of every flight confirms that 20 of the smaller puzzles have one answer.
 - **What's drawn,** which tests read back from the canvases. Red markers are read at every place and turn on all four sizes of map, and faint ones on every square that can have one.
 - **That the page saves, ticks and wins when it should.** After every event in every page test, two tested claims in game.stet check that the work on the screen is in the logbook, and that a finished map has its tick and its pins. There are tests with two tabs, and with a save from the first release. The logbook is kept in the area of storage that outlasts a crash. The tests stand in for a crash by wiping the ordinary area.
-- **That one tab doesn't erase another's work.** The compiler checks that opening a flight saves no work, and that every save follows a fresh look at what's stored. Each kind of move is tested in a tab that has missed another's save. That doesn't cover moves in two tabs at the same moment (question 4).
+- **That one tab doesn't erase another's work.** The compiler checks that opening a flight saves no work, and that every save follows a fresh look at what's stored. Each kind of move is tested in a tab that has missed another's save. That doesn't cover moves in two tabs at the same moment.
 - The rest of the page: the wording of advice, hints and the caption, the pointer, touch and keys, the tally, and undo.
 
 ## The code
