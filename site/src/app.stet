@@ -1,13 +1,18 @@
 // Snapshots From a Kite. The puzzle's rules are in rules/, and its drawings are in art/.
+import widgets/dialog
 import widgets/tooltips
 import ./board { Board }
 import ./carrying { CarriedPrint }
 import ./coach { Coach }
 import ./flights { FlightPicker }
+import ./game
 import ./help { HelpButton }
 import ./keys
 import ./tools { Tools }
 import ./tray { Tray }
+
+// No handler, action or task clears the map unless the player has just agreed to that.
+claim before game.start_over() { dialog.confirm returned true }
 
 view Page() {
   <div class="page" on.keydown={if flights.is_ready { keys.press(event) }}>
@@ -28,6 +33,7 @@ view Page() {
       <div class="half"><Coach/><Tray/></div>
     </main>
     <CarriedPrint/>
+    <dialog.ConfirmDialog/>
     <tooltips.Tooltips/>
   </div>
 }

@@ -7,6 +7,7 @@ import ./hand
 import ./icon_button { IconButton }
 import ./painter
 import ./rules/setter { Wind }
+import ./starting_over
 
 live advice = current_advice()
 
@@ -79,7 +80,7 @@ view HelpButtons() {
       label="Start over"
       icon={icons.trash_2}
       disabled={game.is_untouched}
-      on.click={game.start_over()}
+      on.click={starting_over.ask_to_clear()}
     />
   </div>
 }
@@ -102,6 +103,10 @@ view FinishButtons() {
       disabled={painter.is_replaying}
       on.click={painter.replay()}
     />
-    <IconButton label="Play it again" icon={icons.rotate_ccw} on.click={game.start_over()}/>
+    <IconButton
+      label="Play it again"
+      icon={icons.rotate_ccw}
+      on.click={starting_over.ask_to_clear()}
+    />
   </div>
 }

@@ -1,7 +1,7 @@
 import test_tabs { wait }
 import ./playing {
-  advice, blank_map, color_in, drawn_map, first_land, open_game, pin_on, places, point_to, press_on,
-  solve_first_flight,
+  advice, blank_map, clear_map, color_in, drawn_map, first_land, open_game, pin_on, places,
+  point_to, press_on, solve_first_flight,
 }
 
 with test_tabs
@@ -53,7 +53,7 @@ test "hints and wrong pins are counted, though they're undone, until the map is 
   expect advice(tab)
     == "The map is complete! You rebuilt the countryside with 2 hints and 1 wrong pin."
 
-  tab.click("Play it again")
+  clear_map(tab, button: "Play it again")
   expect drawn_map(tab) == blank_map and tab.is_disabled("Undo")
   solve_first_flight(tab)
   expect advice(tab).starts_with("A perfect survey!")

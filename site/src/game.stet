@@ -13,6 +13,7 @@ import ./rules/snapshot { Placement }
 import ./rules/survey { Paint, Survey }
 import ./rules/tally { Tally }
 import ./saves { UpToDate }
+import ./starting_over
 
 // This stands in, unseen, until the first flight has been opened.
 const first_puzzle = set_puzzle(:zephyr, 1)
@@ -171,6 +172,7 @@ fn set_survey(next: Survey) {
   @has_had_hint = false
   hand.let_go()
   painter.end_replay()
+  starting_over.withdraw_question()
 }
 
 // A map can be finished before every snapshot has been pinned, so this pins the rest.

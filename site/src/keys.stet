@@ -52,7 +52,8 @@ pub fn press(event: KeyEvent) {
     :next_place => hand.lay_at_next_place()
     :turn => hand.turn()
     :apply => if not event.repeat { hand.apply() }
-    :put_back => carrying.put_back()
+    // An Escape that's held down after closing a dialog isn't meant for the snapshot.
+    :put_back => if not event.repeat { carrying.put_back() }
     :step_snapshot(change) => hand.select((hand.selected + change).floor_mod(game.overlays.size))
     :take_up(tool) => hand.take_up(tool)
     :hint => hand.ask_for_hint()

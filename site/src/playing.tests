@@ -9,11 +9,15 @@
 //     3 ~ T T R ~
 //     4 ~ ~ ~ T T
 //     5 R R ~ ~ ~
-import test_tabs { BrowserTab, TestColor, becomes_true, css, open_tab, wait }
+import test_tabs { BrowserTab, TestColor, becomes_true, css, open_tab, role, wait }
 import ./rules/sketches { square_at }
 
 pub const first_land = "===TT =X=RR ~TTR~ ~~~TT RR~~~"
 pub const blank_map = "..... .X... ..... ..... ....."
+
+pub const first_places: List<Text> = [
+  "23 places", "21 places", "9 places", "4 places", "1 place", "2 places",
+]
 
 // These are offsets from a square's middle, as shares of its width.
 pub table Facing | right: F64 | down: F64 {
@@ -89,6 +93,12 @@ pub fn pin_on(tab: BrowserTab, number: Int, name: Str, facing: Facing) {
   tab.click("Pin")
 }
 
+// Presses Start over or Play it again, and agrees.
+pub fn clear_map(tab: BrowserTab, button: Str = "Start over") {
+  tab.click(role(:button, button))
+  tab.click("Clear the map")
+}
+
 // Reads what's drawn on each square by its color, at a point that markers and pins don't cover.
 pub fn drawn_map(tab: BrowserTab, side: Int = 5) -> Text {
   wait(500ms)
@@ -136,4 +146,14 @@ pub fn follow_hints(tab: BrowserTab, side: Int = 5) {
       else => tab.click("Pin")
     }
   }
+}
+
+// Another tab plays on, and this one doesn't hear of it. That's so for a few milliseconds after any
+// save, and for as long as a tab is frozen.
+pub fn play_unheard(tab: BrowserTab, address: Str, keys: Str) {
+  other = open_game(address: address, browser: "other")
+  other.store(:unsent, "logbook", tab.stored(:unsent, "logbook"))
+  wait(1s)
+  for key in keys.words() { other.press(key) }
+  tab.store(:unsent, "logbook", other.stored(:unsent, "logbook"), is_heard: false)
 }

@@ -1,7 +1,7 @@
-import test_tabs { BrowserTab, css, open_blank_tab, role, wait }
+import test_tabs { css, open_blank_tab, role, wait }
 import ./playing {
-  advice, blank_map, drawn_map, follow_hints, open_game, pin_on, places, press_on,
-  solve_first_flight, wait_for_puzzle,
+  advice, blank_map, clear_map, drawn_map, follow_hints, open_game, pin_on, places, play_unheard,
+  press_on, solve_first_flight, wait_for_puzzle,
 }
 
 with test_tabs
@@ -15,7 +15,7 @@ test "paint, pins and the tally all outlast a reload" {
   tab.reload()
   wait_for_puzzle(tab)
   expect drawn_map(tab) == "..... .X=R. .TTR. .~~.. R...." and places(tab)[4] == "On C3"
-  tab.click("Start over")
+  clear_map(tab)
   solve_first_flight(tab)
   expect advice(tab).ends_with("with 1 hint and no wrong pins.")
 }
@@ -25,7 +25,7 @@ test "paint, pins, the tally and a tick all outlast a browser that's killed" {
   set_time_limit(120s)
   tab = open_game()
   solve_first_flight(tab)
-  tab.click("Play it again")
+  clear_map(tab, button: "Play it again")
   tab.click("Hint")
   tab.click("Pin")
   tab.click("Roofs")
@@ -35,7 +35,7 @@ test "paint, pins, the tally and a tick all outlast a browser that's killed" {
   wait_for_puzzle(tab)
   expect drawn_map(tab) == "..... .X=R. .TTR. .~~.. R...." and places(tab)[4] == "On C3"
   expect tab.is_visible(role(:img, "Finished"))
-  tab.click("Start over")
+  clear_map(tab)
   solve_first_flight(tab)
   expect advice(tab).ends_with("with 1 hint and no wrong pins.")
 }
@@ -64,7 +64,7 @@ test "a save from the first release opens with its paint, pins, tally and tick" 
   wait_for_puzzle(tab)
   expect drawn_map(tab) == "..... .X=R. .TTR. .~~.. ....."
     and tab.is_visible(role(:img, "Finished"))
-  tab.click("Start over")
+  clear_map(tab)
   solve_first_flight(tab)
   expect advice(tab).ends_with("with 3 hints and 2 wrong pins.")
 
@@ -105,7 +105,7 @@ test "a finished flight is ticked, even while it's played again" {
   tab.reload()
   wait_for_puzzle(tab)
   expect advice(tab).starts_with("A perfect survey!")
-  tab.click("Play it again")
+  clear_map(tab, button: "Play it again")
   expect tab.is_visible(role(:img, "Finished"))
 }
 
@@ -152,14 +152,14 @@ test "starting over can be undone after a hint in another tab, and that hint cou
   set_time_limit(120s)
   (first, second) = (open_game(), open_game())
   pin_on(first, 5, "C3", :west)
-  first.click("Start over")
+  clear_map(first)
   wait(1s)
   second.click("Hint")
   wait(1s)
   expect first.is_enabled("Undo")
   first.click("Undo")
   expect places(first)[4] == "On C3"
-  first.click("Start over")
+  clear_map(first)
   solve_first_flight(first)
   expect advice(first).ends_with("with 1 hint and no wrong pins.")
 }
@@ -175,16 +175,6 @@ test "whatever another tab does that leaves the map as it is, this one keeps its
   second.reload()
   wait_for_puzzle(second)
   expect first.is_enabled("Undo") and advice(first).starts_with("Snapshot 6 fits here")
-}
-
-// Another tab plays on, and this one doesn't hear of it. That's so for a few milliseconds after any
-// save, and for as long as a tab is frozen.
-fn play_unheard(tab: BrowserTab, address: Str, keys: Str) {
-  other = open_game(address: address, browser: "other")
-  other.store(:unsent, "logbook", tab.stored(:unsent, "logbook"))
-  wait(1s)
-  for key in keys.words() { other.press(key) }
-  tab.store(:unsent, "logbook", other.stored(:unsent, "logbook"), is_heard: false)
 }
 
 test "opening a flight doesn't erase what another tab has just done there" {
@@ -209,7 +199,7 @@ test "nothing that's done in a tab that's behind erases what another has just do
     "unpin" => for key in ["[", "p"] { tab.press(key) }
     "undo" => tab.click("Undo")
     "redo" => tab.click("Redo")
-    else => tab.click("Start over")
+    else => clear_map(tab)
   }
 
   both_pins: List<Text> = ["On D2", "1 place", "1 place", "1 place", "On C3", "1 place"]

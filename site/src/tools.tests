@@ -1,7 +1,7 @@
 import test_tabs { css, open_blank_tab }
 import ./playing {
-  advice, blank_map, color_in, drawn_map, markers, open_game, pin_on, places, point_to, press_on,
-  spot, wait_for_puzzle,
+  advice, blank_map, clear_map, color_in, drawn_map, markers, open_game, pin_on, places, point_to,
+  press_on, spot, wait_for_puzzle,
 }
 
 with test_tabs
@@ -60,7 +60,7 @@ test "starting over clears the map, and can be undone" {
   tab = open_game()
   expect tab.is_disabled("Start over")
   pin_on(tab, 5, "C3", :west)
-  tab.click("Start over")
+  clear_map(tab)
   expect drawn_map(tab) == blank_map
   tab.click("Undo")
   expect places(tab)[4] == "On C3"

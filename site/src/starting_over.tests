@@ -1,0 +1,148 @@
+import test_tabs { BrowserTab, css, open_blank_tab, role, wait }
+import ./playing {
+  advice, blank_map, clear_map, drawn_map, first_places, open_game, pin_on, places, play_unheard,
+  press_on, solve_first_flight, spot, wait_for_puzzle,
+}
+
+with test_tabs
+
+fn shows_question(tab: BrowserTab) -> Bool { tab.count(css("dialog")) == 1 }
+
+test "Start over asks first, the keys do nothing meanwhile, and clearing can be undone" {
+  set_time_limit(120s)
+  tab = open_game()
+  pin_on(tab, 5, "C3", :west)
+  tab.click("Next place")
+  tab.click("Start over")
+  expect tab.texts(css("dialog button")) == ["Keep it", "Clear the map"]
+  expect tab.is_focused("Keep it")
+  for key in ["p", "h", "escape"] { tab.press(key) }
+  expect not shows_question(tab) and places(tab)[4..] == ["On C3", "1 place"]
+  expect advice(tab).starts_with("Snapshot 6 fits here")
+
+  clear_map(tab)
+  expect places(tab) == first_places
+  tab.click("Undo")
+  expect places(tab)[4] == "On C3"
+  clear_map(tab)
+  solve_first_flight(tab)
+  expect advice(tab).starts_with("A perfect survey!")
+}
+
+test "keeping the map leaves the save, Undo, Redo and the snapshot that's lying there" {
+  set_time_limit(120s)
+  tab = open_game()
+  for key in "n p n p ctrl+z n".words() { tab.press(key) }
+  (screen, saved) = (tab.screen(), tab.stored(:unsent, "logbook"))
+  expect tab.is_enabled("Undo") and tab.is_enabled("Redo") and tab.is_enabled("Pin")
+  tab.click("Start over")
+  for key in "p h n t e 1 ] left ctrl+z ctrl+shift+z".words() { tab.press(key) }
+  match each("button", "escape", "held escape") {
+    "button" => tab.click("Keep it")
+    "escape" => tab.press("escape")
+    else => {
+      tab.key_down("escape")
+      tab.key_repeat("escape")
+      tab.key_up("escape")
+    }
+  }
+
+  tab.hover(css("h1"))
+  wait(1s)
+  expect tab.screen() == screen and tab.stored(:unsent, "logbook") == saved
+  tab.click("Pin")
+  expect places(tab)[4..] == ["On C3", "On C2"]
+}
+
+test "the keys do nothing after a press beside the question either" {
+  tab = open_game()
+  for key in "n p n".words() { tab.press(key) }
+  saved = tab.stored(:unsent, "logbook")
+  tab.click("Start over")
+  tab.point_at(css("dialog"), each(8.0, -40.0), 8.0)
+  tab.pointer_down()
+  tab.pointer_up()
+  for key in "p h ctrl+z".words() { tab.press(key) }
+  expect shows_question(tab) and tab.stored(:unsent, "logbook") == saved
+  tab.press("escape")
+  expect advice(tab).starts_with("Snapshot 6 fits here")
+}
+
+test "Play it again asks first, Enter keeps the map, and the tick outlasts clearing it" {
+  set_time_limit(120s)
+  tab = open_game()
+  solve_first_flight(tab)
+  tab.click("Play it again")
+  expect tab.has_text(
+    css("dialog"),
+    "The tick stays, but clearing the finished map can’t be undone.",
+  )
+  tab.press("enter")
+  expect not shows_question(tab) and advice(tab).starts_with("A perfect survey!")
+  tab.reload()
+  wait_for_puzzle(tab)
+  expect advice(tab).starts_with("A perfect survey!")
+
+  clear_map(tab, button: "Play it again")
+  expect drawn_map(tab) == blank_map and tab.is_visible(role(:img, "Finished"))
+}
+
+test "the question closes when another tab changes the map" {
+  set_time_limit(120s)
+  (first, second) = (open_game(), open_game())
+  pin_on(first, 5, "C3", :west)
+  first.click("Start over")
+  wait(1s)
+  expect shows_question(first)
+  pin_on(second, 4, "B2", :west)
+  wait(1s)
+  expect not shows_question(first)
+  for tab in [first, second] { expect places(tab)[3..5] == ["On B2", "On C3"] }
+  clear_map(first)
+  expect places(first) == first_places
+}
+
+test "agreeing clears nothing if another tab has changed the map unheard" {
+  set_time_limit(120s)
+  tab = open_game()
+  pin_on(tab, 5, "C3", :west)
+  tab.click("Start over")
+  play_unheard(tab, "/", "] ] ] n p")
+  tab.click("Clear the map")
+  expect not shows_question(tab) and places(tab)[3..5] == ["On B2", "On C3"]
+  tab.reload()
+  wait_for_puzzle(tab)
+  expect places(tab)[3..5] == ["On B2", "On C3"]
+}
+
+test "the question stays while another tab takes a hint, or plays another flight" {
+  set_time_limit(120s)
+  (first, second) = (open_game(), open_game())
+  pin_on(first, 5, "C3", :west)
+  first.click("Start over")
+  wait(1s)
+  second.click("Hint")
+  second.click("Later flight")
+  wait_for_puzzle(second)
+  second.click("Hint")
+  second.click("Pin")
+  wait(1s)
+  first.click("Clear the map")
+  expect places(first) == first_places
+}
+
+test "the question closes if a finger that was already down paints on" {
+  tab = open_blank_tab()
+  tab.add_touch_screen()
+  tab.visit("/")
+  wait_for_puzzle(tab)
+  tab.click("Roofs")
+  ((left, y), (right, _)) = (spot(tab, 0.0, 4.0, 5), spot(tab, 1.0, 4.0, 5))
+  tab.finger_down(css("#map"), left, y)
+  map = tab.bounding_box(css("#map"))
+  tab.press_in("Start over", "enter")
+  question = tab.bounding_box(css("dialog"))
+  tab.finger_move(css("dialog"), map.x + right - question.x, map.y + y - question.y)
+  tab.finger_up()
+  expect not shows_question(tab) and drawn_map(tab) == "..... .X... ..... ..... RR..."
+}
