@@ -1,0 +1,106 @@
+// What the player sees when their save has been damaged.
+import test_tabs { BrowserTab, css, role }
+import ./playing {
+  advice, blank_map, drawn_map, first_places, open_game, pin_on, places, press_on,
+  solve_first_flight, wait_for_puzzle,
+}
+
+with test_tabs
+
+fn shows_notice(tab: BrowserTab) -> Bool {
+  tab.has_text(css("body"), "Some of your saved work couldn't be read.")
+}
+
+fn go_to(tab: BrowserTab, wind: Str, number: Int) {
+  tab.visit("/?wind={wind}&flight={number}")
+  wait_for_puzzle(tab)
+}
+
+fn map_in_words(tab: BrowserTab) -> Text { tab.texts(css("#map-in-words")).join("") }
+
+fn is_ticked(tab: BrowserTab) -> Bool { tab.is_visible(role(:img, "Finished")) }
+
+// Finishes Zephyr 1, pins a snapshot in Zephyr 2 after a hint, and paints a square in Gale 1.
+fn play_three_flights() -> BrowserTab {
+  tab = open_game()
+  tab.set_frame_rate(4)
+  solve_first_flight(tab)
+  go_to(tab, "zephyr", 2)
+  tab.click("Hint")
+  tab.click("Pin")
+  go_to(tab, "gale", 1)
+  tab.click("Woods")
+  press_on(tab, "H2", side: 8)
+  tab
+}
+
+// Changes the first `sound` in the save while the page isn't listening, and gives the damaged text.
+fn damage(tab: BrowserTab, sound: Str, damaged: Str) -> Text {
+  saved = tab.stored(:unsent, "logbook") else ""
+  (before, some(after)) = saved.cut_text(sound) else panic("{sound} isn't in the save")
+  text = "{before}{damaged}{after}"
+  tab.store(:unsent, "logbook", text, is_heard: false)
+  text
+}
+
+fn is_kept(tab: BrowserTab, text: Str) -> Bool {
+  tab.stored_keys(:unsent).any(key => tab.stored(:unsent, key) == text)
+}
+
+test "damaged paint costs only its own flight, and the page says so" {
+  set_time_limit(120s)
+  tab = play_three_flights()
+  _ = damage(tab, "woods", "marsh")
+  go_to(tab, "gale", 1)
+  expect shows_notice(tab) and map_in_words(tab) == "8 by 8 squares, with A8 windmill."
+  go_to(tab, "zephyr", 1)
+  expect is_ticked(tab) and advice(tab).starts_with("A perfect survey!")
+  go_to(tab, "zephyr", 2)
+  expect places(tab)[4] == "On C3"
+  for _ in 0..5 {
+    tab.press("n")
+    tab.press("p")
+  }
+
+  expect advice(tab).ends_with("with 1 hint and no wrong pins.")
+}
+
+test "after a move, the notice doesn't come back, and the other flights and the damaged text stay" {
+  set_time_limit(120s)
+  tab = play_three_flights()
+  damaged = damage(tab, "woods", "marsh")
+  go_to(tab, "gale", 1)
+  tab.click("Water")
+  press_on(tab, "H2", side: 8)
+  go_to(tab, "gale", 1)
+  expect not shows_notice(tab)
+  expect map_in_words(tab) == "8 by 8 squares, with H2 water and A8 windmill."
+  go_to(tab, "zephyr", 1)
+  expect is_ticked(tab) and advice(tab).starts_with("A perfect survey!")
+  go_to(tab, "zephyr", 2)
+  expect places(tab)[4] == "On C3" and is_kept(tab, damaged)
+}
+
+test "a flight whose tally is damaged opens blank, and keeps its tick" {
+  set_time_limit(120s)
+  tab = play_three_flights()
+  _ = damage(tab, `"hints":0`, `"hints":"many"`)
+  go_to(tab, "zephyr", 1)
+  expect shows_notice(tab) and drawn_map(tab) == blank_map and places(tab) == first_places
+  expect is_ticked(tab)
+  go_to(tab, "zephyr", 2)
+  expect places(tab)[4] == "On C3"
+}
+
+test "a save with no flight left in it gives a notice over a blank map, until a move is saved" {
+  set_time_limit(120s)
+  tab = open_game()
+  expect not shows_notice(tab)
+  for key in ["logbook", "bookmarks", "shows overlays"] { tab.store(:local, key, `{"entries": 7`) }
+  if each(true, false) { tab.store(:unsent, "logbook", `{"entries": 7`) }
+  go_to(tab, "zephyr", 1)
+  expect shows_notice(tab) and drawn_map(tab) == blank_map
+  pin_on(tab, 5, "C3", :west)
+  go_to(tab, "zephyr", 1)
+  expect places(tab)[4] == "On C3" and not shows_notice(tab) and is_kept(tab, `{"entries": 7`)
+}
