@@ -4,15 +4,16 @@ import ./game
 import ./rules/bookmarks { Bookmarks }
 import ./rules/flight_id { FlightId }
 import ./rules/logbook { Entry, Logbook }
+import ./rules/reading { read_logbook }
 import ./rules/survey { Survey }
 import ./rules/tally { Tally }
 
 // The first release kept the logbook here. It's only read, to start the one below.
-live first_slot = storage.slot("logbook", Logbook {})
+live first_slot = storage.slot("logbook", Logbook {}, from_text: read_logbook)
 
 // `:unsent` is the area that outlasts a crash.
 live slot =
-  storage.slot("logbook", @first_slot.value, area: :unsent, on.outside_change: game.catch_up())
+  storage.slot("logbook", @first_slot.value, from_text: read_logbook, area: :unsent, on.outside_change: game.catch_up())
 
 pub live book = @slot.value
 

@@ -1,4 +1,5 @@
 // Each wind has a numbered series of flights, and a flight is the same puzzle for everyone.
+import json { Json }
 import ./setter { Wind }
 
 pub const last_number = 9999
@@ -6,6 +7,7 @@ pub const last_number = 9999
 pub type FlightNumber = Int where 1 <= it <= last_number
 
 pub data FlightId { wind: Wind = :zephyr, number: FlightNumber = 1 }
+FlightId is Json
 
 // Reads the two parts of a link such as "?wind=gale&flight=12".
 pub fn FlightId.parse(wind: Str, number: Str) -> FlightId? {

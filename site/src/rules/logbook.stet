@@ -16,6 +16,7 @@ pub data Entry {
   pins: List<Placement?> = [],
   tally: Tally = Tally {},
 }
+Entry is Json
 
 // The entry has the survey's pins, and a dab for each square that was painted and for no other.
 spec fn Entry.holds(self, survey: Survey) -> Bool {

@@ -1,0 +1,101 @@
+import ./chart { Square }
+import ./flight_id { FlightId }
+import ./logbook { Dab, Entry }
+import ./setter { Wind, set_puzzle }
+import ./survey { Survey }
+import ./tally { Tally }
+
+fn opened(text: Str) -> Logbook { read_logbook(text) else Logbook {} }
+
+const junk = `{ } [ ] " , : \ x é 1 2 - null {} "marsh"`.words().list()
+
+// Writes the logbook with bytes `from` to `to` of one entry or tick replaced.
+fn damaged(book: Logbook, part: Str, from: Int, to: Int, replacement: Str) -> Text {
+  (before, some(after)) = json.encode(book).cut_text(part) else panic("the part is in the book")
+  "{before}{part[..from]}{replacement}{part[to..]}{after}"
+}
+
+fn expect_other_work(text: Str, book: Logbook, victim: FlightId) {
+  found = opened(text)
+  for entry in book.entries {
+    expect entry.flight == victim or found.entry(entry.flight) == entry
+  }
+
+  expect found.finished == book.finished
+}
+
+type Third = Int where 0 <= it < 3
+
+data Scratch { at: u16, length: u8, marks: List<u8> }
+
+fn Scratch.on(self, book: Logbook, part: Str, after: Str = "") -> Text {
+  from = Int(@at) % part.size
+  replacement = @marks.map(mark => junk[Int(mark) % junk.size]).join("")
+  damaged(
+    book,
+    after + part,
+    after.size + from,
+    after.size + min(from + @length, part.size),
+    replacement,
+  )
+}
+
+// The flights are those that a lost wind or number would most easily be taken for.
+fn three_flights(work: [Entry; 3], ticks: [Bool; 3]) -> Logbook {
+  var book = Logbook {}
+  for i, wind in [Wind.gale, Wind.zephyr, Wind.gust] {
+    book.record(Entry { ..work[i], flight: FlightId { wind } }, ticks[i])
+  }
+
+  book
+}
+
+test "whatever is done to one entry, the other entries and all the ticks are read" (
+  work: [Entry; 3],
+  ticks: [Bool; 3],
+  victim: Third,
+  scratch: Scratch,
+) {
+  book = three_flights(work, ticks)
+  entry = book.entries[victim]
+  expect_other_work(scratch.on(book, json.encode(entry)), book, entry.flight)
+}
+
+test "whatever is done to one tick, all the work and the other ticks are read" (
+  work: [Entry; 3],
+  victim: Third,
+  scratch: Scratch,
+) {
+  book = three_flights(work, [true; 3])
+  earlier = book.finished[..victim].map(tick => "{json.encode(tick)},").join("")
+  tick = book.finished[victim]
+  found = opened(scratch.on(book, json.encode(tick), after: `"finished":[` + earlier))
+  expect found.entries == book.entries
+  expect book.finished.all(other => other == tick or found.finished.has(other))
+}
+
+// Zephyr 1 is finished, Zephyr 2 has a pin, and Gale 1 has a painted square.
+fn played_book() -> Logbook {
+  var book = Logbook {}
+  book.record(Entry.of(FlightId {}, set_puzzle(:zephyr, 1).solution(), Tally {}), true)
+  puzzle = set_puzzle(:zephyr, 2)
+  var pinned = Survey(puzzle.clues)
+  pinned.pin(4, puzzle.answer.flight[4])
+  book.record(Entry.of(FlightId { number: 2 }, pinned, Tally { hints: 1 }), false)
+  dabs: List<Dab> = [Dab { square: Square { x: 7, y: 1 }, paint: :woods }]
+  book.record(Entry { flight: FlightId { wind: :gale }, dabs, pins: List.filled(16, none) }, false)
+  book
+}
+
+test "no slip of one character in a real entry costs another flight anything" {
+  set_time_limit(120s)
+  book = played_book()
+  for entry in book.entries {
+    part = json.encode(entry)
+    for at in 0..part.size {
+      for replacement in junk + [""] {
+        expect_other_work(damaged(book, part, at, at + 1, replacement), book, entry.flight)
+      }
+    }
+  }
+}
