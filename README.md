@@ -34,9 +34,17 @@ Where the brief was silent, these were decided:
 - Start over and Play it again ask first, with the focus on "Keep it". That answer or Escape changes nothing, and the game's keys do nothing meanwhile. If this flight's map changes, as from another tab, the question closes and nothing is cleared.
 - Start over can be undone until the page is reloaded, another flight is opened or another tab changes the map. Play it again can't be, and keeps only the tick.
 
+If the save has been damaged:
+
+- A flight whose work can't be read opens blank, with a fresh tally, and keeps its tick. A tick that can't be read costs only that tick. Every other flight is as it was, even if the save is no longer JSON.
+- If two entries have come to name one flight, it gets the one whose moves can all be made on its map. If that doesn't tell them apart, it gets neither. If no flight is left in the save at all, the page starts from the first release's save, if there is one, or else blank.
+- The page says "Some of your saved work couldn't be read." until that's dismissed. Once a move or a hint has been saved, a reload doesn't say it again.
+- The damaged text is kept whole, under "logbook.unread", and any later one under "logbook.unread.2" and so on. If there's no room for it, it isn't saved over.
+- Damage that leaves a valid save, such as one count for another, can't be noticed. A move in it that the rules don't allow is left out.
+
 ### Proved
 
-These are claims in site/src/rules and site/src/advice.stet, and hold for every input. They're about values, and about calls that return. None says what the page draws, or that it calls these rules rightly.
+These are claims in site/src/rules, advice.stet and app.stet, and hold for every input. All but the last are about values, and about calls that return. None says what the page draws, or that it calls these rules rightly.
 
 - **Turned, never mirrored.** Every placement lays a snapshot as it was printed, or turned by quarter turns.
 - **Every puzzle is honest.** Its snapshots are true pictures from one flight that drifts one or two squares a shot. Only corners are blurred, and every square is clear in at least one snapshot.
@@ -48,8 +56,10 @@ These are claims in site/src/rules and site/src/advice.stet, and hold for every 
 - **A map wins exactly when every square is right.** The finished map that's then shown is right too, with each snapshot pinned where it was taken.
 - **A hint never misleads.** What it says to pin or paint is right, and can be done. What it calls a mistake is one, and it never passes over a mistake. Its reason is true of the overlays as they stand. That is, the snapshot has no other place, or nothing else could show the square, or it shows the same there from each place, or each other place would leave another snapshot with none.
 - **The warning that a pin or a square has to be wrong** never comes on an unfinished map that has no mistake. It doesn't catch every mistake.
-- **A save brings back the same work:** the paint, even under a pin, and the pins, the map and the tally. The logbook reads back the same from JSON.
-- **Saving one flight changes no other's work or tick.** A tick is only given by a save that says its flight is finished, and is never taken off.
+- **A save brings back the same work:** the paint, even under a pin, and the pins, the map and the tally. The logbook reads back the same from JSON, and isn't taken for damaged. That's given that it has no flight twice, which reading and saving both keep to.
+- **Reading a save leaves nothing out unnoticed.** Either the logbook is just what the stored JSON means, or it's marked as damaged and holds that whole text.
+- **Saving one flight changes no other's work or tick.** A tick is only given by a save that says its flight is finished, and no save takes one off.
+- **Start over and Play it again only clear the map after a yes** to a question. That the question is still about the same map is only tested.
 
 ### Checked at run time
 
@@ -66,7 +76,8 @@ Indexes, ranges and `require` lines that the compiler can't prove are checked as
 - That there's always a hint, and that following them finishes the map whatever was guessed before.
 - That the rules as they're written in the claims are the ones meant. A separate search of every flight confirms that 20 of the smaller puzzles have one answer.
 - **What's drawn,** which tests read back from the canvases. Red markers are read at every place and turn on all four sizes of map, and faint ones on every square that can have one.
-- **That the page saves, ticks and wins when it should.** After every event in every page test, two tested claims in game.stet check that the work on the screen is in the logbook, and that a finished map has its tick and its pins. There are tests with two tabs, and with a save from the first release. The logbook is kept in the area of storage that outlasts a crash. The tests stand in for a crash by wiping the ordinary area.
+- **That the page saves, ticks and wins when it should.** After every event in every page test, two tested claims in game.stet check that the work on the screen is in the logbook, and that a finished map has its pins. A third checks that the move that finishes a map earns its tick. There are tests with two tabs, and with a save from the first release. The logbook is kept in the area of storage that outlasts a crash. The tests stand in for a crash by wiping the ordinary area.
+- **That damage to one flight costs no other.** Tests overwrite random stretches of an entry or a tick, and slip on every character of three real entries. Showing the notice and keeping the damaged text in storage are only tested too.
 - **That one tab doesn't erase another's work.** The compiler checks that opening a flight saves no work, and that every save follows a fresh look at what's stored. Each kind of move is tested in a tab that has missed another's save. That doesn't cover moves in two tabs at the same moment.
 - The rest of the page: the wording of advice, hints and the caption, the pointer, touch and keys, the tally, and undo.
 
@@ -79,4 +90,4 @@ Indexes, ranges and `require` lines that the compiler can't prove are checked as
 | game.stet, hand.stet | The work so far, and what the player is holding |
 | the rest | The views, their input and their words |
 
-It uses Stet's look, icons, dialog, tooltips, shortcuts, extra/undo and the dragging in extra/sortable. It leaves out that package's lists, since the snapshots' order is a clue and can't change, and extra/zoomable, since the whole map fits on the screen and a drag on it paints or moves a snapshot. The winds are buttons and not tabs, since each opens another game, and advice stays in its panel and not in toasts, since it has to last while you think.
+It uses Stet's look, icons, dialog, toasts, tooltips, shortcuts, extra/undo and the dragging in extra/sortable. It leaves out that package's lists, since the snapshots' order is a clue and can't change, and extra/zoomable, since the whole map fits on the screen and a drag on it paints or moves a snapshot. The winds are buttons and not tabs, since each opens another game, and advice stays in its panel and not in toasts, since it has to last while you think.

@@ -89,6 +89,21 @@ hgroup p {
   from { opacity: 0 }
 }
 
+/* A notice stays until it's dismissed, so it takes the title's place, where there's nothing to press. */
+.page:has(.toast) > header > :is(img, hgroup) { opacity: 0 }
+
+.toasts {
+  --toasts-inset: 0.2rem auto auto clamp(0.6rem, 2.5vw, 2rem);
+  width: 15rem;
+}
+
+.toast {
+  margin: 0;
+  padding-block: 0.15rem;
+  font-size: 0.85rem;
+  line-height: 1.2;
+}
+
 /* On a narrow screen there's one column, with the snapshots right under the map. */
 @media (width < 56rem) and (orientation: portrait), (width < 36rem) {
   .page > header { gap: 0.2rem }

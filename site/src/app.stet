@@ -1,5 +1,6 @@
 // Snapshots From a Kite. The puzzle's rules are in rules/, and its drawings are in art/.
 import widgets/dialog
+import widgets/toasts
 import widgets/tooltips
 import ./board { Board }
 import ./carrying { CarriedPrint }
@@ -34,6 +35,7 @@ view Page() {
     </main>
     <CarriedPrint/>
     <dialog.ConfirmDialog/>
+    <toasts.ToastList/>
     <tooltips.Tooltips/>
   </div>
 }

@@ -1,8 +1,8 @@
 // What the player sees when their save has been damaged.
-import test_tabs { BrowserTab, css, role }
+import test_tabs { BrowserTab, css, role, wait }
 import ./playing {
-  advice, blank_map, drawn_map, first_places, open_game, pin_on, places, press_on,
-  solve_first_flight, wait_for_puzzle,
+  advice, blank_map, clear_map, drawn_map, first_places, first_release_save, open_game, pin_on,
+  places, press_on, solve_first_flight, wait_for_puzzle,
 }
 
 with test_tabs
@@ -103,4 +103,96 @@ test "a save with no flight left in it gives a notice over a blank map, until a 
   pin_on(tab, 5, "C3", :west)
   go_to(tab, "zephyr", 1)
   expect places(tab)[4] == "On C3" and not shows_notice(tab) and is_kept(tab, `{"entries": 7`)
+}
+
+// The first release's save has a pin and a tick in Zephyr 1, and woods in Gale 1.
+fn open_with(newer: Str?, older: Str? = none) -> BrowserTab {
+  tab = open_game()
+  tab.store(:unsent, "logbook", newer, is_heard: false)
+  tab.store(:local, "logbook", older, is_heard: false)
+  go_to(tab, "zephyr", 1)
+  tab
+}
+
+const marshy_save = first_release_save.replace("woods", "marsh")
+
+test "a save from the first release gives a notice only if it's damaged" {
+  is_damaged = each(false, true)
+  tab = open_with(none, older: if is_damaged { marshy_save } else { first_release_save })
+  expect shows_notice(tab) == is_damaged and places(tab)[4] == "On C3" and is_ticked(tab)
+  pin_on(tab, 4, "B2", :west)
+  go_to(tab, "zephyr", 1)
+  expect not shows_notice(tab) and places(tab)[3..5] == ["On B2", "On C3"] and is_ticked(tab)
+}
+
+test "the first release's work stands in only if no flight is left in the newer save" {
+  set_time_limit(120s)
+  tab = open_with(`{"entries": 7`, older: first_release_save)
+  expect shows_notice(tab) and places(tab)[4] == "On C3"
+  tab.click("Hint")
+  _ = damage(tab, `"hints":4`, `"hints":-4`)
+  go_to(tab, "zephyr", 1)
+  expect shows_notice(tab) and places(tab) == first_places
+}
+
+test "a damaged tick costs only that tick, and finishing again earns it back" {
+  set_time_limit(120s)
+  tab = play_three_flights()
+  _ = damage(tab, `"finished":[{"wind":"zephyr"`, `"finished":[{"wind":"calm"`)
+  go_to(tab, "zephyr", 2)
+  expect shows_notice(tab) and places(tab)[4] == "On C3"
+  tab.click("Hint")
+  go_to(tab, "zephyr", 1)
+  expect not shows_notice(tab) and not is_ticked(tab)
+  expect advice(tab).starts_with("A perfect survey!")
+  clear_map(tab, button: "Play it again")
+  solve_first_flight(tab)
+  expect is_ticked(tab)
+}
+
+test "the notice waits to be dismissed, and covers no control" {
+  set_time_limit(120s)
+  tab = open_with(marshy_save)
+  wait(1m)
+  for (width, height) in [
+    (340, 700), (390, 844), (844, 390), (768, 1024), (1024, 768), (1920, 1080),
+  ] {
+    tab.resize(width, height)
+    notice = tab.bounding_box(css(".toast"))
+    controls = tab.bounding_boxes(css("header button, main button, main input, #map"))
+    expect not controls.any(control => control.overlaps(notice))
+  }
+
+  expect shows_notice(tab)
+  tab.click("Dismiss")
+  wait(1s)
+  expect not shows_notice(tab)
+}
+
+test "damage that comes while the page is open is told of and kept, beside any from before" {
+  set_time_limit(120s)
+  tab = open_with(marshy_save)
+  tab.click("Dismiss")
+  tab.click("Hint")
+  second = damage(tab, `"finished":[{"wind":"zephyr"`, `"finished":[{"wind":"calm"`)
+  if each(true, false) {
+    tab.store(:unsent, "logbook", none, is_heard: false)
+    tab.store(:unsent, "logbook", second)
+  }
+
+  pin_on(tab, 4, "B2", :west)
+  expect shows_notice(tab) and places(tab)[3..5] == ["On B2", "On C3"]
+  expect is_kept(tab, marshy_save) and is_kept(tab, second)
+}
+
+test "with no room for a copy, the damaged text isn't saved over" {
+  tab = open_with(marshy_save)
+  tab.set_storage_full(true)
+  pin_on(tab, 4, "B2", :west)
+  expect places(tab)[3..5] == ["On B2", "On C3"] and is_kept(tab, marshy_save)
+  tab.set_storage_full(false)
+  pin_on(tab, 3, "B4", :north)
+  go_to(tab, "zephyr", 1)
+  expect places(tab)[2..5] == ["On B4", "On B2", "On C3"]
+  expect not shows_notice(tab) and is_kept(tab, marshy_save)
 }

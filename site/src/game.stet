@@ -39,15 +39,13 @@ pub live can_undo = @history.can_undo()
 pub live can_redo = @history.can_redo()
 
 // The page's tests check these after every event. The work that's on the screen has been saved, and
-// a finished map has its tick and has every snapshot pinned where it was taken.
+// a finished map has every snapshot pinned where it was taken.
 tested claim if @flight is some(current) {
   saved = saves.book.entry(current)
   saved.survey(@puzzle.clues) == @survey and saved.tally == @tally
 }
 
-tested claim if @flight is some(current) and @is_solved {
-  saves.book.finished.has(current) and @survey == @puzzle.solution()
-}
+tested claim if @is_solved { @survey == @puzzle.solution() }
 
 pub fn begin(next_flight: FlightId, next_puzzle: Puzzle) {
   // Only the player's own moves are saved, so a tab that's loading can't race one that's in use.
@@ -160,6 +158,9 @@ fn make_move(next: Survey, checked: UpToDate) {
 }
 
 fn show(next: Survey, checked: UpToDate) {
+  // Finishing a map earns its tick, though damage to the save may take that away later.
+  tested claim if @is_solved { saves.book.finished.has(checked.flight) }
+
   set_survey(next)
   if @is_solved { finish() }
   save(checked)

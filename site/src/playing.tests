@@ -19,6 +19,18 @@ pub const first_places: List<Text> = [
   "23 places", "21 places", "9 places", "4 places", "1 place", "2 places",
 ]
 
+// People have saves like this one, so it has to go on opening the same work.
+pub const first_release_save = """
+  \{"entries": [
+    \{"flight": \{"wind": "zephyr", "number": 1}, "dabs": [],
+      "pins": [null, null, null, null, \{"x": 2, "y": 2, "turn": 3}, null],
+      "tally": \{"hints": 3, "wrong_pins": 2}},
+    \{"flight": \{"wind": "gale", "number": 1},
+      "dabs": [\{"square": \{"x": 7, "y": 1}, "paint": "woods"}],
+      "pins": [], "tally": \{"hints": 0, "wrong_pins": 0}}],
+    "finished": [\{"wind": "zephyr", "number": 1}]}
+  """
+
 // These are offsets from a square's middle, as shares of its width.
 pub table Facing | right: F64 | down: F64 {
   north          | 0.0        | -0.22

@@ -1,7 +1,7 @@
 import test_tabs { css, open_blank_tab, role, wait }
 import ./playing {
-  advice, blank_map, clear_map, drawn_map, follow_hints, open_game, pin_on, places, play_unheard,
-  press_on, solve_first_flight, wait_for_puzzle,
+  advice, blank_map, clear_map, drawn_map, first_release_save, follow_hints, open_game, pin_on,
+  places, play_unheard, press_on, solve_first_flight, wait_for_puzzle,
 }
 
 with test_tabs
@@ -39,18 +39,6 @@ test "paint, pins, the tally and a tick all outlast a browser that's killed" {
   solve_first_flight(tab)
   expect advice(tab).ends_with("with 1 hint and no wrong pins.")
 }
-
-// People have saves like this one, so it has to go on opening the same work.
-const first_release_save = """
-  \{"entries": [
-    \{"flight": \{"wind": "zephyr", "number": 1}, "dabs": [],
-      "pins": [null, null, null, null, \{"x": 2, "y": 2, "turn": 3}, null],
-      "tally": \{"hints": 3, "wrong_pins": 2}},
-    \{"flight": \{"wind": "gale", "number": 1},
-      "dabs": [\{"square": \{"x": 7, "y": 1}, "paint": "woods"}],
-      "pins": [], "tally": \{"hints": 0, "wrong_pins": 0}}],
-    "finished": [\{"wind": "zephyr", "number": 1}]}
-  """
 
 test "a save from the first release opens with its paint, pins, tally and tick" {
   set_time_limit(120s)

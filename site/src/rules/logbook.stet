@@ -16,6 +16,7 @@ pub data Entry {
   pins: List<Placement?> = [],
   tally: Tally = Tally {},
 }
+
 Entry is Json
 
 // The entry has the survey's pins, and a dab for each square that was painted and for no other.
@@ -87,9 +88,26 @@ pub fn Entry.survey(self, clues: Clues) -> Survey {
   survey
 }
 
+// Whether `survey` would make every one of the moves.
+pub fn Entry.is_playable(self, clues: Clues) -> Bool {
+  survey = @survey(clues)
+  (@pins.is_empty() or @pins == survey.pins)
+    and @dabs.all(dab => survey.ink.at(dab.square) == dab.paint)
+}
+
 // The entry that was touched last is at the end. A flight stays `finished` if it's played again.
-pub data Logbook { entries: List<Entry> = [], finished: List<FlightId> = [] }
+pub data Logbook {
+  entries: List<Entry> = [],
+  finished: List<FlightId> = [],
+  // The damaged text that this was read from, until that has been kept somewhere else.
+  unread: Text? = none,
+}
+
 Logbook is Json
+
+pub spec fn Logbook.has_no_flight_twice(self) -> Bool {
+  every flight: FlightId { @entries.count(entry => entry.flight == flight) <= 1 }
+}
 
 pub fn Logbook.entry(self, flight: FlightId) -> Entry {
   // A flight never opens with another's work, and one that hasn't been played opens blank.
@@ -111,6 +129,8 @@ pub fn Logbook.record(edit self, entry: Entry, is_finished: Bool) {
   }
 
   claim @entries.last() == entry and @entry(entry.flight) == entry
+  claim if (old self).has_no_flight_twice() { @has_no_flight_twice() }
+  claim @unread == old @unread
 
   // No tick is ever taken off, and only finishing a flight earns one.
   claim every flight: FlightId {

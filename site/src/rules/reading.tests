@@ -5,7 +5,7 @@ import ./setter { Wind, set_puzzle }
 import ./survey { Survey }
 import ./tally { Tally }
 
-fn opened(text: Str) -> Logbook { read_logbook(text) else Logbook {} }
+fn opened(text: Str) -> Logbook { read_logbook(text, Logbook {}) }
 
 const junk = `{ } [ ] " , : \ x é 1 2 - null {} "marsh"`.words().list()
 
@@ -98,4 +98,39 @@ test "no slip of one character in a real entry costs another flight anything" {
       }
     }
   }
+}
+
+test "a logbook that's sound reads back, however it's spaced" (work: [Entry; 3], ticks: [Bool; 3]) {
+  book = three_flights(work, ticks)
+  expect opened(json.pretty(json.encode(book))) == book
+}
+
+test "an entry that has lost any of its parts is left out, and the text is kept" {
+  book = played_book()
+  part = json.encode(book.entries[1])
+  name = each("flight", "wind", "number", "dabs", "pins", "turn", "tally", "hints", "wrong_pins")
+  text = json.encode(book).replace(part, part.replace("\"{name}\"", `"lost"`))
+  expect opened(text)
+    == Logbook { ..book, entries: [book.entries[0], book.entries[2]], unread: text }
+}
+
+test "a tick that has lost its wind or its number doesn't go to another flight" {
+  expect opened(`{"entries": [], "finished": [{"wind": "gale"}, {"number": 7}]}`).finished == []
+}
+
+test "a field that a later release has added isn't damage" {
+  book = played_book()
+  expect opened(json.encode(book).replace(`"dabs"`, `"seconds":5,"dabs"`)) == book
+}
+
+test "a save that's cut short keeps the entries that are whole" {
+  book = played_book()
+  expect opened(json.encode(book).cut_text("woods").0).entries == book.entries[..2]
+}
+
+test "two entries for one flight are both left out if either could be its own" {
+  var book = played_book()
+  book.entries.push(Entry { flight: FlightId { wind: :gale }, tally: Tally { hints: 2 } })
+  text = json.encode(book)
+  expect opened(text) == Logbook { ..book, entries: book.entries[..2], unread: text }
 }
