@@ -1,4 +1,4 @@
-import test_tabs { BrowserTab, css }
+import test_tabs { BrowserTab, css, open_blank_tab, wait }
 import ./playing { color_in, letter_for, markers, open_game, pin_on, places, wait_for_puzzle }
 import ./rules/setter { Wind, set_puzzle }
 import ./rules/sketches { snapshot_of }
@@ -70,4 +70,34 @@ test "a pinned print turns to match the map" {
   tab = open_game()
   pin_on(tab, 5, "C3", :west)
   expect tab.attribute(css(".pinned .photo"), "style")?.contains("rotate: 270deg") == true
+}
+
+fn open_gale_by_touch(width: Int, height: Int) -> BrowserTab {
+  tab = open_blank_tab()
+  tab.add_touch_screen()
+  tab.resize(width, height)
+  tab.visit("/?wind=gale&flight=1")
+  wait_for_puzzle(tab)
+  tab
+}
+
+fn is_within_line(tab: BrowserTab, number: Int) -> Bool {
+  (print, line) = (tab.bounding_box("Snapshot {number}"), tab.bounding_box(css("#tray")))
+  line.x <= print.x and print.x + print.width <= line.x + line.width
+}
+
+test "turning a tablet leaves the picked print in sight" {
+  tab = open_gale_by_touch(1024, 768)
+  expect tab.attribute("Snapshot 12", "aria-pressed") == "true"
+  tab.resize(768, 1024)
+  wait(100ms)
+  expect is_within_line(tab, 12)
+}
+
+test "turning a phone leaves the picked print in sight" {
+  tab = open_gale_by_touch(844, 390)
+  tab.tap("Snapshot 14")
+  tab.resize(390, 844)
+  wait(100ms)
+  expect is_within_line(tab, 14)
 }
