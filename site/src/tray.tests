@@ -1,3 +1,4 @@
+import random
 import test_tabs { BrowserTab, css, open_blank_tab, wait }
 import ./playing { color_in, letter_for, markers, open_game, pin_on, places, wait_for_puzzle }
 import ./rules/setter { Wind, set_puzzle }
@@ -100,4 +101,52 @@ test "turning a phone leaves the picked print in sight" {
   tab.resize(390, 844)
   wait(100ms)
   expect is_within_line(tab, 14)
+}
+
+// Some of these differ only in ways that leave the line as wide as it was.
+const windows = [
+  (340, 700), (390, 844), (844, 390), (600, 800), (768, 800), (768, 1024), (1024, 768),
+]
+
+test "after any change of width the picked print is in sight, wherever the line was" {
+  set_time_limit(120s)
+  tab = open_gale_by_touch(1280, 800)
+  tab.set_frame_rate(10)
+  var rng = random.new(1)
+  for (from_width, from_height) in windows {
+    for (width, height) in windows {
+      if width == from_width { continue }
+      tab.resize(from_width, from_height)
+      number = rng.below(16) + 1
+      tab.press_in("Snapshot {number}", "enter")
+
+      // The line is left on its way to that print, or the player scrolls it to one end.
+      if rng.below(2) == 0 {
+        tab.scroll_by(css("#tray"), if number > 8 { -2000.0 } else { 2000.0 }, 0.0)
+      }
+
+      tab.resize(width, height)
+      wait(500ms)
+      expect is_within_line(tab, number)
+    }
+  }
+}
+
+test "the picked print is in sight when a shorter window turns the rows into one line" {
+  tab = open_gale_by_touch(844, 600)
+  tab.resize(844, 390)
+  wait(100ms)
+  expect is_within_line(tab, 12)
+}
+
+// A phone's window changes its height whenever the address bar comes or goes.
+test "the player can scroll away from the picked print, and a change of height leaves the line there" {
+  tab = open_gale_by_touch(1024, 768)
+  tab.resize(768, 1024)
+  wait(1s)
+  tab.scroll_by(css("#tray"), -2000.0, 0.0)
+  wait(1s)
+  tab.resize(768, 970)
+  wait(1s)
+  expect is_within_line(tab, 1) and not is_within_line(tab, 12)
 }
