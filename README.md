@@ -30,6 +30,7 @@ Where the brief was silent, these were decided:
 - A placement *fits* if no clear field clashes with the map. A loose snapshot's overlay draws all of those. The ones that the drift rules out are faint, and aren't counted among its places. So a print's count, its inset and Next place leave them out, and after a mistake that leaves no flight, every loose print says "0 places". The faint markers are what keep the brief's promise.
 - No flight ever changes, since saves and links depend on it. So a few gales can be finished without looking ahead, by someone who compares more than four places for a snapshot. That's at least 63 of the 9,999, such as flight 36.
 - You win when the map is right, whether by pins or by paint.
+- Where the line of prints scrolls, the picked one is brought wholly into it after any change in the window's width, and when a lower window turns the rows into a line. At other times the player can scroll away from it.
 - Tabs on the same flight follow each other. If a tab has missed another's change to that flight, its next move is dropped, and it shows the other's work. Two moves in two tabs within a few milliseconds may lose one, since nobody plays that fast.
 - Start over and Play it again ask first, with the focus on "Keep it". That answer or Escape changes nothing, and the game's keys do nothing meanwhile. If this flight's map changes, as from another tab, the question closes and nothing is cleared.
 - Start over can be undone until the page is reloaded, another flight is opened or another tab changes the map. Play it again can't be, and keeps only the tick.
@@ -79,7 +80,7 @@ Indexes, ranges and `require` lines that the compiler can't prove are checked as
 - **That the page saves, ticks and wins when it should.** After every event in every page test, two tested claims in game.stet check that the work on the screen is in the logbook, and that a finished map has its pins. A third checks that the move that finishes a map earns its tick. There are tests with two tabs, and with a save from the first release. The logbook is kept in the area of storage that outlasts a crash. The tests stand in for a crash by wiping the ordinary area.
 - **That damage to one flight costs no other.** Tests overwrite random stretches of an entry or a tick, and slip on every character of three real entries. Showing the notice and keeping the damaged text in storage are only tested too.
 - **That one tab doesn't erase another's work.** The compiler checks that opening a flight saves no work, and that every save follows a fresh look at what's stored. Each kind of move is tested in a tab that has missed another's save. That doesn't cover moves in two tabs at the same moment.
-- The rest of the page: the wording of advice, hints and the caption, the pointer, touch and keys, the tally, and undo.
+- The rest of the page: the wording of advice, hints and the caption, the pointer, touch and keys, the line's scrolling, the tally, and undo.
 
 ## The code
 

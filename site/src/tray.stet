@@ -14,11 +14,18 @@ pub view Tray() {
     restart on hand.selected, game.survey.clues
 
     await next_draw()
-    line = document.element("ol#tray")
-    print = line.query_selector("[aria-pressed=true]")?.get_bounding_client_rect() else return
-    frame = line.get_bounding_client_rect()
-    if print.left < frame.left or print.right > frame.right {
-      line.scroll_left += print.left + print.width / 2.0 - (frame.left + frame.width / 2.0)
+    (print, frame) = selected_in_line() else return
+    if print.left < frame.left or print.right > frame.right { center_selected(:auto) }
+  }
+
+  // Other changes of height leave the line alone, since a phone's address bar makes those while the
+  // player scrolls.
+  task follow_window {
+    await next_draw()
+    var layout = current_layout()
+    loop {
+      await Window.wait_for(["resize"])
+      if replace(edit layout, current_layout()) != layout { center_selected(:instant) }
     }
   }
 
@@ -34,6 +41,24 @@ pub view Tray() {
       <li><Print index={index} snapshot={snapshot}/></li>
     }
   </ol>
+}
+
+fn line() -> Element { document.element("ol#tray") }
+
+// Gives the window's width, and whether the prints are in one row that scrolls.
+fn current_layout() -> (Int, Bool) {
+  (Window.size().0, window.get_computed_style(line()).get_property_value("overflow-x") == "auto")
+}
+
+fn selected_in_line() -> (DOMRect, DOMRect)? {
+  print = try line().query_selector("[aria-pressed=true]")
+  (print.get_bounding_client_rect(), line().get_bounding_client_rect())
+}
+
+fn center_selected(behavior: ScrollBehavior) {
+  (print, frame) = selected_in_line() else return
+  distance = print.left + print.width / 2.0 - (frame.left + frame.width / 2.0)
+  line().scroll_to(left: line().scroll_left + distance, behavior: behavior)
 }
 
 view Print(index: Size, snapshot: Snapshot) {
