@@ -41,6 +41,7 @@ data WholeEntry is Json {
 
 data WholeLogbook is Json { entries: List<WholeEntry>, finished: List<WholeFlightId> }
 
+// A text has all its parts if it's just what this release would write, or if it reads as a `Whole`.
 fn read_whole<T: Json, Whole: Json>(text: Str) -> T? {
   value = try json.try_decode<T>(text)
   if json.encode(value) == text or json.try_decode<Whole>(text) is not none { value } else { none }
@@ -51,6 +52,8 @@ fn salvage(text: Str, stand_in: Logbook) -> Logbook {
   claim result.unread == text
 
   if not text.contains(`"wind"`) { return Logbook { ..stand_in, unread: text } }
+
+  // An entry names its flight just as a tick does, so only where it stands tells them apart.
   after_entries = text.cut_text(`"finished":`).1 else ""
   ticks = after_entries.cut_text(`"entries":`).0
   Logbook {
