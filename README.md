@@ -10,7 +10,7 @@ It's written in Stet, whose pages are experimental. It needs Node 22.15 or later
 
 ## Playing
 
-Pick a snapshot, and the map shows its overlay: a red marker on each square where its middle could go, pointing the way that its top would face. Press a marker or drag the print over to try it, and **Pin** it to copy its fields to the map. You can also paint squares by hand. Either way, the other overlays shrink. **Hint** gives the next step and the reason for it, and "How to play" lists the keys. For a harder game, switch the overlays off.
+Pick a snapshot, and the map shows its overlay: a red marker on each square where its middle could go, pointing the way that its top would face. Press a marker or drag the print over to try it, and **Pin** it to copy its fields to the map. You can also paint squares by hand. Either way, the other overlays shrink. **Cross off** rules a place out, and **Suppose** pins a snapshot on trial, so that you can look ahead at no cost. **Hint** gives the next step and the reason for it, and "How to play" lists the keys. For a harder game, switch the overlays off.
 
 | Wind | Map | Snapshots | What it takes |
 |-|-|-|-|
@@ -27,13 +27,37 @@ Where the brief was silent, these were decided:
 
 - A drift is counted across and down, so a diagonal step is two squares. The camera never stays put, and a snapshot never hangs over the map's edge.
 - The landmark is the map's only windmill.
-- A placement *fits* if no clear field clashes with the map. A loose snapshot's overlay draws all of those. The ones that the drift rules out are faint, and aren't counted among its places. So a print's count, its inset and Next place leave them out, and after a mistake that leaves no flight, every loose print says "0 places". The faint markers are what keep the brief's promise.
+- A placement *fits* if no clear field clashes with the map. A loose snapshot's overlay draws all of those. The ones that you've crossed off are crosses, the ones that the drift rules out are faint, and neither kind is counted among its places. So a print's count, its inset and Next place leave them out, and after a mistake that leaves no flight, every loose print says "0 places". The faint markers are what keep the brief's promise.
 - No flight ever changes, since saves and links depend on it. So a few gales can be finished without looking ahead, by someone who compares more than four places for a snapshot. That's at least 63 of the 9,999, such as flight 36.
 - You win when the map is right, whether by pins or by paint.
 - Where the line of prints scrolls, the picked one is brought wholly into it after any change in the window's width, and when a lower window turns the rows into a line. At other times the player can scroll away from it.
 - Tabs on the same flight follow each other. If a tab has missed another's change to that flight, its next move is dropped, and it shows the other's work. Two moves in two tabs within a few milliseconds may lose one, since nobody plays that fast.
 - Start over and Play it again ask first, with the focus on "Keep it". That answer or Escape changes nothing, and the game's keys do nothing meanwhile. If this flight's map changes, as from another tab, the question closes and nothing is cleared.
 - Start over can be undone until the page is reloaded, another flight is opened or another tab changes the map. Play it again can't be, and keeps only the tick.
+- On a 375 by 667 screen, the whole map, the picked print and the buttons for a move can be seen together, in a trial too.
+- Every apostrophe on the page is curly.
+
+Crosses:
+
+- A loose snapshot can be crossed off wherever it fits, even out of reach. It's then taken off the map, and can't be pinned or supposed there until the cross is restored. Restore leaves it lying there.
+- A cross is drawn while its snapshot is loose and fits there, even with the overlays off. It's kept meanwhile, through any pins and unpins.
+- Crosses are undone, saved, followed between tabs and cleared as paint is. They never count in the tally or stop a right map from winning, and a finished map has none.
+
+Trials:
+
+- In a trial you can pin, paint and cross off, and take back what the trial added. The supposed pin, and the pins, paint and crosses from before it, can't be changed. Suppose, Hint and Start over are off.
+- Undo and Redo go through the trial's own moves, and an Undo at the supposed pin drops it.
+- Drop leaves the map, the save, the tally, Undo and Redo as they were, with the supposed snapshot lying where it was. Rule out is a drop and then a Cross off. Keep makes the trial one move, and only then do the wrong pins that are left in it count.
+- A trial that makes every square right is kept at once.
+- A trial isn't saved. A reload, another flight or another tab's change to this map drops it. A hint in another tab doesn't.
+
+Warnings and hints:
+
+- When no flight is left, the warning names the shortest run of snapshots that can't all be placed within the drift, each on its pin or on an uncrossed placement that fits. The earliest wins a tie.
+- In a trial, a warning only suggests Rule out if there was no warning before the trial began.
+- A hint points out a wrong pin, or else wrong paint, or else a cross on a true place, lowest number first. Only then does it give a step.
+- A hint that looks ahead says to cross off the snapshot's first dead end, in Next place's order, and names the run that a pin there would be warned of.
+- While any cross is on a place that fits a loose snapshot, a hint's reason says that it takes your crosses as given.
 
 If the save has been damaged:
 
