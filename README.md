@@ -63,7 +63,7 @@ If the save has been damaged:
 
 - A flight whose work can't be read opens blank, with a fresh tally, and keeps its tick. A tick that can't be read costs only that tick. Every other flight is as it was, even if the save is no longer JSON.
 - If two entries have come to name one flight, it gets the one whose moves can all be made on its map. If that doesn't tell them apart, it gets neither. If no flight is left in the save at all, the page starts from the first release's save, if there is one, or else blank.
-- The page says "Some of your saved work couldn't be read." until that's dismissed. Once a move or a hint has been saved, a reload doesn't say it again.
+- The page says "Some of your saved work couldn’t be read." until that's dismissed. Once a move or a hint has been saved, a reload doesn't say it again.
 - The damaged text is kept whole, under "logbook.unread", and any later one under "logbook.unread.2" and so on. If there's no room for it, it isn't saved over, so new moves aren't saved.
 - Damage that leaves a valid save, such as one count for another, can't be noticed. A move in it that the rules don't allow is left out. Damaged bookmarks or settings aren't work, and get no notice.
 

@@ -1,4 +1,5 @@
 // Snapshots From a Kite. The puzzle's rules are in rules/, and its drawings are in art/.
+import site
 import widgets/dialog
 import widgets/toasts
 import widgets/tooltips
@@ -9,8 +10,14 @@ import ./flights { FlightPicker }
 import ./game
 import ./help { HelpButton }
 import ./keys
+import ./problems { Problems }
 import ./tools { Tools }
 import ./tray { Tray }
+
+// This is Stet's own wording, with a curly apostrophe.
+const config = site.Config {
+  notices: site.Notices { unsaved_warning: "(what you haven’t saved will be lost)" },
+}
 
 // No handler, action or task clears the map unless the player has just agreed to that.
 claim before game.start_over() { dialog.confirm returned true }
@@ -35,6 +42,7 @@ view Page() {
     </main>
     <CarriedPrint/>
     <dialog.ConfirmDialog/>
+    <Problems/>
     <toasts.ToastList/>
     <tooltips.Tooltips/>
   </div>

@@ -8,7 +8,7 @@ import ./playing {
 with test_tabs
 
 fn shows_notice(tab: BrowserTab) -> Bool {
-  tab.has_text(css("body"), "Some of your saved work couldn't be read.")
+  tab.has_text(css("body"), "Some of your saved work couldn’t be read.")
 }
 
 fn go_to(tab: BrowserTab, wind: Str, number: Int) {

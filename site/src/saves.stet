@@ -67,7 +67,7 @@ var told_of: Text? = none
 fn tell_of_damage() {
   if @book.unread is none or @book.unread == @told_of { return }
   @told_of = @book.unread
-  toasts.show("Some of your saved work couldn't be read.", kind: :warning, duration: 0s)
+  toasts.show("Some of your saved work couldn’t be read.", kind: :warning, duration: 0s)
 }
 
 task watch_for_damage {
