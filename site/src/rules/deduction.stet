@@ -75,9 +75,12 @@ spec fn strands_another(survey: Survey, snapshot: Size, place: Placement) -> Boo
 }
 
 spec fn is_with_pin(after: Survey, before: Survey, snapshot: Size, place: Placement) -> Bool {
-  after.clues == before.clues and after.ink == before.ink and every i in 0..after.pins.size {
-    after.pins[i] == if i == snapshot { some(place) } else { before.pins[i] }
-  }
+  after.clues == before.clues
+    and after.ink == before.ink
+    and after.crosses == before.crosses
+    and every i in 0..after.pins.size {
+      after.pins[i] == if i == snapshot { some(place) } else { before.pins[i] }
+    }
 }
 
 // The answer obeys the rules, and nothing in the survey has ruled it out.

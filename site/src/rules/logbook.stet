@@ -5,7 +5,7 @@ import ./chart { Square, alike_is_equal, squares }
 import ./clues { Clues }
 import ./flight_id { FlightId }
 import ./snapshot { Placement }
-import ./survey { Paint, Survey, ink_and_pins_are_all }
+import ./survey { Cross, Paint, Survey, ink_and_pins_are_all }
 import ./tally { Tally }
 
 pub data Dab { square: Square, paint: Paint }
@@ -14,14 +14,17 @@ pub data Entry {
   flight: FlightId,
   dabs: List<Dab> = [],
   pins: List<Placement?> = [],
+  crosses: List<Cross> = [],
   tally: Tally = Tally {},
 }
 
 Entry is Json
 
-// The entry has the survey's pins, and a dab for each square that was painted and for no other.
+// The entry has the survey's pins and crosses, and a dab for each square that was painted and for
+// no other.
 spec fn Entry.holds(self, survey: Survey) -> Bool {
   @pins == survey.pins
+    and @crosses == survey.crosses
     and (every dab in @dabs { survey.ink.at(dab.square) == dab.paint })
     and every square: Square {
       survey.ink.at(square) is none
@@ -37,7 +40,7 @@ pub fn Entry.of(flight: FlightId, survey: Survey, tally: Tally) -> Entry {
     Dab { square, paint: try Paint.of(try survey.ink.at(square)) }
   })
 
-  Entry { flight, dabs, pins: survey.pins, tally }
+  Entry { flight, dabs, pins: survey.pins, crosses: survey.crosses, tally }
 }
 
 // The moves are made again under the game's rules, so any that don't make sense are left out.
@@ -47,7 +50,16 @@ pub fn Entry.survey(self, clues: Clues) -> Survey {
     if saved.clues == clues and @holds(saved) { result == saved }
   }
 
+  // The crosses come first, since paint or a pin may have left some where they no longer fit.
   var survey = Survey(clues)
+  for done, Cross { snapshot, place } in @crosses {
+    invariant every saved: Survey {
+      if saved.clues == clues and @holds(saved) { survey.crosses == @crosses[..done] }
+    }
+
+    if snapshot < clues.snapshots.size { survey.cross_off(snapshot, place) }
+  }
+
   for done, dab in @dabs {
     invariant every saved: Survey {
       if saved.clues == clues and @holds(saved) {
@@ -92,6 +104,7 @@ pub fn Entry.survey(self, clues: Clues) -> Survey {
 pub fn Entry.is_playable(self, clues: Clues) -> Bool {
   survey = @survey(clues)
   (@pins.is_empty() or @pins == survey.pins)
+    and @crosses == survey.crosses
     and @dabs.all(dab => survey.ink.at(dab.square) == dab.paint)
 }
 
@@ -142,8 +155,8 @@ pub fn Logbook.record(edit self, entry: Entry, is_finished: Bool) {
   if is_finished and not @finished.has(entry.flight) { @finished.push(entry.flight) }
 }
 
-// Saving a flight and opening it again gives back the same paint, pins, map and tally, whatever
-// else the logbook has. This is never run.
+// Saving a flight and opening it again gives back the same paint, pins, crosses, map and tally,
+// whatever else the logbook has. This is never run.
 pub fn a_save_brings_back_the_same_work(
   take book: Logbook,
   flight: FlightId,

@@ -30,12 +30,14 @@ pub fn read_logbook(text: Str, stand_in: Logbook) -> Logbook {
 // its wind would even pass for a zephyr's. So these list the parts that every release has written.
 data WholeFlightId is Json { wind: Text, number: Int }
 data WholePlacement { turn: Int }
+data WholeCross { place: WholePlacement }
 data WholeTally { hints: Int, wrong_pins: Int }
 
 data WholeEntry is Json {
   flight: WholeFlightId,
   dabs: List<Dab>,
   pins: List<WholePlacement?>,
+  crosses: List<WholeCross> = [],  // Earlier releases had none.
   tally: WholeTally,
 }
 

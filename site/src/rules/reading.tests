@@ -74,12 +74,13 @@ test "whatever is done to one tick, all the work and the other ticks are read" (
   expect book.finished.all(other => other == tick or found.finished.has(other))
 }
 
-// Zephyr 1 is finished, Zephyr 2 has a pin, and Gale 1 has a painted square.
+// Zephyr 1 is finished, Zephyr 2 has a pin and a cross, and Gale 1 has a painted square.
 fn played_book() -> Logbook {
   var book = Logbook {}
   book.record(Entry.of(FlightId {}, set_puzzle(:zephyr, 1).solution(), Tally {}), true)
   puzzle = set_puzzle(:zephyr, 2)
   var pinned = Survey(puzzle.clues)
+  expect pinned.cross_off(1, pinned.fitting(1)[0])
   pinned.pin(4, puzzle.answer.flight[4])
   book.record(Entry.of(FlightId { number: 2 }, pinned, Tally { hints: 1 }), false)
   dabs: List<Dab> = [Dab { square: Square { x: 7, y: 1 }, paint: :woods }]
@@ -112,6 +113,23 @@ test "an entry that has lost any of its parts is left out, and the text is kept"
   text = json.encode(book).replace(part, part.replace("\"{name}\"", `"lost"`))
   expect opened(text)
     == Logbook { ..book, entries: [book.entries[0], book.entries[2]], unread: text }
+}
+
+test "an entry whose cross has lost any of its parts is left out" {
+  book = played_book()
+  (before, some(after)) = json.encode(book).cut_text(`"crosses":[{`) else panic("it has a cross")
+  name = each("snapshot", "place", "turn")
+  (ahead, some(behind)) = after.cut_text(name) else panic("a cross has that part")
+  text = before + `"crosses":[{` + "{ahead}lost{behind}"
+  expect opened(text)
+    == Logbook { ..book, entries: [book.entries[0], book.entries[2]], unread: text }
+}
+
+test "a save from before there were crosses isn't damaged" {
+  var book = played_book()
+  book.entries[1].crosses = []
+  text = json.encode(book).replace(`"crosses":[],`, "")
+  expect not text.contains("crosses") and opened(text) == book
 }
 
 test "a tick that has lost its wind or its number doesn't go to another flight" {

@@ -1,4 +1,5 @@
-// The player's work so far: squares that are painted by hand, and snapshots that are pinned down.
+// The player's work so far: squares that are painted by hand, snapshots that are pinned down, and
+// places that are crossed off.
 import ./chart { Chart, Square, Terrain, alike_is_equal }
 import ./clues { Answer, Clues }
 import ./overlay { Overlay, fitting, is_flight, is_on_a_flight, keep_within_reach, keeps }
@@ -6,11 +7,15 @@ import ./snapshot { Placement }
 
 pub type Paint = Terrain where it != :windmill
 
+// Says that a snapshot, given by its index, wasn't taken at this place.
+pub data Cross { snapshot: Size, place: Placement }
+
 // `ink` has the landmark and what was painted by hand. `chart` adds what the pinned snapshots show.
 pub type Survey {
   pub readonly clues: Clues,
   pub readonly ink: Chart,
   pub readonly pins: List<Placement?>,
+  pub readonly crosses: List<Cross>,
   pub readonly chart: Chart,
 }
   claim @pins.size == @clues.snapshots.size and @chart.side == @clues.side
@@ -31,6 +36,24 @@ pub type Survey {
       if pin_shows(@clues, @pins, i, square) is some(terrain) { @chart.at(square) == terrain }
     }
   }
+  // No snapshot is pinned where it's crossed off, and no place is crossed off twice.
+  claim every cross in @crosses {
+    fits_blank_map(@clues, cross) and @pins[cross.snapshot] != cross.place
+  }
+  claim every later in 0..@crosses.size {
+    every earlier in 0..later { @crosses[earlier] != @crosses[later] }
+  }
+
+// A cross was made where its snapshot fitted, though the map may have changed since.
+spec fn fits_blank_map(clues: Clues, cross: Cross) -> Bool {
+  cross.snapshot < clues.snapshots.size
+    and cross.place.is_within(clues.side)
+    and every square: Square {
+      if clues.snapshots[cross.snapshot].shows(cross.place, square) is some(terrain) {
+        (terrain == :windmill) == (square == clues.landmark)
+      }
+    }
+}
 
 fn pin_shows(clues: Clues, pins: [Placement?], index: Size, square: Square) -> Terrain? {
   clues.snapshots[index].shows(try pins[index], square)
@@ -55,6 +78,7 @@ fn first_pin_showing(clues: Clues, pins: [Placement?], square: Square) -> Size? 
 
 pub fn Survey.new(clues: Clues) -> Survey {
   claim result.clues == clues and result.pins.all(pin => pin is none)
+  claim result.crosses.is_empty()
   claim every square: Square { square == clues.landmark or result.ink.at(square) is none }
   claim every answer: Answer {
     if answer.explains(clues) { result.agrees_with(answer) }
@@ -62,32 +86,43 @@ pub fn Survey.new(clues: Clues) -> Survey {
 
   var chart = Chart(clues.side)
   chart.set(clues.landmark, :windmill)
-  Survey { clues, ink: chart, pins: List.filled(clues.snapshots.size, none), chart }
+  Survey { clues, ink: chart, pins: List.filled(clues.snapshots.size, none), crosses: [], chart }
 }
 
-// Nothing that has been painted or pinned differs from the answer.
+// Nothing that has been painted, pinned or crossed off differs from the answer.
 pub spec fn Survey.agrees_with(self, answer: Answer) -> Bool {
   @chart.is_part_of(answer.land)
     and @pins.size == answer.flight.size
-    and every i in 0..@pins.size { @pins[i] is none or @pins[i] == answer.flight[i] }
+    and (every i in 0..@pins.size { @pins[i] is none or @pins[i] == answer.flight[i] })
+    and every cross in @crosses { answer.flight[cross.snapshot] != cross.place }
 }
 
-// The other survey has all of this one's squares and pins, and perhaps more.
+// The other survey has all of this one's squares, pins and crosses, and perhaps more.
 pub spec fn Survey.is_part_of(self, other: Survey) -> Bool {
   @clues == other.clues
     and @chart.is_part_of(other.chart)
-    and every i in 0..@pins.size { @pins[i] is none or @pins[i] == other.pins[i] }
+    and (every i in 0..@pins.size { @pins[i] is none or @pins[i] == other.pins[i] })
+    and every cross in @crosses { other.crosses.has(cross) }
 }
 
-// The camera could have drifted like this, with each snapshot on its pin or fitting the map.
+// The camera could have drifted like this, with each snapshot in a place that's open to it.
 pub spec fn Survey.allows(self, flight: [Placement]) -> Bool {
-  flight.size == @pins.size and is_flight(flight) and every i in 0..flight.size {
-    if @pins[i] is some(pin) {
-      flight[i] == pin
-    } else {
-      @clues.snapshots[i].fits(flight[i], @chart)
-    }
+  flight.size == @pins.size
+    and is_flight(flight)
+    and every i in 0..flight.size { @is_open(i, flight[i]) }
+}
+
+// The snapshot is pinned there, or else it's loose, fits the map there and isn't crossed off.
+pub spec fn Survey.is_open(self, index: Size, place: Placement) -> Bool {
+  if @pins[index] is some(pin) {
+    place == pin
+  } else {
+    @clues.snapshots[index].fits(place, @chart) and not @is_crossed(index, place)
   }
+}
+
+pub fn Survey.is_crossed(self, index: Size, place: Placement) -> Bool {
+  @crosses.has(Cross { snapshot: index, place })
 }
 
 // Lists the snapshots' indexes, which are one less than their numbers.
@@ -108,7 +143,7 @@ pub fn Survey.is_fixed(self, square: Square) -> Bool {
 // Paints a square, or rubs it out if `paint` is none. Returns false if it's fixed or off the map.
 pub fn Survey.paint(edit self, square: Square, paint: Paint?) -> ignorable Bool {
   claim result == (square.is_within(@chart.side) and not (old self).is_fixed(square))
-  claim @clues == old @clues and @pins == old @pins
+  claim @clues == old @clues and @pins == old @pins and @crosses == old @crosses
   claim if result { @chart.at(square) == paint } else { identical(self, old self) }
   claim if result { @ink.at(square) == paint }
   claim if (old @chart).at(square) is none { (old self).is_part_of(self) }
@@ -124,12 +159,21 @@ pub fn Survey.paint(edit self, square: Square, paint: Paint?) -> ignorable Bool 
   true
 }
 
-// Pins a loose snapshot where it fits, and copies its clear fields to the map.
+// Whether the snapshot could be pinned there, or crossed off there.
+pub fn Survey.can_place(self, index: Size, place: Placement) -> Bool {
+  @pins[index] is none
+    and @clues.snapshots[index].fits(place, @chart)
+    and not @is_crossed(index, place)
+}
+
+// Pins a loose snapshot where it fits and isn't crossed off, and copies its clear fields to the
+// map.
 pub fn Survey.pin(edit self, index: Size, place: Placement) -> ignorable Bool {
   require index < @pins.size
   spec snapshot = (old @clues).snapshots[index]
-  claim result == (old @pins[index] is none and snapshot.fits(place, old @chart))
+  claim result == (old @pins[index] is none and (old self).is_open(index, place))
   claim @clues == old @clues and @ink == old @ink and (old self).is_part_of(self)
+  claim @crosses == old @crosses
   claim if result { @pins[index] == place } else { identical(self, old self) }
   claim every i in 0..@pins.size { i == index or @pins[i] == (old @pins)[i] }
   claim if result {
@@ -138,7 +182,7 @@ pub fn Survey.pin(edit self, index: Size, place: Placement) -> ignorable Bool {
     }
   }
 
-  if @pins[index] is not none or not @clues.snapshots[index].fits(place, @chart) { return false }
+  if not @can_place(index, place) { return false }
   covered = place.squares()
   for done, square in covered {
     // The prover can do without this, but then takes many times as long.
@@ -162,6 +206,7 @@ pub fn Survey.pin(edit self, index: Size, place: Placement) -> ignorable Bool {
 pub fn Survey.unpin(edit self, index: Size) {
   require index < @pins.size
   claim @clues == old @clues and @ink == old @ink and @pins[index] is none
+  claim @crosses == old @crosses
   claim every i in 0..@pins.size { i == index or @pins[i] == (old @pins)[i] }
 
   // A square that another pin shows stays as it was, and any other goes back to its ink.
@@ -186,9 +231,38 @@ pub fn Survey.unpin(edit self, index: Size) {
   }
 }
 
+// Rules out a place where a loose snapshot fits.
+pub fn Survey.cross_off(edit self, index: Size, place: Placement) -> ignorable Bool {
+  require index < @pins.size
+  claim result == (old @pins[index] is none and (old self).is_open(index, place))
+  claim @clues == old @clues and @ink == old @ink and @pins == old @pins and @chart == old @chart
+  claim if result {
+    @crosses == old @crosses + [Cross { snapshot: index, place }]
+  } else {
+    identical(self, old self)
+  }
+
+  if not @can_place(index, place) { return false }
+  @crosses.push(Cross { snapshot: index, place })
+  true
+}
+
+// Takes a cross away. Returns false if there's none there.
+pub fn Survey.restore(edit self, index: Size, place: Placement) -> ignorable Bool {
+  claim result == (old self).is_crossed(index, place)
+  claim @clues == old @clues and @ink == old @ink and @pins == old @pins and @chart == old @chart
+  claim every cross: Cross {
+    @crosses.has(cross) == ((old @crosses).has(cross) and cross != Cross { snapshot: index, place })
+  }
+
+  at = @crosses.find(Cross { snapshot: index, place }) else return false
+  @crosses.remove(at)
+  true
+}
+
 // The ink and the pins decide the whole map, whatever order the moves were made in.
 pub proof fn ink_and_pins_are_all(a: Survey, b: Survey) {
-  require a.clues == b.clues and a.ink == b.ink and a.pins == b.pins
+  require a.clues == b.clues and a.ink == b.ink and a.pins == b.pins and a.crosses == b.crosses
   claim a == b
 
   alike_is_equal(a.chart, b.chart)
@@ -208,7 +282,7 @@ pub fn unpinning_undoes_a_pin(survey: Survey, index: Size, place: Placement) -> 
 // Gives each snapshot's possible positions. A pinned snapshot has just the one.
 pub fn Survey.overlays(self) -> List<Overlay> {
   claim result.size == @pins.size
-  claim every i in 0..result.size { result[i].all(place => @fitting(i).has(place)) }
+  claim every i in 0..result.size { result[i].all(place => @is_open(i, place)) }
 
   // If the rest of the map could still be filled in so that a snapshot was taken at some place,
   // then its overlay has that place.
@@ -225,12 +299,12 @@ pub fn Survey.overlays(self) -> List<Overlay> {
     every place in result[i] { is_on_a_flight(result, i, place) }
   }
 
-  var overlays = List.filled_by(@pins.size, i => @fitting(i))
+  var overlays = List.filled_by(@pins.size, i => @open_places(i))
   keep_within_reach(edit overlays)
   overlays
 }
 
-// As the map gains detail, no snapshot gains a place.
+// As the map gains detail or crosses, no snapshot gains a place.
 pub proof fn overlays_shrink(before: Survey, after: Survey, index: Size, place: Placement) {
   require before.is_part_of(after) and index < after.pins.size
   claim if after.overlays()[index].has(place) { before.overlays()[index].has(place) }
@@ -253,4 +327,28 @@ pub fn Survey.fitting(self, index: Size) -> Overlay {
   }
 
   if @pins[index] is some(place) { [place] } else { fitting(@clues.snapshots[index], @chart) }
+}
+
+// Lists the placements that fit the map and aren't crossed off.
+pub fn Survey.open_places(self, index: Size) -> Overlay {
+  require index < @pins.size
+  claim every place: Placement { result.has(place) == @is_open(index, place) }
+
+  crossed = @crossed_places(index)
+  var places = @fitting(index)
+  places.retain(place => not crossed.has(place))
+  places
+}
+
+// Lists the placements that fit the map and are crossed off. A pinned snapshot has none.
+pub fn Survey.crossed_places(self, index: Size) -> Overlay {
+  require index < @pins.size
+  claim every place: Placement {
+    result.has(place) == (@fitting(index).has(place) and @is_crossed(index, place))
+  }
+
+  if @pins[index] is not none { return [] }
+  @crosses
+    .filter(cross => cross.snapshot == index and @clues.snapshots[index].fits(cross.place, @chart))
+    .map(cross => cross.place)
 }

@@ -37,6 +37,30 @@ test "paint can't cover the landmark or a pinned snapshot, but can cover a blurr
   expect survey.paint(square_at("C3"), :crops)
 }
 
+test "a crossed place can't be pinned or crossed again until it's restored" {
+  var survey = Survey(small_clues)
+  expect survey.cross_off(1, flight[1]) and not survey.overlays()[1].has(flight[1])
+  expect not survey.pin(1, flight[1]) and not survey.cross_off(1, flight[1])
+  expect survey.restore(1, flight[1]) and not survey.restore(1, flight[1])
+  expect survey == Survey(small_clues)
+}
+
+test "only a loose snapshot can be crossed off, and only where it fits" {
+  var survey = Survey(small_clues)
+  expect not survey.cross_off(0, flight[1])
+  expect survey.pin(1, flight[1]) and not survey.cross_off(1, flight[1].turned())
+}
+
+test "a cross outlasts pins and unpins, and is listed only while it fits a loose snapshot" {
+  var survey = Survey(small_clues)
+  wrong = flight[1].turned()
+  expect survey.cross_off(1, wrong)
+  index = each(0, 1)
+  expect survey.pin(index, flight[index]) and survey.crossed_places(1) == []
+  survey.unpin(index)
+  expect survey.crossed_places(1) == [wrong]
+}
+
 type Index = Int where 0 <= it < 4
 type Move = paint(Square, Paint?) | pin(Index, Placement) | pin_rightly(Index) | unpin(Index)
 
