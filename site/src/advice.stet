@@ -1,6 +1,7 @@
 // Puts the state of the game into words.
 import ./rules/chart { Chart, Square, alike_is_equal, squares }
 import ./rules/clues { Answer }
+import ./rules/dead_end { Run, find_dead_end }
 import ./rules/overlay { Overlay }
 import ./rules/snapshot { Placement }
 import ./rules/survey { Paint, Survey }
@@ -162,9 +163,14 @@ pub fn about_trouble(survey: Survey, overlays: [Overlay]) -> Advice? {
   }
 
   if overlays.any(overlay => overlay.is_empty()) {
-    stuck = survey.indexes().first_where(i => survey.fitting(i).is_empty())
-      else return trouble("The camera couldn’t have drifted like this.")
-    return trouble("Snapshot {stuck + 1} has nowhere left to go.")
+    Run { first, last } = find_dead_end(survey)
+    if first == last {
+      return trouble("Snapshot {first + 1} has nowhere left to go.")
+    }
+
+    return trouble(
+      "The camera couldn’t have drifted from snapshot {first + 1} to snapshot {last + 1}."
+    )
   }
 
   all_squares = squares(survey.chart.side)
@@ -187,7 +193,7 @@ fn trouble(headline: Str) -> Advice {
   Advice {
     tone: :bad,
     headline,
-    detail: "A pin or a painted square has to be wrong. Undo, or ask for a hint.",
+    detail: "A pin, a painted square or a cross has to be wrong. Undo, or ask for a hint.",
   }
 }
 

@@ -16,7 +16,17 @@ test "two shots from the same spot are trouble, though both fit" {
   clues.snapshots = [clues.snapshots[2], clues.snapshots[2]]
   var survey = Survey(clues)
   for index in 0..2 { expect survey.pin(index, Placement { x: 2, y: 2, turn: 3 }) }
-  expect trouble_with(survey) == "The camera couldn’t have drifted like this."
+  expect trouble_with(survey) == "The camera couldn’t have drifted from snapshot 1 to snapshot 2."
+}
+
+test "a cross on a snapshot's only place is trouble, and the advice allows for that" {
+  var survey = Survey(small_clues)
+  expect survey.cross_off(0, small_answer.flight[0])
+  expect about_trouble(survey, survey.overlays()) == Advice {
+    tone: :bad,
+    headline: "Snapshot 1 has nowhere left to go.",
+    detail: "A pin, a painted square or a cross has to be wrong. Undo, or ask for a hint.",
+  }
 }
 
 test "a square that's left out of every snapshot is trouble" {
