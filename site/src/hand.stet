@@ -150,6 +150,10 @@ pub fn ask_for_hint() {
   match hint {
     :wrong_pin(index) => select(index)
     :wrong_paint(square) => hold_brush_over(square, none)
+    :wrong_cross(cross) => {
+      select(cross.snapshot)
+      lay(cross.place)
+    }
     :step(step) => {
       select(step.snapshot)
       match step.finding {

@@ -13,26 +13,37 @@ pub fn about_hint(hint: Hint, survey: Survey) -> Advice {
       painted = survey.chart.at(square)?.name else "blank"
       tip("{square.name()} isn’t {painted}.", "Rub it out, and look again.", square: square)
     }
-    :step(step) => about_step(step)
+    :wrong_cross(cross) => tip(
+      "Snapshot {cross.snapshot + 1} shouldn’t be crossed off here.",
+      "Restore it, and look again.",
+    )
+    :step(step) => about_step(step, has_crosses_in_play(survey))
   }
 }
 
-fn about_step(step: Step) -> Advice {
+// Without one of these, every overlay is what the map and the drift alone would make it.
+fn has_crosses_in_play(survey: Survey) -> Bool {
+  survey.indexes().any(index => not survey.crossed_places(index).is_empty())
+}
+
+fn about_step(step: Step, has_crosses: Bool) -> Advice {
   number = step.snapshot + 1
   pin_it = "Pin snapshot {number} here."
+  given = if has_crosses { ", given your crosses" } else { "" }
   match step.finding {
+    :only_place(_) if has_crosses => tip(pin_it, "Given your crosses, it has no other place left.")
     :only_place(_) =>
       tip(pin_it, "It’s the only place that fits the map and is within the camera’s reach.")
     :only_view(_, square) => tip(
       pin_it,
-      "Every square is clear in some snapshot, and nothing else could show {square.name()}.",
+      "Every square is clear in some snapshot, and nothing else could show {square.name()}{given}.",
       square: square,
     )
     :only_way_on(_) =>
-      tip(pin_it, "Anywhere else, it would leave another snapshot with nowhere to go.")
+      tip(pin_it, "Anywhere else, it would leave another snapshot with nowhere to go{given}.")
     :same_everywhere(square, paint) => tip(
       "Paint {paint.name} on {square.name()}.",
-      "That’s what snapshot {number} shows there, from each of its places.",
+      "That’s what snapshot {number} shows there, from each of its places{given}.",
       square: square,
     )
   }

@@ -1,6 +1,7 @@
 import ./rules/deduction { Finding }
-import ./rules/sketches { small_clues, square_at }
+import ./rules/sketches { small_answer, small_clues, square_at }
 import ./rules/snapshot { Placement }
+import ./rules/survey { Cross }
 
 // Gives the words, and the square that's ringed on the map.
 fn said(hint: Hint) -> (Text, Text?) {
@@ -39,4 +40,24 @@ test "a mistake is named, and the right answer isn't given away" {
     == ("Snapshot 2 wasn’t taken like that. Unpin it, and look again.", none)
   expect said(:wrong_paint(square_at("D2")))
     == ("D2 isn’t roofs. Rub it out, and look again.", "D2")
+  expect said(:wrong_cross(Cross { snapshot: 1, place }))
+    == ("Snapshot 2 shouldn’t be crossed off here. Restore it, and look again.", none)
+}
+
+test "a reason allows for a cross on any snapshot, until that cross makes no difference" {
+  var survey = Survey(small_clues)
+  expect survey.cross_off(1, small_answer.flight[1].turned())
+  hints = [
+    for_third(:only_place(place)),
+    for_third(:only_view(place, square_at("A4"))),
+    for_third(:same_everywhere(square_at("C2"), :water)),
+  ]
+  expect hints.map(hint => about_hint(hint, survey).detail) == [
+    "Given your crosses, it has no other place left.",
+    "Every square is clear in some snapshot, and nothing else could show A4, given your crosses.",
+    "That’s what snapshot 3 shows there, from each of its places, given your crosses.",
+  ]
+
+  expect survey.pin(1, small_answer.flight[1])
+  expect hints.all(hint => about_hint(hint, survey) == about_hint(hint, Survey(small_clues)))
 }

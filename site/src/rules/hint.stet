@@ -2,9 +2,9 @@
 import ./chart { Square, longest_side, squares }
 import ./deduction { Step, next_step }
 import ./puzzle { Puzzle }
-import ./survey { Survey }
+import ./survey { Cross, Survey }
 
-pub type Hint = wrong_pin(Size) | wrong_paint(Square) | step(Step)
+pub type Hint = wrong_pin(Size) | wrong_paint(Square) | wrong_cross(Cross) | step(Step)
 
 pub fn find_hint(puzzle: Puzzle, survey: Survey) -> Hint? {
   require survey.clues == puzzle.clues
@@ -15,6 +15,8 @@ pub fn find_hint(puzzle: Puzzle, survey: Survey) -> Hint? {
     some(:wrong_pin(i)) => survey.pins[i] is not none and survey.pins[i] != answer.flight[i]
     some(:wrong_paint(square)) =>
       survey.chart.at(square) is not none and survey.chart.at(square) != answer.land.at(square)
+    some(:wrong_cross(cross)) =>
+      survey.crosses.has(cross) and answer.flight[cross.snapshot] == cross.place
     some(:step(step)) => step.is_true_of(answer)
     none => true
   }
@@ -24,6 +26,8 @@ pub fn find_hint(puzzle: Puzzle, survey: Survey) -> Hint? {
     some(:wrong_pin(_)) => true
     some(:wrong_paint(square)) =>
       square.is_within(survey.chart.side) and not survey.is_fixed(square)
+    some(:wrong_cross(cross)) => survey.crossed_places(cross.snapshot).has(cross.place)
+      and every i in 0..cross.snapshot { not survey.is_crossed(i, answer.flight[i]) }
     some(:step(step)) =>
       survey.agrees_with(answer) and step.has_true_reason(survey, survey.overlays())
     none => survey.agrees_with(answer)
@@ -32,7 +36,7 @@ pub fn find_hint(puzzle: Puzzle, survey: Survey) -> Hint? {
   claim if result is some(:step(step)) {
     match step.finding {
       :only_place(place) | :only_view(place, _) | :only_way_on(place) =>
-        survey.clues.snapshots[step.snapshot].fits(place, survey.chart)
+        survey.can_place(step.snapshot, place)
       :same_everywhere(square, _) =>
         square.is_within(survey.chart.side) and not survey.is_fixed(square)
     }
@@ -44,6 +48,10 @@ pub fn find_hint(puzzle: Puzzle, survey: Survey) -> Hint? {
 
   for square in squares(longest_side) {
     if not is_right(survey, puzzle, square) { return :wrong_paint(square) }
+  }
+
+  for snapshot, place in puzzle.answer.flight {
+    if survey.is_crossed(snapshot, place) { return :wrong_cross(Cross { snapshot, place }) }
   }
 
   :step(try next_step(survey, :trying))

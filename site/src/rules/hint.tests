@@ -14,10 +14,21 @@ test "a mistake is pointed out before any step" {
   expect find_hint(puzzle, survey) == :wrong_pin(2)
 }
 
+test "a wrong cross is pointed out after wrong paint, lowest number first" {
+  puzzle = Puzzle.of(small_clues, small_answer, :placing) else panic("it's a fair puzzle")
+  var survey = Survey(small_clues)
+  for index in [2, 1] { expect survey.cross_off(index, small_answer.flight[index]) }
+  expect find_hint(puzzle, survey)
+    == :wrong_cross(Cross { snapshot: 1, place: small_answer.flight[1] })
+  survey.paint(square_at("A4"), :water)
+  expect find_hint(puzzle, survey) == :wrong_paint(square_at("A4"))
+}
+
 fn follow(edit survey: Survey, hint: Hint) {
   match hint {
     :wrong_pin(i) => survey.unpin(i)
     :wrong_paint(square) => expect survey.paint(square, none)
+    :wrong_cross(cross) => expect survey.restore(cross.snapshot, cross.place)
     :step(step) => match step.finding {
       :same_everywhere(square, paint) => expect survey.paint(square, paint)
       :only_place(place) | :only_view(place, _) | :only_way_on(place) =>
@@ -53,7 +64,11 @@ test "each wind's hints call for the reasoning that it promises" (
   }
 }
 
-type Guess = paint(Square, Paint) | pin(snapshot: u8, choice: u8)
+type Guess =
+  | paint(Square, Paint)
+  | pin(snapshot: u8, choice: u8)
+  | cross_off(snapshot: u8, choice: u8)
+  | cross_off_wrongly(snapshot: u8)
 
 test "whatever has been guessed, the hints lead to the whole map" (
   wind: Wind,
@@ -70,6 +85,15 @@ test "whatever has been guessed, the hints lead to the whole map" (
         index = Int(snapshot) % wind.shots
         places = survey.fitting(index)
         if not places.is_empty() { survey.pin(index, places[Int(choice) % places.size]) }
+      }
+      :cross_off(snapshot, choice) => {
+        index = Int(snapshot) % wind.shots
+        places = survey.overlays()[index]
+        if not places.is_empty() { survey.cross_off(index, places[Int(choice) % places.size]) }
+      }
+      :cross_off_wrongly(snapshot) => {
+        index = Int(snapshot) % wind.shots
+        survey.cross_off(index, puzzle.answer.flight[index])
       }
     }
   }
