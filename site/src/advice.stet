@@ -29,7 +29,12 @@ pub fn about_snapshot(survey: Survey, index: Size, shown: Overlay?, laid: Placem
   }
 
   if laid is some(place) {
-    return about_clash(survey, index, place) else about_fit(name, shown, place)
+    if about_clash(survey, index, place) is some(clash) { return clash }
+    if not survey.is_crossed(index, place) { return about_fit(name, shown, place) }
+    return Advice {
+      headline: "{name} is crossed off here.",
+      detail: "Restore it if you think that it could have been taken here after all.",
+    }
   }
 
   overlay = shown else return Advice {

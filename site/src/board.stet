@@ -18,6 +18,7 @@ fn press(event: PointerEvent) {
   if event.button != 0 { return }
   @drag = Drag { pointer: event.id, last: point_of(event) }
   game.begin_stroke()
+  if hand.tool == :snapshot { hand.lay_on_any_cross_at(point_of(event)) }
   move(event)
 }
 

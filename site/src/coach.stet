@@ -33,6 +33,9 @@ pub view Coach() {
         <HelpButtons/>
       }
     </div>
+    if not game.is_solved {
+      <div class="moves"><ThinkingButtons/></div>
+    }
   </div>
 }
 
@@ -52,8 +55,22 @@ view SnapshotButtons() {
         <Icon name={icons.pin_off}/>"Unpin"
       </button>
     } else {
-      <button class="primary" disabled={not hand.can_pin} on.click={hand.pin()}>
+      <button class="primary" disabled={not hand.can_place} on.click={hand.pin()}>
         <Icon name={icons.pin}/>"Pin"
+      </button>
+    }
+  </div>
+}
+
+view ThinkingButtons() {
+  <div class="group">
+    if hand.is_on_cross {
+      <button on.click={hand.restore()}>
+        <Icon name={icons.undo}/>"Restore"
+      </button>
+    } else {
+      <button disabled={not hand.can_place} on.click={hand.cross_off()}>
+        <Icon name={icons.x}/>"Cross off"
       </button>
     }
   </div>

@@ -95,6 +95,21 @@ pub fn unpin(index: Size) {
   make_move(next, checked)
 }
 
+pub fn cross_off(index: Size, place: Placement) {
+  checked = check_up_to_date() else return
+  var next = copy @survey
+  if next.cross_off(index, place) { make_move(next, checked) }
+}
+
+// Returns false if the cross wasn't removed.
+pub fn restore(index: Size, place: Placement) -> Bool {
+  checked = check_up_to_date() else return false
+  var next = copy @survey
+  if not next.restore(index, place) { return false }
+  make_move(next, checked)
+  true
+}
+
 pub fn begin_stroke() { @is_stroke_recorded = false }
 
 // Returns false if the square is fixed as something else.
@@ -143,12 +158,12 @@ pub fn redo() {
   if @history.redo(edit next) { travel_to(next, checked) }
 }
 
-// If going back or forward moves a pin, its snapshot is the one to look at.
+// If going back or forward moves a pin or a cross, its snapshot is the one to look at.
 fn travel_to(next: Survey, checked: UpToDate) {
-  if next.indexes().first_where(i => next.pins[i] != @survey.pins[i]) is some(moved) {
-    hand.select(moved)
-  }
-
+  repinned = next.indexes().first_where(i => next.pins[i] != @survey.pins[i])
+  recrossed = (next.crosses + @survey.crosses)
+    .first_where(cross => next.crosses.has(cross) != @survey.crosses.has(cross))
+  if (repinned else recrossed?.snapshot) is some(moved) { hand.select(moved) }
   show(next, checked)
 }
 

@@ -5,6 +5,7 @@ import ./game
 import ./hint_advice { about_hint }
 import ./painter
 import ./rules/chart { Square }
+import ./rules/overlay { Overlay, placements }
 import ./rules/snapshot { Placement }
 import ./rules/survey { Paint }
 import ./saves
@@ -29,10 +30,14 @@ pub var notice: Advice? = none
 pub live overlay = game.shown_overlays?.get(@selected) else []
 
 pub live out_of_reach =
-  game.survey.fitting(@selected).filter(place => saves.shows_overlays and not @overlay.has(place))
+  game.survey.open_places(@selected).filter(place => saves.shows_overlays and not @overlay.has(place))
+
+// These are the player's own, so they show even with the overlays off.
+pub live crossed = game.survey.crossed_places(@selected)
 
 pub live is_pinned = game.survey.pins[@selected] is not none
-pub live can_pin = @laid is some(place) and game.survey.fitting(@selected).has(place)
+pub live can_place = @laid is some(place) and game.survey.can_place(@selected, place)
+pub live is_on_cross = @laid is some(place) and @crossed.has(place)
 
 // Picks the loose snapshot that has the fewest places, and for the plainest reason.
 pub fn start_afresh() {
@@ -70,7 +75,14 @@ fn lay(place: Placement) {
 }
 
 pub fn lay_toward(point: Point) {
-  lay(point.placement(game.side, @overlay + @out_of_reach, @laid?.turn else 0))
+  markers: Overlay = if saves.shows_overlays { @overlay + @out_of_reach + @crossed } else { [] }
+  lay(point.placement(game.side, markers, @laid?.turn else 0))
+}
+
+// With the overlays off a snapshot is turned by hand, so it takes a press on the cross itself.
+pub fn lay_on_any_cross_at(point: Point) {
+  place = point.placement(game.side, placements(game.side), 0)
+  if @crossed.has(place) { lay(place) }
 }
 
 pub fn turn() {
@@ -106,6 +118,17 @@ pub fn unpin() {
   place = game.survey.pins[@selected] else return
   game.unpin(@selected)
   lay(place)
+}
+
+pub fn cross_off() {
+  place = @laid else return
+  game.cross_off(@selected, place)
+}
+
+// The snapshot stays lying there, so that it can be pinned.
+pub fn restore() {
+  place = @laid else return
+  if game.restore(@selected, place) { lay(place) }
 }
 
 pub fn paint(square: Square) {

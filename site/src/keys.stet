@@ -9,6 +9,7 @@ type Action =
   | next_place
   | turn
   | apply
+  | cross
   | put_back
   | step_snapshot(Int)
   | take_up(Tool)
@@ -26,6 +27,7 @@ const commands: List<Command<Action>> = [
   Command { id: :next_place, label: "Next place", keys: "n" },
   Command { id: :turn, label: "Turn", keys: "t" },
   Command { id: :apply, label: "Pin, unpin or paint", keys: "p" },
+  Command { id: :cross, label: "Cross off or restore", keys: "x" },
   Command { id: :put_back, label: "Put the snapshot back", keys: "escape" },
   Command { id: :take_up(:snapshot), label: "Hold the snapshot", keys: "m" },
   Command { id: :take_up(:brush(:woods)), label: "Woods", keys: "1" },
@@ -52,6 +54,9 @@ pub fn press(event: KeyEvent) {
     :next_place => hand.lay_at_next_place()
     :turn => hand.turn()
     :apply => if not event.repeat { hand.apply() }
+    :cross => if not event.repeat {
+      if hand.is_on_cross { hand.restore() } else { hand.cross_off() }
+    }
     // An Escape that's held down after closing a dialog isn't meant for the snapshot.
     :put_back => if not event.repeat { carrying.put_back() }
     :step_snapshot(change) => hand.select((hand.selected + change).floor_mod(game.overlays.size))

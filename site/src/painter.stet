@@ -17,6 +17,7 @@ live scene = Scene {
   selected: hand.selected,
   overlay: hand.overlay,
   out_of_reach: hand.out_of_reach,
+  crossed: hand.crossed,
   laid: hand.laid,
   cursor: if hand.tool == :snapshot { none } else { hand.cursor },
   hinted: hand.notice?.square,

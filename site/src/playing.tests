@@ -70,13 +70,22 @@ pub fn color_in(tab: BrowserTab, name: Str, right: F64, down: F64, side: Int = 5
 }
 
 // Lists the red markers on the map, each as its square and the way that it points.
-pub fn markers(tab: BrowserTab) -> List<Text> {
+pub fn markers(tab: BrowserTab) -> List<Text> { markers_where(tab, is_red) }
+
+pub fn is_black(color: TestColor) -> Bool { (color.r, color.g, color.b) == (0x33, 0x30, 0x2b) }
+
+pub fn crosses(tab: BrowserTab, side: Int = 5) -> List<Text> {
+  markers_where(tab, is_black, side: side)
+}
+
+// This looks only at the squares from B2 to D4.
+pub fn markers_where(tab: BrowserTab, is_wanted: fn(TestColor) -> Bool, side: Int = 5) -> List<Text> {
   wait(500ms)
   var found = List<Text>()
   for name in ["B2", "C2", "D2", "B3", "C3", "D3", "B4", "C4", "D4"] {
     for facing in Facing.all {
-      color = color_in(tab, name, facing.right, facing.down)
-      if is_red(color) { found.push("{name} {facing.name}") }
+      color = color_in(tab, name, facing.right, facing.down, side: side)
+      if is_wanted(color) { found.push("{name} {facing.name}") }
     }
   }
 
@@ -99,10 +108,29 @@ pub fn press_on(tab: BrowserTab, name: Str, facing: Facing = :north, side: Int =
   tab.pointer_up()
 }
 
-pub fn pin_on(tab: BrowserTab, number: Int, name: Str, facing: Facing) {
+pub fn lay_on(tab: BrowserTab, number: Int, name: Str, facing: Facing, side: Int = 5) {
   tab.click("Snapshot {number}")
-  press_on(tab, name, facing: facing)
+  press_on(tab, name, facing: facing, side: side)
+}
+
+pub fn pin_on(tab: BrowserTab, number: Int, name: Str, facing: Facing, side: Int = 5) {
+  lay_on(tab, number, name, facing, side: side)
   tab.click("Pin")
+}
+
+pub fn cross_off_on(tab: BrowserTab, number: Int, name: Str, facing: Facing, side: Int = 5) {
+  lay_on(tab, number, name, facing, side: side)
+  tab.click("Cross off")
+}
+
+// Paints every square of the first flight rightly.
+pub fn paint_first_flight(tab: BrowserTab) {
+  for (brush, letter) in [("Woods", 'T'), ("Water", '~'), ("Crops", '='), ("Roofs", 'R')] {
+    tab.click(brush)
+    for at, found in first_land.replace(" ", "").bytes {
+      if Char(found) == letter { press_on(tab, "{"ABCDE"[at % 5..at % 5 + 1]}{at / 5 + 1}") }
+    }
+  }
 }
 
 // Presses Start over or Play it again, and agrees.

@@ -1,7 +1,7 @@
 import test_tabs { css, open_blank_tab, role, wait }
 import ./playing {
-  advice, blank_map, clear_map, drawn_map, first_release_save, follow_hints, open_game, pin_on,
-  places, play_unheard, press_on, solve_first_flight, wait_for_puzzle,
+  advice, blank_map, clear_map, cross_off_on, drawn_map, first_release_save, follow_hints,
+  open_game, pin_on, places, play_unheard, press_on, solve_first_flight, wait_for_puzzle,
 }
 
 with test_tabs
@@ -180,11 +180,12 @@ test "nothing that's done in a tab that's behind erases what another has just do
   tab = open_game()
   for key in "n p 4 up up p up p ctrl+z".words() { tab.press(key) }
   play_unheard(tab, "/", "n p")
-  match each("hint", "paint", "pin", "unpin", "undo", "redo", "start over") {
+  match each("hint", "paint", "pin", "unpin", "cross off", "undo", "redo", "start over") {
     "hint" => tab.click("Hint")
     "paint" => press_on(tab, "A5")
     "pin" => pin_on(tab, 3, "B4", :north)
     "unpin" => for key in ["[", "p"] { tab.press(key) }
+    "cross off" => cross_off_on(tab, 3, "B4", :north)
     "undo" => tab.click("Undo")
     "redo" => tab.click("Redo")
     else => clear_map(tab)

@@ -42,6 +42,19 @@ pub fn draw_faint_marker(pen: Pen, place: Placement) {
   })
 }
 
+// This is for a placement that has been crossed off. Its stem shows which way it faces.
+pub fn draw_cross(pen: Pen, place: Placement, color: Str = ink) {
+  (x, y) = marker_point(place)
+  at(pen, x, y, angle: F64(place.turn) * quarter_turn, () => {
+    for (extra, shade) in [(5.0, "white"), (0.0, color)] {
+      line_path(pen, [(0.0, 0.0), (0.0, marker_offset)])
+      stroke(pen, 2.0 + extra, shade)
+      line_path(pen, [(-9.0, -12.0), (9.0, 6.0), (0.0, -3.0), (9.0, -12.0), (-9.0, 6.0)])
+      stroke(pen, 6.5 + extra, shade)
+    }
+  })
+}
+
 // Sets the pen on a marker, with the kite's outline as its path.
 fn on_marker(pen: Pen, place: Placement, scale: F64, draw: fn()) {
   (x, y) = marker_point(place)

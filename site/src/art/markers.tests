@@ -2,7 +2,9 @@
 // that the rules give.
 import json
 import test_tabs { BrowserTab, TestColor, css, open_blank_tab, wait }
-import ../playing { Facing, across_sheet, is_red, open_game, places, press_on, wait_for_puzzle }
+import ../playing {
+  Facing, across_sheet, is_black, is_red, open_game, places, press_on, wait_for_puzzle,
+}
 import ../rules/flight_id { FlightId }
 import ../rules/logbook { Entry, Logbook }
 import ../rules/overlay { Overlay, placements }
@@ -22,6 +24,17 @@ fn colors(tab: BrowserTab, side: Side, offset: fn(Facing) -> (F64, F64)) -> List
   })
 }
 
+fn drawn_crosses(tab: BrowserTab, side: Side) -> Overlay {
+  wait(500ms)
+  marked = colors(tab, side, facing => (facing.right, facing.down))
+  var found = Overlay()
+  for i, place in placements(side) {
+    if is_black(marked[i]) { found.push(place) }
+  }
+
+  found
+}
+
 // Returns the red markers and the faint ones. A marker is there if its spot differs from the
 // ground. That's the rest of the square if it's blank, or else the same spot with the overlays off.
 fn drawn_markers(tab: BrowserTab, chart: Chart) -> (Overlay, Overlay) {
@@ -36,7 +49,7 @@ fn drawn_markers(tab: BrowserTab, chart: Chart) -> (Overlay, Overlay) {
   var red = Overlay(), faint = Overlay()
   for i, place in placements(chart.side) {
     ground = if chart.at(place.middle()) is none { tints[i] } else { bare[i] }
-    if marked[i] == ground { continue }
+    if marked[i] == ground or is_black(marked[i]) { continue }
     if is_red(marked[i]) { red.push(place) } else { faint.push(place) }
   }
 
@@ -75,7 +88,13 @@ fn expect_overlay_drawn(tab: BrowserTab, survey: Survey, number: Int) -> (Overla
   tab.click("Snapshot {number}")
   (red, faint) = drawn_markers(tab, survey.chart)
   expect red == overlay
-  expect faint == survey.fitting(number - 1).filter(place => not overlay.has(place))
+  others = survey.fitting(number - 1).filter(place => not overlay.has(place))
+  expect faint == others.filter(place => not survey.is_crossed(number - 1, place))
+  if not survey.crosses.is_empty() {
+    expect drawn_crosses(tab, survey.chart.side)
+      == others.filter(place => survey.is_crossed(number - 1, place))
+  }
+
   expect drawn_inset(tab, number, survey.chart.side) == inset_of(overlay, survey.chart.side)
   expect places(tab)[number - 1] == overlay.size.with_noun("place", "places")
   (red, faint)
@@ -123,6 +142,25 @@ test "on a large map that's partly filled, the markers are drawn over the land t
     (red, faint) = expect_overlay_drawn(tab, survey, number)
     expect (red + faint).any(place => survey.chart.at(place.middle()) is not none)
   }
+}
+
+test "among crosses, every place that fits is still drawn as red, faint or crossed" {
+  set_time_limit(120s)
+  puzzle = set_puzzle(:gale, 1)
+  var survey = Survey(puzzle.clues)
+  for i, place in survey.fitting(10) {
+    if i % 3 == 0 and place != puzzle.answer.flight[10] { survey.cross_off(10, place) }
+  }
+
+  expect survey.pin(12, puzzle.answer.flight[12])
+  expect survey.crossed_places(10).size < survey.crosses.size
+  entry = Entry.of(FlightId { wind: :gale }, survey, Tally {})
+  tab = open_blank_tab()
+  tab.store(:local, "logbook", json.encode(Logbook { entries: [entry] }))
+  tab.visit("/")
+  wait_for_puzzle(tab)
+  (red, faint) = expect_overlay_drawn(tab, survey, 11)
+  expect not red.is_empty() and not faint.is_empty() and not drawn_crosses(tab, 8).is_empty()
 }
 
 test "with the overlays off, there's no marker of either kind, and no print has an inset" {

@@ -8,7 +8,7 @@ import ./drawing {
   Pen, at, fill, fill_circle, kite_red, line_path, paper, pin_blue, quarter_turn, square_path,
   stroke, write,
 }
-import ./markers { draw_faint_marker, draw_marker, draw_tint }
+import ./markers { draw_cross, draw_faint_marker, draw_marker, draw_tint }
 import ./motion { Photo, is_at_rest }
 import ./photo { draw_photo, photo_width }
 import ./replay { draw_replay, shots_taken }
@@ -19,6 +19,7 @@ pub data Scene {
   selected: Size,
   overlay: Overlay,
   out_of_reach: Overlay,
+  crossed: Overlay,
   laid: Placement?,
   cursor: Square?,
   hinted: Square?,
@@ -41,7 +42,7 @@ pub fn paint_scene(canvas: HTMLCanvasElement, scene: Scene, photo: Photo?) {
   if scene.hinted is some(square) { draw_ring(pen, square, 8.0, "#e89a00") }
 }
 
-// The red markers go over the photo, so that they can still be pressed.
+// The red markers and the crosses go over the photo, so that they can still be pressed.
 fn draw_overlay(pen: Pen, scene: Scene, photo: Photo?) {
   draw_tint(pen, scene.overlay, scene.survey.chart)
   for place in scene.out_of_reach { draw_faint_marker(pen, place) }
@@ -49,6 +50,8 @@ fn draw_overlay(pen: Pen, scene: Scene, photo: Photo?) {
   for place in scene.overlay {
     draw_marker(pen, place, color: if place == scene.laid { pin_blue } else { kite_red })
   }
+
+  for place in scene.crossed { draw_cross(pen, place) }
 }
 
 // Paints the finished map, `seconds` into the replay of its flight.
