@@ -1,7 +1,7 @@
-import test_tabs { wait }
+import test_tabs { css, wait }
 import ./playing {
-  advice, blank_map, clear_map, color_in, drawn_map, first_land, open_game, pin_on, places,
-  point_to, press_on, solve_first_flight,
+  Facing, advice, blank_map, clear_map, color_in, drawn_map, first_land, is_black, open_game,
+  pin_on, places, point_to, press_on, solve_first_flight,
 }
 
 with test_tabs
@@ -14,6 +14,25 @@ test "a hint lays the right snapshot in its place, and leaves it to be pinned" {
   expect places(tab)[4] == "1 place"
   tab.click("Pin")
   expect places(tab)[4] == "On C3"
+}
+
+test "a hint that looks ahead says what to cross off, and the next one allows for that cross" {
+  set_time_limit(120s)
+  tab = open_game(address: "/?wind=gale&flight=6")
+  pin_on(tab, 16, "F7", :north, side: 8)
+  expect places(tab)[12..15] == ["77 places", "38 places", "2 places"]
+  tab.click("Hint")
+  expect advice(tab)
+    == "Cross off snapshot 15 here. With it here, the camera couldn’t have drifted from snapshot 13 to snapshot 15."
+  tab.click("Cross off")
+  wait(500ms)
+  expect is_black(color_in(tab, "D7", Facing.west.right, 0.0, side: 8))
+  expect places(tab)[12..15] == ["65 places", "24 places", "1 place"]
+  tab.click("Hint")
+  expect advice(tab) == "Pin snapshot 15 here. Given your crosses, it has no other place left."
+  tab.click("Pin")
+  expect places(tab)[14] == "On F5"
+  expect tab.attribute(css("li:nth-child(15) .photo"), "style") == "rotate: 270deg;"
 }
 
 test "a hint finds a wrong pin, and then wrong paint" {

@@ -173,7 +173,7 @@ pub fn ask_for_hint() {
   match hint {
     :wrong_pin(index) => select(index)
     :wrong_paint(square) => hold_brush_over(square, none)
-    :wrong_cross(cross) => {
+    :wrong_cross(cross) | :dead_end(cross, _) => {
       select(cross.snapshot)
       lay(cross.place)
     }

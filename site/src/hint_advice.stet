@@ -1,6 +1,7 @@
 // Puts a hint into words, along with the reason for it.
 import ./advice { Advice }
 import ./rules/chart { Square }
+import ./rules/dead_end { Run }
 import ./rules/deduction { Step }
 import ./rules/hint { Hint }
 import ./rules/survey { Survey }
@@ -18,6 +19,10 @@ pub fn about_hint(hint: Hint, survey: Survey) -> Advice {
       "Restore it, and look again.",
     )
     :step(step) => about_step(step, has_crosses_in_play(survey))
+    :dead_end(cross, run) => tip(
+      "Cross off snapshot {cross.snapshot + 1} here.",
+      "With it here, {about_run(run)}{proviso(has_crosses_in_play(survey))}.",
+    )
   }
 }
 
@@ -26,10 +31,22 @@ fn has_crosses_in_play(survey: Survey) -> Bool {
   survey.indexes().any(index => not survey.crossed_places(index).is_empty())
 }
 
+fn proviso(has_crosses: Bool) -> Str {
+  if has_crosses { ", given your crosses" } else { "" }
+}
+
+fn about_run(run: Run) -> Text {
+  if run.first == run.last {
+    return "snapshot {run.first + 1} would have nowhere left to go"
+  }
+
+  "the camera couldn’t have drifted from snapshot {run.first + 1} to snapshot {run.last + 1}"
+}
+
 fn about_step(step: Step, has_crosses: Bool) -> Advice {
   number = step.snapshot + 1
   pin_it = "Pin snapshot {number} here."
-  given = if has_crosses { ", given your crosses" } else { "" }
+  given = proviso(has_crosses)
   match step.finding {
     :only_place(_) if has_crosses => tip(pin_it, "Given your crosses, it has no other place left.")
     :only_place(_) =>
@@ -39,8 +56,7 @@ fn about_step(step: Step, has_crosses: Bool) -> Advice {
       "Every square is clear in some snapshot, and nothing else could show {square.name()}{given}.",
       square: square,
     )
-    :only_way_on(_) =>
-      tip(pin_it, "Anywhere else, it would leave another snapshot with nowhere to go{given}.")
+    :only_way_on(_) => panic("a hint that looks ahead is given as a dead end")
     :same_everywhere(square, paint) => tip(
       "Paint {paint.name} on {square.name()}.",
       "That’s what snapshot {number} shows there, from each of its places{given}.",

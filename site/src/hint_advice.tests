@@ -15,6 +15,10 @@ fn for_third(finding: Finding) -> Hint { :step(Step { snapshot: 2, finding }) }
 
 const place = Placement { x: 1, y: 2, turn: 1 }
 
+fn dead_end(first: Size, last: Size) -> Hint {
+  :dead_end(Cross { snapshot: 2, place }, Run { first, last })
+}
+
 test "each step is given its own reason, which names the right snapshot and square" {
   expect said(for_third(:only_place(place)))
     == (
@@ -26,9 +30,11 @@ test "each step is given its own reason, which names the right snapshot and squa
       "Pin snapshot 3 here. Every square is clear in some snapshot, and nothing else could show A4.",
       "A4",
     )
-  expect said(for_third(:only_way_on(place)))
+  expect said(dead_end(1, 1))
+    == ("Cross off snapshot 3 here. With it here, snapshot 2 would have nowhere left to go.", none)
+  expect said(dead_end(0, 3))
     == (
-      "Pin snapshot 3 here. Anywhere else, it would leave another snapshot with nowhere to go.",
+      "Cross off snapshot 3 here. With it here, the camera couldn’t have drifted from snapshot 1 to snapshot 4.",
       none,
     )
   expect said(for_third(:same_everywhere(square_at("C2"), :water)))
@@ -51,11 +57,13 @@ test "a reason allows for a cross on any snapshot, until that cross makes no dif
     for_third(:only_place(place)),
     for_third(:only_view(place, square_at("A4"))),
     for_third(:same_everywhere(square_at("C2"), :water)),
+    dead_end(1, 1),
   ]
   expect hints.map(hint => about_hint(hint, survey).detail) == [
     "Given your crosses, it has no other place left.",
     "Every square is clear in some snapshot, and nothing else could show A4, given your crosses.",
     "That’s what snapshot 3 shows there, from each of its places, given your crosses.",
+    "With it here, snapshot 2 would have nowhere left to go, given your crosses.",
   ]
 
   expect survey.pin(1, small_answer.flight[1])

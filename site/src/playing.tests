@@ -183,6 +183,7 @@ pub fn follow_hints(tab: BrowserTab, side: Int = 5) {
 
     match advice(tab).words().list() {
       ["Paint", _, "on", square, ..] => press_on(tab, square, side: side)
+      ["Cross", ..] => tab.click("Cross off")
       else => tab.click("Pin")
     }
   }

@@ -74,7 +74,7 @@ spec fn strands_another(survey: Survey, snapshot: Size, place: Placement) -> Boo
   }
 }
 
-spec fn is_with_pin(after: Survey, before: Survey, snapshot: Size, place: Placement) -> Bool {
+pub spec fn is_with_pin(after: Survey, before: Survey, snapshot: Size, place: Placement) -> Bool {
   after.clues == before.clues
     and after.ink == before.ink
     and after.crosses == before.crosses

@@ -1,10 +1,18 @@
 // A hint points out a mistake if there is one, and otherwise gives the next step of the reasoning.
 import ./chart { Square, longest_side, squares }
-import ./deduction { Step, next_step }
+import ./dead_end { Run, find_dead_end }
+import ./deduction { Step, is_with_pin, next_step }
 import ./puzzle { Puzzle }
 import ./survey { Cross, Survey }
 
-pub type Hint = wrong_pin(Size) | wrong_paint(Square) | wrong_cross(Cross) | step(Step)
+pub type Hint =
+  | wrong_pin(Size)
+  | wrong_paint(Square)
+  | wrong_cross(Cross)
+  | step(Step)
+  // This stands in for a step that looks ahead. A pin there would leave the run no way to be
+  // placed.
+  | dead_end(Cross, Run)
 
 pub fn find_hint(puzzle: Puzzle, survey: Survey) -> Hint? {
   require survey.clues == puzzle.clues
@@ -18,6 +26,7 @@ pub fn find_hint(puzzle: Puzzle, survey: Survey) -> Hint? {
     some(:wrong_cross(cross)) =>
       survey.crosses.has(cross) and answer.flight[cross.snapshot] == cross.place
     some(:step(step)) => step.is_true_of(answer)
+    some(:dead_end(cross, _)) => answer.flight[cross.snapshot] != cross.place
     none => true
   }
 
@@ -30,13 +39,19 @@ pub fn find_hint(puzzle: Puzzle, survey: Survey) -> Hint? {
       and every i in 0..cross.snapshot { not survey.is_crossed(i, answer.flight[i]) }
     some(:step(step)) =>
       survey.agrees_with(answer) and step.has_true_reason(survey, survey.overlays())
+    some(:dead_end(cross, run)) => survey.agrees_with(answer)
+      and survey.can_place(cross.snapshot, cross.place)
+      and survey.overlays()[cross.snapshot].has(cross.place)
+      and every pinned: Survey {
+        if is_with_pin(pinned, survey, cross.snapshot, cross.place) { run.is_dead_end_of(pinned) }
+      }
     none => survey.agrees_with(answer)
   }
 
   claim if result is some(:step(step)) {
     match step.finding {
-      :only_place(place) | :only_view(place, _) | :only_way_on(place) =>
-        survey.can_place(step.snapshot, place)
+      :only_place(place) | :only_view(place, _) => survey.can_place(step.snapshot, place)
+      :only_way_on(_) => false
       :same_everywhere(square, _) =>
         square.is_within(survey.chart.side) and not survey.is_fixed(square)
     }
@@ -54,7 +69,13 @@ pub fn find_hint(puzzle: Puzzle, survey: Survey) -> Hint? {
     if survey.is_crossed(snapshot, place) { return :wrong_cross(Cross { snapshot, place }) }
   }
 
-  :step(try next_step(survey, :trying))
+  step = try next_step(survey, :trying)
+  :only_way_on(way_on) = step.finding else return :step(step)
+  place = survey.overlays()[step.snapshot].first_where(other => other != way_on)
+    else panic("a step only looks ahead if there's more than one place")
+  var pinned = copy survey
+  pinned.pin(step.snapshot, place)
+  :dead_end(Cross { snapshot: step.snapshot, place }, find_dead_end(pinned))
 }
 
 fn is_right(survey: Survey, puzzle: Puzzle, square: Square) -> Bool {

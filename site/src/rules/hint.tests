@@ -1,6 +1,7 @@
 import ./flight_id { FlightNumber }
 import ./setter { Wind, set_puzzle }
 import ./sketches { small_answer, small_clues, square_at }
+import ./snapshot { Placement }
 import ./survey { Paint }
 
 test "a mistake is pointed out before any step" {
@@ -29,12 +30,20 @@ fn follow(edit survey: Survey, hint: Hint) {
     :wrong_pin(i) => survey.unpin(i)
     :wrong_paint(square) => expect survey.paint(square, none)
     :wrong_cross(cross) => expect survey.restore(cross.snapshot, cross.place)
+    :dead_end(cross, _) => expect survey.cross_off(cross.snapshot, cross.place)
     :step(step) => match step.finding {
       :same_everywhere(square, paint) => expect survey.paint(square, paint)
       :only_place(place) | :only_view(place, _) | :only_way_on(place) =>
         expect survey.pin(step.snapshot, place)
     }
   }
+}
+
+fn first_dead_end(survey: Survey, index: Size) -> Placement? {
+  survey.overlays()[index].first_where(place => {
+    var pinned = copy survey
+    pinned.pin(index, place) and pinned.overlays()[index].is_empty()
+  })
 }
 
 // The rows are those of the table in README.md. A hint is always the easiest step that there is.
@@ -45,14 +54,17 @@ test "each wind's hints call for the reasoning that it promises" (
   set_time_limit(120s)
   puzzle = set_puzzle(wind, number)
   var survey = Survey(puzzle.clues), compares = 0, looks_ahead = 0
-  while find_hint(puzzle, survey) is some(:step(step)) {
-    match step.finding {
-      :only_place(_) => {}
-      :same_everywhere(_, _) | :only_view(_, _) => compares += 1
-      :only_way_on(_) => looks_ahead += 1
+  while find_hint(puzzle, survey) is some(hint) {
+    match hint {
+      :step(step) => if step.finding is not :only_place(_) { compares += 1 }
+      :dead_end(cross, _) => {
+        looks_ahead += 1
+        expect cross.place == first_dead_end(survey, cross.snapshot)
+      }
+      else => panic("no mistake has been made")
     }
 
-    follow(edit survey, :step(step))
+    follow(edit survey, hint)
   }
 
   expect puzzle.is_solved_by(survey)
@@ -104,7 +116,7 @@ test "whatever has been guessed, the hints lead to the whole map" (
 
     // A step adds detail, so no overlay gains a place.
     for i, overlay in survey.overlays() {
-      expect hint is not :step(_) or overlay.all(place => before[i].has(place))
+      expect hint is not (:step(_) | :dead_end(_, _)) or overlay.all(place => before[i].has(place))
     }
   }
 
