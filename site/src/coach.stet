@@ -8,18 +8,23 @@ import ./icon_button { IconButton }
 import ./painter
 import ./rules/setter { Wind }
 import ./starting_over
+import ./trial_advice { about_settled_snapshot, about_trouble_on_trial }
 
 live advice = current_advice()
 
 fn current_advice() -> Advice {
   if game.is_solved { return about_finish(game.tally) }
   if hand.notice is some(notice) { return notice }
-  if about_trouble(game.survey, game.overlays) is some(trouble) { return trouble }
-  match hand.tool {
-    :snapshot =>
-      about_snapshot(game.survey, hand.selected, game.shown_overlays?.get(hand.selected), hand.laid)
-    :brush(paint) => about_brush(paint)
+  if about_trouble(game.survey, game.overlays) is some(trouble) {
+    return game.trial.map(trial => about_trouble_on_trial(trial, trouble)) else trouble
   }
+
+  if hand.tool is :brush(paint) { return about_brush(paint) }
+  if game.trial is some(trial) and about_settled_snapshot(trial, hand.selected, hand.laid) is some(settled) {
+    return settled
+  }
+
+  about_snapshot(game.survey, hand.selected, game.shown_overlays?.get(hand.selected), hand.laid)
 }
 
 pub view Coach() {
@@ -34,7 +39,10 @@ pub view Coach() {
       }
     </div>
     if not game.is_solved {
-      <div class="moves"><ThinkingButtons/></div>
+      <div class="moves">
+        <ThinkingButtons/>
+        if game.is_on_trial { <TrialButtons/> }
+      </div>
     }
   </div>
 }
@@ -51,7 +59,7 @@ view SnapshotButtons() {
       <Icon name={icons.rotate_cw}/>"Turn"
     </button>
     if hand.is_pinned {
-      <button on.click={hand.unpin()}>
+      <button disabled={not hand.can_unpin} on.click={hand.unpin()}>
         <Icon name={icons.pin_off}/>"Unpin"
       </button>
     } else {
@@ -65,7 +73,7 @@ view SnapshotButtons() {
 view ThinkingButtons() {
   <div class="group">
     if hand.is_on_cross {
-      <button on.click={hand.restore()}>
+      <button disabled={not hand.can_restore} on.click={hand.restore()}>
         <Icon name={icons.undo}/>"Restore"
       </button>
     } else {
@@ -73,12 +81,23 @@ view ThinkingButtons() {
         <Icon name={icons.x}/>"Cross off"
       </button>
     }
+    <button disabled={game.is_on_trial or not hand.can_place} on.click={hand.suppose()}>
+      <Icon name={icons.flask_conical}/>"Suppose"
+    </button>
+  </div>
+}
+
+view TrialButtons() {
+  <div class="group trial" role="group" aria-label="The trial">
+    <button on.click={game.keep_trial()}><Icon name={icons.check}/>"Keep"</button>
+    <button on.click={game.rule_out()}><Icon name={icons.ban}/>"Rule out"</button>
+    <button on.click={game.drop_trial()}><Icon name={icons.arrow_down_to_line}/>"Drop"</button>
   </div>
 }
 
 view HelpButtons() {
   <div class="group">
-    <button class="ghost" aria-label="Hint" on.click={hand.ask_for_hint()}>
+    <button class="ghost" aria-label="Hint" disabled={game.is_on_trial} on.click={hand.ask_for_hint()}>
       <Icon name={icons.lightbulb}/><span class="wordy">"Hint"</span>
     </button>
     <IconButton
@@ -96,7 +115,7 @@ view HelpButtons() {
     <IconButton
       label="Start over"
       icon={icons.trash_2}
-      disabled={game.is_untouched}
+      disabled={game.is_untouched or game.is_on_trial}
       on.click={starting_over.ask_to_clear()}
     />
   </div>

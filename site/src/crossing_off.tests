@@ -36,7 +36,8 @@ test "crosses shrink the counts, are left out of Next place, and stay drawn unti
 
   press_on(tab, "D2", facing: :north, side: 8)
   expect advice(tab).starts_with("Snapshot 4 is crossed off here.") and tab.is_disabled("Pin")
-  tab.press("p")
+  expect tab.is_disabled("Suppose")
+  for key in ["p", "s"] { tab.press(key) }
   tab.click("Restore")
   expect places(tab)[..4] == ["98 places", "74 places", "29 places", "3 places"]
   expect crosses(tab, side: 8) == ["D2 east"] and tab.is_enabled("Pin")

@@ -1,7 +1,7 @@
 // What the player sees when their save has been damaged.
 import test_tabs { BrowserTab, css, role, wait }
 import ./playing {
-  advice, blank_map, clear_map, drawn_map, first_places, first_release_save, open_game, pin_on,
+  advice, blank_map, clear_map, drawn_map, first_places, first_release_save, map_in_words, open_game, pin_on,
   places, press_on, solve_first_flight, wait_for_puzzle,
 }
 
@@ -15,8 +15,6 @@ fn go_to(tab: BrowserTab, wind: Str, number: Int) {
   tab.visit("/?wind={wind}&flight={number}")
   wait_for_puzzle(tab)
 }
-
-fn map_in_words(tab: BrowserTab) -> Text { tab.texts(css("#map-in-words")).join("") }
 
 fn is_ticked(tab: BrowserTab) -> Bool { tab.is_visible(role(:img, "Finished")) }
 

@@ -12,6 +12,7 @@ import ./rules/setter { set_puzzle }
 import ./rules/snapshot { Placement }
 import ./rules/survey { Paint, Survey }
 import ./rules/tally { Tally }
+import ./rules/trial { Trial }
 import ./saves { UpToDate }
 import ./starting_over
 
@@ -20,9 +21,15 @@ const first_puzzle = set_puzzle(:zephyr, 1)
 
 var flight: FlightId? = none
 var puzzle = first_puzzle
-pub var survey = Survey(first_puzzle.clues)
+
+// This is the work that's saved. A trial is apart from it until the trial is kept.
+var kept = Survey(first_puzzle.clues)
+pub var trial: Trial? = none
 pub var tally = Tally {}
 var history = undoing.History<Survey>.new()
+
+// A trial has a history of its own, and the earlier one waits here.
+var shelved_history = undoing.History<Survey>.new()
 
 // Asking again before making a move doesn't count as another hint.
 var has_had_hint = false
@@ -30,19 +37,23 @@ var has_had_hint = false
 // A stroke of paint is one step to undo, however many squares it crosses.
 var is_stroke_recorded = false
 
+// This is the work that's on the screen.
+pub live survey = @trial?.survey else @kept
+
 pub live side = @survey.clues.side
 pub live overlays = @survey.overlays()
 pub live shown_overlays: List<Overlay>? = if saves.shows_overlays { @overlays } else { none }
 pub live is_untouched = @survey == Survey(@puzzle.clues)
 pub live is_solved = @puzzle.is_solved_by(@survey)
-pub live can_undo = @history.can_undo()
+pub live is_on_trial = @trial is not none
+pub live can_undo = @is_on_trial or @history.can_undo()
 pub live can_redo = @history.can_redo()
 
-// The page's tests check these after every event. The work that's on the screen has been saved, and
-// a finished map has every snapshot pinned where it was taken.
+// The page's tests check these after every event. The work that's on the screen has been saved, apart
+// from a trial's, and a finished map has every snapshot pinned where it was taken.
 tested claim if @flight is some(current) {
   saved = saves.book.entry(current)
-  saved.survey(@puzzle.clues) == @survey and saved.tally == @tally
+  saved.survey(@puzzle.clues) == (@trial?.before else @survey) and saved.tally == @tally
 }
 
 tested claim if @is_solved { @survey == @puzzle.solution() }
@@ -61,10 +72,11 @@ pub fn begin(next_flight: FlightId, next_puzzle: Puzzle) {
 pub fn catch_up() {
   current = @flight else return
   saved = saves.book.entry(current)
-  if saved.survey(@puzzle.clues) == @survey { @tally = saved.tally } else { load(saved) }
+  if saved.survey(@puzzle.clues) == @kept { @tally = saved.tally } else { load(saved) }
 }
 
 fn load(entry: Entry) {
+  end_trial()
   @history.clear()
   @tally = entry.tally
   set_survey(entry.survey(@puzzle.clues))
@@ -75,16 +87,13 @@ fn load(entry: Entry) {
 // meant for. So the move is dropped, and the player sees that tab's work.
 fn check_up_to_date() -> UpToDate? { saves.check_up_to_date(try @flight) }
 
-fn save(checked: UpToDate) { saves.record(checked, @survey, @tally, @is_solved) }
+fn save(checked: UpToDate) { saves.record(checked, @kept, @tally, @is_solved) }
 
 // Returns false if the snapshot wasn't pinned.
 pub fn pin(index: Size, place: Placement) -> Bool {
   checked = check_up_to_date() else return false
   var next = copy @survey
-  if not next.pin(index, place) { return false }
-  if place != @puzzle.answer.flight[index] { @tally.wrong_pins += 1 }
-  make_move(next, checked)
-  true
+  next.pin(index, place) and make_move(next, checked)
 }
 
 pub fn unpin(index: Size) {
@@ -105,9 +114,7 @@ pub fn cross_off(index: Size, place: Placement) {
 pub fn restore(index: Size, place: Placement) -> Bool {
   checked = check_up_to_date() else return false
   var next = copy @survey
-  if not next.restore(index, place) { return false }
-  make_move(next, checked)
-  true
+  next.restore(index, place) and make_move(next, checked)
 }
 
 pub fn begin_stroke() { @is_stroke_recorded = false }
@@ -117,14 +124,60 @@ pub fn paint(square: Square, color: Paint?) -> Bool {
   if @survey.chart.at(square) == color { return true }
   checked = check_up_to_date() else return true
   var next = copy @survey
-  if not next.paint(square, color) { return false }
+  if not next.paint(square, color) or not is_allowed(next) { return false }
   if @is_stroke_recorded { show(next, checked) } else { make_move(next, checked) }
   @is_stroke_recorded = true
   true
 }
 
-// Returns none if another tab has just changed the map.
+// Returns false if no trial was begun.
+pub fn suppose(index: Size, place: Placement) -> Bool {
+  if @is_on_trial { return false }
+  checked = check_up_to_date() else return false
+  @trial = Trial.of(@kept, index, place) else return false
+  @shelved_history = replace(edit @history, undoing.History<Survey>.new())
+  after_trial_move(checked)
+  true
+}
+
+pub fn keep_trial() {
+  if not @is_on_trial { return }
+  checked = check_up_to_date() else return
+  adopt_trial(checked)
+}
+
+fn adopt_trial(checked: UpToDate) {
+  next = copy @survey
+  end_trial()
+  make_move(next, checked)
+}
+
+pub fn drop_trial() {
+  claim never uses saves.record
+
+  if check_up_to_date() is none { return }
+  dropped = end_trial() else return
+  end_what_was_under_way()
+  hand.lay_snapshot(dropped.snapshot, dropped.place)
+}
+
+pub fn rule_out() {
+  checked = check_up_to_date() else return
+  dropped = end_trial() else return
+  make_move(dropped.ruled_out(), checked)
+  hand.select(dropped.snapshot)
+}
+
+// Returns the trial, if there was one.
+fn end_trial() -> ignorable Trial? {
+  ended = try @trial.take()
+  @history = replace(edit @shelved_history, undoing.History<Survey>.new())
+  ended
+}
+
+// Returns none during a trial, or if another tab has just changed the map.
 pub fn take_hint() -> Hint? {
+  if @is_on_trial { return none }
   checked = try check_up_to_date()
   hint = find_hint(@puzzle, @survey) else panic("an unfinished map always has a hint")
   if not @has_had_hint { @tally.hints += 1 }
@@ -135,6 +188,7 @@ pub fn take_hint() -> Hint? {
 
 // A finished map gets a fresh tally. On any other, this is a move like the rest, and can be undone.
 pub fn start_over() {
+  if @is_on_trial { return }
   checked = check_up_to_date() else return
   if @is_solved {
     @tally = Tally {}
@@ -147,6 +201,7 @@ pub fn start_over() {
 }
 
 pub fn undo() {
+  if @is_on_trial and not @history.can_undo() { return drop_trial() }
   checked = check_up_to_date() else return
   var next = copy @survey
   if @history.undo(edit next) { travel_to(next, checked) }
@@ -167,25 +222,51 @@ fn travel_to(next: Survey, checked: UpToDate) {
   show(next, checked)
 }
 
-fn make_move(next: Survey, checked: UpToDate) {
+fn is_allowed(next: Survey) -> Bool { @trial?.allows(next) else true }
+
+// Returns false if a trial doesn't allow it.
+fn make_move(next: Survey, checked: UpToDate) -> ignorable Bool {
+  if not is_allowed(next) { return false }
+  if not @is_on_trial { @tally.wrong_pins += new_wrong_pins(next) }
   @history.record(@survey)
   show(next, checked)
+  true
+}
+
+fn new_wrong_pins(next: Survey) -> Size {
+  next.indexes().count(i => {
+    next.pins[i] is some(place) and place != @kept.pins[i] and place != @puzzle.answer.flight[i]
+  })
 }
 
 fn show(next: Survey, checked: UpToDate) {
   // Finishing a map earns its tick, though damage to the save may take that away later.
   tested claim if @is_solved { saves.book.finished.has(checked.flight) }
 
+  if edit @trial is some(trial) {
+    trial.change(next)
+    return after_trial_move(checked)
+  }
+
   set_survey(next)
   if @is_solved { finish() }
   save(checked)
 }
 
-// Every change to the survey comes through here, and ends whatever was under way.
+fn after_trial_move(checked: UpToDate) {
+  end_what_was_under_way()
+  if @is_solved { adopt_trial(checked) }
+}
+
+// Every change to the work that's kept comes through here.
 fn set_survey(next: Survey) {
-  @survey = next
-  @is_stroke_recorded = false
+  @kept = next
   @has_had_hint = false
+  end_what_was_under_way()
+}
+
+fn end_what_was_under_way() {
+  @is_stroke_recorded = false
   hand.let_go()
   painter.end_replay()
   starting_over.withdraw_question()

@@ -9,6 +9,7 @@ import ./rules/overlay { Overlay, placements }
 import ./rules/snapshot { Placement }
 import ./rules/survey { Paint }
 import ./saves
+import ./trial_advice { about_settled_square }
 
 // The eraser is a brush with no paint.
 pub type Tool = snapshot | brush(Paint?)
@@ -38,6 +39,12 @@ pub live crossed = game.survey.crossed_places(@selected)
 pub live is_pinned = game.survey.pins[@selected] is not none
 pub live can_place = @laid is some(place) and game.survey.can_place(@selected, place)
 pub live is_on_cross = @laid is some(place) and @crossed.has(place)
+
+// In a trial, only its own later moves can be taken back.
+pub live can_unpin = @is_pinned and (game.trial?.start.pins[@selected] else none) is none
+pub live can_restore = @laid is some(place)
+  and @is_on_cross
+  and not (game.trial?.start.is_crossed(@selected, place) else false)
 
 // Picks the loose snapshot that has the fewest places, and for the plainest reason.
 pub fn start_afresh() {
@@ -74,6 +81,11 @@ fn lay(place: Placement) {
   if not @is_pinned { @laid = place }
 }
 
+pub fn lay_snapshot(index: Size, place: Placement) {
+  select(index)
+  lay(place)
+}
+
 pub fn lay_toward(point: Point) {
   markers: Overlay = if saves.shows_overlays { @overlay + @out_of_reach + @crossed } else { [] }
   lay(point.placement(game.side, markers, @laid?.turn else 0))
@@ -99,8 +111,15 @@ pub fn lay_at_next_place() {
 
 pub fn pin() {
   place = @laid else return
-  if not game.pin(@selected, place) { return }
+  if game.pin(@selected, place) { move_on() }
+}
 
+pub fn suppose() {
+  place = @laid else return
+  if game.suppose(@selected, place) { move_on() }
+}
+
+fn move_on() {
   // After a pin that can't be right, the button to unpin it should be at hand.
   if not game.overlays[@selected].is_empty() and nearest_loose_snapshot() is some(index) {
     select(index)
@@ -133,7 +152,9 @@ pub fn restore() {
 
 pub fn paint(square: Square) {
   :brush(color) = @tool else return
-  if not game.paint(square, color) { @notice = about_fixed_square(game.survey, square) }
+  if game.paint(square, color) { return }
+  settled = if game.trial is some(trial) { about_settled_square(trial, square) } else { none }
+  @notice = settled else about_fixed_square(game.survey, square)
 }
 
 // Moves the snapshot or the brush by a square. If it isn't on the map yet, it starts at the
@@ -173,10 +194,7 @@ pub fn ask_for_hint() {
   match hint {
     :wrong_pin(index) => select(index)
     :wrong_paint(square) => hold_brush_over(square, none)
-    :wrong_cross(cross) | :dead_end(cross, _) => {
-      select(cross.snapshot)
-      lay(cross.place)
-    }
+    :wrong_cross(cross) | :dead_end(cross, _) => lay_snapshot(cross.snapshot, cross.place)
     :step(step) => {
       select(step.snapshot)
       match step.finding {

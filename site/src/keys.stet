@@ -10,6 +10,10 @@ type Action =
   | turn
   | apply
   | cross
+  | suppose
+  | keep
+  | rule_out
+  | drop
   | put_back
   | step_snapshot(Int)
   | take_up(Tool)
@@ -28,6 +32,10 @@ const commands: List<Command<Action>> = [
   Command { id: :turn, label: "Turn", keys: "t" },
   Command { id: :apply, label: "Pin, unpin or paint", keys: "p" },
   Command { id: :cross, label: "Cross off or restore", keys: "x" },
+  Command { id: :suppose, label: "Suppose", keys: "s" },
+  Command { id: :keep, label: "Keep the trial", keys: "k" },
+  Command { id: :rule_out, label: "Rule out the supposed place", keys: "r" },
+  Command { id: :drop, label: "Drop the trial", keys: "d" },
   Command { id: :put_back, label: "Put the snapshot back", keys: "escape" },
   Command { id: :take_up(:snapshot), label: "Hold the snapshot", keys: "m" },
   Command { id: :take_up(:brush(:woods)), label: "Woods", keys: "1" },
@@ -57,6 +65,10 @@ pub fn press(event: KeyEvent) {
     :cross => if not event.repeat {
       if hand.is_on_cross { hand.restore() } else { hand.cross_off() }
     }
+    :suppose => hand.suppose()
+    :keep => game.keep_trial()
+    :rule_out => game.rule_out()
+    :drop => game.drop_trial()
     // An Escape that's held down after closing a dialog isn't meant for the snapshot.
     :put_back => if not event.repeat { carrying.put_back() }
     :step_snapshot(change) => hand.select((hand.selected + change).floor_mod(game.overlays.size))

@@ -123,6 +123,13 @@ pub fn cross_off_on(tab: BrowserTab, number: Int, name: Str, facing: Facing, sid
   tab.click("Cross off")
 }
 
+pub fn suppose_on(tab: BrowserTab, number: Int, name: Str, facing: Facing, side: Int = 5) {
+  lay_on(tab, number, name, facing, side: side)
+  tab.click("Suppose")
+}
+
+pub fn map_in_words(tab: BrowserTab) -> Text { tab.texts(css("#map-in-words")).join("") }
+
 // Paints every square of the first flight rightly.
 pub fn paint_first_flight(tab: BrowserTab) {
   for (brush, letter) in [("Woods", 'T'), ("Water", '~'), ("Crops", '='), ("Roofs", 'R')] {

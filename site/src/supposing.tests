@@ -1,0 +1,199 @@
+// Trials, as the player sees them.
+import test_tabs { BrowserTab, css, role, wait }
+import ./playing {
+  advice, blank_map, cross_off_on, crosses, drawn_map, first_places, lay_on, map_in_words,
+  open_game, paint_first_flight, pin_on, places, press_on, solve_first_flight, suppose_on,
+  wait_for_puzzle,
+}
+
+with test_tabs
+
+fn is_on_trial(tab: BrowserTab) -> Bool { tab.is_visible("Drop") }
+
+fn paint_on(tab: BrowserTab, brush: Str, name: Str) {
+  tab.click(brush)
+  press_on(tab, name)
+}
+
+test "a dead end is supposed and ruled out at no cost, and Hint and Start over are off meanwhile" {
+  set_time_limit(120s)
+  tab = open_game()
+  suppose_on(tab, 4, "B2", :north)
+  tab.press("h")
+  expect advice(tab)
+    == "Snapshot 5 has nowhere left to go. If your other work is right, supposing snapshot 4 on B2 was wrong. Rule it out, drop it or undo."
+  expect tab.is_disabled("Hint") and tab.is_disabled("Start over")
+  tab.click("Rule out")
+  expect not is_on_trial(tab) and drawn_map(tab) == blank_map and crosses(tab) == ["B2 north"]
+  expect places(tab) == ["23 places", "21 places", "9 places", "3 places", "1 place", "2 places"]
+  tab.click("Undo")
+  expect places(tab) == first_places and tab.is_disabled("Undo")
+  solve_first_flight(tab)
+  expect advice(tab).starts_with("A perfect survey!")
+}
+
+test "a trial's warning names its dead end, as the hint does after a drop" {
+  set_time_limit(120s)
+  tab = open_game(address: "/?wind=gale&flight=6")
+  pin_on(tab, 16, "F7", :north, side: 8)
+  suppose_on(tab, 15, "D7", :west, side: 8)
+  expect advice(tab)
+    .starts_with("The camera couldn’t have drifted from snapshot 13 to snapshot 15. ")
+  tab.click("Drop")
+  tab.click("Hint")
+  expect advice(tab).starts_with("Cross off snapshot 15 here.")
+  expect advice(tab).ends_with("from snapshot 13 to snapshot 15.")
+}
+
+test "a trial isn't blamed for trouble that was there before it" {
+  tab = open_game()
+  cross_off_on(tab, 5, "C3", :west)
+  suppose_on(tab, 4, "B2", :west)
+  expect advice(tab)
+    == "Snapshot 5 has nowhere left to go. Something was wrong before this trial. Drop it, and then undo or ask for a hint."
+}
+
+test "Drop, or undoing the whole trial, puts everything back, with Undo and Redo" {
+  set_time_limit(120s)
+  tab = open_game()
+  pin_on(tab, 5, "C3", :west)
+  pin_on(tab, 4, "B2", :west)
+  tab.click("Undo")
+  before = map_in_words(tab)
+  suppose_on(tab, 3, "B4", :north)
+  expect tab.is_disabled("Redo")
+  paint_on(tab, "Woods", "E5")
+  for number in [5, 3] {
+    tab.click("Snapshot {number}")
+    tab.press("p")
+    expect tab.is_disabled("Unpin")
+  }
+
+  tab.click("Snapshot 1")
+  for button in each<List<Text>>(["Drop"], ["Undo", "Undo"]) { tab.click(button) }
+  expect not is_on_trial(tab) and map_in_words(tab) == before
+  expect places(tab) == ["1 place", "1 place", "1 place", "1 place", "On C3", "1 place"]
+  expect advice(tab).starts_with("Snapshot 3 fits here, and has no other place.")
+  tab.click("Redo")
+  expect places(tab)[3] == "On B2"
+  for _ in 0..2 { tab.click("Undo") }
+  expect places(tab) == first_places and tab.is_disabled("Undo")
+}
+
+test "earlier paint and crosses can't be changed in a trial, and the page says why" {
+  set_time_limit(120s)
+  tab = open_game()
+  paint_on(tab, "Water", "E5")
+  cross_off_on(tab, 1, "D2", :north)
+  suppose_on(tab, 3, "B4", :north)
+  until_it_ends = "That can’t be changed until you keep or drop the trial."
+  for brush in ["Erase", "Woods"] {
+    paint_on(tab, brush, "E5")
+    expect advice(tab) == "E5 was painted before this trial. {until_it_ends}"
+  }
+
+  press_on(tab, "A5")
+  expect advice(tab) == "A5 comes from snapshot 3. {until_it_ends}"
+  lay_on(tab, 1, "D2", :north)
+  tab.press("x")
+  expect tab.is_disabled("Restore")
+  expect advice(tab) == "Snapshot 1 is crossed off here. {until_it_ends}"
+  tab.click("Undo")
+  expect not is_on_trial(tab)
+}
+
+test "a trial's own pins, paint and crosses can be taken back, undone and redone" {
+  set_time_limit(120s)
+  tab = open_game()
+  suppose_on(tab, 5, "C3", :west)
+  (map, counts) = (map_in_words(tab), places(tab))
+  lay_on(tab, 4, "B2", :west)
+  expect tab.is_disabled("Suppose")
+  for key in ["s", "p"] { tab.press(key) }
+  tab.click("Snapshot 4")
+  tab.click("Unpin")
+  tab.click("Cross off")
+  expect advice(tab).starts_with("Snapshot 4 has nowhere left to go.")
+  lay_on(tab, 4, "B2", :west)
+  tab.click("Restore")
+  for brush in ["Woods", "Erase"] { paint_on(tab, brush, "E5") }
+  expect (map_in_words(tab), places(tab)) == (map, counts)
+
+  for _ in 0..6 { tab.click("Undo") }
+  expect is_on_trial(tab) and (map_in_words(tab), places(tab)) == (map, counts)
+  tab.click("Redo")
+  expect places(tab)[3].starts_with("On B2")
+}
+
+test "Keep makes a trial one move, and only then do its wrong pins count" {
+  set_time_limit(120s)
+  tab = open_game()
+  suppose_on(tab, 5, "C3", :west)
+  pin_on(tab, 4, "B2", :west)
+  tab.click("Keep")
+  expect places(tab)[3..5] == ["On B2", "On C3"]
+  tab.click("Undo")
+  expect places(tab) == first_places and tab.is_disabled("Undo")
+  suppose_on(tab, 6, "B3", :west)
+  tab.click("Keep")
+  tab.click("Undo")
+  solve_first_flight(tab)
+  expect advice(tab).ends_with("with no hints and 1 wrong pin.")
+}
+
+test "Keep counts neither a wrong pin that was taken off nor one from before the trial" {
+  set_time_limit(120s)
+  tab = open_game()
+  suppose_on(tab, 3, "B4", :north)
+  pin_on(tab, 1, "D2", :north)
+  tab.press("p")
+  expect tab.count(css(".pinned")) == 1
+  tab.click("Keep")
+  tab.click("Undo")
+
+  pin_on(tab, 1, "D2", :north)
+  suppose_on(tab, 3, "B4", :north)
+  tab.click("Keep")
+  for _ in 0..2 { tab.click("Undo") }
+  solve_first_flight(tab)
+  expect advice(tab).ends_with("with no hints and 1 wrong pin.")
+}
+
+test "asking for the same hint again after a dropped trial isn't another hint" {
+  set_time_limit(120s)
+  tab = open_game()
+  for key in "h s d h".words() { tab.press(key) }
+  solve_first_flight(tab)
+  expect advice(tab).ends_with("with 1 hint and no wrong pins.")
+}
+
+test "a trial that's finished by paint, or by its first pin, is kept at once" {
+  set_time_limit(120s)
+  tab = open_game()
+  if each(true, false) {
+    suppose_on(tab, 5, "C3", :west)
+    paint_first_flight(tab)
+  } else {
+    pin_on(tab, 4, "B2", :west)
+    pin_on(tab, 3, "B4", :north)
+    pin_on(tab, 2, "D4", :west)
+    pin_on(tab, 5, "C3", :west)
+    suppose_on(tab, 1, "D2", :south)
+  }
+
+  expect not is_on_trial(tab) and advice(tab).starts_with("A perfect survey!")
+  tab.reload()
+  wait_for_puzzle(tab)
+  expect tab.is_visible("Next flight") and tab.is_visible(role(:img, "Finished"))
+}
+
+test "S supposes, and K, R and D end the trial" {
+  tab = open_game()
+  (key, fifth) = each(("k", "On C3"), ("r", "0 places"), ("d", "1 place"))
+  tab.press(key)
+  expect places(tab) == first_places
+  for pressed in ["n", "s"] { tab.press(pressed) }
+  expect is_on_trial(tab)
+  tab.press(key)
+  expect not is_on_trial(tab) and places(tab)[4] == fifth
+}

@@ -1,0 +1,43 @@
+// The advice that's different during a trial.
+import ./advice { Advice, about_trouble }
+import ./rules/chart { Square }
+import ./rules/snapshot { Placement }
+import ./rules/trial { Trial }
+
+const until_it_ends = "That can’t be changed until you keep or drop the trial."
+
+// Hint is off, and trouble that was there already says nothing about the supposed place.
+pub fn about_trouble_on_trial(trial: Trial, trouble: Advice) -> Advice {
+  supposed = "snapshot {trial.snapshot + 1} on {trial.place.middle().name()}"
+  detail = if about_trouble(trial.before, trial.before.overlays()) is none {
+    "If your other work is right, supposing {supposed} was wrong. Rule it out, drop it or undo."
+  } else {
+    "Something was wrong before this trial. Drop it, and then undo or ask for a hint."
+  }
+
+  Advice { ..trouble, detail }
+}
+
+// Returns none unless the snapshot is on a pin or a cross that the trial can't change.
+pub fn about_settled_snapshot(trial: Trial, index: Size, laid: Placement?) -> Advice? {
+  name = "Snapshot {index + 1}"
+  if trial.start.pins[index] is some(place) {
+    state = if index == trial.snapshot { "is on trial" } else { "is pinned" }
+    return Advice { headline: "{name} {state} on {place.middle().name()}.", detail: until_it_ends }
+  }
+
+  if not trial.start.is_crossed(index, try laid) { return none }
+  Advice { headline: "{name} is crossed off here.", detail: until_it_ends }
+}
+
+// Returns none for the windmill, and for a square that the trial's later moves have filled.
+pub fn about_settled_square(trial: Trial, square: Square) -> Advice? {
+  if trial.start.chart.at(square) is none or square == trial.start.clues.landmark { return none }
+  source = if trial.start.pin_showing(square) is some(index) {
+    "comes from snapshot {index + 1}"
+  } else {
+    "was painted before this trial"
+  }
+
+  Advice { headline: "{square.name()} {source}.", detail: until_it_ends }
+}
