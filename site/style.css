@@ -8,6 +8,7 @@
   --ink: #33302b;
   --kite: #d8352a;
   --pin: #22405e;
+  --trial: #9418d6;
   --lift: 0 1px 2px rgb(20 40 60 / 0.25), 0 8px 20px -6px rgb(20 40 60 / 0.35);
 }
 

@@ -6,6 +6,7 @@ import ./game
 import ./hand
 import ./painter
 import ./saves
+import ./trial_advice { about_trial }
 
 // Only the pointer that began a drag can go on with it.
 data Drag { pointer: Int, last: Point }
@@ -55,7 +56,10 @@ pub view Board() {
     on.pointercancel={release(event)}
     on.lostpointercapture={release(event)}
   ></canvas>
-  <p id="map-in-words" class="sr-only">{about_map(game.survey.chart)}</p>
+  <p id="map-in-words" class="sr-only">
+    {about_map(game.survey.chart)}
+    if game.trial is some(trial) { " {about_trial(trial)}" }
+  </p>
   <p class="caption">
     <span class="square" aria-live="polite">
       if hand.cursor is some(square) { {about_square(game.survey, game.shown_overlays, square)} }

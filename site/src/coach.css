@@ -38,6 +38,10 @@ strong {
   justify-content: space-between;
 }
 
+.trial > button {
+  box-shadow: inset 0 0 0 2px light-dark(var(--trial), #d29af0);
+}
+
 @container (width < 31rem) {
   p {
     min-height: 4.3em;

@@ -23,7 +23,7 @@ var flight: FlightId? = none
 var puzzle = first_puzzle
 
 // This is the work that's saved. A trial is apart from it until the trial is kept.
-var kept = Survey(first_puzzle.clues)
+pub var kept = Survey(first_puzzle.clues)
 pub var trial: Trial? = none
 pub var tally = Tally {}
 var history = undoing.History<Survey>.new()

@@ -14,6 +14,7 @@ pub var is_replaying = false
 
 live scene = Scene {
   survey: game.survey,
+  kept: game.kept,
   selected: hand.selected,
   overlay: hand.overlay,
   out_of_reach: hand.out_of_reach,

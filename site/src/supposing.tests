@@ -1,9 +1,9 @@
 // Trials, as the player sees them.
-import test_tabs { BrowserTab, css, role, wait }
+import test_tabs { BrowserTab, TestColor, css, role, wait }
 import ./playing {
-  advice, blank_map, cross_off_on, crosses, drawn_map, first_places, lay_on, map_in_words,
-  open_game, paint_first_flight, pin_on, places, press_on, solve_first_flight, suppose_on,
-  wait_for_puzzle,
+  advice, blank_map, color_in, cross_off_on, crosses, drawn_map, first_places, lay_on, map_in_words,
+  markers_where, open_game, paint_first_flight, pin_on, places, press_on, solve_first_flight,
+  suppose_on, wait_for_puzzle,
 }
 
 with test_tabs
@@ -122,7 +122,39 @@ test "a trial's own pins, paint and crosses can be taken back, undone and redone
   for _ in 0..6 { tab.click("Undo") }
   expect is_on_trial(tab) and (map_in_words(tab), places(tab)) == (map, counts)
   tab.click("Redo")
-  expect places(tab)[3].starts_with("On B2")
+  expect places(tab)[3] == "On B2?"
+}
+
+fn is_violet(color: TestColor) -> Bool { (color.r, color.g, color.b) == (0x94, 0x18, 0xd6) }
+
+// Of the squares that are named, lists those that are violet at an offset from their middle.
+fn violet_among(tab: BrowserTab, names: Str, right: F64, down: F64) -> Text {
+  wait(500ms)
+  names.words().list().filter(name => is_violet(color_in(tab, name, right, down))).join(" ")
+}
+
+test "what a trial adds looks different from earlier work, until it's kept" {
+  set_time_limit(120s)
+  tab = open_game()
+  pin_on(tab, 3, "B4", :north)
+  paint_on(tab, "Woods", "E1")
+  cross_off_on(tab, 1, "D2", :north)
+  suppose_on(tab, 4, "B2", :west)
+  pin_on(tab, 6, "C2", :south)
+  paint_on(tab, "Water", "E5")
+  cross_off_on(tab, 2, "D4", :west)
+  cross_off_on(tab, 1, "D2", :south)
+  expect violet_among(tab, "A1 A3 B2 D1 E1 A5 D5 E5", 0.44, 0.42) == "A1 D1 E5"
+  expect violet_among(tab, "B4 B2 C2", 0.02, 0.13) == "B2 C2"
+  expect markers_where(tab, is_violet).has("D2 south")
+  expect tab.texts(css(".on-trial .places")) == ["On B2?", "On C2?"] and places(tab)[2] == "On B4"
+  expect map_in_words(tab)
+    .ends_with("On trial: snapshot 4 on B2, A1, B1, C1, D1, A2, C2, D2, C3, D3 and E5.")
+
+  tab.click("Keep")
+  expect violet_among(tab, "A1 D1 E5", 0.44, 0.42) == ""
+  expect violet_among(tab, "B2 C2", 0.02, 0.13) == "" and crosses(tab) == ["D2 south"]
+  expect tab.count(css(".on-trial")) == 0 and places(tab)[3] == "On B2"
 }
 
 test "Keep makes a trial one move, and only then do its wrong pins count" {

@@ -126,6 +126,24 @@ li .print[aria-pressed="true"] {
   aspect-ratio: 1;
 }
 
+/* A print that's pinned on trial has stitches, as its squares on the map do. */
+.on-trial { background: #f3e2fc }
+
+.on-trial::after {
+  content: "";
+  position: absolute;
+  inset: 0;
+  border: 3px dashed var(--trial);
+  border-radius: inherit;
+}
+
+.print.pinned.on-trial .peg {
+  background: var(--trial);
+  color: white;
+}
+
+.pinned.on-trial .places { color: var(--trial) }
+
 /* Where there's little room, the line is one row that scrolls sideways. */
 @media (width < 56rem) and (orientation: portrait), (width < 36rem), (height < 30rem) {
   .tray {

@@ -63,6 +63,7 @@ fn center_selected(behavior: ScrollBehavior) {
 
 view Print(index: Size, snapshot: Snapshot) {
   live pin = game.survey.pins.get(index) else none
+  live is_on_trial = @pin is not none and (game.kept.pins.get(index) else none) is none
   live overlay: Overlay = if @pin is some(place) {
     [place]
   } else {
@@ -72,6 +73,7 @@ view Print(index: Size, snapshot: Snapshot) {
   <button
     class="print plain"
     class.pinned={@pin is not none}
+    class.on-trial={@is_on_trial}
     aria-label="Snapshot {index + 1}"
     aria-describedby="fields-{index} places-{index}"
     aria-pressed={hand.selected == index}
@@ -87,11 +89,12 @@ view Print(index: Size, snapshot: Snapshot) {
       key={snapshot}
       on.mount={paint_print(element, snapshot, index)}
     ></canvas>
-    <span id="fields-{index}" hidden>{describe(snapshot)}</span>
+    <span id="fields-{index}" hidden>{describe(snapshot)} if @is_on_trial { " On trial." }</span>
     <span class="foot">
       <span id="places-{index}" class="places" class.few={@overlay.size <= 1}>
         if @pin is some(place) {
           "On {place.middle().name()}"
+          if @is_on_trial { "?" }
         } else if game.shown_overlays is not none {
           {@overlay.size.with_noun("place", "places")}
         }

@@ -1,14 +1,25 @@
 // The advice that's different during a trial.
-import ./advice { Advice, about_trouble }
-import ./rules/chart { Square }
+import ./advice { Advice, about_trouble, listed }
+import ./rules/chart { Square, squares }
 import ./rules/snapshot { Placement }
 import ./rules/trial { Trial }
 
 const until_it_ends = "That can’t be changed until you keep or drop the trial."
 
+// Reads out what the trial has added to the map, for someone who can't see it.
+pub fn about_trial(trial: Trial) -> Text {
+  added = squares(trial.survey.chart.side)
+    .filter(square => trial.survey.chart.at(square) != trial.before.chart.at(square))
+  "On trial: {listed([supposed_pin(trial)] + added.map(square => square.name()))}."
+}
+
+fn supposed_pin(trial: Trial) -> Text {
+  "snapshot {trial.snapshot + 1} on {trial.place.middle().name()}"
+}
+
 // Hint is off, and trouble that was there already says nothing about the supposed place.
 pub fn about_trouble_on_trial(trial: Trial, trouble: Advice) -> Advice {
-  supposed = "snapshot {trial.snapshot + 1} on {trial.place.middle().name()}"
+  supposed = supposed_pin(trial)
   detail = if about_trouble(trial.before, trial.before.overlays()) is none {
     "If your other work is right, supposing {supposed} was wrong. Rule it out, drop it or undo."
   } else {

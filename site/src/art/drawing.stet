@@ -10,6 +10,7 @@ pub const ink = "#33302b"
 pub const paper = "#fbf5e6"
 pub const kite_red = "#d8352a"
 pub const pin_blue = "#22405e"
+pub const trial_violet = "#9418d6"
 
 // Wipes a square canvas, and gives a pen for which it's `units` across.
 pub fn fresh_pen(canvas: HTMLCanvasElement, units: F64) -> Pen? {

@@ -43,7 +43,7 @@ pub fn draw_faint_marker(pen: Pen, place: Placement) {
 }
 
 // This is for a placement that has been crossed off. Its stem shows which way it faces.
-pub fn draw_cross(pen: Pen, place: Placement, color: Str = ink) {
+pub fn draw_cross(pen: Pen, place: Placement, color: Str) {
   (x, y) = marker_point(place)
   at(pen, x, y, angle: F64(place.turn) * quarter_turn, () => {
     for (extra, shade) in [(5.0, "white"), (0.0, color)] {

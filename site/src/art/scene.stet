@@ -5,8 +5,8 @@ import ../rules/overlay { Overlay }
 import ../rules/snapshot { Placement, Snapshot }
 import ../rules/survey { Survey }
 import ./drawing {
-  Pen, at, fill, fill_circle, kite_red, line_path, paper, pin_blue, quarter_turn, square_path,
-  stroke, write,
+  Pen, at, fill, fill_circle, ink, kite_red, line_path, paper, pin_blue, quarter_turn, square_path,
+  stroke, trial_violet, write,
 }
 import ./markers { draw_cross, draw_faint_marker, draw_marker, draw_tint }
 import ./motion { Photo, is_at_rest }
@@ -16,6 +16,7 @@ import ./sheet { draw_map, middle_of, on_pose, sheet_pen }
 
 pub data Scene {
   survey: Survey,
+  kept: Survey,  // Whatever the survey has beyond this is on trial.
   selected: Size,
   overlay: Overlay,
   out_of_reach: Overlay,
@@ -29,10 +30,12 @@ pub fn paint_scene(canvas: HTMLCanvasElement, scene: Scene, photo: Photo?) {
   survey = scene.survey
   pen = sheet_pen(canvas, survey.chart.side) else return
   draw_map(pen, survey.chart)
+  draw_stitches(pen, survey.chart, scene.kept.chart)
   draw_dog_ears(pen, survey)
-  draw_pins(pen, survey.pins, scene.selected, survey.chart.side)
+  draw_pins(pen, survey.pins, scene.kept.pins, scene.selected, survey.chart.side)
   if survey.pins[scene.selected] is some(place) {
-    draw_frame(pen, place)
+    is_kept = scene.kept.pins[scene.selected] is not none
+    draw_frame(pen, place, if is_kept { kite_red } else { trial_violet })
     draw_loose_photo(pen, scene, photo)
   } else {
     draw_overlay(pen, scene, photo)
@@ -51,15 +54,32 @@ fn draw_overlay(pen: Pen, scene: Scene, photo: Photo?) {
     draw_marker(pen, place, color: if place == scene.laid { pin_blue } else { kite_red })
   }
 
-  for place in scene.crossed { draw_cross(pen, place) }
+  for place in scene.crossed {
+    draw_cross(pen, place, if scene.kept.is_crossed(scene.selected, place) { ink } else { trial_violet })
+  }
 }
 
 // Paints the finished map, `seconds` into the replay of its flight.
 pub fn paint_replay(canvas: HTMLCanvasElement, survey: Survey, seconds: F64) {
   pen = sheet_pen(canvas, survey.chart.side) else return
   draw_map(pen, survey.chart, spin: seconds * quarter_turn)
-  draw_pins(pen, survey.pins[..shots_taken(seconds, survey.pins.size)], none, survey.chart.side)
+  pins = survey.pins[..shots_taken(seconds, survey.pins.size)]
+  draw_pins(pen, pins, pins, none, survey.chart.side)
   draw_replay(pen, survey.pins.filter_map(pin => pin), seconds)
+}
+
+// A square that only a trial has filled is tacked on, round its edge so that markers stay clear.
+fn draw_stitches(pen: Pen, chart: Chart, kept: Chart) {
+  for square in squares(chart.side) {
+    if chart.at(square) == kept.at(square) { continue }
+    at(pen, middle_of(square.x), middle_of(square.y), () => {
+      square_path(pen, 88.0, 4.0)
+      fill(pen, "rgb(240 215 255 / 0.25)")
+      stroke(pen, 8.0, "rgb(255 255 255 / 0.85)")
+      pen.set_line_dash([9.0, 12.5])
+      stroke(pen, 5.0, trial_violet)
+    })
+  }
 }
 
 // A square that was painted by hand has a corner turned down, until a pinned snapshot confirms it.
@@ -83,13 +103,14 @@ fn draw_ring(pen: Pen, square: Square, width: F64, color: Str) {
   })
 }
 
-// A pin stands at each pinned snapshot's middle, and thread joins those that follow each other.
-fn draw_pins(pen: Pen, pins: [Placement?], selected: Size?, side: Side) {
+// A pin stands at each pinned snapshot's middle, and thread joins those that follow each other. A
+// pin that isn't among the kept ones is on trial, and is a violet diamond.
+fn draw_pins(pen: Pen, pins: [Placement?], kept: [Placement?], selected: Size?, side: Side) {
   for i in 1..pins.size {
     (some(from), some(to)) = (pins[i - 1], pins[i]) else continue
     line_path(pen, [(middle_of(from.x), middle_of(from.y)), (middle_of(to.x), middle_of(to.y))])
     stroke(pen, 6.0, "rgb(255 255 255 / 0.75)")
-    stroke(pen, 2.5, pin_blue)
+    stroke(pen, 2.5, if kept[i - 1] is none or kept[i] is none { trial_violet } else { pin_blue })
   }
 
   for i, pin in pins {
@@ -97,18 +118,26 @@ fn draw_pins(pen: Pen, pins: [Placement?], selected: Size?, side: Side) {
 
     // A larger map has smaller squares, but its numbers still have to be read.
     at(pen, middle_of(place.x), middle_of(place.y), scale: (F64(side) / 5.0).sqrt(), () => {
-      fill_circle(pen, 0.0, 0.0, 16.0, "white")
-      fill_circle(pen, 0.0, 0.0, 13.5, if i == selected { kite_red } else { pin_blue })
+      if kept[i] is none {
+        line_path(pen, [(0.0, -20.0), (20.0, 0.0), (0.0, 20.0), (-20.0, 0.0)])
+        pen.close_path()
+        stroke(pen, 6.0, "white")
+        fill(pen, trial_violet)
+      } else {
+        fill_circle(pen, 0.0, 0.0, 16.0, "white")
+        fill_circle(pen, 0.0, 0.0, 13.5, if i == selected { kite_red } else { pin_blue })
+      }
+
       write(pen, "{i + 1}", 0.0, 1.0, 16.0, "white")
     })
   }
 }
 
-fn draw_frame(pen: Pen, place: Placement) {
+fn draw_frame(pen: Pen, place: Placement, color: Str) {
   at(pen, middle_of(place.x), middle_of(place.y), () => {
     square_path(pen, photo_width, 4.0)
     stroke(pen, 10.0, "white")
-    stroke(pen, 4.0, kite_red)
+    stroke(pen, 4.0, color)
   })
 }
 
