@@ -1,7 +1,8 @@
-import test_tabs { BrowserTab, css, open_blank_tab, wait }
+import test_tabs { BrowserTab, css, open_blank_tab, role, wait }
 import ./playing {
-  advice, drawn_map, follow_hints, open_game, pin_on, point_to, spot, wait_for_puzzle,
+  Facing, advice, drawn_map, follow_hints, open_game, pin_on, point_to, spot, wait_for_puzzle,
 }
+import ./rules/sketches { square_at }
 
 with test_tabs
 
@@ -71,6 +72,69 @@ test "a finger can lay a snapshot and paint a stroke" {
   tab.finger_move(css("#map"), to_x, y)
   tab.finger_up()
   expect drawn_map(tab) == "..... .X=R. .TTR. .~~.. ..~~~"
+}
+
+fn open_on_small_phone(address: Str) -> BrowserTab {
+  tab = open_blank_tab()
+  tab.add_touch_screen()
+  tab.set_reduced_motion(true)
+  tab.resize(375, 667)
+  tab.visit(address)
+  wait_for_puzzle(tab)
+  tab
+}
+
+fn lay_by_finger(tab: BrowserTab, number: Int, name: Str, facing: Facing) {
+  tab.tap("Snapshot {number}")
+  square = square_at(name)
+  (x, y) = spot(tab, F64(square.x) + facing.right, F64(square.y) + facing.down, 5)
+  tab.finger_down(css("#map"), x, y)
+  tab.finger_up()
+}
+
+// Scrolls the map to the top of the window. The warning's headline has to be in sight too.
+fn expect_in_sight_with_map(tab: BrowserTab, buttons: [Str]) {
+  wait(500ms)
+  tab.scroll_by(css(".caption"), 0.0, tab.bounding_box(css("#map")).y.floor())
+  wait(500ms)
+  parts = [css("#map"), css(".print[aria-pressed=true]"), css(".coach strong")]
+  for target in parts + buttons.map(button => role(:button, button)) {
+    box = tab.bounding_box(target)
+    expect 0.0 <= box.x and box.x + box.width <= 375.0
+    expect 0.0 <= box.y and box.y + box.height <= 667.0
+  }
+}
+
+test "a small phone shows the map, the print and the buttons together, and a trial wins by itself" {
+  set_time_limit(120s)
+  tab = open_on_small_phone("/")
+  expect_in_sight_with_map(tab, ["Next place", "Turn", "Pin", "Cross off", "Suppose", "Undo"])
+  lay_by_finger(tab, 5, "C3", :west)
+  tab.tap("Suppose")
+  expect_in_sight_with_map(tab, ["Pin", "Cross off", "Keep", "Rule out", "Drop", "Undo"])
+  for (number, name, facing) in [
+    (4, "B2", Facing.west),
+    (3, "B4", Facing.north),
+    (2, "D4", Facing.west),
+    (1, "D2", Facing.south),
+  ] {
+    lay_by_finger(tab, number, name, facing)
+    tab.tap("Pin")
+  }
+
+  expect advice(tab).starts_with("A perfect survey!")
+  tab.reload()
+  wait_for_puzzle(tab)
+  expect advice(tab).starts_with("A perfect survey!") and tab.is_visible(role(:img, "Finished"))
+}
+
+test "on a small phone, a gale's longest warning doesn't push a trial's buttons out of sight" {
+  set_time_limit(120s)
+  tab = open_on_small_phone("/?wind=gale&flight=6")
+  for key in "h p h s".words() { tab.press(key) }
+  expect advice(tab).starts_with("The camera couldn’t have drifted from snapshot 13")
+  expect_in_sight_with_map(tab, ["Unpin", "Cross off", "Keep", "Rule out", "Drop", "Undo"])
+  expect not tab.overflows_horizontally(css("html"))
 }
 
 test "the page survives being used at random" {

@@ -38,3 +38,11 @@ label { font-size: inherit }
 @media (width < 36rem) {
   .caption { font-size: 0.78rem }
 }
+
+/* In one column, the map leaves room below it for the line of prints and the buttons. */
+@media (width < 56rem) and (orientation: portrait), (width < 36rem) {
+  #map {
+    max-width: max(18rem, 100svh - 21rem);
+    margin-inline: auto;
+  }
+}

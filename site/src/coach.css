@@ -44,8 +44,9 @@ strong {
 
 @container (width < 31rem) {
   p {
-    min-height: 4.3em;
+    min-height: 5.5em;
     font-size: 0.92em;
+    line-height: 1.3;
   }
 
   strong { font-size: 1.1em }
@@ -59,4 +60,33 @@ strong {
   }
 
   .group > button { padding-inline: 0.55rem }
+}
+
+/* Each group fits beside its neighbor, even with the larger buttons of a touch screen. */
+@container (width < 27rem) {
+  .group > button {
+    min-width: 12.5cqi;
+    padding-inline: 2cqi;
+    font-size: min(4.1cqi, 0.9rem);
+  }
+
+  .group > :global(button.ghost) {
+    width: 10cqi;
+    min-width: 0;
+    padding-inline: 0;
+    font-size: 1rem;
+  }
+}
+
+/* On a phone the buttons come first, so that no advice can push them out of sight of the map. */
+@media (width < 36rem) {
+  .coach {
+    gap: 0.35rem;
+    padding-block: 0.45rem;
+  }
+
+  p {
+    order: 1;
+    min-height: 4.1em;
+  }
 }

@@ -158,6 +158,19 @@ li .print[aria-pressed="true"] {
   }
 }
 
+/* A short phone has smaller prints, so that the map needn't shrink much. */
+@media (width < 36rem) and (height < 46rem) {
+  .tray {
+    grid-auto-columns: 4.9rem;
+    padding-bottom: 0.5rem;
+  }
+
+  .print { padding: 0.5rem 0.25rem 0.25rem }
+  .foot { margin-top: 0.15rem }
+  .places { font-size: 0.72rem }
+  .inset { min-width: 1.6rem }
+}
+
 @media (prefers-reduced-motion: no-preference) {
   .tray { scroll-behavior: smooth }
 }

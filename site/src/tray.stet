@@ -89,7 +89,9 @@ view Print(index: Size, snapshot: Snapshot) {
       key={snapshot}
       on.mount={paint_print(element, snapshot, index)}
     ></canvas>
-    <span id="fields-{index}" hidden>{describe(snapshot)} if @is_on_trial { " On trial." }</span>
+    <span id="fields-{index}" hidden>
+      {describe(snapshot)} if @is_on_trial { " On trial." }
+    </span>
     <span class="foot">
       <span id="places-{index}" class="places" class.few={@overlay.size <= 1}>
         if @pin is some(place) {
