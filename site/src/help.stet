@@ -47,14 +47,25 @@ view Rules() {
   </ul>
   <p>"Pick a snapshot, and the map shows its overlay."</p>
   <p class="key">
-    <canvas width="120" height="120" on.mount={paint_marker_key(element, true)}></canvas>
+    <canvas width="120" height="120" on.mount={paint_marker_key(element, :red)}></canvas>
     <span>
       "Its middle could go on this square, with its red arrow facing this way. Press the marker to try it, and pin it if you’re sure."
     </span>
   </p>
   <p class="key">
-    <canvas width="120" height="120" on.mount={paint_marker_key(element, false)}></canvas>
+    <canvas width="120" height="120" on.mount={paint_marker_key(element, :faint)}></canvas>
     <span>"It fits the map here too, but the camera couldn’t have drifted this way."</span>
+  </p>
+  <p class="key">
+    <canvas width="120" height="120" on.mount={paint_marker_key(element, :crossed)}></canvas>
+    <span>
+      "You’ve ruled this place out, by laying the snapshot here and pressing Cross off. To take that back, press the cross and then Restore."
+    </span>
+  </p>
+  <p>
+    "To look ahead, lay a snapshot and press Suppose. That pins it on trial, and whatever you add is violet. "
+    "Keep makes it all one move, Drop puts everything back, and Rule out drops it and crosses off the place that you supposed. "
+    "A trial isn’t saved, and its wrong pins only count if you keep it."
   </p>
   <p>"For a harder game, switch the overlays off and find each place by eye."</p>
 }
@@ -69,7 +80,7 @@ view Tips() {
       "Point at the map’s corners and edges. If only one snapshot can show a square, it has to."
     </li>
     <li>
-      "In a gust or a gale, look ahead. A place is wrong if it leaves another snapshot nowhere to go."
+      "In a gust or a gale, look ahead with Suppose. If a place leaves another snapshot nowhere to go, rule it out."
     </li>
   </ul>
 }

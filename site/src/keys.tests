@@ -76,3 +76,21 @@ test "the help says the same at any width" {
   expect widest[0].contains("Pin, unpin or paint")
   for width in [340, 640, 1024] { expect whole_help(tab, width) == widest }
 }
+
+test "the help explains crosses and trials, lists their keys, and has only curly apostrophes" {
+  help = whole_help(open_game(), 1024)[0]
+  for words in ["Cross off", "Restore", "Suppose", "Keep", "Drop", "Rule out"] {
+    expect help.cut_text("If you’re stuck").0.contains(words)
+  }
+
+  for label in [
+    "Cross off or restore",
+    "Keep the trial",
+    "Rule out the supposed",
+    "Drop the trial",
+  ] {
+    expect help.contains(label)
+  }
+
+  expect not help.contains("'")
+}

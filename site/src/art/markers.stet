@@ -104,11 +104,17 @@ pub fn paint_inset(canvas: HTMLCanvasElement, overlay: [Placement], side: Side) 
   draw_grid(pen, side, paper)
 }
 
+pub type MarkerKind = red | faint | crossed
+
 // Paints one square with a marker on it, for the help dialog.
-pub fn paint_marker_key(canvas: HTMLCanvasElement, is_in_reach: Bool) {
+pub fn paint_marker_key(canvas: HTMLCanvasElement, kind: MarkerKind) {
   pen = fresh_pen(canvas, tile_width) else return
   place = Placement { x: 1, y: 1, turn: 1 }
   pen.translate(-tile_width, -tile_width)
   fill_square(pen, place.middle(), paper)
-  if is_in_reach { draw_marker(pen, place) } else { draw_faint_marker(pen, place) }
+  match kind {
+    :red => draw_marker(pen, place)
+    :faint => draw_faint_marker(pen, place)
+    :crossed => draw_cross(pen, place, ink)
+  }
 }
