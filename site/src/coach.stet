@@ -20,7 +20,8 @@ fn current_advice() -> Advice {
   }
 
   if hand.tool is :brush(paint) { return about_brush(paint) }
-  if game.trial is some(trial) and about_settled_snapshot(trial, hand.selected, hand.laid) is some(settled) {
+  if game.trial is some(trial)
+      and about_settled_snapshot(trial, hand.selected, hand.laid) is some(settled) {
     return settled
   }
 
@@ -97,7 +98,12 @@ view TrialButtons() {
 
 view HelpButtons() {
   <div class="group">
-    <button class="ghost" aria-label="Hint" disabled={game.is_on_trial} on.click={hand.ask_for_hint()}>
+    <button
+      class="ghost"
+      aria-label="Hint"
+      disabled={game.is_on_trial}
+      on.click={hand.ask_for_hint()}
+    >
       <Icon name={icons.lightbulb}/><span class="wordy">"Hint"</span>
     </button>
     <IconButton

@@ -1,8 +1,8 @@
 // What the player sees when their save has been damaged.
 import test_tabs { BrowserTab, css, role, wait }
 import ./playing {
-  advice, blank_map, clear_map, drawn_map, first_places, first_release_save, map_in_words, open_game, pin_on,
-  places, press_on, solve_first_flight, wait_for_puzzle,
+  advice, blank_map, clear_map, drawn_map, first_places, first_release_save, map_in_words,
+  open_game, pin_on, places, press_on, solve_first_flight, wait_for_puzzle,
 }
 
 with test_tabs

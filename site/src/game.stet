@@ -16,14 +16,13 @@ import ./rules/trial { Trial }
 import ./saves { UpToDate }
 import ./starting_over
 
-// This stands in, unseen, until the first flight has been opened.
-const first_puzzle = set_puzzle(:zephyr, 1)
-
 var flight: FlightId? = none
-var puzzle = first_puzzle
+
+// This stands in, unseen, until the first flight has been opened.
+var puzzle = set_puzzle(:zephyr, 1)
 
 // This is the work that's saved. A trial is apart from it until the trial is kept.
-pub var kept = Survey(first_puzzle.clues)
+pub var kept = Survey(@puzzle.clues)
 pub var trial: Trial? = none
 pub var tally = Tally {}
 var history = undoing.History<Survey>.new()
@@ -49,8 +48,8 @@ pub live is_on_trial = @trial is not none
 pub live can_undo = @is_on_trial or @history.can_undo()
 pub live can_redo = @history.can_redo()
 
-// The page's tests check these after every event. The work that's on the screen has been saved, apart
-// from a trial's, and a finished map has every snapshot pinned where it was taken.
+// The page's tests check these after every event. The work that's on the screen has been saved,
+// apart from a trial's, and a finished map has every snapshot pinned where it was taken.
 tested claim if @flight is some(current) {
   saved = saves.book.entry(current)
   saved.survey(@puzzle.clues) == (@trial?.before else @survey) and saved.tally == @tally
@@ -216,8 +215,9 @@ pub fn redo() {
 // If going back or forward moves a pin or a cross, its snapshot is the one to look at.
 fn travel_to(next: Survey, checked: UpToDate) {
   repinned = next.indexes().first_where(i => next.pins[i] != @survey.pins[i])
-  recrossed = (next.crosses + @survey.crosses)
-    .first_where(cross => next.crosses.has(cross) != @survey.crosses.has(cross))
+  recrossed = (next.crosses + @survey.crosses).first_where(
+    cross => next.crosses.has(cross) != @survey.crosses.has(cross)
+  )
   if (repinned else recrossed?.snapshot) is some(moved) { hand.select(moved) }
   show(next, checked)
 }

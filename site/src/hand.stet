@@ -30,8 +30,8 @@ pub var notice: Advice? = none
 
 pub live overlay = game.shown_overlays?.get(@selected) else []
 
-pub live out_of_reach =
-  game.survey.open_places(@selected).filter(place => saves.shows_overlays and not @overlay.has(place))
+pub live out_of_reach = game.survey.open_places(@selected)
+  .filter(place => saves.shows_overlays and not @overlay.has(place))
 
 // These are the player's own, so they show even with the overlays off.
 pub live crossed = game.survey.crossed_places(@selected)
@@ -42,6 +42,7 @@ pub live is_on_cross = @laid is some(place) and @crossed.has(place)
 
 // In a trial, only its own later moves can be taken back.
 pub live can_unpin = @is_pinned and (game.trial?.start.pins[@selected] else none) is none
+
 pub live can_restore = @laid is some(place)
   and @is_on_cross
   and not (game.trial?.start.is_crossed(@selected, place) else false)

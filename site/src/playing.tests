@@ -79,7 +79,11 @@ pub fn crosses(tab: BrowserTab, side: Int = 5) -> List<Text> {
 }
 
 // This looks only at the squares from B2 to D4.
-pub fn markers_where(tab: BrowserTab, is_wanted: fn(TestColor) -> Bool, side: Int = 5) -> List<Text> {
+pub fn markers_where(
+  tab: BrowserTab,
+  is_wanted: fn(TestColor) -> Bool,
+  side: Int = 5,
+) -> List<Text> {
   wait(500ms)
   var found = List<Text>()
   for name in ["B2", "C2", "D2", "B3", "C3", "D3", "B4", "C4", "D4"] {

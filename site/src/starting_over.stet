@@ -15,7 +15,10 @@ task ask {
   (title, detail) = if game.is_solved {
     ("Play it again?", "The tick stays, but clearing the finished map can’t be undone.")
   } else {
-    ("Start over?", "This takes all your paint, pins and crosses off the map. Undo can bring them back.")
+    (
+      "Start over?",
+      "This takes all your paint, pins and crosses off the map. Undo can bring them back.",
+    )
   }
 
   is_agreed = await dialog.confirm(

@@ -55,7 +55,11 @@ fn draw_overlay(pen: Pen, scene: Scene, photo: Photo?) {
   }
 
   for place in scene.crossed {
-    draw_cross(pen, place, if scene.kept.is_crossed(scene.selected, place) { ink } else { trial_violet })
+    draw_cross(
+      pen,
+      place,
+      if scene.kept.is_crossed(scene.selected, place) { ink } else { trial_violet },
+    )
   }
 }
 

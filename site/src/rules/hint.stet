@@ -3,7 +3,7 @@ import ./chart { Square, longest_side, squares }
 import ./dead_end { Run, find_dead_end }
 import ./deduction { Step, is_with_pin, next_step }
 import ./puzzle { Puzzle }
-import ./survey { Cross, Survey }
+import ./survey { Cross, Survey, ink_and_pins_are_all }
 
 pub type Hint =
   | wrong_pin(Size)
@@ -42,9 +42,7 @@ pub fn find_hint(puzzle: Puzzle, survey: Survey) -> Hint? {
     some(:dead_end(cross, run)) => survey.agrees_with(answer)
       and survey.can_place(cross.snapshot, cross.place)
       and survey.overlays()[cross.snapshot].has(cross.place)
-      and every pinned: Survey {
-        if is_with_pin(pinned, survey, cross.snapshot, cross.place) { run.is_dead_end_of(pinned) }
-      }
+      and is_dead_end_after(run, survey, cross)
     none => survey.agrees_with(answer)
   }
 
@@ -69,13 +67,37 @@ pub fn find_hint(puzzle: Puzzle, survey: Survey) -> Hint? {
     if survey.is_crossed(snapshot, place) { return :wrong_cross(Cross { snapshot, place }) }
   }
 
+  prove survey.agrees_with(answer)
   step = try next_step(survey, :trying)
   :only_way_on(way_on) = step.finding else return :step(step)
   place = survey.overlays()[step.snapshot].first_where(other => other != way_on)
     else panic("a step only looks ahead if there's more than one place")
-  var pinned = copy survey
-  pinned.pin(step.snapshot, place)
-  :dead_end(Cross { snapshot: step.snapshot, place }, find_dead_end(pinned))
+  cross = Cross { snapshot: step.snapshot, place }
+  :dead_end(cross, dead_end_after(survey, cross))
+}
+
+fn dead_end_after(survey: Survey, cross: Cross) -> Run {
+  require cross.snapshot < survey.pins.size and survey.can_place(cross.snapshot, cross.place)
+  claim is_dead_end_after(result, survey, cross)
+
+  var tried = copy survey
+  tried.pin(cross.snapshot, cross.place)
+  prove every pinned: Survey {
+    if is_with_pin(pinned, survey, cross.snapshot, cross.place) { pinned == tried }
+  } by {
+    ink_and_pins_are_all(pinned, tried)
+  }
+
+  find_dead_end(tried)
+}
+
+// With the snapshot pinned where the cross would go, this is the run that a warning would name.
+spec fn is_dead_end_after(run: Run, survey: Survey, cross: Cross) -> Bool {
+  opaque
+
+  every pinned: Survey {
+    if is_with_pin(pinned, survey, cross.snapshot, cross.place) { run.is_dead_end_of(pinned) }
+  }
 }
 
 fn is_right(survey: Survey, puzzle: Puzzle, square: Square) -> Bool {

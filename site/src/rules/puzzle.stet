@@ -68,7 +68,7 @@ pub fn Puzzle.is_solved_by(self, survey: Survey) -> Bool {
 
 // Gives the survey that has every snapshot pinned where it was taken.
 pub fn Puzzle.solution(self) -> Survey {
-  claim result.clues == @clues and @is_solved_by(result)
+  claim result.clues == @clues and @is_solved_by(result) and result.crosses.is_empty()
   claim every i in 0..result.pins.size { result.pins[i] == @answer.flight[i] }
 
   var survey = Survey(@clues)

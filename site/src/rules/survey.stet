@@ -161,6 +161,9 @@ pub fn Survey.paint(edit self, square: Square, paint: Paint?) -> ignorable Bool 
 
 // Whether the snapshot could be pinned there, or crossed off there.
 pub fn Survey.can_place(self, index: Size, place: Placement) -> Bool {
+  require index < @pins.size
+  claim result == (@pins[index] is none and @is_open(index, place))
+
   @pins[index] is none
     and @clues.snapshots[index].fits(place, @chart)
     and not @is_crossed(index, place)
@@ -260,7 +263,7 @@ pub fn Survey.restore(edit self, index: Size, place: Placement) -> ignorable Boo
   true
 }
 
-// The ink and the pins decide the whole map, whatever order the moves were made in.
+// The ink, the pins and the crosses decide the whole survey, whatever order the moves were made in.
 pub proof fn ink_and_pins_are_all(a: Survey, b: Survey) {
   require a.clues == b.clues and a.ink == b.ink and a.pins == b.pins and a.crosses == b.crosses
   claim a == b
@@ -297,6 +300,10 @@ pub fn Survey.overlays(self) -> List<Overlay> {
 
   claim every i in 0..result.size {
     every place in result[i] { is_on_a_flight(result, i, place) }
+  }
+
+  prove every answer: Answer {
+    if answer.explains(@clues) and @agrees_with(answer) { @allows(answer.flight) }
   }
 
   var overlays = List.filled_by(@pins.size, i => @open_places(i))
@@ -351,4 +358,14 @@ pub fn Survey.crossed_places(self, index: Size) -> Overlay {
   @crosses
     .filter(cross => cross.snapshot == index and @clues.snapshots[index].fits(cross.place, @chart))
     .map(cross => cross.place)
+}
+
+// Crossing off hides nothing. A placement that fits is either open or crossed, and never both.
+pub proof fn what_fits_is_open_or_crossed(survey: Survey, index: Size, place: Placement) {
+  require index < survey.pins.size
+
+  spec is_open = survey.open_places(index).has(place)
+  spec is_crossed = survey.crossed_places(index).has(place)
+  claim survey.fitting(index).has(place) == (is_open or is_crossed)
+  claim not (is_open and is_crossed)
 }
