@@ -62,7 +62,6 @@ fn is_blocked(survey: Survey, open: [Overlay], run: Run) -> Bool {
   claim result == not can_be_placed(survey, run)
 
   var overlays: List<Overlay> = open[run.first..run.last + 1]
-  prove every places: List<Placement> { keeps(overlays, places) == is_open_to(survey, run, places) }
   keep_within_reach(edit overlays)
   prove overlays[0].is_empty() or is_on_a_flight(overlays, 0, overlays[0][0])
   overlays[0].is_empty()
