@@ -137,6 +137,19 @@ test "on a small phone, a gale's longest warning doesn't push a trial's buttons 
   expect not tab.overflows_horizontally(css("html"))
 }
 
+test "on a phone or a tablet, a trial's buttons take two rows" {
+  set_time_limit(120s)
+  tab = open_on_small_phone("/")
+  for key in "n s [".words() { tab.press(key) }
+  for (width, height) in [
+    (340, 700), (375, 667), (430, 932), (667, 375), (768, 1024), (1024, 768),
+  ] {
+    tab.resize(width, height)
+    rows = tab.bounding_boxes(css(".coach button")).map(box => box.y.round().to_int())
+    expect (width, Set.of(rows).size) == (width, 2)
+  }
+}
+
 test "the page survives being used at random" {
   set_time_limit(120s)
   tab = open_game()

@@ -62,6 +62,18 @@ strong {
   .group > button { padding-inline: 0.55rem }
 }
 
+/* A touch screen's buttons and words are larger, so they run out of room sooner. */
+@media (pointer: coarse) {
+  @container (31rem <= width < 38rem) {
+    p { min-height: 6.2em }
+
+    .group > button:not(.ghost) > :global(svg),
+    .wordy {
+      display: none;
+    }
+  }
+}
+
 /* Each group fits beside its neighbor, even with the larger buttons of a touch screen. */
 @container (width < 27rem) {
   .group > button {

@@ -220,11 +220,15 @@ test "a trial that's finished by paint, or by its first pin, is kept at once" {
 }
 
 test "S supposes, and K, R and D end the trial" {
+  set_time_limit(120s)
   tab = open_game()
   (key, fifth) = each(("k", "On C3"), ("r", "0 places"), ("d", "1 place"))
   tab.press(key)
   expect places(tab) == first_places
-  for pressed in ["n", "s"] { tab.press(pressed) }
+  tab.press("n")
+
+  // The keys still work once the button that has the focus has been turned off.
+  if each(true, false) { tab.press("s") } else { tab.click("Suppose") }
   expect is_on_trial(tab)
   tab.press(key)
   expect not is_on_trial(tab) and places(tab)[4] == fifth
