@@ -37,9 +37,13 @@ data WholeEntry is Json {
   flight: WholeFlightId,
   dabs: List<Dab>,
   pins: List<WholePlacement?>,
-  crosses: List<WholeCross> = [],  // Earlier releases had none.
+  crosses: List<WholeCross>? = none,
   tally: WholeTally,
+  rest: json.Unknown = json.Unknown.empty(),
 }
+  // Earlier releases wrote no crosses, but nothing else either. So a strange part in their place is
+  // the crosses under a damaged name.
+  where crosses is not none or rest == json.Unknown.empty()
 
 data WholeLogbook is Json { entries: List<WholeEntry>, finished: List<WholeFlightId> }
 

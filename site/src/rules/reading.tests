@@ -109,7 +109,18 @@ test "a logbook that's sound reads back, however it's spaced" (work: [Entry; 3],
 test "an entry that has lost any of its parts is left out, and the text is kept" {
   book = played_book()
   part = json.encode(book.entries[1])
-  name = each("flight", "wind", "number", "dabs", "pins", "turn", "tally", "hints", "wrong_pins")
+  name = each(
+    "flight",
+    "wind",
+    "number",
+    "dabs",
+    "pins",
+    "turn",
+    "crosses",
+    "tally",
+    "hints",
+    "wrong_pins",
+  )
   text = json.encode(book).replace(part, part.replace("\"{name}\"", `"lost"`))
   expect opened(text)
     == Logbook { ..book, entries: [book.entries[0], book.entries[2]], unread: text }
