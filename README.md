@@ -34,20 +34,21 @@ Where the brief was silent, these were decided:
 - Tabs on the same flight follow each other. If a tab has missed another's change to that flight, its next move is dropped, and it shows the other's work. Two moves in two tabs within a few milliseconds may lose one, since nobody plays that fast.
 - Start over and Play it again ask first, with the focus on "Keep it". That answer or Escape changes nothing, and the game's keys do nothing meanwhile. If this flight's map changes, as from another tab, the question closes and nothing is cleared.
 - Start over can be undone until the page is reloaded, another flight is opened or another tab changes the map. Play it again can't be, and keeps only the tick.
-- On a 375 by 667 screen, the whole map, the picked print and the buttons for a move can be seen together, in a trial too.
+- On a 375 by 667 screen, the whole map, the picked print and the buttons for a move can be seen together, in a trial too. For that, the map and the prints are a little smaller on a short phone, and on any phone the advice is under the buttons.
 - Every apostrophe on the page is curly.
 
 Crosses:
 
 - A loose snapshot can be crossed off wherever it fits, even out of reach. It's then taken off the map, and can't be pinned or supposed there until the cross is restored. Restore leaves it lying there.
-- A cross is drawn while its snapshot is loose and fits there, even with the overlays off. It's kept meanwhile, through any pins and unpins.
-- Crosses are undone, saved, followed between tabs and cleared as paint is. They never count in the tally or stop a right map from winning, and a finished map has none.
+- A cross is drawn while its snapshot is loose and fits there, even with the overlays off, when a press on it still lays the snapshot there. While it isn't drawn it's still kept, through any pins and unpins.
+- Crosses are undone, saved, followed between tabs and cleared as paint is. Undoing or redoing one picks its snapshot. They never count in the tally or stop a right map from winning, and a finished map has none.
 
 Trials:
 
 - In a trial you can pin, paint and cross off, and take back what the trial added. The supposed pin, and the pins, paint and crosses from before it, can't be changed. Suppose, Hint and Start over are off.
 - Undo and Redo go through the trial's own moves, and an Undo at the supposed pin drops it.
-- Drop leaves the map, the save, the tally, Undo and Redo as they were, with the supposed snapshot lying where it was. Rule out is a drop and then a Cross off. Keep makes the trial one move, and only then do the wrong pins that are left in it count.
+- Drop leaves the map, the save, the tally, Undo and Redo as they were, with the supposed snapshot lying where it was. Asking again for a hint from before the trial doesn't count as another. Rule out is a drop and then a Cross off. Keep makes the trial one move, and only then do the wrong pins that are left in it count.
+- What a trial adds is violet: its squares and prints have a dashed edge, its pins are diamonds, and its prints say "On C3?".
 - A trial that makes every square right is kept at once.
 - A trial isn't saved. A reload, another flight or another tab's change to this map drops it. A hint in another tab doesn't.
 
@@ -75,13 +76,16 @@ These are claims in site/src/rules, advice.stet and app.stet, and hold for every
 - **Every puzzle is honest.** Its snapshots are true pictures from one flight that drifts one or two squares a shot. Only corners are blurred, and every square is clear in at least one snapshot.
 - **Every puzzle has one answer.** No other map or flight could have given its snapshots.
 - **Every puzzle has its wind's size and difficulty,** as in the table above. With all its blurs, the game's deduction finishes it by that wind's reasoning, and gets stuck if it's denied what the table calls for. That deduction weighs up at most four places for a snapshot, so a person may find another way, and that it overlooks no step is only tested.
-- **Overlays never drop a placement that fits.** The list of fitting placements has all of them and no others. A snapshot's places are exactly those on some whole flight that keeps to the drift and the pins, with every snapshot fitting the map. So they include any that an answer agreeing with your work would use. Both lists can only shrink as the map gains detail.
-- **The map is just the windmill, your paint and the pinned snapshots,** and never disagrees with any of them. The windmill can't be painted over, and a loose snapshot can be pinned exactly where it fits.
-- **Unpinning takes away only what that pin alone showed.** Paint and other pins stay, and pinning and then unpinning leaves the work as it was.
-- **A map wins exactly when every square is right.** The finished map that's then shown is right too, with each snapshot pinned where it was taken.
-- **A hint never misleads.** What it says to pin or paint is right, and can be done. What it calls a mistake is one, and it never passes over a mistake. Its reason is true of the overlays as they stand. That is, the snapshot has no other place, or nothing else could show the square, or it shows the same there from each place, or each other place would leave another snapshot with none.
-- **The warning that a pin or a square has to be wrong** never comes on an unfinished map that has no mistake. It doesn't catch every mistake.
-- **A save brings back the same work:** the paint, even under a pin, and the pins, the map and the tally. The logbook reads back the same from JSON, and isn't taken for damaged. That's given that it has no flight twice, which reading and saving both keep to.
+- **Overlays never drop a placement that fits.** The list of fitting placements has all of them and no others. A snapshot's places are exactly those on some whole flight that keeps to the drift and the pins, with every loose snapshot fitting the map and off its crosses. So they include any that an answer agreeing with your work would use. Both lists can only shrink as the map gains detail, and a cross never adds a place. Each placement that fits is listed as either open or crossed.
+- **The map is just the windmill, your paint and the pinned snapshots,** and never disagrees with any of them. The windmill can't be painted over, and a loose snapshot can be pinned, supposed or crossed off exactly where it fits and isn't crossed off.
+- **Unpinning takes away only what that pin alone showed.** Paint, crosses and other pins stay, and pinning and then unpinning leaves the work as it was.
+- **Crosses outlast pins, unpins and paint.** Crossing off or restoring changes that one cross and nothing else.
+- **A trial never changes its first pin or any earlier pin, paint or cross,** and allows any move that leaves those alone. Ruling it out gives the earlier work with just one more cross, on the supposed place.
+- **A map wins exactly when every square is right,** whatever is crossed off. The finished map that's then shown is right too, with each snapshot pinned where it was taken.
+- **A hint never misleads.** What it says to pin, paint or cross off is right, and can be done. What it calls a mistake is one, and it never passes over a mistake, even a wrong cross. Its reason is true of the overlays as they stand, crosses included. That is, the snapshot has no other place, or nothing else could show the square, or it shows the same there from each place, or a pin there would leave the dead end that it names.
+- **The warning that something has to be wrong** never comes on an unfinished map whose pins, paint and crosses are all right. It doesn't catch every mistake.
+- **The dead end that's found is the right one.** That run can't be placed, and every shorter run can, as can every earlier one of its length. Putting it into words is only tested.
+- **A save brings back the same work:** the paint, even under a pin, and the pins, the crosses, the map and the tally. The logbook reads back the same from JSON, and isn't taken for damaged. That's given that it has no flight twice, which reading and saving both keep to.
 - **Reading a save leaves nothing out unnoticed.** Either the logbook is just what the stored JSON means, or it's marked as damaged and holds that whole text.
 - **Saving one flight changes no other's work or tick.** A tick is only given by a save that says its flight is finished, and no save takes one off.
 - **Start over and Play it again only clear the map after a yes** to a question. That the question is still about the same map is only tested.
@@ -90,7 +94,7 @@ These are claims in site/src/rules, advice.stet and app.stet, and hold for every
 
 The setter isn't proved to propose good puzzles. That a puzzle is honest, has one answer and has its wind's difficulty is checked on each that it proposes, by deducing the whole answer, and a corner is only blurred if the answer can still be deduced. What's proved is that those checks let no bad puzzle through, since no step of the deduction can rule out a possible answer.
 
-That an unfinished map has a hint is checked whenever one is asked for.
+That an unfinished map has a hint is checked whenever one is asked for, and that a map with no flight left has a dead end whenever one is named.
 
 Indexes, ranges and `require` lines that the compiler can't prove are checked as the page runs.
 
@@ -98,13 +102,14 @@ Indexes, ranges and `require` lines that the compiler can't prove are checked as
 
 - **That a flight is the same for everyone.** Saves and links hold only a wind and a number, so a change to the setter, the countryside or the deduction could change the puzzle that they open. The tests hold the land, snapshots, blurs and places of 25 flights of each wind fixed, and check on one of each that the page's JavaScript sets the same snapshots.
 - **That the setter always comes up with a puzzle.** slow/every_flight.stet sets all 39,996, and holds every one fixed. It takes a few minutes and the gate leaves it out, so after such a change run `stet build slow/every_flight.stet && tmp/every_flight`.
-- That there's always a hint, and that following them finishes the map whatever was guessed before.
+- That there's always a hint, and that following them finishes the map whatever was guessed or crossed off before. That a hint which looks ahead picks the first dead end.
 - That the rules as they're written in the claims are the ones meant. A separate search of every flight confirms that 20 of the smaller puzzles have one answer.
-- **What's drawn,** which tests read back from the canvases. Red markers are read at every place and turn on all four sizes of map, and faint ones on every square that can have one.
-- **That the page saves, ticks and wins when it should.** After every event in every page test, two tested claims in game.stet check that the work on the screen is in the logbook, and that a finished map has its pins. A third checks that the move that finishes a map earns its tick. There are tests with two tabs, and with a save from the first release. The logbook is kept in the area of storage that outlasts a crash. The tests stand in for a crash by wiping the ordinary area.
+- **What's drawn,** which tests read back from the canvases. Red markers are read at every place and turn on all four sizes of map, and faint ones on every square that can have one. Crosses are read among both on the largest map, and a trial's violet on the smallest.
+- **That the page saves, ticks and wins when it should.** After every event in every page test, two tested claims in game.stet check that the work on the screen is in the logbook, apart from what a trial has added, and that a finished map has its pins. A third checks that the move that finishes a map earns its tick. There are tests with two tabs, and with a save from the first release. The logbook is kept in the area of storage that outlasts a crash. The tests stand in for a crash by wiping the ordinary area.
+- **That a trial that isn't kept leaves no mark.** The compiler checks that Drop saves nothing, and the tested claim above covers the save during a trial. Tests make random moves in one, drop it, and compare the map, the save and all of Undo and Redo with a tab that had none.
 - **That damage to one flight costs no other.** Tests overwrite random stretches of an entry or a tick, and slip on every character of three real entries. Showing the notice and keeping the damaged text in storage are only tested too.
 - **That one tab doesn't erase another's work.** The compiler checks that opening a flight saves no work, and that every save follows a fresh look at what's stored. Each kind of move is tested in a tab that has missed another's save. That doesn't cover moves in two tabs at the same moment.
-- The rest of the page: the wording of advice, hints and the caption, the pointer, touch and keys, the line's scrolling, the tally, and undo.
+- The rest of the page: the wording of advice, hints and the caption, the pointer, touch and keys, the line's scrolling, the phone's layout, the tally, and undo.
 
 ## The code
 
@@ -112,8 +117,8 @@ Indexes, ranges and `require` lines that the compiler can't prove are checked as
 |-|-|
 | rules/ | The puzzle, with no page in it. Start with clues.stet, and then deduction.stet and puzzle.stet. Its proofs/ has one longer proof |
 | art/ | What's drawn on the canvases |
-| game.stet, hand.stet | The work so far, and what the player is holding |
+| game.stet, hand.stet | The work so far and any trial, and what the player is holding |
 | saves.stet | What's kept in the browser. rules/reading.stet reads it back, damaged or not |
 | the rest | The views, their input and their words |
 
-It uses Stet's look, icons, dialog, toasts, tooltips, shortcuts, extra/undo and the dragging in extra/sortable. It leaves out that package's lists, since the snapshots' order is a clue and can't change, and extra/zoomable, since the whole map fits on the screen and a drag on it paints or moves a snapshot. The winds are buttons and not tabs, since each opens another game, and advice stays in its panel and not in toasts, since it has to last while you think.
+It uses Stet's look, icons, dialog, toasts, notices, tooltips, shortcuts, extra/undo and the dragging in extra/sortable. It leaves out that package's lists, since the snapshots' order is a clue and can't change, and extra/zoomable, since the whole map fits on the screen and a drag on it paints or moves a snapshot. The winds are buttons and not tabs, since each opens another game, and advice stays in its panel and not in toasts, since it has to last while you think.
