@@ -33,7 +33,8 @@ Where the brief was silent, these were decided:
 - Where the line of prints scrolls, the picked one is brought wholly into it after any change in the window's width, and when a lower window turns the rows into a line. At other times the player can scroll away from it.
 - Tabs on the same flight follow each other. If a tab has missed another's change to that flight, its next move is dropped, and it shows the other's work. Two moves in two tabs within a few milliseconds may lose one, since nobody plays that fast.
 - Start over and Play it again ask first, with the focus on "Keep it". That answer or Escape changes nothing, and the game's keys do nothing meanwhile. If this flight's map changes, as from another tab, the question closes and nothing is cleared.
-- Start over can be undone until the page is reloaded, another flight is opened or another tab changes the map. Play it again can't be, and keeps only the tick.
+- Each flight has its own Undo and Redo, which only ever change the flight that's open. They last until the page is reloaded, the map is finished or another tab changes that map, however many flights are opened meanwhile. Going to another flight and back changes no saved map, tally or tick.
+- Start over can be undone like any move. Play it again can't be, and keeps only the tick.
 - On a 375 by 667 screen, the whole map, the picked print and the buttons for a move can be seen together, in a trial too. For that, the map and the prints are a little smaller on a short phone, and on any phone the advice is under the buttons.
 - Every apostrophe on the page is curly.
 
@@ -50,12 +51,13 @@ Trials:
 - Drop leaves the map, the save, the tally, Undo and Redo as they were, with the supposed snapshot lying where it was. Asking again for a hint from before the trial doesn't count as another. Rule out is a drop and then a Cross off. Keep makes the trial one move, and only then do the wrong pins that are left in it count.
 - What a trial adds is violet: its squares and prints have a dashed edge, its pins are diamonds, and its prints say "On C3?".
 - A trial that makes every square right is kept at once.
-- A trial isn't saved. A reload, another flight or another tab's change to this map drops it. A hint in another tab doesn't.
+- A trial isn't saved. A reload, another flight or another tab's change to this map drops it. A hint in another tab doesn't. Coming back from another flight, Undo and Redo are as they were before the trial.
 
 Warnings and hints:
 
 - When no flight is left, the warning names the shortest run of snapshots that can't all be placed within the drift, each on its pin or on an uncrossed placement that fits. The earliest wins a tie.
-- In a trial, a warning only suggests Rule out if there was no warning before the trial began.
+- In a trial, a warning only suggests Rule out if there was no warning before the trial began. If the supposed pin alone gives none either, it says that a later move may be the wrong one, and to rule the place out only if those moves were forced.
+- When pressing a button gives a hint or a warning, and its headline or part of the map is out of sight, the page scrolls to show both, with as much of the rest of the advice as fits. Any red advice counts, such as a clash after Turn. In a window that's too low for both, the headline comes first. Keys, presses on the map and opening a flight don't do this.
 - A hint points out a wrong pin, or else wrong paint, or else a cross on a true place, lowest number first. Only then does it give a step.
 - A hint that looks ahead says to cross off the snapshot's first dead end, in Next place's order, and names the run that a pin there would be warned of.
 - While any cross is on a place that fits a loose snapshot, a hint's reason says that it takes your crosses as given.
