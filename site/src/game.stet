@@ -5,6 +5,7 @@ import ./painter
 import ./rules/chart { Square }
 import ./rules/flight_id { FlightId }
 import ./rules/hint { Hint, find_hint }
+import ./rules/histories { Histories }
 import ./rules/logbook { Entry }
 import ./rules/overlay { Overlay }
 import ./rules/puzzle { Puzzle }
@@ -29,6 +30,8 @@ var history = undoing.History<Survey>.new()
 
 // A trial has a history of its own, and the earlier one waits here.
 var shelved_history = undoing.History<Survey>.new()
+
+var other_histories = Histories()
 
 // Asking again before making a move doesn't count as another hint.
 var has_had_hint = false
@@ -61,14 +64,26 @@ pub fn begin(next_flight: FlightId, next_puzzle: Puzzle) {
   // Only the player's own moves are saved, so a tab that's loading can't race one that's in use.
   claim never uses saves.record
 
+  leave()
   @flight = next_flight
   @puzzle = next_puzzle
   load(saves.book.entry(next_flight))
+  @history = @other_histories.take_out(next_flight, @kept)
   saves.bookmark(next_flight)
+}
+
+// A trial is dropped first, so that it's the earlier history that's put away.
+fn leave() {
+  current = @flight else return
+  end_trial()
+  if @history.can_undo() or @history.can_redo() {
+    @other_histories.put_away(current, @kept, replace(edit @history, undoing.History<Survey>.new()))
+  }
 }
 
 // Another tab has saved. If it's on the same flight, this one carries on from there.
 pub fn catch_up() {
+  @other_histories.forget_changed(saves.book)
   current = @flight else return
   saved = saves.book.entry(current)
   if saved.survey(@puzzle.clues) == @kept { @tally = saved.tally } else { load(saved) }
