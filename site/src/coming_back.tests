@@ -1,8 +1,8 @@
 // Undo and Redo carry on when the player comes back to a flight.
+import random
 import test_tabs { BrowserTab, role, wait }
 import ./playing {
-  advice, blank_map, clear_map, cross_off_on, drawn_map, first_places, open_game, pin_on, places,
-  play_unheard, press_on, solve_first_flight, suppose_on, wait_for_puzzle,
+  advice, blank_map, clear_map, cross_off_on, drawn_map, first_places, map_in_words, open_game, pin_on, places, play_unheard, point_to, press_all, press_on, solve_first_flight, suppose_on, wait_for_puzzle, whole_history,
 }
 
 with test_tabs
@@ -194,4 +194,49 @@ test "Undo outlasts a look at another flight when there's no room to save" {
   expect places(tab)[4] == "On C3"
   tab.click("Undo")
   expect places(tab) == first_places
+}
+
+const moves = [
+  "n p", "] n p", "[ p", "] n x", "1 up p", "2 left p", "e up p", "h", "n s", "n s n p k", "ctrl+z",
+  "ctrl+z", "ctrl+shift+z",
+]
+
+// Opening a flight picks a snapshot afresh, so both tabs take up the same one before a move.
+fn play(tab: BrowserTab, number: Int, keys: Str) {
+  tab.click("Snapshot {number}")
+  tab.press("escape")
+  point_to(tab, "C3")
+  press_all(tab, keys)
+}
+
+test "a tab that goes to and fro has the same maps, Undo and Redo as tabs that never left" {
+  set_time_limit(120s)
+  var rng = random.new(each(0..2))
+  tab = open_game()
+  twins = [
+    open_game(browser: "first twin"),
+    open_game(address: "/?wind=zephyr&flight=2", browser: "second twin"),
+  ]
+
+  for one in [tab, twins[0], twins[1]] { one.set_frame_rate(4) }
+  for visit in 0..8 {
+    twin = twins[visit % 2]
+    for _ in 0..3 {
+      (number, keys) = (1 + rng.below(6), moves[rng.below(moves.size)])
+      for either in [tab, twin] { play(either, number, keys) }
+      expect (map_in_words(tab), places(tab)) == (map_in_words(twin), places(twin))
+    }
+
+    // Leaving drops a trial.
+    twin.press("d")
+    saved = tab.stored(:unsent, "logbook")
+    go(tab, if visit % 2 == 0 { "Later flight" } else { "Earlier flight" })
+    expect tab.stored(:unsent, "logbook") == saved
+  }
+
+  for twin in twins {
+    history = whole_history(tab)
+    expect not history.is_empty() and history == whole_history(twin)
+    go(tab, "Later flight")
+  }
 }

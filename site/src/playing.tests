@@ -209,3 +209,20 @@ pub fn play_unheard(tab: BrowserTab, address: Str, keys: Str) {
   for key in keys.words() { other.press(key) }
   tab.store(:unsent, "logbook", other.stored(:unsent, "logbook"), is_heard: false)
 }
+
+pub fn press_all(tab: BrowserTab, keys: Str) {
+  for key in keys.words() { tab.press(key) }
+}
+
+// Gives the map and the counts after each Redo, and then after each Undo.
+pub fn whole_history(tab: BrowserTab) -> List<(Text, List<Text>)> {
+  var seen = List<(Text, List<Text>)>()
+  for (button, key) in [("Redo", "ctrl+shift+z"), ("Undo", "ctrl+z")] {
+    while tab.is_enabled(button) {
+      tab.press(key)
+      seen.push((map_in_words(tab), places(tab)))
+    }
+  }
+
+  seen
+}

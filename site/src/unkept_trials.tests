@@ -1,16 +1,12 @@
 // A trial that isn't kept leaves no mark, in this tab or any other.
 import random
-import test_tabs { BrowserTab, wait }
+import test_tabs { wait }
 import ./playing {
   advice, blank_map, cross_off_on, drawn_map, first_places, map_in_words, open_game, pin_on, places,
-  play_unheard, solve_first_flight, suppose_on, wait_for_puzzle,
+  play_unheard, press_all, solve_first_flight, suppose_on, wait_for_puzzle, whole_history,
 }
 
 with test_tabs
-
-fn press_all(tab: BrowserTab, keys: Str) {
-  for key in keys.words() { tab.press(key) }
-}
 
 test "a trial isn't saved, and a reload or another tab's cross drops it" {
   set_time_limit(120s)
@@ -75,19 +71,6 @@ test "no move in a trial erases what another tab has done unheard" {
   tab.press(each("k", "r", "d", "p", "x", "ctrl+z"))
   expect not tab.is_visible("Drop") and places(tab)[4..] == ["1 place", "1 place"]
   expect tab.stored(:unsent, "logbook") == saved
-}
-
-// Gives the map and the counts after each Redo, and then after each Undo.
-fn whole_history(tab: BrowserTab) -> List<(Text, List<Text>)> {
-  var seen = List<(Text, List<Text>)>()
-  for (button, key) in [("Redo", "ctrl+shift+z"), ("Undo", "ctrl+z")] {
-    while tab.is_enabled(button) {
-      tab.press(key)
-      seen.push((map_in_words(tab), places(tab)))
-    }
-  }
-
-  seen
 }
 
 const moves = [
