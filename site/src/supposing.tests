@@ -53,6 +53,23 @@ test "a trial isn't blamed for trouble that was there before it" {
     == "Snapshot 5 has nowhere left to go. Something was wrong before this trial. Drop it, and then undo or ask for a hint."
 }
 
+test "a slip after a right supposition isn't blamed on that alone" {
+  set_time_limit(120s)
+  tab = open_game()
+  suppose_on(tab, 5, "C3", :west)
+  paint_on(tab, "Woods", "A5")
+  expect advice(tab)
+    == "Snapshot 3 has nowhere left to go. If your earlier work is right, supposing snapshot 5 on C3 was wrong, or a later move was. Rule it out only if those moves were forced."
+  tab.click("Drop")
+  suppose_on(tab, 4, "B2", :north)
+  blame = "If your other work is right, supposing snapshot 4 on B2 was wrong. Rule it out, drop it or undo."
+  expect advice(tab) == "Snapshot 5 has nowhere left to go. {blame}"
+
+  // A later move doesn't excuse a pin that was a dead end by itself.
+  paint_on(tab, "Water", "E5")
+  expect advice(tab) == "Snapshot 3 has nowhere left to go. {blame}"
+}
+
 test "Drop, or undoing the whole trial, puts everything back, with Undo and Redo" {
   set_time_limit(120s)
   tab = open_game()

@@ -17,13 +17,24 @@ fn supposed_pin(trial: Trial) -> Text {
   "snapshot {trial.snapshot + 1} on {trial.place.middle().name()}"
 }
 
+type Culprit = earlier_work | supposed_pin | pin_or_later_move
+
+// Says how far back the warning on a trial's map goes.
+fn culprit(trial: Trial) -> Culprit {
+  if about_trouble(trial.before, trial.before.overlays()) is not none { return :earlier_work }
+  if about_trouble(trial.start, trial.start.overlays()) is not none { return :supposed_pin }
+  :pin_or_later_move
+}
+
 // Hint is off, and trouble that was there already says nothing about the supposed place.
 pub fn about_trouble_on_trial(trial: Trial, trouble: Advice) -> Advice {
   supposed = supposed_pin(trial)
-  detail = if about_trouble(trial.before, trial.before.overlays()) is none {
-    "If your other work is right, supposing {supposed} was wrong. Rule it out, drop it or undo."
-  } else {
-    "Something was wrong before this trial. Drop it, and then undo or ask for a hint."
+  detail = match culprit(trial) {
+    :earlier_work => "Something was wrong before this trial. Drop it, and then undo or ask for a hint."
+    :supposed_pin =>
+      "If your other work is right, supposing {supposed} was wrong. Rule it out, drop it or undo."
+    :pin_or_later_move =>
+      "If your earlier work is right, supposing {supposed} was wrong, or a later move was. Rule it out only if those moves were forced."
   }
 
   Advice { ..trouble, detail }
