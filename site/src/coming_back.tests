@@ -2,7 +2,9 @@
 import random
 import test_tabs { BrowserTab, role, wait }
 import ./playing {
-  advice, blank_map, clear_map, cross_off_on, drawn_map, first_places, map_in_words, open_game, pin_on, places, play_unheard, point_to, press_all, press_on, solve_first_flight, suppose_on, wait_for_puzzle, whole_history,
+  advice, blank_map, clear_map, cross_off_on, drawn_map, first_places, map_in_words, open_game,
+  pin_on, places, play_unheard, point_to, press_all, press_on, solve_first_flight, suppose_on,
+  wait_for_puzzle, whole_history,
 }
 
 with test_tabs

@@ -30,11 +30,11 @@ fn culprit(trial: Trial) -> Culprit {
 pub fn about_trouble_on_trial(trial: Trial, trouble: Advice) -> Advice {
   supposed = supposed_pin(trial)
   detail = match culprit(trial) {
-    :earlier_work => "Something was wrong before this trial. Drop it, and then undo or ask for a hint."
+    :earlier_work =>
+      "Something was wrong before this trial. Drop it, and then undo or ask for a hint."
     :supposed_pin =>
       "If your other work is right, supposing {supposed} was wrong. Rule it out, drop it or undo."
-    :pin_or_later_move =>
-      "If your earlier work is right, supposing {supposed} was wrong, or a later move was. Rule it out only if those moves were forced."
+    :pin_or_later_move => "If your earlier work is right, supposing {supposed} was wrong, or a later move was. Rule it out only if those moves were forced."
   }
 
   Advice { ..trouble, detail }

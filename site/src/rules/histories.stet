@@ -11,7 +11,12 @@ pub type Histories { flights: Map<FlightId, Left> = Map() }
 
 pub fn Histories.new() -> Histories { Histories {} }
 
-pub fn Histories.put_away(edit self, flight: FlightId, work: Survey, take history: History<Survey>) {
+pub fn Histories.put_away(
+  edit self,
+  flight: FlightId,
+  work: Survey,
+  take history: History<Survey>,
+) {
   @flights[flight] = Left { work, history }
 }
 
