@@ -1,8 +1,8 @@
 import test_tabs { BrowserTab, css, open_blank_tab, role, wait }
 import ./playing {
-  Facing, advice, drawn_map, follow_hints, open_game, pin_on, point_to, spot, wait_for_puzzle,
+  Facing, advice, drawn_map, follow_hints, lay_by_finger, open_game, open_on_small_phone, pin_on,
+  point_to, spot, wait_for_puzzle,
 }
-import ./rules/sketches { square_at }
 
 with test_tabs
 
@@ -72,24 +72,6 @@ test "a finger can lay a snapshot and paint a stroke" {
   tab.finger_move(css("#map"), to_x, y)
   tab.finger_up()
   expect drawn_map(tab) == "..... .X=R. .TTR. .~~.. ..~~~"
-}
-
-fn open_on_small_phone(address: Str) -> BrowserTab {
-  tab = open_blank_tab()
-  tab.add_touch_screen()
-  tab.set_reduced_motion(true)
-  tab.resize(375, 667)
-  tab.visit(address)
-  wait_for_puzzle(tab)
-  tab
-}
-
-fn lay_by_finger(tab: BrowserTab, number: Int, name: Str, facing: Facing) {
-  tab.tap("Snapshot {number}")
-  square = square_at(name)
-  (x, y) = spot(tab, F64(square.x) + facing.right, F64(square.y) + facing.down, 5)
-  tab.finger_down(css("#map"), x, y)
-  tab.finger_up()
 }
 
 // Scrolls the map to the top of the window. The warning's headline has to be in sight too.

@@ -6,11 +6,12 @@ import ./game
 import ./hand
 import ./icon_button { IconButton }
 import ./painter
+import ./revealing { press }
 import ./rules/setter { Wind }
 import ./starting_over
 import ./trial_advice { about_settled_snapshot, about_trouble_on_trial }
 
-live advice = current_advice()
+pub live advice = current_advice()
 
 fn current_advice() -> Advice {
   if game.is_solved { return about_finish(game.tally) }
@@ -52,19 +53,19 @@ view SnapshotButtons() {
   <div class="group">
     <button
       disabled={hand.is_pinned or hand.overlay.is_empty()}
-      on.click={hand.lay_at_next_place()}
+      on.click={press(() => hand.lay_at_next_place())}
     >
       <Icon name={icons.step_forward}/>"Next place"
     </button>
-    <button disabled={hand.laid is none} on.click={hand.turn()}>
+    <button disabled={hand.laid is none} on.click={press(() => hand.turn())}>
       <Icon name={icons.rotate_cw}/>"Turn"
     </button>
     if hand.is_pinned {
-      <button disabled={not hand.can_unpin} on.click={hand.unpin()}>
+      <button disabled={not hand.can_unpin} on.click={press(() => hand.unpin())}>
         <Icon name={icons.pin_off}/>"Unpin"
       </button>
     } else {
-      <button class="primary" disabled={not hand.can_place} on.click={hand.pin()}>
+      <button class="primary" disabled={not hand.can_place} on.click={press(() => hand.pin())}>
         <Icon name={icons.pin}/>"Pin"
       </button>
     }
@@ -74,15 +75,18 @@ view SnapshotButtons() {
 view ThinkingButtons() {
   <div class="group">
     if hand.is_on_cross {
-      <button disabled={not hand.can_restore} on.click={hand.restore()}>
+      <button disabled={not hand.can_restore} on.click={press(() => hand.restore())}>
         <Icon name={icons.undo}/>"Restore"
       </button>
     } else {
-      <button disabled={not hand.can_place} on.click={hand.cross_off()}>
+      <button disabled={not hand.can_place} on.click={press(() => hand.cross_off())}>
         <Icon name={icons.x}/>"Cross off"
       </button>
     }
-    <button disabled={game.is_on_trial or not hand.can_place} on.click={hand.suppose()}>
+    <button
+      disabled={game.is_on_trial or not hand.can_place}
+      on.click={press(() => hand.suppose())}
+    >
       <Icon name={icons.flask_conical}/>"Suppose"
     </button>
   </div>
@@ -90,33 +94,36 @@ view ThinkingButtons() {
 
 view TrialButtons() {
   <div class="group trial" role="group" aria-label="The trial">
-    <button on.click={game.keep_trial()}><Icon name={icons.check}/>"Keep"</button>
-    <button on.click={game.rule_out()}><Icon name={icons.ban}/>"Rule out"</button>
-    <button on.click={game.drop_trial()}><Icon name={icons.arrow_down_to_line}/>"Drop"</button>
+    <button on.click={press(() => game.keep_trial())}><Icon name={icons.check}/>"Keep"</button>
+    <button on.click={press(() => game.rule_out())}><Icon name={icons.ban}/>"Rule out"</button>
+    <button on.click={press(() => game.drop_trial())}>
+      <Icon name={icons.arrow_down_to_line}/>"Drop"
+    </button>
   </div>
+}
+
+// Asking again changes nothing, but the player still wants to see the words.
+fn give_hint() {
+  hand.ask_for_hint()
+  revealing.reveal_advice()
 }
 
 view HelpButtons() {
   <div class="group">
-    <button
-      class="ghost"
-      aria-label="Hint"
-      disabled={game.is_on_trial}
-      on.click={hand.ask_for_hint()}
-    >
+    <button class="ghost" aria-label="Hint" disabled={game.is_on_trial} on.click={give_hint()}>
       <Icon name={icons.lightbulb}/><span class="wordy">"Hint"</span>
     </button>
     <IconButton
       label="Undo"
       icon={icons.undo_2}
       disabled={not game.can_undo}
-      on.click={game.undo()}
+      on.click={press(() => game.undo())}
     />
     <IconButton
       label="Redo"
       icon={icons.redo_2}
       disabled={not game.can_redo}
-      on.click={game.redo()}
+      on.click={press(() => game.redo())}
     />
     <IconButton
       label="Start over"

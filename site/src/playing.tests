@@ -9,7 +9,7 @@
 //     3 ~ T T R ~
 //     4 ~ ~ ~ T T
 //     5 R R ~ ~ ~
-import test_tabs { BrowserTab, TestColor, becomes_true, css, open_tab, role, wait }
+import test_tabs { BrowserTab, TestColor, becomes_true, css, open_blank_tab, open_tab, role, wait }
 import ./rules/sketches { square_at }
 
 pub const first_land = "===TT =X=RR ~TTR~ ~~~TT RR~~~"
@@ -225,4 +225,22 @@ pub fn whole_history(tab: BrowserTab) -> List<(Text, List<Text>)> {
   }
 
   seen
+}
+
+pub fn open_on_small_phone(address: Str) -> BrowserTab {
+  tab = open_blank_tab()
+  tab.add_touch_screen()
+  tab.set_reduced_motion(true)
+  tab.resize(375, 667)
+  tab.visit(address)
+  wait_for_puzzle(tab)
+  tab
+}
+
+pub fn lay_by_finger(tab: BrowserTab, number: Int, name: Str, facing: Facing) {
+  tab.tap("Snapshot {number}")
+  square = square_at(name)
+  (x, y) = spot(tab, F64(square.x) + facing.right, F64(square.y) + facing.down, 5)
+  tab.finger_down(css("#map"), x, y)
+  tab.finger_up()
 }

@@ -4,6 +4,7 @@ import icons { Icon }
 import ./art/tiles { paint_swatch }
 import ./game
 import ./hand { Tool }
+import ./revealing { press }
 import ./rules/survey { Paint }
 
 pub const paints: [(Paint, Text); 4] = [
@@ -27,7 +28,7 @@ view ToolButton(tool: Tool, label: Str, children: view()) {
     class="plain"
     aria-pressed={hand.tool == tool}
     disabled={game.is_solved}
-    on.click={hand.take_up(tool)}
+    on.click={press(() => hand.take_up(tool))}
   >
     <span class="swatch">children()</span>
     {label}

@@ -5,6 +5,7 @@ import ./art/photo { paint_print }
 import ./carrying
 import ./game
 import ./hand
+import ./revealing { press }
 import ./rules/overlay { Overlay }
 import ./rules/snapshot { Snapshot }
 
@@ -77,7 +78,7 @@ view Print(index: Size, snapshot: Snapshot) {
     aria-label="Snapshot {index + 1}"
     aria-describedby="fields-{index} places-{index}"
     aria-pressed={hand.selected == index}
-    on.click={hand.select(index)}
+    on.click={press(() => hand.select(index))}
     on.pointerdown={carrying.begin(index, event)}
   >
     <span class="peg">"{index + 1}"</span>
