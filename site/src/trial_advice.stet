@@ -1,6 +1,7 @@
 // The advice that's different during a trial.
 import ./advice { Advice, about_trouble, listed }
 import ./rules/chart { Square, squares }
+import ./rules/clues { Answer }
 import ./rules/snapshot { Placement }
 import ./rules/trial { Trial }
 
@@ -21,6 +22,18 @@ type Culprit = earlier_work | supposed_pin | pin_or_later_move
 
 // Says how far back the warning on a trial's map goes.
 fn culprit(trial: Trial) -> Culprit {
+  // A right place that's supposed on right work is never blamed by itself, and nor is that work. A
+  // finished map has no warning to explain.
+  claim every answer: Answer {
+    if answer.explains(trial.before.clues)
+        and trial.before.agrees_with(answer)
+        and answer.flight[trial.snapshot] == trial.place {
+      result == :pin_or_later_move
+        or trial.before.chart == answer.land
+        or trial.start.chart == answer.land
+    }
+  }
+
   if about_trouble(trial.before, trial.before.overlays()) is not none { return :earlier_work }
   if about_trouble(trial.start, trial.start.overlays()) is not none { return :supposed_pin }
   :pin_or_later_move

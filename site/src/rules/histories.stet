@@ -17,11 +17,28 @@ pub fn Histories.put_away(
   work: Survey,
   take history: History<Survey>,
 ) {
+  claim identical(@flights.get(flight), some(Left { work, history: old history }))
+
+  // However many flights are opened, none pushes another's history out.
+  claim every other: FlightId {
+    other == flight or identical(@flights.get(other), (old @flights).get(other))
+  }
+
   @flights[flight] = Left { work, history }
 }
 
-// Gives an empty history unless the flight was left with this very work.
 pub fn Histories.take_out(edit self, flight: FlightId, work: Survey) -> History<Survey> {
+  // A flight gets back its own history, and never one that was left with another map.
+  claim if (old @flights).get(flight) is some(left) and left.work == work {
+    identical(result, left.history)
+  } else {
+    not result.can_undo() and not result.can_redo()
+  }
+
+  claim every other: FlightId {
+    other == flight or identical(@flights.get(other), (old @flights).get(other))
+  }
+
   if @flights.swap_remove(flight) is some(left) and left.work == work { return left.history }
   History<Survey>.new()
 }
