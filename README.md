@@ -57,7 +57,7 @@ Warnings and hints:
 
 - When no flight is left, the warning names the shortest run of snapshots that can't all be placed within the drift, each on its pin or on an uncrossed placement that fits. The earliest wins a tie.
 - In a trial, a warning only suggests Rule out if there was no warning before the trial began. If the supposed pin alone gives none either, it says that a later move may be the wrong one, and to rule the place out only if those moves were forced.
-- When pressing a button gives a hint or a warning, and its headline or part of the map is out of sight, the page scrolls to show both, with as much of the rest of the advice as fits. Any red advice counts, such as a clash after Turn. In a window that's too low for both, the headline comes first. Keys, presses on the map and opening a flight don't do this.
+- When pressing a button gives a hint or a warning, and its headline or part of the map is out of sight, the page scrolls to show both, with as much of the rest of the advice as fits. Any red advice counts, such as a clash after Turn, but not a standing warning after a press that changes neither it nor the work. In a window that's too low for both, the headline comes first. Keys, presses on the map and opening a flight don't do this.
 - A hint points out a wrong pin, or else wrong paint, or else a cross on a true place, lowest number first. Only then does it give a step.
 - A hint that looks ahead says to cross off the snapshot's first dead end, in Next place's order, and names the run that a pin there would be warned of.
 - While any cross is on a place that fits a loose snapshot, a hint's reason says that it takes your crosses as given.
@@ -72,7 +72,7 @@ If the save has been damaged:
 
 ### Proved
 
-These are claims in site/src/rules, advice.stet and app.stet, and hold for every input. All but the last are about values, and about calls that return. None says what the page draws, or that it calls these rules rightly.
+These are claims in site/src/rules, advice.stet, trial_advice.stet and app.stet, and hold for every input. All but the last are about values, and about calls that return. None says what the page draws, or that it calls these rules rightly.
 
 - **Turned, never mirrored.** Every placement lays a snapshot as it was printed, or turned by quarter turns.
 - **Every puzzle is honest.** Its snapshots are true pictures from one flight that drifts one or two squares a shot. Only corners are blurred, and every square is clear in at least one snapshot.
@@ -86,10 +86,12 @@ These are claims in site/src/rules, advice.stet and app.stet, and hold for every
 - **A map wins exactly when every square is right,** whatever is crossed off. The finished map that's then shown is right too, with each snapshot pinned where it was taken.
 - **A hint never misleads.** What it says to pin, paint or cross off is right, and can be done. What it calls a mistake is one, and it never passes over a mistake, even a wrong cross. Its reason is true of the overlays as they stand, crosses included. That is, the snapshot has no other place, or nothing else could show the square, or it shows the same there from each place, or a pin there would leave the dead end that it names.
 - **The warning that something has to be wrong** never comes on an unfinished map whose pins, paint and crosses are all right. It doesn't catch every mistake.
+- **A right supposition isn't blamed by itself.** If the earlier work and the supposed place are right, and don't already finish the map, a trial's warning is put down to "that pin or a later move". Putting that into words is only tested, and so is blaming a pin that's a dead end by itself.
 - **The dead end that's found is the right one.** That run can't be placed, and every shorter run can, as can every earlier one of its length. Putting it into words is only tested.
 - **A save brings back the same work:** the paint, even under a pin, and the pins, the crosses, the map and the tally. The logbook reads back the same from JSON, and isn't taken for damaged. That's given that it has no flight twice, which reading and saving both keep to.
 - **Reading a save leaves nothing out unnoticed.** Either the logbook is just what the stored JSON means, or it's marked as damaged and holds that whole text.
 - **Saving one flight changes no other's work or tick.** A tick is only given by a save that says its flight is finished, and no save takes one off.
+- **A flight gets back its own Undo and Redo,** if its map is as it was left, and otherwise gets none. Putting one flight's away or taking it out changes no other's. Doing that as flights are opened, and forgetting them after another tab's change, are only tested.
 - **Start over and Play it again only clear the map after a yes** to a question. That the question is still about the same map is only tested.
 
 ### Checked at run time
@@ -109,9 +111,10 @@ Indexes, ranges and `require` lines that the compiler can't prove are checked as
 - **What's drawn,** which tests read back from the canvases. Red markers are read at every place and turn on all four sizes of map, and faint ones on every square that can have one. Crosses are read among both on the largest map, and a trial's violet on the smallest.
 - **That the page saves, ticks and wins when it should.** After every event in every page test, two tested claims in game.stet check that the work on the screen is in the logbook, apart from what a trial has added, and that a finished map has its pins. A third checks that the move that finishes a map earns its tick. There are tests with two tabs, and with a save from the first release. The logbook is kept in the area of storage that outlasts a crash. The tests stand in for a crash by wiping the ordinary area.
 - **That a trial that isn't kept leaves no mark.** The compiler checks that Drop saves nothing, and the tested claim above covers the save during a trial. Tests make random moves in one, drop it, and compare the map, the save and all of Undo and Redo with a tab that had none.
+- **That Undo and Redo carry on after a look at another flight, and change only the open one.** A tab makes random moves as it goes between two flights, and its maps and all of its Undo and Redo are compared with tabs that never left. The compiler checks that opening a flight saves no work.
 - **That damage to one flight costs no other.** Tests overwrite random stretches of an entry or a tick, and slip on every character of three real entries. Showing the notice and keeping the damaged text in storage are only tested too.
 - **That one tab doesn't erase another's work.** The compiler checks that opening a flight saves no work, and that every save follows a fresh look at what's stored. Each kind of move is tested in a tab that has missed another's save. That doesn't cover moves in two tabs at the same moment.
-- The rest of the page: the wording of advice, hints and the caption, the pointer, touch and keys, the line's scrolling, the phone's layout, the tally, and undo.
+- The rest of the page: the wording of advice, hints and the caption, the pointer, touch and keys, the line's scrolling, the phone's layout, scrolling the advice into sight, the tally, and undo.
 
 ## The code
 
@@ -119,7 +122,7 @@ Indexes, ranges and `require` lines that the compiler can't prove are checked as
 |-|-|
 | rules/ | The puzzle, with no page in it. Start with clues.stet, and then deduction.stet and puzzle.stet. Its proofs/ has one longer proof |
 | art/ | What's drawn on the canvases |
-| game.stet, hand.stet | The work so far and any trial, and what the player is holding |
+| game.stet, hand.stet | The work so far and any trial, and what the player is holding. rules/histories.stet has Undo and Redo for the other flights |
 | saves.stet | What's kept in the browser. rules/reading.stet reads it back, damaged or not |
 | the rest | The views, their input and their words |
 
