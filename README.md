@@ -72,26 +72,27 @@ If the save has been damaged:
 
 ### Proved
 
-These are claims in site/src/rules, advice.stet, trial_advice.stet and app.stet, and hold for every input. All but the last are about values, and about calls that return. None says what the page draws, or that it calls these rules rightly.
+These hold for every input. All but the last are about the game's rules, apart from the page: that the page uses them rightly, draws their answers and puts them into the right words is only tested. Nor is it proved that a rule always comes to an answer. The claims are in site/src/rules, advice.stet, trial_advice.stet and app.stet.
 
 - **Turned, never mirrored.** Every placement lays a snapshot as it was printed, or turned by quarter turns.
 - **Every puzzle is honest.** Its snapshots are true pictures from one flight that drifts one or two squares a shot. Only corners are blurred, and every square is clear in at least one snapshot.
 - **Every puzzle has one answer.** No other map or flight could have given its snapshots.
-- **Every puzzle has its wind's size and difficulty,** as in the table above. With all its blurs, the game's deduction finishes it by that wind's reasoning, and gets stuck if it's denied what the table calls for. That deduction weighs up at most four places for a snapshot, so a person may find another way, and that it overlooks no step is only tested.
-- **Overlays never drop a placement that fits.** The list of fitting placements has all of them and no others. A snapshot's places are exactly those on some whole flight that keeps to the drift and the pins, with every loose snapshot fitting the map and off its crosses. So they include any that an answer agreeing with your work would use. Both lists can only shrink as the map gains detail, and a cross never adds a place. Each placement that fits is listed as either open or crossed.
+- **Every puzzle has its wind's size and difficulty,** as in the table above. The game's own solver finishes it with that wind's reasoning. In a breeze, a gust or a gale, it gets stuck if it's denied what the table calls for. The solver compares at most four places for a snapshot, so a person may find another way. That it overlooks no step is only tested.
+- **Overlays never drop a placement that fits.** They have every one that fits and no others, each either open or crossed off. They can only shrink as the map gains detail.
+- **A snapshot's places are exactly those that some whole flight could use,** given the drift, the map, your pins and your crosses. So while your work is right, its true place is among them. More detail or a cross never adds a place. That no place is counted twice is only tested.
 - **The map is just the windmill, your paint and the pinned snapshots,** and never disagrees with any of them. The windmill can't be painted over, and a loose snapshot can be pinned, supposed or crossed off exactly where it fits and isn't crossed off.
 - **Unpinning takes away only what that pin alone showed.** Paint, crosses and other pins stay, and pinning and then unpinning leaves the work as it was.
 - **Crosses outlast pins, unpins and paint.** Crossing off or restoring changes that one cross and nothing else.
 - **A trial never changes its first pin or any earlier pin, paint or cross,** and allows any move that leaves those alone. Ruling it out gives the earlier work with just one more cross, on the supposed place.
 - **A map wins exactly when every square is right,** whatever is crossed off. The finished map that's then shown is right too, with each snapshot pinned where it was taken.
 - **A hint never misleads.** What it says to pin, paint or cross off is right, and can be done. What it calls a mistake is one, and it never passes over a mistake, even a wrong cross. Its reason is true of the overlays as they stand, crosses included. That is, the snapshot has no other place, or nothing else could show the square, or it shows the same there from each place, or a pin there would leave the dead end that it names.
-- **The warning that something has to be wrong** never comes on an unfinished map whose pins, paint and crosses are all right. It doesn't catch every mistake.
-- **A right supposition isn't blamed by itself.** If the earlier work and the supposed place are right, and don't already finish the map, a trial's warning is put down to "that pin or a later move". Putting that into words is only tested, and so is blaming a pin that's a dead end by itself.
-- **The dead end that's found is the right one.** That run can't be placed, and every shorter run can, as can every earlier one of its length. Putting it into words is only tested.
-- **A save brings back the same work:** the paint, even under a pin, and the pins, the crosses, the map and the tally. The logbook reads back the same from JSON, and isn't taken for damaged. That's given that it has no flight twice, which reading and saving both keep to.
-- **Reading a save leaves nothing out unnoticed.** Either the logbook is just what the stored JSON means, or it's marked as damaged and holds that whole text.
+- **Right work is never warned of a mistake.** The warning that something has to be wrong never comes on an unfinished map whose pins, paint and crosses are all right. That it comes when it should is only tested, and it doesn't catch every mistake.
+- **A right supposition never gets all the blame.** If your earlier work and the supposed place are right, any warning in the trial allows that a later move may be the wrong one. That a pin which is a dead end by itself does get the blame is only tested.
+- **A dead end is the shortest there is.** The run of snapshots that a warning names can't be placed. Every shorter run can, and so can every earlier one of its length.
+- **A save brings back the same work:** the paint, even under a pin, and the pins, the crosses, the map and the tally. A save that the game wrote is never taken for a damaged one.
+- **A save is either read as it stands, or marked as damaged** with its whole text set aside. Noticing that a part is missing, such as a flight's pins, is only tested, and so is how much of a damaged save is rescued.
 - **Saving one flight changes no other's work or tick.** A tick is only given by a save that says its flight is finished, and no save takes one off.
-- **A flight gets back its own Undo and Redo,** if its map is as it was left, and otherwise gets none. Putting one flight's away or taking it out changes no other's. Doing that as flights are opened, and forgetting them after another tab's change, are only tested.
+- **A flight gets back its own Undo and Redo,** if its map is as it was left, and otherwise gets none. Leaving or opening one flight changes no other's. What Undo and Redo then do, and which flights lose them after another tab's change, are only tested.
 - **Start over and Play it again only clear the map after a yes** to a question. That the question is still about the same map is only tested.
 
 ### Checked at run time
@@ -112,7 +113,7 @@ Indexes, ranges and `require` lines that the compiler can't prove are checked as
 - **That the page saves, ticks and wins when it should.** After every event in every page test, two tested claims in game.stet check that the work on the screen is in the logbook, apart from what a trial has added, and that a finished map has its pins. A third checks that the move that finishes a map earns its tick. There are tests with two tabs, and with a save from the first release. The logbook is kept in the area of storage that outlasts a crash. The tests stand in for a crash by wiping the ordinary area.
 - **That a trial that isn't kept leaves no mark.** The compiler checks that Drop saves nothing, and the tested claim above covers the save during a trial. Tests make random moves in one, drop it, and compare the map, the save and all of Undo and Redo with a tab that had none.
 - **That Undo and Redo carry on after a look at another flight, and change only the open one.** A tab makes random moves as it goes between two flights, and its maps and all of its Undo and Redo are compared with tabs that never left. The compiler checks that opening a flight saves no work.
-- **That damage to one flight costs no other.** Tests overwrite random stretches of an entry or a tick, and slip on every character of three real entries. Showing the notice and keeping the damaged text in storage are only tested too.
+- **That damage to one flight costs no other.** Tests overwrite random stretches of an entry or a tick, and slip on every character of three real entries. They don't damage the text between those, where one slip can cost every tick (see REVIEWS.md). Showing the notice and keeping the damaged text in storage are only tested too.
 - **That one tab doesn't erase another's work.** The compiler checks that opening a flight saves no work, and that every save follows a fresh look at what's stored. Each kind of move is tested in a tab that has missed another's save. That doesn't cover moves in two tabs at the same moment.
 - The rest of the page: the wording of advice, hints and the caption, the pointer, touch and keys, the line's scrolling, the phone's layout, scrolling the advice into sight, the tally, and undo.
 
