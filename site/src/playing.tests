@@ -227,11 +227,13 @@ pub fn whole_history(tab: BrowserTab) -> List<(Text, List<Text>)> {
   seen
 }
 
-pub fn open_on_small_phone(address: Str) -> BrowserTab {
+pub fn open_on_small_phone(address: Str) -> BrowserTab { open_on_phone(address, 375, 667) }
+
+pub fn open_on_phone(address: Str, width: Int, height: Int) -> BrowserTab {
   tab = open_blank_tab()
   tab.add_touch_screen()
   tab.set_reduced_motion(true)
-  tab.resize(375, 667)
+  tab.resize(width, height)
   tab.visit(address)
   wait_for_puzzle(tab)
   tab
