@@ -1,6 +1,8 @@
 // A second tap on one spot of the screen goes to the button that it was aimed at, or to nothing.
-import test_tabs { BrowserTab, css, role, wait }
-import ./playing { advice, lay_by_finger, map_in_words, open_on_phone, places, press_all, press_on }
+import test_tabs { BoundingBox, BrowserTab, css, role, wait }
+import ./playing {
+  advice, lay_by_finger, map_in_words, open_on_phone, places, press_all, press_on, wait_for_puzzle,
+}
 
 with test_tabs
 
@@ -10,6 +12,10 @@ data Spot { x: F64, y: F64 }
 fn middle_of(tab: BrowserTab, button: Str) -> Spot {
   box = tab.bounding_box(role(:button, button))
   Spot { x: box.x + box.width / 2.0, y: box.y + box.height / 2.0 }
+}
+
+fn Spot.is_in(self, box: BoundingBox) -> Bool {
+  box.x <= @x <= box.x + box.width and box.y <= @y <= box.y + box.height
 }
 
 fn scrolled(tab: BrowserTab) -> F64 { 0.0 - tab.bounding_box(css("html")).y }
@@ -74,4 +80,92 @@ test "a second tap on Hint leaves the hint in sight, and Pin works at once where
   expect 0.0 <= headline.y and headline.y + headline.height <= 390.0
   tap_at(tab, middle_of(tab, "Pin"))
   expect places(tab)[4] == "On C3"
+}
+
+// In each of these, the keys leave the button about to change the advice.
+const repeated_presses = [
+  ("n s 1 down down down left p right p", "Undo"),
+  ("n s 1 down down down left p", "Undo"),
+  ("n s 1 down down down left p ctrl+z", "Redo"),
+  ("n x h x", "Undo"),
+  ("n x ctrl+z", "Redo"),
+  ("h", "Turn"),
+  ("n t t t", "Turn"),
+  ("n t", "Next place"),
+]
+
+const other_presses = [
+  ("m", "Hint"),
+  ("n", "Cross off"),
+  ("[ n", "Pin"),
+  ("[ n", "Suppose"),
+  ("n s", "Rule out"),
+  ("[ n s", "Keep"),
+  ("[ n s", "Drop"),
+  ("n x h", "Snapshot 5"),
+  ("n x h", "Woods"),
+]
+
+// The advice is under the buttons on the first two, and pushes them about on the last.
+const screens = [(375, 667), (568, 320), (844, 390), (667, 375)]
+
+// Starts afresh, and scrolls as far up or down as leaves the button in sight. Gives its middle.
+fn prepare(tab: BrowserTab, keys: Str, button: Str, height: Int, is_scrolled_down: Bool) -> Spot {
+  tab.store(:unsent, "logbook", none, is_heard: false)
+  tab.reload()
+  wait_for_puzzle(tab)
+  press_all(tab, keys)
+  box = tab.bounding_box(role(:button, button))
+  top = scrolled(tab) + box.y
+  scroll_to(tab, (if is_scrolled_down { top } else { top + box.height - F64(height) }).round())
+  middle_of(tab, button)
+}
+
+test "Undo, Redo, Turn and Next place never scroll the page, on any screen and from either end" {
+  set_time_limit(240s)
+  (width, height) = screens[each(0..screens.size)]
+  tab = open_on_phone("/", width, height)
+  tab.set_frame_rate(10)
+  for (keys, button) in repeated_presses {
+    for is_scrolled_down in [false, true] {
+      spot = prepare(tab, keys, button, height, is_scrolled_down)
+      (top, words) = (scrolled(tab), advice(tab))
+      tap_at(tab, spot)
+      expect (keys, button, scrolled(tab)) == (keys, button, top) and advice(tab) != words
+    }
+  }
+}
+
+fn state_of(tab: BrowserTab) -> (Text, Text?, F64) {
+  (tab.screen(), tab.stored(:unsent, "logbook"), scrolled(tab))
+}
+
+test "once any button has moved from under a finger, a second tap there does nothing" {
+  set_time_limit(240s)
+  (width, height) = screens[each(0..screens.size)]
+  tab = open_on_phone("/", width, height)
+  tab.set_frame_rate(10)
+  var misses = 0
+  for (keys, button) in repeated_presses[..] + other_presses {
+    for is_scrolled_down in [false, true] {
+      middle = prepare(tab, keys, button, height, is_scrolled_down)
+      spot = Spot { ..middle, y: middle.y + 12.0 }
+      landmark = tab.bounding_box(role(:button, "Turn"))
+      tap_at(tab, spot)
+      if tab.bounding_box(role(:button, "Turn")) == landmark { continue }
+      if tab.is_visible(role(:button, button))
+          and spot.is_in(tab.bounding_box(role(:button, button))) {
+        continue
+      }
+
+      // Stet drops some second taps by itself, but only for half a second.
+      wait(400ms)
+      before = state_of(tab)
+      tap_at(tab, Spot { ..spot, x: spot.x + 3.0 })
+      expect (keys, button, state_of(tab)) == (keys, button, before)
+      misses += 1
+    }
+  }
+
+  expect misses >= 5
 }
