@@ -57,7 +57,9 @@ Warnings and hints:
 
 - When no flight is left, the warning names the shortest run of snapshots that can't all be placed within the drift, each on its pin or on an uncrossed placement that fits. The earliest wins a tie.
 - In a trial, a warning only suggests Rule out if there was no warning before the trial began. If the supposed pin alone gives none either, it says that a later move may be the wrong one, and to rule the place out only if those moves were forced.
-- When pressing a button gives a hint or a warning, and its headline or part of the map is out of sight, the page scrolls to show both, with as much of the rest of the advice as fits. Any red advice counts, such as a clash after Turn, but not a standing warning after a press that changes neither it nor the work. In a window that's too low for both, the headline comes first. Keys, presses on the map and opening a flight don't do this.
+- When pressing a button gives a hint or a warning, and its headline or part of the map is out of sight, the page scrolls to show both, with as much of the rest of the advice as fits. Any red advice counts, but not a standing warning after a press that changes neither it nor the work. In a window that's too low for both, the headline comes first. Keys, presses on the map and opening a flight don't do this.
+- Undo, Redo, Turn and Next place are pressed several times running, so they never scroll the page, even when they give a warning. Nor does advice that gets shorter pull the page down from its foot, so a little spare room may be left there until you scroll up.
+- If a press of a button scrolls the page, or pushes the buttons about as long advice can in a narrow landscape window, a second press within a second and 24 pixels of it does nothing, unless it's on the same button. That goes for the map and the prints too. Keys, and presses elsewhere, work at once.
 - A hint points out a wrong pin, or else wrong paint, or else a cross on a true place, lowest number first. Only then does it give a step.
 - A hint that looks ahead says to cross off the snapshot's first dead end, in Next place's order, and names the run that a pin there would be warned of.
 - While any cross is on a place that fits a loose snapshot, a hint's reason says that it takes your crosses as given.
@@ -115,7 +117,7 @@ Indexes, ranges and `require` lines that the compiler can't prove are checked as
 - **That Undo and Redo carry on after a look at another flight, and change only the open one.** A tab makes random moves as it goes between two flights, and its maps and all of its Undo and Redo are compared with tabs that never left. The compiler checks that opening a flight saves no work.
 - **That damage to one flight costs no other.** Tests overwrite random stretches of an entry or a tick, and slip on every character of three real entries. They don't damage the text between those, where one slip can cost every tick (see REVIEWS.md). Showing the notice and keeping the damaged text in storage are only tested too.
 - **That one tab doesn't erase another's work.** The compiler checks that opening a flight saves no work, and that every save follows a fresh look at what's stored. Each kind of move is tested in a tab that has missed another's save. That doesn't cover moves in two tabs at the same moment.
-- The rest of the page: the wording of advice, hints and the caption, the pointer, touch and keys, the line's scrolling, the phone's layout, scrolling the advice into sight, the tally, and undo.
+- The rest of the page: the wording of advice, hints and the caption, the pointer, touch and keys, the line's scrolling, the phone's layout, scrolling the advice into sight, where a second tap lands, the tally, and undo.
 
 ## The code
 

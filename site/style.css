@@ -12,9 +12,11 @@
   --lift: 0 1px 2px rgb(20 40 60 / 0.25), 0 8px 20px -6px rgb(20 40 60 / 0.35);
 }
 
+/* Otherwise the browser may scroll to keep the tools still when the advice above them grows. */
+html { overflow-anchor: none }
+
 /* The sky is noon or dusk, to suit the device. */
 .page {
-  min-height: 100dvh;
   padding: 0 clamp(0.6rem, 2.5vw, 2rem) 1rem;
   background:
     radial-gradient(26rem 5rem at 88% 12%, light-dark(#fff9, #ffffff0d), transparent),

@@ -11,6 +11,7 @@ import ./game
 import ./help { HelpButton }
 import ./keys
 import ./problems { Problems }
+import ./second_press
 import ./tools { Tools }
 import ./tray { Tray }
 
@@ -23,7 +24,11 @@ const config = site.Config {
 claim before game.start_over() { dialog.confirm returned true }
 
 view Page() {
-  <div class="page" on.keydown={if flights.is_ready { keys.press(event) }}>
+  <div
+    class="page"
+    style.min-height="calc(100dvh + {second_press.held_scroll}px)"
+    on.keydown={if flights.is_ready { keys.press(event) }}
+  >
     <header>
       <img src="/kite.svg" alt=""/>
       <hgroup>

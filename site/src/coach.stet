@@ -49,15 +49,17 @@ pub view Coach() {
   </div>
 }
 
+// Next place, Turn, Undo and Redo are pressed several times running, so they don't go through
+// `press`, which may scroll.
 view SnapshotButtons() {
   <div class="group">
     <button
       disabled={hand.is_pinned or hand.overlay.is_empty()}
-      on.click={press(() => hand.lay_at_next_place())}
+      on.click={hand.lay_at_next_place()}
     >
       <Icon name={icons.step_forward}/>"Next place"
     </button>
-    <button disabled={hand.laid is none} on.click={press(() => hand.turn())}>
+    <button disabled={hand.laid is none} on.click={hand.turn()}>
       <Icon name={icons.rotate_cw}/>"Turn"
     </button>
     if hand.is_pinned {
@@ -117,13 +119,13 @@ view HelpButtons() {
       label="Undo"
       icon={icons.undo_2}
       disabled={not game.can_undo}
-      on.click={press(() => game.undo())}
+      on.click={game.undo()}
     />
     <IconButton
       label="Redo"
       icon={icons.redo_2}
       disabled={not game.can_redo}
-      on.click={press(() => game.redo())}
+      on.click={game.redo()}
     />
     <IconButton
       label="Start over"

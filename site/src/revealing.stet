@@ -2,6 +2,7 @@
 import browser
 import ./coach
 import ./game
+import ./second_press
 
 // Does a button's job. One that changes neither the advice nor the work hasn't given that advice.
 pub fn press(job: fn()) {
@@ -23,7 +24,9 @@ pub action reveal_advice() {
   // As many of the words as fit with the map, but the headline even if the map's top has to go.
   for_words = max(0.0, max(map.bottom, words.bottom) - height)
   distance = max(min(for_words.ceil(), top.floor()), (headline.bottom - height).ceil())
+  before = window.scroll_y
   window.scroll_by(top: distance, behavior: :instant)
+  if window.scroll_y != before { second_press.note_scroll() }
 }
 
 fn box(selector: Literal) -> DOMRect { document.element(selector).get_bounding_client_rect() }

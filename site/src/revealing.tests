@@ -54,20 +54,17 @@ test "asking for the same hint again shows it, whichever way the page was scroll
   }
 }
 
-test "any button that gives a warning shows it" {
+test "any button that gives a warning shows it, but for those that are pressed again and again" {
   set_time_limit(120s)
   tab = open_on_small_phone("/")
   stranded = "Snapshot 5 has nowhere left to go."
   (keys, button, words) = each(
-    ("n x ctrl+z", "Redo", stranded),
-    ("n x h x", "Undo", stranded),
     ("n s", "Rule out", stranded),
     ("n", "Cross off", stranded),
     ("[ n", "Suppose", stranded),
     ("[ n s", "Keep", stranded),
     ("n x h", "Snapshot 4", stranded),
     ("n x h", "Woods", stranded),
-    ("n", "Turn", "Snapshot 5 doesn’t fit here."),
   )
 
   press_all(tab, keys)

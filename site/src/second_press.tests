@@ -82,6 +82,34 @@ test "a second tap on Hint leaves the hint in sight, and Pin works at once where
   expect places(tab)[4] == "On C3"
 }
 
+test "the spot that Hint has left works again after a second, and keys work all along" {
+  tab = open_on_phone("/", 375, 667)
+  scroll_to(tab, 2000.0)
+  spot = middle_of(tab, "Hint")
+  tap_at(tab, spot, times: 2)
+  expect advice(tab).starts_with("Pin snapshot 5 here.")
+  if each(true, false) {
+    tab.press_in("Pin", "enter")
+    expect places(tab)[4] == "On C3"
+  } else {
+    // Snapshot 5's print is there now, and picking it ends the hint.
+    wait(300ms)
+    tap_at(tab, spot)
+    expect advice(tab).starts_with("Snapshot 5 fits here")
+  }
+}
+
+test "a button that's still under the finger after the page has moved takes a second tap" {
+  tab = open_on_phone("/", 844, 390)
+  scroll_to(tab, 40.0)
+  spot = middle_of(tab, "Hint")
+  tap_at(tab, spot)
+  expect scrolled(tab) > 40.0 and spot.is_in(tab.bounding_box(role(:button, "Hint")))
+  tab.press("escape")
+  tap_at(tab, spot)
+  expect advice(tab).starts_with("Pin snapshot 5 here.")
+}
+
 // In each of these, the keys leave the button about to change the advice.
 const repeated_presses = [
   ("n s 1 down down down left p right p", "Undo"),
@@ -125,7 +153,7 @@ test "Undo, Redo, Turn and Next place never scroll the page, on any screen and f
   set_time_limit(240s)
   (width, height) = screens[each(0..screens.size)]
   tab = open_on_phone("/", width, height)
-  tab.set_frame_rate(10)
+  tab.set_frame_rate(4)
   for (keys, button) in repeated_presses {
     for is_scrolled_down in [false, true] {
       spot = prepare(tab, keys, button, height, is_scrolled_down)
@@ -144,7 +172,7 @@ test "once any button has moved from under a finger, a second tap there does not
   set_time_limit(240s)
   (width, height) = screens[each(0..screens.size)]
   tab = open_on_phone("/", width, height)
-  tab.set_frame_rate(10)
+  tab.set_frame_rate(4)
   var misses = 0
   for (keys, button) in repeated_presses[..] + other_presses {
     for is_scrolled_down in [false, true] {
