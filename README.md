@@ -31,7 +31,7 @@ Where the brief was silent, these were decided:
 - No flight ever changes, since saves and links depend on it. So a few gales can be finished without looking ahead, by someone who compares more than four places for a snapshot. That's at least 63 of the 9,999, such as flight 36.
 - You win when the map is right, whether by pins or by paint.
 - Where the line of prints scrolls, the picked one is brought wholly into it after any change in the window's width, and when a lower window turns the rows into a line. At other times the player can scroll away from it.
-- Tabs on the same flight follow each other. If a tab has missed another's change to that flight, its next move is dropped, and it shows the other's work. Two moves in two tabs within a few milliseconds may lose one, since nobody plays that fast.
+- Tabs on the same flight follow each other. If a tab has missed another's change to that map, its next move is dropped, and it shows the other's work. Two moves in two tabs within a few milliseconds may lose one, since nobody plays that fast.
 - Start over and Play it again ask first, with the focus on "Keep it". That answer or Escape changes nothing, and the game's keys do nothing meanwhile. If this flight's map changes, as from another tab, the question closes and nothing is cleared.
 - Each flight has its own Undo and Redo, which only ever change the flight that's open. They last until the page is reloaded, the map is finished or another tab changes that map, however many flights are opened meanwhile. Going to another flight and back changes no saved map, tally or tick.
 - Start over can be undone like any move. Play it again can't be, and keeps only the tick.
@@ -63,6 +63,12 @@ Warnings and hints:
 - A hint points out a wrong pin, or else wrong paint, or else a cross on a true place, lowest number first. Only then does it give a step.
 - A hint that looks ahead says to cross off the snapshot's first dead end, in Next place's order, and names the run that a pin there would be warned of.
 - While any cross is on a place that fits a loose snapshot, a hint's reason says that it takes your crosses as given.
+
+If there's no room to save:
+
+- The page says "Your changes couldn’t be saved on this device.", and the game goes on. Once there's room, the next move or hint saves all of that tab's unsaved work and ticks, in every flight, and keeps what other tabs saved meanwhile. Until then a reload loses them.
+- If another tab has since saved a change to the same map, its work and its tally win for that flight, and this tab shows them. A tick that this tab earned stays. If the other tab only took a hint there, this tab's work stays, and the hints of both count.
+- Unsaved work outlasts a save that's cleared or damaged meanwhile.
 
 If the save has been damaged:
 
@@ -126,7 +132,7 @@ Indexes, ranges and `require` lines that the compiler can't prove are checked as
 | rules/ | The puzzle, with no page in it. Start with clues.stet, and then deduction.stet and puzzle.stet. Its proofs/ has one longer proof |
 | art/ | What's drawn on the canvases |
 | game.stet, hand.stet | The work so far and any trial, and what the player is holding. rules/histories.stet has Undo and Redo for the other flights |
-| saves.stet | What's kept in the browser. rules/reading.stet reads it back, damaged or not |
+| saves.stet | What's kept in the browser. rules/reading.stet reads it back, damaged or not, and rules/backlog.stet holds what there was no room for |
 | the rest | The views, their input and their words |
 
 It uses Stet's look, icons, dialog, toasts, notices, tooltips, shortcuts, extra/undo and the dragging in extra/sortable. It leaves out that package's lists, since the snapshots' order is a clue and can't change, and extra/zoomable, since the whole map fits on the screen and a drag on it paints or moves a snapshot. The winds are buttons and not tabs, since each opens another game, and advice stays in its panel and not in toasts, since it has to last while you think.

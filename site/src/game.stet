@@ -99,7 +99,7 @@ fn load(entry: Entry) {
 
 // Each move begins with this. If it gives none, another tab has changed the map that the move was
 // meant for. So the move is dropped, and the player sees that tab's work.
-fn check_up_to_date() -> UpToDate? { saves.check_up_to_date(try @flight) }
+fn check_up_to_date() -> UpToDate? { saves.check_up_to_date(try @flight, @puzzle.clues) }
 
 fn save(checked: UpToDate) { saves.record(checked, @kept, @tally, @is_solved) }
 

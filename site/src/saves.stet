@@ -1,8 +1,11 @@
 // Keeps the logbook and the settings in the browser.
+import json
 import storage
 import widgets/toasts
 import ./game
+import ./rules/backlog { Backlog }
 import ./rules/bookmarks { Bookmarks }
+import ./rules/clues { Clues }
 import ./rules/flight_id { FlightId }
 import ./rules/logbook { Entry, Logbook }
 import ./rules/reading { read_logbook }
@@ -22,29 +25,47 @@ live slot = storage.slot(
   on.outside_change: game.catch_up(),
 )
 
-pub live book = @slot.value
+// Once a save has failed, the slot holds on to that value and ignores the storage, until it's
+// `set`. So until a save works, this follows the storage in its place.
+var backlog: Backlog? = none
+
+// A long logbook is slow to read, so the backlog doesn't take in the same text twice.
+var backlog_text: Text? = none
+
+live other_tabs = storage.watch("logbook", on.outside_change: catch_up_backlog())
+
+pub live book = @backlog?.book() else @slot.value
+
+fn catch_up_backlog() {
+  if edit @backlog is not some(backlog) { return }
+  stored = Storage.get(:unsent, "logbook")
+  if stored is not none and stored == @backlog_text { return }
+  @backlog_text = stored
+  backlog.take_in(stored.map(text => read_logbook(text, @first_slot.value)) else @first_slot.value)
+  game.catch_up()
+}
 
 // A save replaces all of a flight's work, so it takes one of these, to show that this tab has seen
 // that work.
 pub check UpToDate { pub flight: FlightId }
 
-// Takes in any save that this tab hasn't heard of, and returns none if that changed the flight.
-pub fn check_up_to_date(flight: FlightId) -> UpToDate? {
+// Takes in any save that this tab hasn't heard of, and returns none if that changed the map.
+pub fn check_up_to_date(flight: FlightId, clues: Clues) -> UpToDate? {
   seen = @book.entry(flight)
-  @slot.read_again()
-  if @book.entry(flight) == seen { UpToDate { flight } } else { none }
+  if @backlog is none { @slot.read_again() } else { catch_up_backlog() }
+  if @book.entry(flight).has_same_map(seen, clues) { UpToDate { flight } } else { none }
 }
 
 pub fn record(checked: UpToDate, survey: Survey, tally: Tally, is_finished: Bool) {
-  entry = Entry.of(checked.flight, survey, tally)
-
   // A move may be the first to come across the damage, and this save leaves no sign of it.
   tell_of_damage()
-  kept = if @book.unread is some(text) and keep_aside(text) { @book.unread } else { none }
-  @slot.change(it => {
-    it.record(entry, is_finished)
-    if it.unread == kept { it.unread = none }
-  })
+
+  var pending = @backlog.take() else Backlog(@slot.value)
+  pending.record(Entry.of(checked.flight, survey, tally), survey.clues, is_finished)
+  var next = pending.book()
+  if next.unread is some(text) and keep_aside(text) { next.unread = none }
+  @slot.set(next)
+  if @slot.has_failed { @backlog = pending } else { @backlog_text = none }
 
   bookmark(checked.flight)
 }
@@ -82,7 +103,17 @@ live bookmark_slot =
 
 pub live bookmarks = @bookmark_slot.value
 
-pub fn bookmark(flight: FlightId) { @bookmark_slot.change(it => it.mark(flight)) }
+var unsaved_bookmarks = Bookmarks {}
+
+// This slot too ignores the storage after a failed save, so that's read afresh.
+pub fn bookmark(flight: FlightId) {
+  @unsaved_bookmarks.mark(flight)
+  stored = json.try_decode<Bookmarks>(Storage.get(:local, "bookmarks") else "")
+  var next = stored else copy @bookmarks
+  for unsaved in @unsaved_bookmarks.flights { next.mark(unsaved) }
+  @bookmark_slot.set(next)
+  if not @bookmark_slot.has_failed { @unsaved_bookmarks = Bookmarks {} }
+}
 
 live overlay_setting = storage.slot("shows overlays", true)
 

@@ -100,6 +100,13 @@ pub fn Entry.survey(self, clues: Clues) -> Survey {
   survey
 }
 
+// Whether they give the same paint, pins and crosses, whatever their tallies.
+pub fn Entry.has_same_map(self, other: Entry, clues: Clues) -> Bool {
+  claim result == (@survey(clues) == other.survey(clues))
+
+  self == other or @survey(clues) == other.survey(clues)
+}
+
 // Whether `survey` would make every one of the moves.
 pub fn Entry.is_playable(self, clues: Clues) -> Bool {
   survey = @survey(clues)
