@@ -56,6 +56,7 @@ Trials:
 Warnings and hints:
 
 - When no flight is left, the warning names the shortest run of snapshots that can't all be placed within the drift, each on its pin or on an uncrossed placement that fits. The earliest wins a tie.
+- If a stroke of paint changes the map and leaves a warning, the advice is that warning, whichever squares it crossed or ended on. Otherwise a stroke that ends on a square that can't be painted says why it can't.
 - In a trial, a warning only suggests Rule out if there was no warning before the trial began. If the supposed pin alone gives none either, it says that a later move may be the wrong one, and to rule the place out only if those moves were forced.
 - When pressing a button gives a hint or a warning, and its headline or part of the map is out of sight, the page scrolls to show both, with as much of the rest of the advice as fits. Any red advice counts, but not a standing warning after a press that changes neither it nor the work. In a window that's too low for both, the headline comes first. Keys, presses on the map and opening a flight don't do this.
 - Undo, Redo, Turn and Next place are pressed several times running, so they never scroll the page, even when they give a warning. Nor does advice that gets shorter pull the page down from its foot, so a little spare room may be left there until you scroll up.

@@ -37,7 +37,7 @@ var other_histories = Histories()
 var has_had_hint = false
 
 // A stroke of paint is one step to undo, however many squares it crosses.
-var is_stroke_recorded = false
+pub var is_stroke_recorded = false
 
 // This is the work that's on the screen.
 pub live survey = @trial?.survey else @kept

@@ -1,5 +1,5 @@
 // What the player is holding, and what they can do with it.
-import ./advice { Advice, about_fixed_square }
+import ./advice { Advice, about_fixed_square, about_trouble }
 import ./aim { Point }
 import ./game
 import ./hint_advice { about_hint }
@@ -154,6 +154,9 @@ pub fn restore() {
 pub fn paint(square: Square) {
   :brush(color) = @tool else return
   if game.paint(square, color) { return }
+
+  // A note would hide the warning that this stroke has left.
+  if game.is_stroke_recorded and about_trouble(game.survey, game.overlays) is not none { return }
   settled = if game.trial is some(trial) { about_settled_square(trial, square) } else { none }
   @notice = settled else about_fixed_square(game.survey, square)
 }
