@@ -1,8 +1,8 @@
 // What the player sees when their save has been damaged.
 import test_tabs { BrowserTab, css, role, wait }
 import ./playing {
-  advice, blank_map, clear_map, drawn_map, first_places, first_release_save, map_in_words,
-  open_game, pin_on, places, press_on, solve_first_flight, wait_for_puzzle,
+  advice, blank_map, clear_map, drawn_map, first_places, first_release_save, follow_hints,
+  map_in_words, open_game, pin_on, places, press_all, press_on, solve_first_flight, wait_for_puzzle,
 }
 
 with test_tabs
@@ -146,6 +146,44 @@ test "a damaged tick costs only that tick, and finishing again earns it back" {
   clear_map(tab, button: "Play it again")
   solve_first_flight(tab)
   expect is_ticked(tab)
+}
+
+fn ticked_zephyrs(tab: BrowserTab) -> List<Int> {
+  var ticked = List<Int>()
+  for number in 1..=3 {
+    go_to(tab, "zephyr", number)
+    if is_ticked(tab) { ticked.push(number) }
+  }
+
+  ticked
+}
+
+test "damage just before the ticks costs none of them, and gives none to a flight that's only begun" {
+  set_time_limit(120s)
+  tab = open_game()
+  tab.set_frame_rate(4)
+  solve_first_flight(tab)
+  clear_map(tab, button: "Play it again")
+  go_to(tab, "zephyr", 2)
+  follow_hints(tab)
+  go_to(tab, "zephyr", 3)
+  tab.click("Hint")
+
+  (sound, damaged, hints) = each(
+    (`"finished"`, `"finishes"`, "2 hints"),
+    (`0}}],"finished":[`, "#################", "1 hint"),
+  )
+  text = damage(tab, sound, damaged)
+  go_to(tab, "zephyr", 1)
+  expect shows_notice(tab) and drawn_map(tab) == blank_map
+  go_to(tab, "zephyr", 2)
+  expect advice(tab).starts_with("The map is complete!")
+  expect ticked_zephyrs(tab) == [1, 2]
+
+  press_all(tab, "h p")
+  expect ticked_zephyrs(tab) == [1, 2] and is_kept(tab, text) and not shows_notice(tab)
+  for _ in 0..5 { press_all(tab, "n p") }
+  expect advice(tab).ends_with("with {hints} and no wrong pins.")
 }
 
 test "the notice waits to be dismissed, and covers no control" {
