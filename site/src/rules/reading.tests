@@ -163,3 +163,92 @@ test "two entries for one flight are both left out if either could be its own" {
   text = json.encode(book)
   expect opened(text) == Logbook { ..book, entries: book.entries[..2], unread: text }
 }
+
+// Four zephyrs have been played. The first and the third may have ticks.
+fn book_with_ticks(count: Third) -> Logbook {
+  var book = Logbook {}
+  for number in 1..=4 {
+    book.record(Entry { flight: FlightId { number } }, number % 2 == 1 and number < 2 * count)
+  }
+
+  book
+}
+
+// Gives where each entry begins and ends in the book's text, and then each tick.
+fn spans(book: Logbook) -> List<(Int, Int)> {
+  text = json.encode(book)
+  var found = List<(Int, Int)>()
+  for part in book.entries.map(entry => json.encode(entry))
+      + book.finished.map(tick => json.encode(tick)) {
+    after = found.last()?.1 else 0
+    from = after + (text.bytes[after..].find_bytes(part) else panic("the part is in the book"))
+    found.push((from, from + part.size))
+  }
+
+  found
+}
+
+const frame_junk = junk + `# "entries": "finished": "finished":[ ]} "tally"`.words().list()
+
+test "whatever is done between and around the entries and ticks, they're all read, and no more" (
+  ticks: Third,
+  scratches: [List<u8>?; 7],
+) {
+  book = book_with_ticks(ticks)
+  sound = json.encode(book)
+  var text = "", done = 0
+  for i, (from, to) in spans(book) + [(sound.size, sound.size)] {
+    marks = scratches[i]?.map(mark => frame_junk[Int(mark) % frame_junk.size]).join("")
+    text.add("{marks else sound[done..from]}{sound[from..to]}")
+    done = to
+  }
+
+  expect opened(text).entries == book.entries and opened(text).finished == book.finished
+}
+
+test "no stretch of damage costs an entry or a tick that it leaves whole, or ticks another flight" {
+  set_time_limit(120s)
+  book = book_with_ticks(each(1, 2))
+  (sound, parts) = (json.encode(book), spans(book))
+  mark = each("#", " ", "", ",")
+
+  // Only the last two entries are near enough to the ticks to matter.
+  for from in parts[2].0..sound.size {
+    for to in from + 1..=sound.size {
+      filling = if mark == "," { "," } else { mark.repeat(to - from) }
+      text = "{sound[..from]}{filling}{sound[to..]}"
+      found = opened(text)
+      is_whole = parts.map(((start, end)) => to <= start or end <= from)
+      for i, entry in book.entries {
+        expect found.entries.has(entry) or not is_whole[i]
+        expect book.finished.has(entry.flight) or not found.finished.has(entry.flight)
+      }
+
+      for i, tick in book.finished {
+        // A cut from an entry's name to a tick can leave just the text that a flight which was only
+        // begun would. That takes the loss of the tick's own entry.
+        is_like_a_name = not is_whole[tick.number - 1]
+          and text.replace(" ", "").contains(`"flight":` + json.encode(tick))
+        expect found.finished.has(tick) or not is_whole[book.entries.size + i] or is_like_a_name
+      }
+    }
+  }
+}
+
+test "a flight that was only begun gets no tick when nothing but its name is left" {
+  book = book_with_ticks(2)
+  entry = book.entries[each(1, 3)]
+  name = json.encode(entry.flight)
+  text =
+    json.encode(book).replace(json.encode(entry), each("", "#", "[") + name + each("", "#", "]"))
+  expect opened(text).finished == book.finished
+  expect opened(text.replace("finished", "finishes")).finished == book.finished
+  expect opened(text.cut_text(name).0 + name).finished == [] and opened(name).finished == []
+}
+
+test "ticks are read from a damaged save however it's spaced, or if it's run together with another" {
+  book = book_with_ticks(2)
+  text = json.encode(book)
+  expect opened(json.pretty(text).replace("finished", "finishes")).finished == book.finished
+  expect Set.of(opened(text + text).finished) == Set.of(book.finished)
+}
