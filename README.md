@@ -74,6 +74,7 @@ If there's no room to save:
 If the save has been damaged:
 
 - A flight whose work can't be read opens blank, with a fresh tally, and keeps its tick. A tick that can't be read costs only that tick. Every other flight is as it was, even if the save is no longer JSON.
+- Damage between or around the entries and ticks costs none that's still whole, and gives no tick to a flight that was only begun. An entry names its flight just as a tick does, so a tick can only be mistaken for such a name if its flight's entry is lost too, and the text on both sides of it is damaged or now reads as an entry's.
 - If two entries have come to name one flight, it gets the one whose moves can all be made on its map. If that doesn't tell them apart, it gets neither. If no flight is left in the save at all, the page starts from the first release's save, if there is one, or else blank.
 - The page says "Some of your saved work couldn’t be read." until that's dismissed. Once a move or a hint has been saved, a reload doesn't say it again.
 - The damaged text is kept whole, under "logbook.unread", and any later one under "logbook.unread.2" and so on. If there's no room for it, it isn't saved over, so new moves aren't saved.
@@ -122,7 +123,7 @@ Indexes, ranges and `require` lines that the compiler can't prove are checked as
 - **That the page saves, ticks and wins when it should.** After every event in every page test, two tested claims in game.stet check that the work on the screen is in the logbook, apart from what a trial has added, and that a finished map has its pins. A third checks that the move that finishes a map earns its tick. There are tests with two tabs, and with a save from the first release. The logbook is kept in the area of storage that outlasts a crash. The tests stand in for a crash by wiping the ordinary area.
 - **That a trial that isn't kept leaves no mark.** The compiler checks that Drop saves nothing, and the tested claim above covers the save during a trial. Tests make random moves in one, drop it, and compare the map, the save and all of Undo and Redo with a tab that had none.
 - **That Undo and Redo carry on after a look at another flight, and change only the open one.** A tab makes random moves as it goes between two flights, and its maps and all of its Undo and Redo are compared with tabs that never left. The compiler checks that opening a flight saves no work.
-- **That damage to one flight costs no other.** Tests overwrite random stretches of an entry or a tick, and slip on every character of three real entries. They don't damage the text between those, where one slip can cost every tick (see REVIEWS.md). Showing the notice and keeping the damaged text in storage are only tested too.
+- **That damage to one flight costs no other.** Tests overwrite random stretches of an entry or a tick, and slip on every character of three real entries. They also put random junk in all the gaps between those, and overwrite or cut out every stretch from the last two entries to the end. Showing the notice and keeping the damaged text in storage are only tested too.
 - **That one tab doesn't erase another's work.** The compiler checks that opening a flight saves no work, and that every save follows a fresh look at what's stored. Each kind of move is tested in a tab that has missed another's save. That doesn't cover moves in two tabs at the same moment.
 - The rest of the page: the wording of advice, hints and the caption, the pointer, touch and keys, the line's scrolling, the phone's layout, scrolling the advice into sight, where a second tap lands, the tally, and undo.
 

@@ -59,14 +59,57 @@ fn salvage(text: Str, stand_in: Logbook) -> Logbook {
 
   if not text.contains(`"wind"`) { return Logbook { ..stand_in, unread: text } }
 
-  // An entry names its flight just as a tick does, so only where it stands tells them apart.
-  after_entries = text.cut_text(`"finished":`).1 else ""
-  ticks = after_entries.cut_text(`"entries":`).0
   Logbook {
     entries: objects_in(text).filter_map(part => read_whole<Entry, WholeEntry>(part)),
-    finished: objects_in(ticks).filter_map(part => read_whole<FlightId, WholeFlightId>(part)),
+    finished: ticks_in(text),
     unread: text,
   }
+}
+
+// An entry names its flight just as a tick does, so only where it stands tells them apart. Any one
+// landmark may have been damaged, so this goes by the text on both sides.
+fn ticks_in(text: Str) -> List<FlightId> {
+  mentions = mentions_in(text)
+  entered = Set.of(mentions.filter(it => it.is_before_dabs()).map(it => it.flight))
+  ticks_from = text.bytes.find_bytes(`"finished":`) else text.size
+  mentions
+    .filter(mention => {
+      if mention.is_before_dabs() { return false }
+
+      // No flight has two entries, so if its entry is elsewhere, this isn't that entry's name.
+      is_entered = entered.has(mention.flight)
+      if mention.before.ends_with(`"flight":`) { return mention.is_in_list() and is_entered }
+      mention.is_in_list() or is_entered or mention.at > ticks_from
+    })
+    .map(tick => tick.flight)
+}
+
+// `before` and `after` are the text as far as the next mention on that side, without its spaces.
+data Mention { flight: FlightId, at: Int, before: Text, after: Text = "" }
+
+fn Mention.is_before_dabs(self) -> Bool { @after.starts_with(`,"dabs"`) }
+
+fn Mention.is_in_list(self) -> Bool { @before == "," or @after == "," or @after.starts_with("]}") }
+
+// Finds each wind and number that can be read.
+fn mentions_in(text: Str) -> List<Mention> {
+  var mentions = List<Mention>(), start: Int? = none, done = 0
+  for at, byte in text.bytes {
+    if byte == '{' { start = at }
+    if byte != '}' { continue }
+    from = start.take() else continue
+    part = text[from..at + 1]
+    if not part.contains(`"wind"`) { continue }
+    flight = read_whole<FlightId, WholeFlightId>(part) else continue
+    mentions.push(Mention { flight, at: from, before: text[done..from].words().list().join("") })
+    done = at + 1
+  }
+
+  for i in 0..mentions.size {
+    mentions[i].after = mentions.get(i + 1)?.before else text[done..].words().list().join("")
+  }
+
+  mentions
 }
 
 // Gives each stretch from a brace to the one that closes it, at any depth. No sound entry has a
