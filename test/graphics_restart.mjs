@@ -63,7 +63,7 @@ async function inBrowser(address, steps) {
       send: (method, params) => send(method, params, sessionId),
       crashGraphics: () => send("Browser.crashGpuProcess"),
     };
-    await until("the game to open", () => run(tab, () => !!document.querySelector("main:not([inert])")));
+    await until("the game to open", () => isReady(tab));
     await steps(tab);
   } finally {
     chromium.kill();
@@ -91,6 +91,8 @@ async function press(tab, keys) {
     for (const type of ["keyDown", "keyUp"]) await tab.send("Input.dispatchKeyEvent", { type, key });
   }
 }
+
+const isReady = tab => run(tab, () => document.querySelector("main:not([inert])") !== null);
 
 const click = (tab, label) => run(tab, label => [...document.querySelectorAll("button")]
   .find(button => (button.ariaLabel ?? button.textContent) === label).click(), label);
@@ -134,6 +136,32 @@ try {
     assert.equal(await place(tab, 5), "On C3?");
     await click(tab, "Keep");
     assert.equal(await place(tab, 5), "On C3");
+  });
+
+  // A picture has to come back as it is now, and not as it was first drawn.
+  await inBrowser("/?wind=gale&flight=2", async tab => {
+    await click(tab, "Earlier flight");
+    await until("the next flight", () => isReady(tab));
+    await press(tab, "h p h");
+    await click(tab, "How to play");
+    await expectToOutlastRestart(tab, 40);
+    await click(tab, "Close");
+    await click(tab, "Undo");
+    await expectToOutlastRestart(tab, 37);
+  });
+
+  // A finished map, and then a print that's being carried to a blank one.
+  await inBrowser("/", async tab => {
+    await press(tab, "n p n p n p n p n p n p ]");
+    assert.match((await look(tab)).markup, /A perfect survey!/);
+    await expectToOutlastRestart(tab, 17);
+    await click(tab, "Next flight");
+    await until("the next flight", () => isReady(tab));
+    const { x, y } = await run(tab, () => document.querySelector(".photo").getBoundingClientRect().toJSON());
+    for (const [type, offset] of [["mousePressed", 20], ["mouseMoved", 40], ["mouseMoved", 60]]) {
+      await tab.send("Input.dispatchMouseEvent", { type, x: x + offset, y: y + offset, button: "left" });
+    }
+    await expectToOutlastRestart(tab, 18);
   });
 } finally {
   server.close();

@@ -3,6 +3,9 @@ import site
 import widgets/dialog
 import widgets/toasts
 import widgets/tooltips
+import ./art/drawing
+import ./art/picture
+import ./art/scene
 import ./board { Board }
 import ./carrying { CarriedPrint }
 import ./coach { Coach }
@@ -22,6 +25,9 @@ const config = site.Config {
 
 // No handler, action or task clears the map unless the player has just agreed to that.
 claim before game.start_over() { dialog.confirm returned true }
+
+// No picture is painted just once, since the browser may wipe it. The painter looks after the map.
+claim never uses drawing.fresh_pen except [picture.keep_painted, scene.paint_scene, scene.paint_replay]
 
 view Page() {
   <div
