@@ -4,6 +4,7 @@ A puzzle in a web page. A camera hung from a kite and took a numbered series of 
 
     stet run --watch    # serves it at http://127.0.0.1:8080
     stet test           # the page's tests need Chromium
+    stet test --scripts # also restarts a real Chromium's graphics under the page
     stet prove
 
 It's written in Stet, whose pages are experimental. It needs Node 22.15 or later to build, and has only been tried in Chromium.
@@ -36,6 +37,7 @@ Where the brief was silent, these were decided:
 - Each flight has its own Undo and Redo, which only ever change the flight that's open. They last until the page is reloaded, the map is finished or another tab changes that map, however many flights are opened meanwhile. Going to another flight and back changes no saved map, tally or tick.
 - Start over can be undone like any move. Play it again can't be, and keeps only the tick.
 - On a 375 by 667 screen, the whole map, the picked print and the buttons for a move can be seen together, in a trial too. For that, the map and the prints are a little smaller on a short phone, and on any phone the advice is under the buttons.
+- If the browser restarts its graphics, every picture is drawn again as soon as it has them back, and nothing else changes.
 - Every apostrophe on the page is curly.
 
 Crosses:

@@ -4,7 +4,8 @@
 import assert from "node:assert/strict";
 import { spawn } from "node:child_process";
 import { once } from "node:events";
-import { mkdtempSync, readFileSync, rmSync } from "node:fs";
+import { mkdtempSync, readFileSync } from "node:fs";
+import { rm } from "node:fs/promises";
 import { createServer } from "node:http";
 import { tmpdir } from "node:os";
 import { extname, join } from "node:path";
@@ -66,9 +67,11 @@ async function inBrowser(address, steps) {
     await until("the game to open", () => isReady(tab));
     await steps(tab);
   } finally {
-    chromium.kill();
+    await send("Browser.close").catch(() => chromium.kill());
     await closed;
-    rmSync(profile, { recursive: true, force: true, maxRetries: 10 });
+
+    // Chromium's helpers may still be writing there, which is no fault of the page's.
+    await rm(profile, { recursive: true, maxRetries: 10 }).catch(console.warn);
   }
 }
 

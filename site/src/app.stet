@@ -27,7 +27,11 @@ const config = site.Config {
 claim before game.start_over() { dialog.confirm returned true }
 
 // No picture is painted just once, since the browser may wipe it. The painter looks after the map.
-claim never uses drawing.fresh_pen except [picture.keep_painted, scene.paint_scene, scene.paint_replay]
+claim never uses drawing.fresh_pen except [
+  picture.keep_painted,
+  scene.paint_scene,
+  scene.paint_replay,
+]
 
 view Page() {
   <div

@@ -3,7 +3,7 @@ import browser
 import page
 import extra/sortable/dragging
 import ./aim { point_on_map }
-import ./art/photo { paint_print }
+import ./art/picture { keep_painted }
 import ./game
 import ./hand
 
@@ -28,6 +28,7 @@ fn follow() {
 
 pub view CarriedPrint() {
   if @drag.is_lifted and hand.laid is none {
+    snapshot = game.survey.clues.snapshots[hand.selected]
     <canvas
       class="carried"
       width="300"
@@ -35,7 +36,7 @@ pub view CarriedPrint() {
       style.left="{@drag.pointer.x}px"
       style.top="{@drag.pointer.y}px"
       key={hand.selected}
-      on.mount={paint_print(element, game.survey.clues.snapshots[hand.selected], hand.selected)}
+      on.mount={await keep_painted(element, :print(snapshot, hand.selected))}
     ></canvas>
   }
 }

@@ -2,7 +2,7 @@
 import browser
 import icons { Icon }
 import widgets/dialog
-import ./art/markers { paint_marker_key }
+import ./art/picture { keep_painted }
 import ./keys { KeySheet }
 
 pub view HelpButton() {
@@ -47,17 +47,25 @@ view Rules() {
   </ul>
   <p>"Pick a snapshot, and the map shows its overlay."</p>
   <p class="key">
-    <canvas width="120" height="120" on.mount={paint_marker_key(element, :red)}></canvas>
+    <canvas width="120" height="120" on.mount={await keep_painted(element, :marker(:red))}></canvas>
     <span>
       "Its middle could go on this square, with its red arrow facing this way. Press the marker to try it, and pin it if you’re sure."
     </span>
   </p>
   <p class="key">
-    <canvas width="120" height="120" on.mount={paint_marker_key(element, :faint)}></canvas>
+    <canvas
+      width="120"
+      height="120"
+      on.mount={await keep_painted(element, :marker(:faint))}
+    ></canvas>
     <span>"It fits the map here too, but the camera couldn’t have drifted this way."</span>
   </p>
   <p class="key">
-    <canvas width="120" height="120" on.mount={paint_marker_key(element, :crossed)}></canvas>
+    <canvas
+      width="120"
+      height="120"
+      on.mount={await keep_painted(element, :marker(:crossed))}
+    ></canvas>
     <span>
       "You’ve ruled this place out, by laying the snapshot here and pressing Cross off. To take that back, press the cross and then Restore."
     </span>

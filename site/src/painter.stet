@@ -39,6 +39,15 @@ task paint_game {
   restart on @scene
 
   canvas = @map_canvas else return
+  loop {
+    await paint_until_at_rest(canvas)
+
+    // The browser gives a canvas back blank after restarting its graphics.
+    _ = await canvas.next_contextrestored()
+  }
+}
+
+fn paint_until_at_rest(canvas: HTMLCanvasElement) {
   var now = await Window.next_frame()
   var seconds = if wants_stillness() { 1.0 } else { 1.0 / 60.0 }
   loop {

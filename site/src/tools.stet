@@ -1,7 +1,7 @@
 // What the pointer does on the map: it moves the selected snapshot, paints, or rubs out.
 import browser
 import icons { Icon }
-import ./art/tiles { paint_swatch }
+import ./art/picture { keep_painted }
 import ./game
 import ./hand { Tool }
 import ./revealing { press }
@@ -16,7 +16,11 @@ pub view Tools() {
     <ToolButton tool={:snapshot} label="Move"><Icon name={icons.hand}/></ToolButton>
     for (paint, label) in paints key label {
       <ToolButton tool={:brush(paint)} label={label}>
-        <canvas width="96" height="96" on.mount={paint_swatch(element, paint)}></canvas>
+        <canvas
+          width="96"
+          height="96"
+          on.mount={await keep_painted(element, :swatch(paint))}
+        ></canvas>
       </ToolButton>
     }
     <ToolButton tool={:brush(none)} label="Erase"><Icon name={icons.eraser}/></ToolButton>

@@ -1,7 +1,6 @@
 // The snapshots, pegged out in the order that they were taken.
 import browser
-import ./art/markers { paint_inset }
-import ./art/photo { paint_print }
+import ./art/picture { keep_painted }
 import ./carrying
 import ./game
 import ./hand
@@ -88,7 +87,7 @@ view Print(index: Size, snapshot: Snapshot) {
       height="300"
       style.rotate="{90 * (@pin?.turn else 0)}deg"
       key={snapshot}
-      on.mount={paint_print(element, snapshot, index)}
+      on.mount={await keep_painted(element, :print(snapshot, index))}
     ></canvas>
     <span id="fields-{index}" hidden>
       {describe(snapshot)} if @is_on_trial { " On trial." }
@@ -107,7 +106,7 @@ view Print(index: Size, snapshot: Snapshot) {
         width="96"
         height="96"
         key={(@overlay, game.side)}
-        on.mount={paint_inset(element, @overlay, game.side)}
+        on.mount={await keep_painted(element, :inset(@overlay, game.side))}
       ></canvas>
     </span>
   </button>
