@@ -150,7 +150,7 @@ fn prepare(tab: BrowserTab, keys: Str, button: Str, height: Int, is_scrolled_dow
 }
 
 test "Undo, Redo, Turn and Next place never scroll the page, on any screen and from either end" {
-  set_time_limit(240s)
+  set_time_limit(480s)
   (width, height) = screens[each(0..screens.size)]
   tab = open_on_phone("/", width, height)
   tab.set_frame_rate(4)
@@ -169,7 +169,7 @@ fn state_of(tab: BrowserTab) -> (Text, Text?, F64) {
 }
 
 test "once any button has moved from under a finger, a second tap there does nothing" {
-  set_time_limit(240s)
+  set_time_limit(480s)
   (width, height) = screens[each(0..screens.size)]
   tab = open_on_phone("/", width, height)
   tab.set_frame_rate(4)

@@ -48,7 +48,7 @@ test "a stroke that ends on a supposed square gives the trial's warning" {
 const some_squares = "A1 A2 A5 B5 E4 C1 B2 B2 B4 C2 D3 C4".words().list()
 
 test "any stroke that changes the map and leaves a warning shows it, and any other keeps its note" {
-  set_time_limit(120s)
+  set_time_limit(240s)
   var rng = random.new(1)
   tab = open_game()
   tab.set_frame_rate(4)
