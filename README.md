@@ -104,6 +104,7 @@ These hold for every input. All but the last are about the game's rules, apart f
 - **A save brings back the same work:** the paint, even under a pin, and the pins, the crosses, the map and the tally. A save that the game wrote is never taken for a damaged one.
 - **A save is either read as it stands, or marked as damaged** with its whole text set aside. Noticing that a part is missing, such as a flight's pins, is only tested, and so is how much of a damaged save is rescued.
 - **Saving one flight changes no other's work or tick.** A tick is only given by a save that says its flight is finished, and no save takes one off.
+- **Unsaved work is laid over what's stored, and loses none of it.** What a tab tries to save has its own unsaved paint, pins and crosses for each flight whose stored map hasn't changed meanwhile, the stored work for every other flight, and the ticks of both. Adding up the two tallies, and noticing what another tab has stored, are only tested.
 - **A flight gets back its own Undo and Redo,** if its map is as it was left, and otherwise gets none. Leaving or opening one flight changes no other's. What Undo and Redo then do, and which flights lose them after another tab's change, are only tested.
 - **Start over and Play it again only clear the map after a yes** to a question. That the question is still about the same map is only tested.
 
@@ -122,12 +123,15 @@ Indexes, ranges and `require` lines that the compiler can't prove are checked as
 - That there's always a hint, and that following them finishes the map whatever was guessed or crossed off before. That a hint which looks ahead picks the first dead end.
 - That the rules as they're written in the claims are the ones meant. A separate search of every flight confirms that 20 of the smaller puzzles have one answer.
 - **What's drawn,** which tests read back from the canvases. Red markers are read at every place and turn on all four sizes of map, and faint ones on every square that can have one. Crosses are read among both on the largest map, and a trial's violet on the smallest.
-- **That the page saves, ticks and wins when it should.** After every event in every page test, two tested claims in game.stet check that the work on the screen is in the logbook, apart from what a trial has added, and that a finished map has its pins. A third checks that the move that finishes a map earns its tick. There are tests with two tabs, and with a save from the first release. The logbook is kept in the area of storage that outlasts a crash. The tests stand in for a crash by wiping the ordinary area.
+- **That the pictures outlast a restart of the browser's graphics.** The compiler checks that every picture but the map is drawn by one function, which draws it again. test/graphics_restart.mjs crashes a real Chromium's graphics process, and compares every canvas before and after.
+- **That the page saves, ticks and wins when it should.** After every event in every page test, two tested claims in game.stet check that the work on the screen is in the tab's logbook, stored or waiting for room, apart from what a trial has added, and that a finished map has its pins. A third checks that the move that finishes a map earns its tick. There are tests with two tabs, and with a save from the first release. The logbook is kept in the area of storage that outlasts a crash. The tests stand in for a crash by wiping the ordinary area.
 - **That a trial that isn't kept leaves no mark.** The compiler checks that Drop saves nothing, and the tested claim above covers the save during a trial. Tests make random moves in one, drop it, and compare the map, the save and all of Undo and Redo with a tab that had none.
 - **That Undo and Redo carry on after a look at another flight, and change only the open one.** A tab makes random moves as it goes between two flights, and its maps and all of its Undo and Redo are compared with tabs that never left. The compiler checks that opening a flight saves no work.
 - **That damage to one flight costs no other.** Tests overwrite random stretches of an entry or a tick, and slip on every character of three real entries. They also put random junk in all the gaps between those, and overwrite or cut out every stretch from the last two entries to the end. Showing the notice and keeping the damaged text in storage are only tested too.
 - **That one tab doesn't erase another's work.** The compiler checks that opening a flight saves no work, and that every save follows a fresh look at what's stored. Each kind of move is tested in a tab that has missed another's save. That doesn't cover moves in two tabs at the same moment.
-- The rest of the page: the wording of advice, hints and the caption, the pointer, touch and keys, the line's scrolling, the phone's layout, scrolling the advice into sight, where a second tap lands, the tally, and undo.
+- **That work is saved once there's room.** Two tabs paint and take hints in two flights while the storage fills and empties, and after every step their maps and the stored text are compared with a plain model.
+- **That a second tap works nothing that it wasn't aimed at.** Each kind of button for a move is tapped twice on one spot, on four sizes of phone, with the page scrolled up and down.
+- The rest of the page: the wording of advice, hints and the caption, the pointer, touch and keys, the line's scrolling, the phone's layout, scrolling the advice into sight, the advice after a stroke, the tally, and undo.
 
 ## The code
 
@@ -137,6 +141,7 @@ Indexes, ranges and `require` lines that the compiler can't prove are checked as
 | art/ | What's drawn on the canvases |
 | game.stet, hand.stet | The work so far and any trial, and what the player is holding. rules/histories.stet has Undo and Redo for the other flights |
 | saves.stet | What's kept in the browser. rules/reading.stet reads it back, damaged or not, and rules/backlog.stet holds what there was no room for |
+| revealing.stet, second_press.stet | When the page scrolls by itself, and dropping a tap that then misses its button |
 | the rest | The views, their input and their words |
 
 It uses Stet's look, icons, dialog, toasts, notices, tooltips, shortcuts, extra/undo and the dragging in extra/sortable. It leaves out that package's lists, since the snapshots' order is a clue and can't change, and extra/zoomable, since the whole map fits on the screen and a drag on it paints or moves a snapshot. The winds are buttons and not tabs, since each opens another game, and advice stays in its panel and not in toasts, since it has to last while you think.

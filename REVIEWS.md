@@ -1,5 +1,7 @@
 # Reviews
 
+The four bugs in the two reviews below have since been fixed, and so has the stroke of paint that hid its own warning. Their other points for the owner are still open.
+
 ## 2027-01-09, at ce37672
 
 This review looked where the one below didn't, and found three bugs, which are given worst first. None is in the puzzle's rules. The code hasn't changed, so the bug below is still open too.
