@@ -1,7 +1,7 @@
 import test_tabs { BrowserTab, css, open_blank_tab, role, wait }
 import ./playing {
-  Facing, advice, drawn_map, follow_hints, lay_by_finger, open_game, open_on_small_phone, pin_on,
-  point_to, spot, wait_for_puzzle,
+  Facing, advice, drawn_map, follow_hints, is_ticked, lay_by_finger, open_game, open_on_small_phone,
+  open_on_touch_screen, pin_on, point_to, press_all, reload_game, spot, visit_game,
 }
 
 with test_tabs
@@ -14,8 +14,7 @@ test "the largest puzzle fits across a small phone, with the selected print in s
   tab = open_blank_tab()
   tab.resize(340, 700)
   tab.set_reduced_motion(true)
-  tab.visit("/?wind=gale&flight=1")
-  wait_for_puzzle(tab)
+  visit_game(tab, "/?wind=gale&flight=1")
   for _ in 0..4 {
     for _ in 0..4 { tab.press("]") }
     wait(100ms)
@@ -58,11 +57,7 @@ fn tools_below_map(tab: BrowserTab) -> F64 {
 }
 
 test "a finger can lay a snapshot and paint a stroke" {
-  tab = open_blank_tab()
-  tab.add_touch_screen()
-  tab.resize(390, 900)
-  tab.visit("/")
-  wait_for_puzzle(tab)
+  tab = open_on_touch_screen("/", window: (390, 900))
   tab.tap(css("#map"))
   expect advice(tab).starts_with("Snapshot 5 fits here")
   tab.tap("Pin")
@@ -105,15 +100,14 @@ test "a small phone shows the map, the print and the buttons together, and a tri
   }
 
   expect advice(tab).starts_with("A perfect survey!")
-  tab.reload()
-  wait_for_puzzle(tab)
-  expect advice(tab).starts_with("A perfect survey!") and tab.is_visible(role(:img, "Finished"))
+  reload_game(tab)
+  expect advice(tab).starts_with("A perfect survey!") and is_ticked(tab)
 }
 
 test "on a small phone, a gale's longest warning doesn't push a trial's buttons out of sight" {
   set_time_limit(120s)
   tab = open_on_small_phone("/?wind=gale&flight=6")
-  for key in "h p h s".words() { tab.press(key) }
+  press_all(tab, "h p h s")
   expect advice(tab).starts_with("The camera couldn’t have drifted from snapshot 13")
   expect_in_sight_with_map(tab, ["Unpin", "Cross off", "Keep", "Rule out", "Drop", "Undo"])
   expect not tab.overflows_horizontally(css("html"))
@@ -122,7 +116,7 @@ test "on a small phone, a gale's longest warning doesn't push a trial's buttons 
 test "on a phone or a tablet, a trial's buttons take two rows" {
   set_time_limit(120s)
   tab = open_on_small_phone("/")
-  for key in "n s [".words() { tab.press(key) }
+  press_all(tab, "n s [")
   for (width, height) in [
     (340, 700), (375, 667), (430, 932), (667, 375), (768, 1024), (1024, 768),
   ] {

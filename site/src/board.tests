@@ -1,7 +1,7 @@
 import test_tabs { css, wait }
 import ./playing {
   advice, blank_map, color_in, drawn_map, markers, open_game, pin_on, places, point_to, press_on,
-  wait_for_puzzle,
+  reload_game,
 }
 
 with test_tabs
@@ -116,8 +116,7 @@ test "unpinning is a step of its own to undo and redo" {
 test "with the overlays off, nothing gives a snapshot's place away, and it's turned by hand" {
   tab = open_game()
   tab.click("Overlays")
-  tab.reload()
-  wait_for_puzzle(tab)
+  reload_game(tab)
   expect markers(tab).is_empty() and places(tab).join("") == "" and tab.is_disabled("Next place")
   expect advice(tab).starts_with("Where was snapshot 5 taken?")
 

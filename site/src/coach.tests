@@ -1,7 +1,7 @@
 import test_tabs { css, wait }
 import ./playing {
   Facing, advice, blank_map, clear_map, color_in, drawn_map, first_land, is_black, open_game,
-  pin_on, places, point_to, press_on, solve_first_flight,
+  paint_first_flight, pin_on, places, point_to, press_on, solve_first_flight,
 }
 
 with test_tabs
@@ -80,15 +80,7 @@ test "hints and wrong pins are counted, though they're undone, until the map is 
 
 test "a map can be won by paint alone, but not while one square is wrong" {
   tab = open_game()
-  for (brush, letter) in [("Woods", 'T'), ("Water", '~'), ("Crops", '='), ("Roofs", 'R')] {
-    tab.click(brush)
-    for at, found in first_land.replace(" ", "").bytes {
-      if Char(found) == letter and at > 0 {
-        press_on(tab, "{"ABCDE"[at % 5..at % 5 + 1]}{at / 5 + 1}")
-      }
-    }
-  }
-
+  paint_first_flight(tab, left_blank: "A1")
   press_on(tab, "A1")
   expect advice(tab).starts_with("Snapshot 4 has nowhere left to go.")
   tab.click("Crops")

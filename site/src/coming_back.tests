@@ -1,22 +1,17 @@
 // Undo and Redo carry on when the player comes back to a flight.
 import random
-import test_tabs { BrowserTab, role, wait }
+import test_tabs { BrowserTab, wait }
 import ./playing {
-  advice, blank_map, clear_map, cross_off_on, drawn_map, first_places, map_in_words, open_game,
-  pin_on, places, play_unheard, point_to, press_all, press_on, solve_first_flight, suppose_on,
-  wait_for_puzzle, whole_history,
+  advice, blank_map, clear_map, cross_off_on, drawn_map, first_places, go_by, is_on_trial,
+  is_ticked, map_in_words, open_game, pin_on, places, play_unheard, point_to, press_all, press_on,
+  reload_game, solve_first_flight, stored_logbook, suppose_on, whole_history,
 }
 
 with test_tabs
 
-fn go(tab: BrowserTab, button: Str) {
-  tab.click(button)
-  wait_for_puzzle(tab)
-}
-
 fn go_away_and_back(tab: BrowserTab) {
-  go(tab, "Later flight")
-  go(tab, "Earlier flight")
+  go_by(tab, "Later flight")
+  go_by(tab, "Earlier flight")
 }
 
 fn has_no_history(tab: BrowserTab) -> Bool { tab.is_disabled("Undo") and tab.is_disabled("Redo") }
@@ -26,9 +21,9 @@ test "pins can be undone after a look at the next flight, which has nothing to u
   tab = open_game()
   pin_on(tab, 5, "C3", :west)
   pin_on(tab, 4, "B2", :west)
-  go(tab, "Later flight")
+  go_by(tab, "Later flight")
   expect has_no_history(tab)
-  go(tab, "Earlier flight")
+  go_by(tab, "Earlier flight")
   tab.click("Undo")
   expect places(tab)[3..5] == ["1 place", "On C3"]
   expect tab.attribute("Snapshot 4", "aria-pressed") == "true"
@@ -43,8 +38,8 @@ test "a cross and paint can be redone and undone after a look at another wind" {
   tab.click("Water")
   press_on(tab, "E5")
   tab.click("Undo")
-  go(tab, "Gale")
-  go(tab, "Zephyr")
+  go_by(tab, "Gale")
+  go_by(tab, "Zephyr")
   expect places(tab) == ["23 places", "21 places", "9 places", "4 places", "1 place", "1 place"]
   tab.click("Redo")
   expect drawn_map(tab) == "..... .X... ..... ..... ....~"
@@ -57,16 +52,16 @@ test "two flights each have their own Undo and Redo" {
   set_time_limit(120s)
   tab = open_game()
   pin_on(tab, 5, "C3", :west)
-  go(tab, "Gale")
+  go_by(tab, "Gale")
   pin_on(tab, 12, "B7", :east, side: 8)
-  go(tab, "Zephyr")
+  go_by(tab, "Zephyr")
   tab.click("Undo")
   expect drawn_map(tab) == blank_map
-  go(tab, "Gale")
+  go_by(tab, "Gale")
   expect places(tab)[11] == "On B7" and tab.is_disabled("Redo")
   tab.click("Undo")
   expect not places(tab).any(text => text.starts_with("On "))
-  go(tab, "Zephyr")
+  go_by(tab, "Zephyr")
   tab.click("Redo")
   expect places(tab)[4] == "On C3"
 }
@@ -78,14 +73,13 @@ test "Start over can be undone after twelve other flights, and that's saved, tho
   pin_on(tab, 5, "C3", :west)
   clear_map(tab)
   for button in ["Later flight", "Earlier flight"] {
-    for _ in 0..12 { go(tab, button) }
+    for _ in 0..12 { go_by(tab, button) }
   }
 
   expect places(tab) == first_places
   tab.click("Undo")
   expect places(tab)[4] == "On C3"
-  tab.reload()
-  wait_for_puzzle(tab)
+  reload_game(tab)
   expect places(tab)[4] == "On C3" and has_no_history(tab)
 }
 
@@ -101,15 +95,15 @@ test "coming back adds nothing to the tally, and undoes neither a finish nor Pla
   solve_first_flight(tab)
   expect advice(tab).ends_with("with no hints and 1 wrong pin.")
 
-  saved = tab.stored(:unsent, "logbook")
+  saved = stored_logbook(tab)
   go_away_and_back(tab)
   tab.press("ctrl+z")
-  expect advice(tab).starts_with("The map is complete!") and tab.is_visible(role(:img, "Finished"))
-  expect tab.stored(:unsent, "logbook") == saved
+  expect advice(tab).starts_with("The map is complete!") and is_ticked(tab)
+  expect stored_logbook(tab) == saved
 
   clear_map(tab, button: "Play it again")
   go_away_and_back(tab)
-  expect drawn_map(tab) == blank_map and tab.is_visible(role(:img, "Finished"))
+  expect drawn_map(tab) == blank_map and is_ticked(tab)
   expect has_no_history(tab)
 }
 
@@ -122,9 +116,9 @@ test "leaving drops a trial, and Undo and Redo are as they were before it" {
   suppose_on(tab, 3, "B4", :north)
   tab.click("Woods")
   press_on(tab, "E5")
-  expect tab.is_visible("Drop")
+  expect is_on_trial(tab)
   go_away_and_back(tab)
-  expect not tab.is_visible("Drop") and drawn_map(tab) == "..... .X=R. .TTR. .~~.. ....."
+  expect not is_on_trial(tab) and drawn_map(tab) == "..... .X=R. .TTR. .~~.. ....."
   tab.click("Redo")
   expect places(tab)[3] == "On B2"
   for _ in 0..2 { tab.click("Undo") }
@@ -136,7 +130,7 @@ test "Undo outlasts coming back before the other flight has opened" {
   pin_on(tab, 5, "C3", :west)
   tab.click("Gale")
   tab.press("ctrl+z")
-  go(tab, "Zephyr")
+  go_by(tab, "Zephyr")
   expect places(tab)[4] == "On C3"
   tab.click("Undo")
   expect places(tab) == first_places
@@ -146,14 +140,14 @@ test "another tab's change ends the Undo of a flight that's been left, even if i
   set_time_limit(120s)
   (first, second) = (open_game(), open_game())
   pin_on(first, 5, "C3", :west)
-  go(first, "Later flight")
+  go_by(first, "Later flight")
   wait(1s)
   pin_on(second, 4, "B2", :west)
   wait(1s)
   is_taken_back = each(false, true)
   if is_taken_back { second.click("Undo") }
   wait(1s)
-  go(first, "Earlier flight")
+  go_by(first, "Earlier flight")
   expect has_no_history(first)
   expect places(first)[3..5] == [if is_taken_back { "1 place" } else { "On B2" }, "On C3"]
 }
@@ -162,13 +156,13 @@ test "another tab's hint, or its move on another flight, leaves the Undo of one 
   set_time_limit(120s)
   (first, second) = (open_game(), open_game())
   pin_on(first, 5, "C3", :west)
-  go(first, "Later flight")
+  go_by(first, "Later flight")
   wait(1s)
   second.click("Hint")
-  go(second, "Later flight")
-  for key in ["n", "p"] { second.press(key) }
+  go_by(second, "Later flight")
+  press_all(second, "n p")
   wait(1s)
-  go(first, "Earlier flight")
+  go_by(first, "Earlier flight")
   first.click("Undo")
   expect places(first) == first_places
   solve_first_flight(first)
@@ -179,13 +173,13 @@ test "Undo after coming back can't erase what another tab did there unheard" {
   set_time_limit(120s)
   tab = open_game()
   pin_on(tab, 5, "C3", :west)
-  go(tab, "Later flight")
+  go_by(tab, "Later flight")
   play_unheard(tab, "/", "n p")
-  saved = tab.stored(:unsent, "logbook")
-  go(tab, "Earlier flight")
+  saved = stored_logbook(tab)
+  go_by(tab, "Earlier flight")
   tab.press("ctrl+z")
   expect places(tab)[0] == "On D2" and has_no_history(tab)
-  expect tab.stored(:unsent, "logbook") == saved
+  expect stored_logbook(tab) == saved
 }
 
 test "Undo outlasts a look at another flight when there's no room to save" {
@@ -231,14 +225,14 @@ test "a tab that goes to and fro has the same maps, Undo and Redo as tabs that n
 
     // Leaving drops a trial.
     twin.press("d")
-    saved = tab.stored(:unsent, "logbook")
-    go(tab, if visit % 2 == 0 { "Later flight" } else { "Earlier flight" })
-    expect tab.stored(:unsent, "logbook") == saved
+    saved = stored_logbook(tab)
+    go_by(tab, if visit % 2 == 0 { "Later flight" } else { "Earlier flight" })
+    expect stored_logbook(tab) == saved
   }
 
   for twin in twins {
     history = whole_history(tab)
     expect not history.is_empty() and history == whole_history(twin)
-    go(tab, "Later flight")
+    go_by(tab, "Later flight")
   }
 }

@@ -1,8 +1,9 @@
 // Crossing places off, as the player sees it.
-import test_tabs { BrowserTab, css, wait }
+import test_tabs { BrowserTab, wait }
 import ./playing {
   advice, clear_map, cross_off_on, crosses, first_places, lay_on, markers, markers_where, open_game,
-  paint_first_flight, pin_on, places, point_to, press_on, solve_first_flight, wait_for_puzzle,
+  paint_first_flight, pin_on, places, point_to, press_all, press_on, reload_game,
+  solve_first_flight,
 }
 
 with test_tabs
@@ -26,8 +27,7 @@ test "crosses shrink the counts, are left out of Next place, and stay drawn unti
     expect laid_marker(tab) == [expected]
   }
 
-  tab.reload()
-  wait_for_puzzle(tab)
+  reload_game(tab)
   tab.click("Snapshot 4")
   for _ in 0..2 {
     expect crosses(tab, side: 8) == ["D2 north", "D2 east"]
@@ -37,7 +37,7 @@ test "crosses shrink the counts, are left out of Next place, and stay drawn unti
   press_on(tab, "D2", facing: :north, side: 8)
   expect advice(tab).starts_with("Snapshot 4 is crossed off here.") and tab.is_disabled("Pin")
   expect tab.is_disabled("Suppose")
-  for key in ["p", "s"] { tab.press(key) }
+  press_all(tab, "p s")
   tab.click("Restore")
   expect places(tab)[..4] == ["98 places", "74 places", "29 places", "3 places"]
   expect crosses(tab, side: 8) == ["D2 east"] and tab.is_enabled("Pin")
@@ -91,8 +91,7 @@ test "a cross isn't drawn while it doesn't fit or its snapshot is pinned, and th
   cross_off_on(tab, 4, "B2", :north)
   (number, square) = each((5, "C3"), (4, "B2"))
   pin_on(tab, number, square, :west)
-  tab.reload()
-  wait_for_puzzle(tab)
+  reload_game(tab)
   tab.click("Snapshot 4")
   expect crosses(tab) == []
   tab.click("Snapshot {number}")
@@ -129,7 +128,7 @@ test "a cross and its removal both follow between tabs" {
 
 test "X crosses off and restores, and holding it does so once" {
   tab = open_game()
-  for key in "] n x".words() { tab.press(key) }
+  press_all(tab, "] n x")
   expect crosses(tab) == ["C2 south"]
   press_on(tab, "C2", facing: :south)
   tab.key_down("x")

@@ -1,22 +1,12 @@
 // What the player sees when their save has been damaged.
-import test_tabs { BrowserTab, css, role, wait }
+import test_tabs { BrowserTab, css, wait }
 import ./playing {
-  advice, blank_map, clear_map, drawn_map, first_places, first_release_save, follow_hints,
-  map_in_words, open_game, pin_on, places, press_all, press_on, solve_first_flight, wait_for_puzzle,
+  advice, blank_map, clear_map, drawn_map, first_places, first_release_save, follow_hints, go_to,
+  is_ticked, map_in_words, open_game, pin_on, places, press_all, press_on, shows_damage_notice,
+  solve_first_flight, stored_logbook,
 }
 
 with test_tabs
-
-fn shows_notice(tab: BrowserTab) -> Bool {
-  tab.has_text(css("body"), "Some of your saved work couldn’t be read.")
-}
-
-fn go_to(tab: BrowserTab, wind: Str, number: Int) {
-  tab.visit("/?wind={wind}&flight={number}")
-  wait_for_puzzle(tab)
-}
-
-fn is_ticked(tab: BrowserTab) -> Bool { tab.is_visible(role(:img, "Finished")) }
 
 // Finishes Zephyr 1, pins a snapshot in Zephyr 2 after a hint, and paints a square in Gale 1.
 fn play_three_flights() -> BrowserTab {
@@ -34,7 +24,7 @@ fn play_three_flights() -> BrowserTab {
 
 // Changes the first `sound` in the save while the page isn't listening, and gives the damaged text.
 fn damage(tab: BrowserTab, sound: Str, damaged: Str) -> Text {
-  saved = tab.stored(:unsent, "logbook") else ""
+  saved = stored_logbook(tab) else ""
   (before, some(after)) = saved.cut_text(sound) else panic("{sound} isn't in the save")
   text = "{before}{damaged}{after}"
   tab.store(:unsent, "logbook", text, is_heard: false)
@@ -50,16 +40,12 @@ test "damaged paint costs only its own flight, and the page says so" {
   tab = play_three_flights()
   _ = damage(tab, "woods", "marsh")
   go_to(tab, "gale", 1)
-  expect shows_notice(tab) and map_in_words(tab) == "8 by 8 squares, with A8 windmill."
+  expect shows_damage_notice(tab) and map_in_words(tab) == "8 by 8 squares, with A8 windmill."
   go_to(tab, "zephyr", 1)
   expect is_ticked(tab) and advice(tab).starts_with("A perfect survey!")
   go_to(tab, "zephyr", 2)
   expect places(tab)[4] == "On C3"
-  for _ in 0..5 {
-    tab.press("n")
-    tab.press("p")
-  }
-
+  for _ in 0..5 { press_all(tab, "n p") }
   expect advice(tab).ends_with("with 1 hint and no wrong pins.")
 }
 
@@ -71,7 +57,7 @@ test "after a move, the notice doesn't come back, and the other flights and the 
   tab.click("Water")
   press_on(tab, "H2", side: 8)
   go_to(tab, "gale", 1)
-  expect not shows_notice(tab)
+  expect not shows_damage_notice(tab)
   expect map_in_words(tab) == "8 by 8 squares, with H2 water and A8 windmill."
   go_to(tab, "zephyr", 1)
   expect is_ticked(tab) and advice(tab).starts_with("A perfect survey!")
@@ -84,7 +70,7 @@ test "a flight whose tally is damaged opens blank, and keeps its tick" {
   tab = play_three_flights()
   _ = damage(tab, `"hints":0`, `"hints":"many"`)
   go_to(tab, "zephyr", 1)
-  expect shows_notice(tab) and drawn_map(tab) == blank_map and places(tab) == first_places
+  expect shows_damage_notice(tab) and drawn_map(tab) == blank_map and places(tab) == first_places
   expect is_ticked(tab)
   go_to(tab, "zephyr", 2)
   expect places(tab)[4] == "On C3"
@@ -93,14 +79,16 @@ test "a flight whose tally is damaged opens blank, and keeps its tick" {
 test "a save with no flight left in it gives a notice over a blank map, until a move is saved" {
   set_time_limit(120s)
   tab = open_game()
-  expect not shows_notice(tab)
+  expect not shows_damage_notice(tab)
   for key in ["logbook", "bookmarks", "shows overlays"] { tab.store(:local, key, `{"entries": 7`) }
   if each(true, false) { tab.store(:unsent, "logbook", `{"entries": 7`) }
   go_to(tab, "zephyr", 1)
-  expect shows_notice(tab) and drawn_map(tab) == blank_map
+  expect shows_damage_notice(tab) and drawn_map(tab) == blank_map
   pin_on(tab, 5, "C3", :west)
   go_to(tab, "zephyr", 1)
-  expect places(tab)[4] == "On C3" and not shows_notice(tab) and is_kept(tab, `{"entries": 7`)
+  expect places(tab)[4] == "On C3"
+    and not shows_damage_notice(tab)
+    and is_kept(tab, `{"entries": 7`)
 }
 
 // The first release's save has a pin and a tick in Zephyr 1, and woods in Gale 1.
@@ -117,20 +105,20 @@ const marshy_save = first_release_save.replace("woods", "marsh")
 test "a save from the first release gives a notice only if it's damaged" {
   is_damaged = each(false, true)
   tab = open_with(none, older: if is_damaged { marshy_save } else { first_release_save })
-  expect shows_notice(tab) == is_damaged and places(tab)[4] == "On C3" and is_ticked(tab)
+  expect shows_damage_notice(tab) == is_damaged and places(tab)[4] == "On C3" and is_ticked(tab)
   pin_on(tab, 4, "B2", :west)
   go_to(tab, "zephyr", 1)
-  expect not shows_notice(tab) and places(tab)[3..5] == ["On B2", "On C3"] and is_ticked(tab)
+  expect not shows_damage_notice(tab) and places(tab)[3..5] == ["On B2", "On C3"] and is_ticked(tab)
 }
 
 test "the first release's work stands in only if no flight is left in the newer save" {
   set_time_limit(120s)
   tab = open_with(`{"entries": 7`, older: first_release_save)
-  expect shows_notice(tab) and places(tab)[4] == "On C3"
+  expect shows_damage_notice(tab) and places(tab)[4] == "On C3"
   tab.click("Hint")
   _ = damage(tab, `"hints":4`, `"hints":-4`)
   go_to(tab, "zephyr", 1)
-  expect shows_notice(tab) and places(tab) == first_places
+  expect shows_damage_notice(tab) and places(tab) == first_places
 }
 
 test "a damaged tick costs only that tick, and finishing again earns it back" {
@@ -138,10 +126,10 @@ test "a damaged tick costs only that tick, and finishing again earns it back" {
   tab = play_three_flights()
   _ = damage(tab, `"finished":[{"wind":"zephyr"`, `"finished":[{"wind":"calm"`)
   go_to(tab, "zephyr", 2)
-  expect shows_notice(tab) and places(tab)[4] == "On C3"
+  expect shows_damage_notice(tab) and places(tab)[4] == "On C3"
   tab.click("Hint")
   go_to(tab, "zephyr", 1)
-  expect not shows_notice(tab) and not is_ticked(tab)
+  expect not shows_damage_notice(tab) and not is_ticked(tab)
   expect advice(tab).starts_with("A perfect survey!")
   clear_map(tab, button: "Play it again")
   solve_first_flight(tab)
@@ -175,13 +163,13 @@ test "damage just before the ticks costs none of them, and gives none to a fligh
   )
   text = damage(tab, sound, damaged)
   go_to(tab, "zephyr", 1)
-  expect shows_notice(tab) and drawn_map(tab) == blank_map
+  expect shows_damage_notice(tab) and drawn_map(tab) == blank_map
   go_to(tab, "zephyr", 2)
   expect advice(tab).starts_with("The map is complete!")
   expect ticked_zephyrs(tab) == [1, 2]
 
   press_all(tab, "h p")
-  expect ticked_zephyrs(tab) == [1, 2] and is_kept(tab, text) and not shows_notice(tab)
+  expect ticked_zephyrs(tab) == [1, 2] and is_kept(tab, text) and not shows_damage_notice(tab)
   for _ in 0..5 { press_all(tab, "n p") }
   expect advice(tab).ends_with("with {hints} and no wrong pins.")
 }
@@ -199,10 +187,10 @@ test "the notice waits to be dismissed, and covers no control" {
     expect not controls.any(control => control.overlaps(notice))
   }
 
-  expect shows_notice(tab)
+  expect shows_damage_notice(tab)
   tab.click("Dismiss")
   wait(1s)
-  expect not shows_notice(tab)
+  expect not shows_damage_notice(tab)
 }
 
 test "damage that comes while the page is open is told of and kept, beside any from before" {
@@ -217,7 +205,7 @@ test "damage that comes while the page is open is told of and kept, beside any f
   }
 
   pin_on(tab, 4, "B2", :west)
-  expect shows_notice(tab) and places(tab)[3..5] == ["On B2", "On C3"]
+  expect shows_damage_notice(tab) and places(tab)[3..5] == ["On B2", "On C3"]
   expect is_kept(tab, marshy_save) and is_kept(tab, second)
 }
 
@@ -230,5 +218,5 @@ test "with no room for a copy, the damaged text isn't saved over" {
   pin_on(tab, 3, "B4", :north)
   go_to(tab, "zephyr", 1)
   expect places(tab)[2..5] == ["On B4", "On B2", "On C3"]
-  expect not shows_notice(tab) and is_kept(tab, marshy_save)
+  expect not shows_damage_notice(tab) and is_kept(tab, marshy_save)
 }

@@ -1,6 +1,7 @@
 import test_tabs { css, open_tab, wait }
 import ./playing {
-  advice, color_in, drawn_map, follow_hints, open_game, places, solve_first_flight, wait_for_puzzle,
+  advice, color_in, drawn_map, follow_hints, go_by, open_game, places, solve_first_flight,
+  wait_for_puzzle,
 }
 import ./rules/setter { set_puzzle }
 
@@ -9,14 +10,12 @@ with test_tabs
 test "each wind has its own size of map, and its flight goes in the address" {
   tab = open_game()
   for (wind, squares, shots) in [("Gale", 64, 16), ("Gust", 49, 12), ("Breeze", 36, 9)] {
-    tab.click(wind)
-    wait_for_puzzle(tab)
+    go_by(tab, wind)
     expect tab.texts(css(".progress")) == ["1 of {squares} squares"] and places(tab).size == shots
     tab.click("Snapshot {shots}")
   }
 
-  tab.click("Later flight")
-  wait_for_puzzle(tab)
+  go_by(tab, "Later flight")
   expect tab.address() == "/?wind=breeze&flight=2" and tab.is_visible("Flight 2")
 }
 
@@ -39,8 +38,7 @@ test "the next flight starts with a clean map and nothing to undo" {
   tab = open_game()
   solve_first_flight(tab)
   wait(1s)
-  tab.click("Next flight")
-  wait_for_puzzle(tab)
+  go_by(tab, "Next flight")
   expect tab.is_visible("Flight 2") and tab.is_disabled("Undo")
   expect drawn_map(tab).replace(" ", "").replace(".", "") == "X"
 }

@@ -1,27 +1,15 @@
 // Work that there was no room to save is saved once there is, whatever other tabs do meanwhile.
 import json
 import random
-import test_tabs { BrowserTab, css, role, wait }
+import test_tabs { BrowserTab, css, wait }
 import ./playing {
-  advice, clear_map, map_in_words, open_game, pin_on, play_unheard, press_all, press_on,
-  solve_first_flight, wait_for_puzzle,
+  advice, go_by, go_to, is_ticked, map_in_words, open_game, pin_on, play_unheard, press_all,
+  press_on, shows_failed_save_notice, solve_first_flight, stored_logbook,
 }
 import ./rules/flight_id { FlightId }
 import ./rules/logbook { Logbook }
 
 with test_tabs
-
-fn shows_notice(tab: BrowserTab) -> Bool {
-  wait(100ms)
-  tab.has_text(css("body"), "Your changes couldn’t be saved on this device.")
-}
-
-fn go_to(tab: BrowserTab, number: Int) {
-  tab.visit("/?wind=zephyr&flight={number}")
-  wait_for_puzzle(tab)
-}
-
-fn is_ticked(tab: BrowserTab) -> Bool { tab.is_visible(role(:img, "Finished")) }
 
 fn pinned(tab: BrowserTab) -> List<Text> { tab.texts(css(".pinned .peg")) }
 
@@ -32,7 +20,7 @@ fn open_with_unsaved_pin() -> BrowserTab {
   pin_on(tab, 5, "C3", :west)
   tab.set_storage_full(true)
   pin_on(tab, 4, "B2", :west)
-  expect shows_notice(tab)
+  expect shows_failed_save_notice(tab)
   tab.click("Dismiss")
   tab.set_storage_full(false)
   tab
@@ -47,11 +35,11 @@ test "after a failed save and another tab's hint elsewhere, a map is finished, t
   pin_on(first, 3, "B4", :north)
   pin_on(first, 2, "D4", :west)
   pin_on(first, 1, "D2", :south)
-  expect not shows_notice(first)
+  expect not shows_failed_save_notice(first)
 
-  go_to(first, 1)
+  go_to(first, "zephyr", 1)
   expect advice(first).starts_with("A perfect survey!") and is_ticked(first)
-  go_to(first, 2)
+  go_to(first, "zephyr", 2)
   for _ in 0..6 { press_all(first, "n p") }
   expect advice(first).ends_with("with 1 hint and no wrong pins.")
 }
@@ -66,7 +54,7 @@ test "after a failed save, another tab's change to the same map wins, and the ta
   pin_on(first, 2, "D4", :west)
   wait(1s)
   expect pinned(first) == ["2", "3", "5"] and pinned(second) == ["2", "3", "5"]
-  go_to(first, 1)
+  go_to(first, "zephyr", 1)
   expect pinned(first) == ["2", "3", "5"]
 }
 
@@ -74,18 +62,15 @@ test "a tab that had no room for a bookmark goes on keeping them after another t
   set_time_limit(120s)
   first = open_game()
   first.set_storage_full(true)
-  first.click("Gust")
-  wait_for_puzzle(first)
+  go_by(first, "Gust")
   first.set_storage_full(false)
   open_game(address: "/?wind=breeze&flight=2").close()
-  first.click("Later flight")
-  wait_for_puzzle(first)
-  expect not shows_notice(first)
+  go_by(first, "Later flight")
+  expect not shows_failed_save_notice(first)
 
   last = open_game()
   expect last.address() == "/?wind=gust&flight=2"
-  last.click("Breeze")
-  wait_for_puzzle(last)
+  go_by(last, "Breeze")
   expect last.address() == "/?wind=breeze&flight=2"
 }
 
@@ -95,8 +80,7 @@ test "a hint in one flight saves the work and the tick of another" {
   first.set_frame_rate(4)
   first.set_storage_full(true)
   solve_first_flight(first)
-  first.click("Later flight")
-  wait_for_puzzle(first)
+  go_by(first, "Later flight")
   first.set_storage_full(false)
 
   // A tick is earned for good, even if another tab's work then takes the map's place.
@@ -105,7 +89,7 @@ test "a hint in one flight saves the work and the tick of another" {
   press_all(second, "n p")
   second.close()
   first.click("Hint")
-  go_to(first, 1)
+  go_to(first, "zephyr", 1)
   expect is_ticked(first) and pinned(first).size == if is_same_map { 1 } else { 6 }
 }
 
@@ -115,26 +99,25 @@ test "a tab that's behind and has unsaved work saves it, unless the other change
   (number, keys, pins) = each((2, "n p", "3 4 5"), (1, "h", "3 4 5"), (1, "n p", "1 5"))
   play_unheard(tab, "/?wind=zephyr&flight={number}", keys)
   pin_on(tab, 3, "B4", :north)
-  go_to(tab, 1)
+  go_to(tab, "zephyr", 1)
   expect pinned(tab).join(" ") == pins
   expect stored_book(tab).entry(FlightId {}).tally.hints == if keys == "h" { 1 } else { 0 }
-  go_to(tab, 2)
+  go_to(tab, "zephyr", 2)
   expect pinned(tab).size == if number == 2 { 1 } else { 0 }
 }
 
 test "unsaved work is saved though room was made by clearing the save, or the save is damaged" {
   set_time_limit(120s)
   tab = open_with_unsaved_pin()
-  damaged = (tab.stored(:unsent, "logbook") else "").replace("turn", "torn")
+  damaged = (stored_logbook(tab) else "").replace("turn", "torn")
   tab.store(:unsent, "logbook", each(none, some(damaged)), is_heard: each(true, false))
   pin_on(tab, 3, "B4", :north)
-  go_to(tab, 1)
+  go_to(tab, "zephyr", 1)
   expect pinned(tab) == ["3", "4", "5"]
 }
 
 fn stored_book(tab: BrowserTab) -> Logbook {
-  json.try_decode<Logbook>(tab.stored(:unsent, "logbook") else "\{}")
-    else panic("the save is sound")
+  json.try_decode<Logbook>(stored_logbook(tab) else "\{}") else panic("the save is sound")
 }
 
 // The rest of this file compares two tabs with a plain model of the README's rules.
@@ -173,8 +156,7 @@ test "two tabs that play two flights while the storage fills and empties agree w
     for either in tabs { either.set_storage_full(is_full) }
     edit player = model.players[who]
     if rng.below(3) == 0 {
-      tab.click(if player.flight == 0 { "Later flight" } else { "Earlier flight" })
-      wait_for_puzzle(tab)
+      go_by(tab, if player.flight == 0 { "Later flight" } else { "Earlier flight" })
       player = Player { flight: 1 - player.flight, unsaved: player.unsaved }
     }
 

@@ -1,11 +1,7 @@
 import test_tabs { BrowserTab, css }
-import ./playing { advice, blank_map, drawn_map, open_game, places, solve_first_flight }
+import ./playing { advice, blank_map, drawn_map, open_game, places, press_all, solve_first_flight }
 
 with test_tabs
-
-fn press_all(tab: BrowserTab, keys: Str) {
-  for key in keys.words() { tab.press(key) }
-}
 
 test "a snapshot can be moved, turned and pinned with the keys" {
   tab = open_game()

@@ -50,6 +50,45 @@ pub fn wait_for_puzzle(tab: BrowserTab) {
   wait(300ms)
 }
 
+pub fn visit_game(tab: BrowserTab, address: Str) {
+  tab.visit(address)
+  wait_for_puzzle(tab)
+}
+
+pub fn reload_game(tab: BrowserTab) {
+  tab.reload()
+  wait_for_puzzle(tab)
+}
+
+// Loads the page afresh, on that flight.
+pub fn go_to(tab: BrowserTab, wind: Str, number: Int) {
+  visit_game(tab, "/?wind={wind}&flight={number}")
+}
+
+// Presses a button that opens another flight, with no reload.
+pub fn go_by(tab: BrowserTab, button: Str) {
+  tab.click(button)
+  wait_for_puzzle(tab)
+}
+
+pub fn is_ticked(tab: BrowserTab) -> Bool { tab.is_visible(role(:img, "Finished")) }
+
+pub fn is_on_trial(tab: BrowserTab) -> Bool { tab.is_visible("Drop") }
+
+// Gives how far down the page is scrolled.
+pub fn scrolled(tab: BrowserTab) -> F64 { 0.0 - tab.bounding_box(css("html")).y }
+
+pub fn stored_logbook(tab: BrowserTab) -> Text? { tab.stored(:unsent, "logbook") }
+
+pub fn shows_damage_notice(tab: BrowserTab) -> Bool {
+  tab.has_text(css("body"), "Some of your saved work couldn’t be read.")
+}
+
+pub fn shows_failed_save_notice(tab: BrowserTab) -> Bool {
+  wait(100ms)
+  tab.has_text(css("body"), "Your changes couldn’t be saved on this device.")
+}
+
 // Turns a column or a row into pixels on the map's canvas, whose margin is a twentieth of its
 // width.
 pub fn across_sheet(coordinate: F64, width: F64, side: Int) -> F64 {
@@ -134,12 +173,13 @@ pub fn suppose_on(tab: BrowserTab, number: Int, name: Str, facing: Facing, side:
 
 pub fn map_in_words(tab: BrowserTab) -> Text { tab.texts(css("#map-in-words")).join("") }
 
-// Paints every square of the first flight rightly.
-pub fn paint_first_flight(tab: BrowserTab) {
+// Paints every square of the first flight rightly, but for one that's to be left blank.
+pub fn paint_first_flight(tab: BrowserTab, left_blank: Str = "") {
   for (brush, letter) in [("Woods", 'T'), ("Water", '~'), ("Crops", '='), ("Roofs", 'R')] {
     tab.click(brush)
     for at, found in first_land.replace(" ", "").bytes {
-      if Char(found) == letter { press_on(tab, "{"ABCDE"[at % 5..at % 5 + 1]}{at / 5 + 1}") }
+      name = "{"ABCDE"[at % 5..at % 5 + 1]}{at / 5 + 1}"
+      if Char(found) == letter and name != left_blank { press_on(tab, name) }
     }
   }
 }
@@ -204,10 +244,10 @@ pub fn follow_hints(tab: BrowserTab, side: Int = 5) {
 // save, and for as long as a tab is frozen.
 pub fn play_unheard(tab: BrowserTab, address: Str, keys: Str) {
   other = open_game(address: address, browser: "other")
-  other.store(:unsent, "logbook", tab.stored(:unsent, "logbook"))
+  other.store(:unsent, "logbook", stored_logbook(tab))
   wait(1s)
-  for key in keys.words() { other.press(key) }
-  tab.store(:unsent, "logbook", other.stored(:unsent, "logbook"), is_heard: false)
+  press_all(other, keys)
+  tab.store(:unsent, "logbook", stored_logbook(other), is_heard: false)
 }
 
 pub fn press_all(tab: BrowserTab, keys: Str) {
@@ -230,12 +270,19 @@ pub fn whole_history(tab: BrowserTab) -> List<(Text, List<Text>)> {
 pub fn open_on_small_phone(address: Str) -> BrowserTab { open_on_phone(address, 375, 667) }
 
 pub fn open_on_phone(address: Str, width: Int, height: Int) -> BrowserTab {
+  open_on_touch_screen(address, window: (width, height), reduces_motion: true)
+}
+
+pub fn open_on_touch_screen(
+  address: Str,
+  window: (Int, Int)? = none,
+  reduces_motion: Bool = false,
+) -> BrowserTab {
   tab = open_blank_tab()
   tab.add_touch_screen()
-  tab.set_reduced_motion(true)
-  tab.resize(width, height)
-  tab.visit(address)
-  wait_for_puzzle(tab)
+  if reduces_motion { tab.set_reduced_motion(true) }
+  if window is some((width, height)) { tab.resize(width, height) }
+  visit_game(tab, address)
   tab
 }
 

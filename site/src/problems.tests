@@ -1,5 +1,5 @@
 import test_tabs { css, wait }
-import ./playing { open_game, pin_on }
+import ./playing { open_game, pin_on, shows_failed_save_notice }
 
 with test_tabs
 
@@ -8,7 +8,7 @@ test "the notice that a save has failed has a curly apostrophe, and can be dismi
   tab.set_storage_full(true)
   pin_on(tab, 5, "C3", :west)
   wait(1s)
-  expect tab.has_text(css("body"), "Your changes couldn’t be saved on this device.")
+  expect shows_failed_save_notice(tab)
   expect not tab.screen().contains("'")
   tab.click("Dismiss")
   expect not tab.has_text(css("body"), "be saved")

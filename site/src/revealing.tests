@@ -1,6 +1,7 @@
 import test_tabs { BrowserTab, css, wait }
 import ./playing {
-  advice, lay_by_finger, open_game, open_on_small_phone, press_all, press_on, wait_for_puzzle,
+  advice, lay_by_finger, open_game, open_on_small_phone, press_all, press_on, scrolled,
+  wait_for_puzzle,
 }
 
 with test_tabs
@@ -18,14 +19,14 @@ fn expect_with_map(tab: BrowserTab, words: Str) {
   expect is_in_sight(tab, headline) and is_in_sight(tab, css("#map"))
 }
 
-fn scrolled(tab: BrowserTab) -> F64 {
+fn scrolled_at_rest(tab: BrowserTab) -> F64 {
   wait(600ms)
-  0.0 - tab.bounding_box(css("html")).y
+  scrolled(tab)
 }
 
 fn scroll_to_top(tab: BrowserTab) {
   tab.scroll_by(css(".caption"), 0.0, -2000.0)
-  expect scrolled(tab) == 0.0 and not is_in_sight(tab, headline)
+  expect scrolled_at_rest(tab) == 0.0 and not is_in_sight(tab, headline)
 }
 
 test "on a small phone, a hint and a bad pin's warning come into sight with the whole map" {
@@ -68,7 +69,7 @@ test "any button that gives a warning shows it, but for those that are pressed a
   )
 
   press_all(tab, keys)
-  expect scrolled(tab) == 0.0
+  expect scrolled_at_rest(tab) == 0.0
   tab.tap(button)
   expect_with_map(tab, words)
 }
@@ -86,29 +87,30 @@ test "a good move, a stroke of paint, a standing warning and another flight leav
   tab = open_on_small_phone("/")
   for button in ["Next place", "Pin", "Undo", "Redo"] {
     tab.tap(button)
-    expect scrolled(tab) == 0.0
+    expect scrolled_at_rest(tab) == 0.0
   }
 
   tab.press("1")
   press_on(tab, "A5")
-  expect advice(tab).contains("has to be wrong") and scrolled(tab) == 0.0
+  expect advice(tab).contains("has to be wrong") and scrolled_at_rest(tab) == 0.0
   tab.tap("Snapshot 4")
-  expect scrolled(tab) == 0.0
+  expect scrolled_at_rest(tab) == 0.0
   for button in ["Later flight", "Earlier flight"] {
     tab.tap(button)
     wait_for_puzzle(tab)
   }
 
-  expect advice(tab).contains("has to be wrong") and scrolled(tab) == 0.0
+  expect advice(tab).contains("has to be wrong") and scrolled_at_rest(tab) == 0.0
 }
 
 test "the page stays still if the headline and the map are already in sight" {
   tab = open_game()
   tab.resize(375, 750)
   tab.scroll_by(css(".caption"), 0.0, 20.0)
-  expect scrolled(tab) == 20.0 and not is_in_sight(tab, css(".coach [role=status]"), height: 750.0)
+  expect scrolled_at_rest(tab) == 20.0
+    and not is_in_sight(tab, css(".coach [role=status]"), height: 750.0)
   tab.click("Hint")
-  expect scrolled(tab) == 20.0 and is_in_sight(tab, headline, height: 750.0)
+  expect scrolled_at_rest(tab) == 20.0 and is_in_sight(tab, headline, height: 750.0)
 }
 
 test "in a window that's too low for both, the headline comes into sight" {

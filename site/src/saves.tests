@@ -1,7 +1,8 @@
-import test_tabs { css, open_blank_tab, role, wait }
+import test_tabs { css, open_blank_tab, wait }
 import ./playing {
-  advice, blank_map, clear_map, cross_off_on, drawn_map, first_release_save, follow_hints,
-  open_game, pin_on, places, play_unheard, press_on, solve_first_flight, wait_for_puzzle,
+  advice, blank_map, clear_map, cross_off_on, drawn_map, first_release_save, follow_hints, go_by,
+  is_ticked, open_game, pin_on, places, play_unheard, press_all, press_on, reload_game,
+  solve_first_flight, visit_game,
 }
 
 with test_tabs
@@ -12,8 +13,7 @@ test "paint, pins and the tally all outlast a reload" {
   tab.click("Pin")
   tab.click("Roofs")
   press_on(tab, "A5")
-  tab.reload()
-  wait_for_puzzle(tab)
+  reload_game(tab)
   expect drawn_map(tab) == "..... .X=R. .TTR. .~~.. R...." and places(tab)[4] == "On C3"
   clear_map(tab)
   solve_first_flight(tab)
@@ -31,10 +31,9 @@ test "paint, pins, the tally and a tick all outlast a browser that's killed" {
   tab.click("Roofs")
   press_on(tab, "A5")
   for key in tab.stored_keys(:local) { tab.store(:local, key, none, is_heard: false) }
-  tab.reload()
-  wait_for_puzzle(tab)
+  reload_game(tab)
   expect drawn_map(tab) == "..... .X=R. .TTR. .~~.. R...." and places(tab)[4] == "On C3"
-  expect tab.is_visible(role(:img, "Finished"))
+  expect is_ticked(tab)
   clear_map(tab)
   solve_first_flight(tab)
   expect advice(tab).ends_with("with 1 hint and no wrong pins.")
@@ -44,38 +43,28 @@ test "a save from the first release opens with its paint, pins, tally and tick" 
   set_time_limit(120s)
   tab = open_blank_tab()
   tab.store(:local, "logbook", first_release_save)
-  tab.visit("/")
-  wait_for_puzzle(tab)
+  visit_game(tab, "/")
   expect tab.texts(css("#map-in-words")) == ["8 by 8 squares, with H2 woods and A8 windmill."]
 
-  tab.click("Zephyr")
-  wait_for_puzzle(tab)
-  expect drawn_map(tab) == "..... .X=R. .TTR. .~~.. ....."
-    and tab.is_visible(role(:img, "Finished"))
+  go_by(tab, "Zephyr")
+  expect drawn_map(tab) == "..... .X=R. .TTR. .~~.. ....." and is_ticked(tab)
   clear_map(tab)
   solve_first_flight(tab)
   expect advice(tab).ends_with("with 3 hints and 2 wrong pins.")
 
   // The new work has taken its place, and the flight that wasn't touched has come along.
-  tab.reload()
-  wait_for_puzzle(tab)
+  reload_game(tab)
   expect advice(tab).ends_with("with 3 hints and 2 wrong pins.")
-  tab.click("Gale")
-  wait_for_puzzle(tab)
+  go_by(tab, "Gale")
   expect tab.texts(css("#map-in-words")) == ["8 by 8 squares, with H2 woods and A8 windmill."]
 }
 
 test "each flight keeps its own work, and the page opens on the latest" {
   tab = open_game()
   pin_on(tab, 5, "C3", :west)
-  for button in ["Gust", "Later flight", "Zephyr"] {
-    tab.click(button)
-    wait_for_puzzle(tab)
-  }
-
+  for button in ["Gust", "Later flight", "Zephyr"] { go_by(tab, button) }
   expect places(tab)[4] == "On C3"
-  tab.click("Gust")
-  wait_for_puzzle(tab)
+  go_by(tab, "Gust")
   expect open_game().address() == "/?wind=gust&flight=2"
 }
 
@@ -88,13 +77,12 @@ test "the page opens on the flight that was played last, though another was open
 
 test "a finished flight is ticked, even while it's played again" {
   tab = open_game()
-  expect not tab.is_visible(role(:img, "Finished"))
+  expect not is_ticked(tab)
   solve_first_flight(tab)
-  tab.reload()
-  wait_for_puzzle(tab)
+  reload_game(tab)
   expect advice(tab).starts_with("A perfect survey!")
   clear_map(tab, button: "Play it again")
-  expect tab.is_visible(role(:img, "Finished"))
+  expect is_ticked(tab)
 }
 
 test "flights that are finished in two tabs each keep their tick, and no other gets one" {
@@ -109,9 +97,8 @@ test "flights that are finished in two tabs each keep their tick, and no other g
 
   var ticked = List<Text>()
   for flight in ["zephyr&flight=1", "zephyr&flight=2", "zephyr&flight=3", "breeze&flight=1"] {
-    first.visit("/?wind={flight}")
-    wait_for_puzzle(first)
-    if first.is_visible(role(:img, "Finished")) { ticked.push(flight) }
+    visit_game(first, "/?wind={flight}")
+    if is_ticked(first) { ticked.push(flight) }
   }
 
   expect ticked == ["zephyr&flight=1", "zephyr&flight=3"]
@@ -160,31 +147,28 @@ test "whatever another tab does that leaves the map as it is, this one keeps its
   wait(1s)
   second.click(each("Hint", "Next place", "Overlays", "Woods", "Later flight", "Breeze"))
   wait(1s)
-  second.reload()
-  wait_for_puzzle(second)
+  reload_game(second)
   expect first.is_enabled("Undo") and advice(first).starts_with("Snapshot 6 fits here")
 }
 
 test "opening a flight doesn't erase what another tab has just done there" {
   tab = open_game()
   play_unheard(tab, "/?wind=zephyr&flight=2", "n p")
-  tab.click("Later flight")
-  wait_for_puzzle(tab)
-  tab.reload()
-  wait_for_puzzle(tab)
+  go_by(tab, "Later flight")
+  reload_game(tab)
   expect tab.count(css(".pinned")) == 1
 }
 
 test "nothing that's done in a tab that's behind erases what another has just done" {
   set_time_limit(120s)
   tab = open_game()
-  for key in "n p 4 up up p up p ctrl+z".words() { tab.press(key) }
+  press_all(tab, "n p 4 up up p up p ctrl+z")
   play_unheard(tab, "/", "n p")
   match each("hint", "paint", "pin", "unpin", "cross off", "undo", "redo", "start over") {
     "hint" => tab.click("Hint")
     "paint" => press_on(tab, "A5")
     "pin" => pin_on(tab, 3, "B4", :north)
-    "unpin" => for key in ["[", "p"] { tab.press(key) }
+    "unpin" => press_all(tab, "[ p")
     "cross off" => cross_off_on(tab, 3, "B4", :north)
     "undo" => tab.click("Undo")
     "redo" => tab.click("Redo")
@@ -193,8 +177,7 @@ test "nothing that's done in a tab that's behind erases what another has just do
 
   both_pins: List<Text> = ["On D2", "1 place", "1 place", "1 place", "On C3", "1 place"]
   expect places(tab) == both_pins
-  tab.reload()
-  wait_for_puzzle(tab)
+  reload_game(tab)
   expect places(tab) == both_pins
 }
 
@@ -202,8 +185,7 @@ test "the game goes on if its save is unreadable, or there's no room for one" {
   tab = open_game()
   tab.store(:local, "logbook", "\{\"entries\": 7")
   tab.store(:unsent, "logbook", "\{\"entries\": 7")
-  tab.reload()
-  wait_for_puzzle(tab)
+  reload_game(tab)
   tab.set_storage_full(true)
   pin_on(tab, 5, "C3", :west)
   pin_on(tab, 4, "B2", :west)

@@ -1,7 +1,8 @@
 // A second tap on one spot of the screen goes to the button that it was aimed at, or to nothing.
 import test_tabs { BoundingBox, BrowserTab, css, role, wait }
 import ./playing {
-  advice, lay_by_finger, map_in_words, open_on_phone, places, press_all, press_on, wait_for_puzzle,
+  advice, lay_by_finger, map_in_words, open_on_phone, places, press_all, press_on, reload_game,
+  scrolled, stored_logbook,
 }
 
 with test_tabs
@@ -17,8 +18,6 @@ fn middle_of(tab: BrowserTab, button: Str) -> Spot {
 fn Spot.is_in(self, box: BoundingBox) -> Bool {
   box.x <= @x <= box.x + box.width and box.y <= @y <= box.y + box.height
 }
-
-fn scrolled(tab: BrowserTab) -> F64 { 0.0 - tab.bounding_box(css("html")).y }
 
 fn scroll_to(tab: BrowserTab, top: F64) {
   for _ in 0..2 {
@@ -140,8 +139,7 @@ const screens = [(375, 667), (568, 320), (844, 390), (667, 375)]
 // Starts afresh, and scrolls as far up or down as leaves the button in sight. Gives its middle.
 fn prepare(tab: BrowserTab, keys: Str, button: Str, height: Int, is_scrolled_down: Bool) -> Spot {
   tab.store(:unsent, "logbook", none, is_heard: false)
-  tab.reload()
-  wait_for_puzzle(tab)
+  reload_game(tab)
   press_all(tab, keys)
   box = tab.bounding_box(role(:button, button))
   top = scrolled(tab) + box.y
@@ -165,7 +163,7 @@ test "Undo, Redo, Turn and Next place never scroll the page, on any screen and f
 }
 
 fn state_of(tab: BrowserTab) -> (Text, Text?, F64) {
-  (tab.screen(), tab.stored(:unsent, "logbook"), scrolled(tab))
+  (tab.screen(), stored_logbook(tab), scrolled(tab))
 }
 
 test "once any button has moved from under a finger, a second tap there does nothing" {

@@ -1,7 +1,8 @@
-import test_tabs { BrowserTab, css, open_blank_tab, role, wait }
+import test_tabs { BrowserTab, css, wait }
 import ./playing {
-  advice, blank_map, clear_map, drawn_map, first_places, open_game, pin_on, places, play_unheard,
-  press_on, solve_first_flight, spot, wait_for_puzzle,
+  advice, blank_map, clear_map, drawn_map, first_places, go_by, is_ticked, open_game,
+  open_on_touch_screen, pin_on, places, play_unheard, press_all, reload_game, solve_first_flight,
+  spot, stored_logbook,
 }
 
 with test_tabs
@@ -16,7 +17,7 @@ test "Start over asks first, the keys do nothing meanwhile, and clearing can be 
   tab.click("Start over")
   expect tab.texts(css("dialog button")) == ["Keep it", "Clear the map"]
   expect tab.is_focused("Keep it")
-  for key in ["p", "h", "escape"] { tab.press(key) }
+  press_all(tab, "p h escape")
   expect not shows_question(tab) and places(tab)[4..] == ["On C3", "1 place"]
   expect advice(tab).starts_with("Snapshot 6 fits here")
 
@@ -32,11 +33,11 @@ test "Start over asks first, the keys do nothing meanwhile, and clearing can be 
 test "keeping the map leaves the save, Undo, Redo and the snapshot that's lying there" {
   set_time_limit(120s)
   tab = open_game()
-  for key in "n p n p ctrl+z n".words() { tab.press(key) }
-  (screen, saved) = (tab.screen(), tab.stored(:unsent, "logbook"))
+  press_all(tab, "n p n p ctrl+z n")
+  (screen, saved) = (tab.screen(), stored_logbook(tab))
   expect tab.is_enabled("Undo") and tab.is_enabled("Redo") and tab.is_enabled("Pin")
   tab.click("Start over")
-  for key in "p h n t e 1 ] left ctrl+z ctrl+shift+z".words() { tab.press(key) }
+  press_all(tab, "p h n t e 1 ] left ctrl+z ctrl+shift+z")
   match each("button", "escape", "held escape") {
     "button" => tab.click("Keep it")
     "escape" => tab.press("escape")
@@ -49,21 +50,21 @@ test "keeping the map leaves the save, Undo, Redo and the snapshot that's lying 
 
   tab.hover(css("h1"))
   wait(1s)
-  expect tab.screen() == screen and tab.stored(:unsent, "logbook") == saved
+  expect tab.screen() == screen and stored_logbook(tab) == saved
   tab.click("Pin")
   expect places(tab)[4..] == ["On C3", "On C2"]
 }
 
 test "the keys do nothing after a press beside the question either" {
   tab = open_game()
-  for key in "n p n".words() { tab.press(key) }
-  saved = tab.stored(:unsent, "logbook")
+  press_all(tab, "n p n")
+  saved = stored_logbook(tab)
   tab.click("Start over")
   tab.point_at(css("dialog"), each(8.0, -40.0), 8.0)
   tab.pointer_down()
   tab.pointer_up()
-  for key in "p h ctrl+z".words() { tab.press(key) }
-  expect shows_question(tab) and tab.stored(:unsent, "logbook") == saved
+  press_all(tab, "p h ctrl+z")
+  expect shows_question(tab) and stored_logbook(tab) == saved
   tab.press("escape")
   expect advice(tab).starts_with("Snapshot 6 fits here")
 }
@@ -79,12 +80,11 @@ test "Play it again asks first, Enter keeps the map, and the tick outlasts clear
   )
   tab.press("enter")
   expect not shows_question(tab) and advice(tab).starts_with("A perfect survey!")
-  tab.reload()
-  wait_for_puzzle(tab)
+  reload_game(tab)
   expect advice(tab).starts_with("A perfect survey!")
 
   clear_map(tab, button: "Play it again")
-  expect drawn_map(tab) == blank_map and tab.is_visible(role(:img, "Finished"))
+  expect drawn_map(tab) == blank_map and is_ticked(tab)
 }
 
 test "the question closes when another tab changes the map" {
@@ -110,8 +110,7 @@ test "agreeing clears nothing if another tab has changed the map unheard" {
   play_unheard(tab, "/", "] ] ] n p")
   tab.click("Clear the map")
   expect not shows_question(tab) and places(tab)[3..5] == ["On B2", "On C3"]
-  tab.reload()
-  wait_for_puzzle(tab)
+  reload_game(tab)
   expect places(tab)[3..5] == ["On B2", "On C3"]
 }
 
@@ -122,8 +121,7 @@ test "the question stays while another tab takes a hint, or plays another flight
   first.click("Start over")
   wait(1s)
   second.click("Hint")
-  second.click("Later flight")
-  wait_for_puzzle(second)
+  go_by(second, "Later flight")
   second.click("Hint")
   second.click("Pin")
   wait(1s)
@@ -132,10 +130,7 @@ test "the question stays while another tab takes a hint, or plays another flight
 }
 
 test "the question closes if a finger that was already down paints on" {
-  tab = open_blank_tab()
-  tab.add_touch_screen()
-  tab.visit("/")
-  wait_for_puzzle(tab)
+  tab = open_on_touch_screen("/")
   tab.click("Roofs")
   ((left, y), (right, _)) = (spot(tab, 0.0, 4.0, 5), spot(tab, 1.0, 4.0, 5))
   tab.finger_down(css("#map"), left, y)

@@ -1,14 +1,12 @@
 // Trials, as the player sees them.
-import test_tabs { BrowserTab, TestColor, css, role, wait }
+import test_tabs { BrowserTab, TestColor, css, wait }
 import ./playing {
-  advice, blank_map, color_in, cross_off_on, crosses, drawn_map, first_places, lay_on, map_in_words,
-  markers_where, open_game, paint_first_flight, pin_on, places, press_on, solve_first_flight,
-  suppose_on, wait_for_puzzle,
+  advice, blank_map, color_in, cross_off_on, crosses, drawn_map, first_places, is_on_trial,
+  is_ticked, lay_on, map_in_words, markers_where, open_game, paint_first_flight, pin_on, places,
+  press_all, press_on, reload_game, solve_first_flight, suppose_on,
 }
 
 with test_tabs
-
-fn is_on_trial(tab: BrowserTab) -> Bool { tab.is_visible("Drop") }
 
 fn paint_on(tab: BrowserTab, brush: Str, name: Str) {
   tab.click(brush)
@@ -126,7 +124,7 @@ test "a trial's own pins, paint and crosses can be taken back, undone and redone
   (map, counts) = (map_in_words(tab), places(tab))
   lay_on(tab, 4, "B2", :west)
   expect tab.is_disabled("Suppose")
-  for key in ["s", "p"] { tab.press(key) }
+  press_all(tab, "s p")
   tab.click("Snapshot 4")
   tab.click("Unpin")
   tab.click("Cross off")
@@ -211,7 +209,7 @@ test "Keep counts neither a wrong pin that was taken off nor one from before the
 test "asking for the same hint again after a dropped trial isn't another hint" {
   set_time_limit(120s)
   tab = open_game()
-  for key in "h s d h".words() { tab.press(key) }
+  press_all(tab, "h s d h")
   solve_first_flight(tab)
   expect advice(tab).ends_with("with 1 hint and no wrong pins.")
 }
@@ -231,9 +229,8 @@ test "a trial that's finished by paint, or by its first pin, is kept at once" {
   }
 
   expect not is_on_trial(tab) and advice(tab).starts_with("A perfect survey!")
-  tab.reload()
-  wait_for_puzzle(tab)
-  expect tab.is_visible("Next flight") and tab.is_visible(role(:img, "Finished"))
+  reload_game(tab)
+  expect tab.is_visible("Next flight") and is_ticked(tab)
 }
 
 test "S supposes, and K, R and D end the trial" {

@@ -1,7 +1,7 @@
-import test_tabs { css, open_blank_tab }
+import test_tabs { css }
 import ./playing {
-  advice, blank_map, clear_map, color_in, drawn_map, markers, open_game, pin_on, places, point_to,
-  press_on, spot, wait_for_puzzle,
+  advice, blank_map, clear_map, color_in, drawn_map, markers, open_game, open_on_touch_screen,
+  pin_on, places, point_to, press_on, spot,
 }
 
 with test_tabs
@@ -112,10 +112,7 @@ test "a painted square has a corner turned down until a pinned snapshot confirms
 }
 
 test "only the main button paints, and a stroke that's interrupted is over" {
-  tab = open_blank_tab()
-  tab.add_touch_screen()
-  tab.visit("/")
-  wait_for_puzzle(tab)
+  tab = open_on_touch_screen("/")
   tab.click("Roofs")
   tab.right_click(css("#map"))
 

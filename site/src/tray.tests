@@ -1,6 +1,8 @@
 import random
-import test_tabs { BrowserTab, css, open_blank_tab, wait }
-import ./playing { color_in, letter_for, markers, open_game, pin_on, places, wait_for_puzzle }
+import test_tabs { BrowserTab, css, wait }
+import ./playing {
+  color_in, go_by, letter_for, markers, open_game, open_on_touch_screen, pin_on, places,
+}
 import ./rules/setter { Wind, set_puzzle }
 import ./rules/sketches { snapshot_of }
 
@@ -49,8 +51,7 @@ test "each print shows its own snapshot, and is redrawn for the next flight" {
   tab = open_game()
   expect [1, 5].map(number => drawn_print(tab, number)) == [".R. RR= TT.", "~TX ~T= .RR"]
 
-  tab.click("Later flight")
-  wait_for_puzzle(tab)
+  go_by(tab, "Later flight")
   for index, snapshot in set_puzzle(:zephyr, 2).clues.snapshots {
     expect snapshot_of(drawn_print(tab, index + 1)) == snapshot
   }
@@ -74,12 +75,7 @@ test "a pinned print turns to match the map" {
 }
 
 fn open_gale_by_touch(width: Int, height: Int) -> BrowserTab {
-  tab = open_blank_tab()
-  tab.add_touch_screen()
-  tab.resize(width, height)
-  tab.visit("/?wind=gale&flight=1")
-  wait_for_puzzle(tab)
-  tab
+  open_on_touch_screen("/?wind=gale&flight=1", window: (width, height))
 }
 
 fn is_within_line(tab: BrowserTab, number: Int) -> Bool {

@@ -2,8 +2,9 @@
 import random
 import test_tabs { wait }
 import ./playing {
-  advice, blank_map, cross_off_on, drawn_map, first_places, map_in_words, open_game, pin_on, places,
-  play_unheard, press_all, solve_first_flight, suppose_on, wait_for_puzzle, whole_history,
+  advice, blank_map, cross_off_on, drawn_map, first_places, go_by, is_on_trial, map_in_words,
+  open_game, pin_on, places, play_unheard, press_all, reload_game, solve_first_flight,
+  stored_logbook, suppose_on, whole_history,
 }
 
 with test_tabs
@@ -15,15 +16,14 @@ test "a trial isn't saved, and a reload or another tab's cross drops it" {
   pin_on(first, 4, "B2", :west)
   wait(1s)
   expect drawn_map(second) == blank_map
-  first.reload()
-  wait_for_puzzle(first)
+  reload_game(first)
   expect drawn_map(first) == blank_map
 
   suppose_on(first, 5, "C3", :west)
-  expect first.is_visible("Drop")
+  expect is_on_trial(first)
   cross_off_on(second, 6, "B3", :west)
   wait(1s)
-  expect not first.is_visible("Drop") and first.is_disabled("Undo")
+  expect not is_on_trial(first) and first.is_disabled("Undo")
   for tab in [first, second] {
     expect places(tab) == ["23 places", "21 places", "9 places", "4 places", "1 place", "1 place"]
   }
@@ -33,9 +33,8 @@ test "opening another flight drops a trial" {
   tab = open_game()
   press_all(tab, "n s")
   for button in ["Later flight", "Earlier flight"] {
-    tab.click(button)
-    wait_for_puzzle(tab)
-    expect not tab.is_visible("Drop") and tab.is_disabled("Undo")
+    go_by(tab, button)
+    expect not is_on_trial(tab) and tab.is_disabled("Undo")
   }
 
   expect places(tab) == first_places
@@ -59,7 +58,7 @@ test "another tab's change drops a trial, even if it's the very pin that was sup
   press_all(first, "n s")
   press_all(second, "n p")
   wait(1s)
-  expect not first.is_visible("Drop") and places(first)[4] == "On C3"
+  expect not is_on_trial(first) and places(first)[4] == "On C3"
 }
 
 test "no move in a trial erases what another tab has done unheard" {
@@ -67,10 +66,10 @@ test "no move in a trial erases what another tab has done unheard" {
   tab = open_game()
   press_all(tab, "n s n")
   play_unheard(tab, "/", "] n x")
-  saved = tab.stored(:unsent, "logbook")
+  saved = stored_logbook(tab)
   tab.press(each("k", "r", "d", "p", "x", "ctrl+z"))
-  expect not tab.is_visible("Drop") and places(tab)[4..] == ["1 place", "1 place"]
-  expect tab.stored(:unsent, "logbook") == saved
+  expect not is_on_trial(tab) and places(tab)[4..] == ["1 place", "1 place"]
+  expect stored_logbook(tab) == saved
 }
 
 const moves = [
@@ -89,15 +88,15 @@ test "whatever is done in a trial, dropping it leaves the map, the save, Undo an
   }
 
   expect tab.is_enabled("Undo") and tab.is_enabled("Redo")
-  saved = tab.stored(:unsent, "logbook")
+  saved = stored_logbook(tab)
   for _ in 0..25 {
-    if not tab.is_visible("Drop") { press_all(tab, "n s") }
-    expect tab.is_visible("Drop")
+    if not is_on_trial(tab) { press_all(tab, "n s") }
+    expect is_on_trial(tab)
     press_all(tab, moves[rng.below(moves.size)])
   }
 
   tab.press("d")
-  expect tab.stored(:unsent, "logbook") == saved
+  expect stored_logbook(tab) == saved
   expect (map_in_words(tab), places(tab)) == (map_in_words(twin), places(twin))
   expect whole_history(tab) == whole_history(twin)
 }

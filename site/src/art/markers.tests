@@ -3,7 +3,7 @@
 import json
 import test_tabs { BrowserTab, TestColor, css, open_blank_tab, wait }
 import ../playing {
-  Facing, across_sheet, is_black, is_red, open_game, places, press_on, wait_for_puzzle,
+  Facing, across_sheet, is_black, is_red, open_game, places, press_on, visit_game,
 }
 import ../rules/flight_id { FlightId }
 import ../rules/logbook { Entry, Logbook }
@@ -135,8 +135,7 @@ test "on a large map that's partly filled, the markers are drawn over the land t
   entry = Entry.of(FlightId { wind: :gale }, survey, Tally {})
   tab = open_blank_tab()
   tab.store(:local, "logbook", json.encode(Logbook { entries: [entry] }))
-  tab.visit("/")
-  wait_for_puzzle(tab)
+  visit_game(tab, "/")
 
   for number in [1, 11, 14] {
     (red, faint) = expect_overlay_drawn(tab, survey, number)
@@ -157,8 +156,7 @@ test "among crosses, every place that fits is still drawn as red, faint or cross
   entry = Entry.of(FlightId { wind: :gale }, survey, Tally {})
   tab = open_blank_tab()
   tab.store(:local, "logbook", json.encode(Logbook { entries: [entry] }))
-  tab.visit("/")
-  wait_for_puzzle(tab)
+  visit_game(tab, "/")
   (red, faint) = expect_overlay_drawn(tab, survey, 11)
   expect not red.is_empty() and not faint.is_empty() and not drawn_crosses(tab, 8).is_empty()
 }
