@@ -2,12 +2,12 @@
 import json
 import random
 import test_tabs { BrowserTab, css, wait }
-import ./playing {
+import ./helpers {
   advice, go_by, go_to, is_ticked, map_in_words, open_game, pin_on, play_unheard, press_all,
   press_on, shows_failed_save_notice, solve_first_flight, stored_logbook,
 }
-import ./rules/flight_id { FlightId }
-import ./rules/logbook { Logbook }
+import ../rules/flight_id { FlightId }
+import ../rules/logbook { Logbook }
 
 with test_tabs
 

@@ -1,5 +1,5 @@
 import test_tabs { css, open_blank_tab, wait }
-import ./playing {
+import ./helpers {
   advice, blank_map, clear_map, cross_off_on, drawn_map, first_release_save, follow_hints, go_by,
   is_ticked, open_game, pin_on, places, play_unheard, press_all, press_on, reload_game,
   solve_first_flight, visit_game,

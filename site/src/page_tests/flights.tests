@@ -1,9 +1,9 @@
 import test_tabs { css, open_tab, wait }
-import ./playing {
+import ./helpers {
   advice, color_in, drawn_map, follow_hints, go_by, open_game, places, solve_first_flight,
   wait_for_puzzle,
 }
-import ./rules/setter { set_puzzle }
+import ../rules/setter { set_puzzle }
 
 with test_tabs
 

@@ -1,5 +1,5 @@
 import test_tabs { wait }
-import ./playing { color_in, drawn_map, first_land, open_game, solve_first_flight }
+import ./helpers { color_in, drawn_map, first_land, open_game, solve_first_flight }
 
 with test_tabs
 

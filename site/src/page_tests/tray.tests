@@ -1,10 +1,10 @@
 import random
 import test_tabs { BrowserTab, css, wait }
-import ./playing {
+import ./helpers {
   color_in, go_by, letter_for, markers, open_game, open_on_touch_screen, pin_on, places,
 }
-import ./rules/setter { Wind, set_puzzle }
-import ./rules/sketches { snapshot_of }
+import ../rules/setter { Wind, set_puzzle }
+import ../rules/sketches { snapshot_of }
 
 with test_tabs
 

@@ -1,7 +1,7 @@
 // What the advice says after a stroke of paint that meets squares which can't be painted.
 import random
 import test_tabs { BrowserTab, css }
-import ./playing { advice, map_in_words, open_game, pin_on, point_to, press_all, suppose_on }
+import ./helpers { advice, map_in_words, open_game, pin_on, point_to, press_all, suppose_on }
 
 with test_tabs
 

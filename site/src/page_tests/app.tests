@@ -1,5 +1,5 @@
 import test_tabs { BrowserTab, css, open_blank_tab, role, wait }
-import ./playing {
+import ./helpers {
   Facing, advice, drawn_map, follow_hints, is_ticked, lay_by_finger, open_game, open_on_small_phone,
   open_on_touch_screen, pin_on, point_to, press_all, reload_game, spot, visit_game,
 }

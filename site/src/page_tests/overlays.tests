@@ -2,13 +2,13 @@
 // that the rules give.
 import json
 import test_tabs { BrowserTab, TestColor, css, open_blank_tab, wait }
-import ../playing {
-  Facing, across_sheet, is_black, is_red, open_game, places, press_on, visit_game,
-}
+import ./helpers { Facing, across_sheet, is_black, is_red, open_game, places, press_on, visit_game }
+import ../rules/chart { Chart, Side, squares }
 import ../rules/flight_id { FlightId }
 import ../rules/logbook { Entry, Logbook }
 import ../rules/overlay { Overlay, placements }
 import ../rules/setter { Wind, set_puzzle }
+import ../rules/snapshot { Placement }
 import ../rules/survey { Survey }
 import ../rules/tally { Tally }
 

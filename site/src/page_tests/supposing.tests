@@ -1,6 +1,6 @@
 // Trials, as the player sees them.
 import test_tabs { BrowserTab, TestColor, css, wait }
-import ./playing {
+import ./helpers {
   advice, blank_map, color_in, cross_off_on, crosses, drawn_map, first_places, is_on_trial,
   is_ticked, lay_on, map_in_words, markers_where, open_game, paint_first_flight, pin_on, places,
   press_all, press_on, reload_game, solve_first_flight, suppose_on,

@@ -1,5 +1,5 @@
 import test_tabs { BrowserTab, css }
-import ./playing { advice, blank_map, drawn_map, open_game, places, press_all, solve_first_flight }
+import ./helpers { advice, blank_map, drawn_map, open_game, places, press_all, solve_first_flight }
 
 with test_tabs
 

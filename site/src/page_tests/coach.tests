@@ -1,5 +1,5 @@
 import test_tabs { css, wait }
-import ./playing {
+import ./helpers {
   Facing, advice, blank_map, clear_map, color_in, drawn_map, first_land, is_black, open_game,
   paint_first_flight, pin_on, places, point_to, press_on, solve_first_flight,
 }

@@ -1,5 +1,5 @@
 import test_tabs { css, wait }
-import ./playing { open_game, pin_on, shows_failed_save_notice }
+import ./helpers { open_game, pin_on, shows_failed_save_notice }
 
 with test_tabs
 

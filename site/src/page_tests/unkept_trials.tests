@@ -1,7 +1,7 @@
 // A trial that isn't kept leaves no mark, in this tab or any other.
 import random
 import test_tabs { wait }
-import ./playing {
+import ./helpers {
   advice, blank_map, cross_off_on, drawn_map, first_places, go_by, is_on_trial, map_in_words,
   open_game, pin_on, places, play_unheard, press_all, reload_game, solve_first_flight,
   stored_logbook, suppose_on, whole_history,

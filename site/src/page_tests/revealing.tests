@@ -1,5 +1,5 @@
 import test_tabs { BrowserTab, css, wait }
-import ./playing {
+import ./helpers {
   advice, lay_by_finger, open_game, open_on_small_phone, press_all, press_on, scrolled,
   wait_for_puzzle,
 }

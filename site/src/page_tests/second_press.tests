@@ -1,6 +1,6 @@
 // A second tap on one spot of the screen goes to the button that it was aimed at, or to nothing.
 import test_tabs { BoundingBox, BrowserTab, css, role, wait }
-import ./playing {
+import ./helpers {
   advice, lay_by_finger, map_in_words, open_on_phone, places, press_all, press_on, reload_game,
   scrolled, stored_logbook,
 }

@@ -1,7 +1,7 @@
 // Undo and Redo carry on when the player comes back to a flight.
 import random
 import test_tabs { BrowserTab, wait }
-import ./playing {
+import ./helpers {
   advice, blank_map, clear_map, cross_off_on, drawn_map, first_places, go_by, is_on_trial,
   is_ticked, map_in_words, open_game, pin_on, places, play_unheard, point_to, press_all, press_on,
   reload_game, solve_first_flight, stored_logbook, suppose_on, whole_history,

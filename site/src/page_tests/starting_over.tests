@@ -1,5 +1,5 @@
 import test_tabs { BrowserTab, css, wait }
-import ./playing {
+import ./helpers {
   advice, blank_map, clear_map, drawn_map, first_places, go_by, is_ticked, open_game,
   open_on_touch_screen, pin_on, places, play_unheard, press_all, reload_game, solve_first_flight,
   spot, stored_logbook,

@@ -1,6 +1,6 @@
 // What the player sees when their save has been damaged.
 import test_tabs { BrowserTab, css, wait }
-import ./playing {
+import ./helpers {
   advice, blank_map, clear_map, drawn_map, first_places, first_release_save, follow_hints, go_to,
   is_ticked, map_in_words, open_game, pin_on, places, press_all, press_on, shows_damage_notice,
   solve_first_flight, stored_logbook,

@@ -1,5 +1,5 @@
 import test_tabs { css, wait }
-import ./playing {
+import ./helpers {
   advice, blank_map, color_in, drawn_map, markers, open_game, pin_on, places, point_to, press_on,
   reload_game,
 }

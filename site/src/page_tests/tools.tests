@@ -1,5 +1,5 @@
 import test_tabs { css }
-import ./playing {
+import ./helpers {
   advice, blank_map, clear_map, color_in, drawn_map, markers, open_game, open_on_touch_screen,
   pin_on, places, point_to, press_on, spot,
 }

@@ -1,5 +1,5 @@
 import test_tabs { BrowserTab, css, wait }
-import ./playing { advice, blank_map, drawn_map, open_game, places, point_to, wait_for_puzzle }
+import ./helpers { advice, blank_map, drawn_map, open_game, places, point_to, wait_for_puzzle }
 
 with test_tabs
 

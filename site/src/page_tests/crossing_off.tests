@@ -1,6 +1,6 @@
 // Crossing places off, as the player sees it.
 import test_tabs { BrowserTab, wait }
-import ./playing {
+import ./helpers {
   advice, clear_map, cross_off_on, crosses, first_places, lay_on, markers, markers_where, open_game,
   paint_first_flight, pin_on, places, point_to, press_all, press_on, reload_game,
   solve_first_flight,
