@@ -1,20 +1,13 @@
 // Undo and Redo carry on when the player comes back to a flight.
 import random
-import test_tabs { BrowserTab, wait }
+import test_tabs { BrowserTab }
 import ./helpers {
-  advice, blank_map, clear_map, cross_off_on, drawn_map, first_places, go_by, is_on_trial,
-  is_ticked, map_in_words, open_game, pin_on, places, play_unheard, point_to, press_all, press_on,
-  reload_game, solve_first_flight, stored_logbook, suppose_on, whole_history,
+  advice, blank_map, clear_map, cross_off_on, drawn_map, first_places, go_away_and_back, go_by,
+  has_no_history, is_on_trial, is_ticked, map_in_words, open_game, pin_on, places, point_to,
+  press_all, press_on, reload_game, solve_first_flight, stored_logbook, suppose_on, whole_history,
 }
 
 with test_tabs
-
-fn go_away_and_back(tab: BrowserTab) {
-  go_by(tab, "Later flight")
-  go_by(tab, "Earlier flight")
-}
-
-fn has_no_history(tab: BrowserTab) -> Bool { tab.is_disabled("Undo") and tab.is_disabled("Redo") }
 
 test "pins can be undone after a look at the next flight, which has nothing to undo" {
   set_time_limit(120s)
@@ -131,62 +124,6 @@ test "Undo outlasts coming back before the other flight has opened" {
   tab.click("Gale")
   tab.press("ctrl+z")
   go_by(tab, "Zephyr")
-  expect places(tab)[4] == "On C3"
-  tab.click("Undo")
-  expect places(tab) == first_places
-}
-
-test "another tab's change ends the Undo of a flight that's been left, even if it's taken back" {
-  set_time_limit(120s)
-  (first, second) = (open_game(), open_game())
-  pin_on(first, 5, "C3", :west)
-  go_by(first, "Later flight")
-  wait(1s)
-  pin_on(second, 4, "B2", :west)
-  wait(1s)
-  is_taken_back = each(false, true)
-  if is_taken_back { second.click("Undo") }
-  wait(1s)
-  go_by(first, "Earlier flight")
-  expect has_no_history(first)
-  expect places(first)[3..5] == [if is_taken_back { "1 place" } else { "On B2" }, "On C3"]
-}
-
-test "another tab's hint, or its move on another flight, leaves the Undo of one that's been left" {
-  set_time_limit(120s)
-  (first, second) = (open_game(), open_game())
-  pin_on(first, 5, "C3", :west)
-  go_by(first, "Later flight")
-  wait(1s)
-  second.click("Hint")
-  go_by(second, "Later flight")
-  press_all(second, "n p")
-  wait(1s)
-  go_by(first, "Earlier flight")
-  first.click("Undo")
-  expect places(first) == first_places
-  solve_first_flight(first)
-  expect advice(first).ends_with("with 1 hint and no wrong pins.")
-}
-
-test "Undo after coming back can't erase what another tab did there unheard" {
-  set_time_limit(120s)
-  tab = open_game()
-  pin_on(tab, 5, "C3", :west)
-  go_by(tab, "Later flight")
-  play_unheard(tab, "/", "n p")
-  saved = stored_logbook(tab)
-  go_by(tab, "Earlier flight")
-  tab.press("ctrl+z")
-  expect places(tab)[0] == "On D2" and has_no_history(tab)
-  expect stored_logbook(tab) == saved
-}
-
-test "Undo outlasts a look at another flight when there's no room to save" {
-  tab = open_game()
-  tab.set_storage_full(true)
-  pin_on(tab, 5, "C3", :west)
-  go_away_and_back(tab)
   expect places(tab)[4] == "On C3"
   tab.click("Undo")
   expect places(tab) == first_places

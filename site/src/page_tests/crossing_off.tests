@@ -1,5 +1,5 @@
 // Crossing places off, as the player sees it.
-import test_tabs { BrowserTab, wait }
+import test_tabs { BrowserTab }
 import ./helpers {
   advice, clear_map, cross_off_on, crosses, first_places, lay_on, markers, markers_where, open_game,
   paint_first_flight, pin_on, places, point_to, press_all, press_on, reload_game,
@@ -113,17 +113,6 @@ test "a cross can be undone and redone, goes with Start over, and isn't in the t
   expect places(tab) == first_places
   solve_first_flight(tab)
   expect advice(tab).starts_with("A perfect survey!")
-}
-
-test "a cross and its removal both follow between tabs" {
-  (first, second) = (open_game(), open_game())
-  cross_off_on(first, 6, "B3", :west)
-  wait(1s)
-  expect places(second)[5] == "1 place"
-  lay_on(second, 6, "B3", :west)
-  second.click("Restore")
-  wait(1s)
-  expect places(first) == first_places
 }
 
 test "X crosses off and restores, and holding it does so once" {

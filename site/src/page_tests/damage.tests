@@ -2,8 +2,8 @@
 import test_tabs { BrowserTab, css, wait }
 import ./helpers {
   advice, blank_map, clear_map, drawn_map, first_places, first_release_save, follow_hints, go_to,
-  is_ticked, map_in_words, open_game, pin_on, places, press_all, press_on, shows_damage_notice,
-  solve_first_flight, stored_logbook,
+  is_ticked, map_in_words, open_game, pin_on, places, press_all, press_on, reload_game,
+  shows_damage_notice, solve_first_flight, stored_logbook,
 }
 
 with test_tabs
@@ -219,4 +219,15 @@ test "with no room for a copy, the damaged text isn't saved over" {
   go_to(tab, "zephyr", 1)
   expect places(tab)[2..5] == ["On B4", "On B2", "On C3"]
   expect not shows_damage_notice(tab) and is_kept(tab, marshy_save)
+}
+
+test "the game goes on if its save is unreadable, or there's no room for one" {
+  tab = open_game()
+  tab.store(:local, "logbook", "\{\"entries\": 7")
+  tab.store(:unsent, "logbook", "\{\"entries\": 7")
+  reload_game(tab)
+  tab.set_storage_full(true)
+  pin_on(tab, 5, "C3", :west)
+  pin_on(tab, 4, "B2", :west)
+  expect places(tab)[3..5] == ["On B2", "On C3"]
 }

@@ -1,9 +1,9 @@
 import test_tabs { css, open_tab, wait }
+import ../rules/setter { set_puzzle }
 import ./helpers {
-  advice, color_in, drawn_map, follow_hints, go_by, open_game, places, solve_first_flight,
+  advice, color_in, drawn_map, follow_hints, go_by, open_game, pin_on, places, solve_first_flight,
   wait_for_puzzle,
 }
-import ../rules/setter { set_puzzle }
 
 with test_tabs
 
@@ -58,4 +58,13 @@ test "a gale can be played to the end by doing what each hint says" {
     pin = color_in(tab, place.middle().name(), 0.0, 0.14, side: 8)
     expect (pin.r, pin.g, pin.b) == if index == 0 { (0xd8, 0x35, 0x2a) } else { (0x22, 0x40, 0x5e) }
   }
+}
+
+test "each flight keeps its own work, and the page opens on the latest" {
+  tab = open_game()
+  pin_on(tab, 5, "C3", :west)
+  for button in ["Gust", "Later flight", "Zephyr"] { go_by(tab, button) }
+  expect places(tab)[4] == "On C3"
+  go_by(tab, "Gust")
+  expect open_game().address() == "/?wind=gust&flight=2"
 }

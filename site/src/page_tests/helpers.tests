@@ -80,6 +80,11 @@ pub fn go_by(tab: BrowserTab, button: Str) {
   wait_for_puzzle(tab)
 }
 
+pub fn go_away_and_back(tab: BrowserTab) {
+  go_by(tab, "Later flight")
+  go_by(tab, "Earlier flight")
+}
+
 pub fn wait_for_puzzle(tab: BrowserTab) {
   expect becomes_true(5s, () => tab.count(css("main:not([inert])")) == 1)
   wait(300ms)
@@ -198,11 +203,19 @@ pub fn advice(tab: BrowserTab) -> Text { tab.texts(css(".coach [role=status]")).
 
 pub fn places(tab: BrowserTab) -> List<Text> { tab.texts(css(".places")) }
 
+pub fn pinned(tab: BrowserTab) -> List<Text> { tab.texts(css(".pinned .peg")) }
+
 pub fn map_in_words(tab: BrowserTab) -> Text { tab.texts(css("#map-in-words")).join("") }
 
 pub fn is_ticked(tab: BrowserTab) -> Bool { tab.is_visible(role(:img, "Finished")) }
 
 pub fn is_on_trial(tab: BrowserTab) -> Bool { tab.is_visible("Drop") }
+
+pub fn has_no_history(tab: BrowserTab) -> Bool {
+  tab.is_disabled("Undo") and tab.is_disabled("Redo")
+}
+
+pub fn shows_question(tab: BrowserTab) -> Bool { tab.count(css("dialog")) == 1 }
 
 // Gives how far down the page is scrolled.
 pub fn scrolled(tab: BrowserTab) -> F64 { 0.0 - tab.bounding_box(css("html")).y }
@@ -293,6 +306,19 @@ pub fn shows_damage_notice(tab: BrowserTab) -> Bool {
 pub fn shows_failed_save_notice(tab: BrowserTab) -> Bool {
   wait(100ms)
   tab.has_text(css("body"), "Your changes couldn’t be saved on this device.")
+}
+
+// Snapshot 5 is pinned and saved, and snapshot 4 is pinned but not saved. There's room again.
+pub fn open_with_unsaved_pin() -> BrowserTab {
+  tab = open_game()
+  tab.set_frame_rate(4)
+  pin_on(tab, 5, "C3", :west)
+  tab.set_storage_full(true)
+  pin_on(tab, 4, "B2", :west)
+  expect shows_failed_save_notice(tab)
+  tab.click("Dismiss")
+  tab.set_storage_full(false)
+  tab
 }
 
 // Another tab plays on, and this one doesn't hear of it. That's so for a few milliseconds after any

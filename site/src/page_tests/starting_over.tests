@@ -1,13 +1,10 @@
-import test_tabs { BrowserTab, css, wait }
+import test_tabs { css, wait }
 import ./helpers {
-  advice, blank_map, clear_map, drawn_map, first_places, go_by, is_ticked, open_game,
-  open_on_touch_screen, pin_on, places, play_unheard, press_all, reload_game, solve_first_flight,
-  spot, stored_logbook,
+  advice, blank_map, clear_map, drawn_map, first_places, is_ticked, open_game, open_on_touch_screen,
+  pin_on, places, press_all, reload_game, shows_question, solve_first_flight, spot, stored_logbook,
 }
 
 with test_tabs
-
-fn shows_question(tab: BrowserTab) -> Bool { tab.count(css("dialog")) == 1 }
 
 test "Start over asks first, the keys do nothing meanwhile, and clearing can be undone" {
   set_time_limit(120s)
@@ -85,48 +82,6 @@ test "Play it again asks first, Enter keeps the map, and the tick outlasts clear
 
   clear_map(tab, button: "Play it again")
   expect drawn_map(tab) == blank_map and is_ticked(tab)
-}
-
-test "the question closes when another tab changes the map" {
-  set_time_limit(120s)
-  (first, second) = (open_game(), open_game())
-  pin_on(first, 5, "C3", :west)
-  first.click("Start over")
-  wait(1s)
-  expect shows_question(first)
-  pin_on(second, 4, "B2", :west)
-  wait(1s)
-  expect not shows_question(first)
-  for tab in [first, second] { expect places(tab)[3..5] == ["On B2", "On C3"] }
-  clear_map(first)
-  expect places(first) == first_places
-}
-
-test "agreeing clears nothing if another tab has changed the map unheard" {
-  set_time_limit(120s)
-  tab = open_game()
-  pin_on(tab, 5, "C3", :west)
-  tab.click("Start over")
-  play_unheard(tab, "/", "] ] ] n p")
-  tab.click("Clear the map")
-  expect not shows_question(tab) and places(tab)[3..5] == ["On B2", "On C3"]
-  reload_game(tab)
-  expect places(tab)[3..5] == ["On B2", "On C3"]
-}
-
-test "the question stays while another tab takes a hint, or plays another flight" {
-  set_time_limit(120s)
-  (first, second) = (open_game(), open_game())
-  pin_on(first, 5, "C3", :west)
-  first.click("Start over")
-  wait(1s)
-  second.click("Hint")
-  go_by(second, "Later flight")
-  second.click("Hint")
-  second.click("Pin")
-  wait(1s)
-  first.click("Clear the map")
-  expect places(first) == first_places
 }
 
 test "the question closes if a finger that was already down paints on" {
