@@ -1,8 +1,9 @@
+// Choosing a flight, and which one the page opens on.
 import test_tabs { css, open_tab, wait }
-import ../rules/setter { set_puzzle }
+import ../rules/setter { Wind, set_puzzle }
+import ../rules/sketches { snapshot_of }
 import ./helpers {
-  advice, color_in, drawn_map, follow_hints, go_by, open_game, pin_on, places, solve_first_flight,
-  wait_for_puzzle,
+  drawn_map, drawn_print, go_by, open_game, pin_on, places, solve_first_flight, wait_for_puzzle,
 }
 
 with test_tabs
@@ -43,23 +44,6 @@ test "the next flight starts with a clean map and nothing to undo" {
   expect drawn_map(tab).replace(" ", "").replace(".", "") == "X"
 }
 
-test "a gale can be played to the end by doing what each hint says" {
-  set_time_limit(120s)
-  tab = open_game(address: "/?wind=gale&flight=1")
-  tab.set_frame_rate(4)
-  follow_hints(tab, side: 8)
-  expect advice(tab).ends_with("and no wrong pins.")
-  tab.click("Snapshot 1")
-  expect drawn_map(tab, side: 8)
-    == "R~RR==== RRR===TT ===RRTTT =~~~R==T =~=~~~TT ~~RR=~TT =TTR=~~~ XTTTT~~~"
-
-  // Each shot has its pin. The first is red, since it's picked.
-  for index, place in set_puzzle(:gale, 1).answer.flight {
-    pin = color_in(tab, place.middle().name(), 0.0, 0.14, side: 8)
-    expect (pin.r, pin.g, pin.b) == if index == 0 { (0xd8, 0x35, 0x2a) } else { (0x22, 0x40, 0x5e) }
-  }
-}
-
 test "each flight keeps its own work, and the page opens on the latest" {
   tab = open_game()
   pin_on(tab, 5, "C3", :west)
@@ -67,4 +51,15 @@ test "each flight keeps its own work, and the page opens on the latest" {
   expect places(tab)[4] == "On C3"
   go_by(tab, "Gust")
   expect open_game().address() == "/?wind=gust&flight=2"
+}
+
+// The rules' tests run as native code, and the page runs as JavaScript.
+test "the page sets the same flights as the rules' tests hold fixed" {
+  set_time_limit(120s)
+  for wind in Wind.all {
+    tab = open_game(address: "/?wind={wind.name}&flight=9999")
+    drawn = List.filled_by(places(tab).size, index => snapshot_of(drawn_print(tab, index + 1)))
+    expect drawn == set_puzzle(wind, 9999).clues.snapshots and tab.is_disabled("Later flight")
+    tab.close()
+  }
 }

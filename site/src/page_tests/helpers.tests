@@ -285,6 +285,16 @@ pub fn drawn_map(tab: BrowserTab, side: Int = 5) -> Text {
   rows.join(" ")
 }
 
+pub fn drawn_print(tab: BrowserTab, number: Int) -> Text {
+  photo = css(".tray li:nth-child({number}) .photo")
+  step = tab.bounding_box(photo).width / 3.0
+  letters = List.filled_by(9, field => {
+    letter_for(tab.color_at(photo, (F64(field % 3) + 0.8) * step, (F64(field / 3) + 0.66) * step))
+  })
+
+  letters.chunks(3).map(row => row.join("")).join(" ")
+}
+
 // A blurred field reads as blank.
 pub fn letter_for(color: TestColor) -> Text {
   if min(color.r, min(color.g, color.b)) > 150 { return "." }

@@ -1,5 +1,6 @@
+// Playing by the keys, and the help that lists them.
 import test_tabs { BrowserTab, css }
-import ./helpers { advice, blank_map, drawn_map, open_game, places, press_all, solve_first_flight }
+import ./helpers { advice, blank_map, drawn_map, open_game, places, press_all }
 
 with test_tabs
 
@@ -21,23 +22,6 @@ test "the snapshots go round, and a whole flight can be played with two keys" {
   expect advice(tab).starts_with("Snapshot 1 ")
   press_all(tab, "[ [")
   for _ in 0..6 { press_all(tab, "n p") }
-  expect advice(tab).starts_with("A perfect survey!")
-}
-
-test "each square that's painted by key is its own step to undo" {
-  tab = open_game()
-  press_all(tab, "1 up up up p 2 right p 3 right p 4 right right p")
-  expect drawn_map(tab) == ".T~=R .X... ..... ..... ....."
-  press_all(tab, "ctrl+z ctrl+z ctrl+shift+z")
-  expect drawn_map(tab) == ".T~=. .X... ..... ..... ....."
-  press_all(tab, "e left space")
-  expect drawn_map(tab) == ".T~.. .X... ..... ..... ....."
-}
-
-test "no key changes a finished map" {
-  tab = open_game()
-  solve_first_flight(tab)
-  press_all(tab, "p ctrl+z h e up enter")
   expect advice(tab).starts_with("A perfect survey!")
 }
 

@@ -1,8 +1,6 @@
-// Reads the overlays back from the canvases, on every size of map, and compares them with the lists
-// that the rules give.
+// What's shown of each snapshot's places: its count, its inset, its markers and the caption.
 import json
 import test_tabs { BrowserTab, TestColor, css, open_blank_tab, wait }
-import ./helpers { Facing, across_sheet, is_black, is_red, open_game, places, press_on, visit_game }
 import ../rules/chart { Chart, Side, squares }
 import ../rules/flight_id { FlightId }
 import ../rules/logbook { Entry, Logbook }
@@ -11,8 +9,79 @@ import ../rules/setter { Wind, set_puzzle }
 import ../rules/snapshot { Placement }
 import ../rules/survey { Survey }
 import ../rules/tally { Tally }
+import ./helpers {
+  Facing, across_sheet, advice, color_in, is_black, is_red, markers, open_game, pin_on, places,
+  point_to, press_on, reload_game, visit_game,
+}
 
 with test_tabs
+
+test "each print counts its places" {
+  expect places(open_game())
+    == ["23 places", "21 places", "9 places", "4 places", "1 place", "2 places"]
+}
+
+test "the easiest snapshot is picked first, and picking another shows its overlay" {
+  tab = open_game()
+  expect tab.attribute("Snapshot 5", "aria-pressed") == "true"
+  expect markers(tab) == ["C3 west"]
+  tab.click("Snapshot 6")
+  expect markers(tab) == ["C2 south", "B3 west"]
+}
+
+test "a place that fits but is out of reach has a faint marker, and one that clashes has none" {
+  tab = open_game()
+  tab.click("Snapshot 3")
+  expect markers(tab).count(marker => marker.starts_with("D4")) == 0
+  expect color_in(tab, "D4", 0.0, -0.22).b > color_in(tab, "D4", 0.3, 0.3).b + 10
+  expect color_in(tab, "C2", 0.0, -0.22) == color_in(tab, "C2", 0.3, 0.3)
+}
+
+test "a print's inset marks where its middle could be, and what it could cover" {
+  tab = open_game()
+  inset = css(".tray li:nth-child(4) .inset")
+  step = tab.bounding_box(inset).width / 5.0
+  greens = [1.5, 2.5, 3.5].map(at => tab.color_at(inset, at * step, at * step).g)
+  expect greens == [0x35, 0xc4, 0xe2]
+}
+
+test "the caption names the snapshots that can show the square under the pointer" {
+  tab = open_game()
+  pin_on(tab, 5, "C3", :west)
+  point_to(tab, "A1")
+  expect tab.texts(css(".square")) == ["A1: blank. Only snapshot 4 can show it."]
+  point_to(tab, "B3")
+  expect tab.texts(css(".square")) == ["B3: woods. Snapshots 3, 4, 5 and 6 can show it."]
+}
+
+test "after a mistake, the caption doesn't say that no snapshot can show what a pinned one does" {
+  tab = open_game()
+  pin_on(tab, 5, "C3", :west)
+  tab.click("Water")
+  press_on(tab, "A1")
+  point_to(tab, "C3")
+  expect advice(tab).starts_with("Snapshot 4 has nowhere left to go.")
+  expect tab.texts(css(".square")) == ["C3: woods."]
+}
+
+test "with the overlays off, nothing gives a snapshot's place away, and it's turned by hand" {
+  tab = open_game()
+  tab.click("Overlays")
+  reload_game(tab)
+  expect markers(tab).is_empty() and places(tab).join("") == "" and tab.is_disabled("Next place")
+  expect advice(tab).starts_with("Where was snapshot 5 taken?")
+
+  press_on(tab, "C3", facing: :west)
+  expect tab.is_disabled("Pin") and tab.texts(css(".square")) == ["C3: blank."]
+  for _ in 0..3 { tab.click("Turn") }
+  expect advice(tab).starts_with("Snapshot 5 fits here. Pin it if you’re sure.")
+  tab.click("Pin")
+  tab.click("Overlays")
+  expect markers(tab) == ["C2 south"]
+}
+
+// The rest read the overlays back from the canvases, on every size of map, and compare them with
+// the lists that the rules give.
 
 // Gives the color at an offset from the middle of each placement's square.
 fn colors(tab: BrowserTab, side: Side, offset: fn(Facing) -> (F64, F64)) -> List<TestColor> {

@@ -1,3 +1,4 @@
+// Start over and Play it again, and the question that they ask first.
 import test_tabs { css, wait }
 import ./helpers {
   advice, blank_map, clear_map, drawn_map, first_places, is_ticked, open_game, open_on_touch_screen,
@@ -95,4 +96,14 @@ test "the question closes if a finger that was already down paints on" {
   tab.finger_move(css("dialog"), map.x + right - question.x, map.y + y - question.y)
   tab.finger_up()
   expect not shows_question(tab) and drawn_map(tab) == "..... .X... ..... ..... RR..."
+}
+
+test "starting over clears the map, and can be undone" {
+  tab = open_game()
+  expect tab.is_disabled("Start over")
+  pin_on(tab, 5, "C3", :west)
+  clear_map(tab)
+  expect drawn_map(tab) == blank_map
+  tab.click("Undo")
+  expect places(tab)[4] == "On C3"
 }

@@ -1,14 +1,11 @@
+// The page fits windows of every size.
 import test_tabs { BrowserTab, css, open_blank_tab, role, wait }
 import ./helpers {
-  Facing, advice, drawn_map, follow_hints, is_ticked, lay_by_finger, open_game, open_on_small_phone,
-  open_on_touch_screen, pin_on, point_to, press_all, reload_game, spot, visit_game,
+  Facing, advice, follow_hints, is_ticked, lay_by_finger, open_game, open_on_small_phone, pin_on,
+  point_to, press_all, reload_game, visit_game,
 }
 
 with test_tabs
-
-test "the first flight's six snapshots are pegged out in order" {
-  expect open_game().texts(css(".peg")) == ["1", "2", "3", "4", "5", "6"]
-}
 
 test "the largest puzzle fits across a small phone, with the selected print in sight" {
   tab = open_blank_tab()
@@ -54,19 +51,6 @@ test "in any window, a long caption is whole, and doesn't push the tools about" 
 
 fn tools_below_map(tab: BrowserTab) -> F64 {
   (tab.bounding_box(css(".tools")).y - tab.bounding_box(css("#map")).y).round()
-}
-
-test "a finger can lay a snapshot and paint a stroke" {
-  tab = open_on_touch_screen("/", window: (390, 900))
-  tab.tap(css("#map"))
-  expect advice(tab).starts_with("Snapshot 5 fits here")
-  tab.tap("Pin")
-  tab.tap("Water")
-  ((from_x, y), (to_x, _)) = (spot(tab, 2.0, 4.0, 5), spot(tab, 4.0, 4.0, 5))
-  tab.finger_down(css("#map"), from_x, y)
-  tab.finger_move(css("#map"), to_x, y)
-  tab.finger_up()
-  expect drawn_map(tab) == "..... .X=R. .TTR. .~~.. ..~~~"
 }
 
 // Scrolls the map to the top of the window. The warning's headline has to be in sight too.
@@ -124,11 +108,4 @@ test "on a phone or a tablet, a trial's buttons take two rows" {
     rows = tab.bounding_boxes(css(".coach button")).map(box => box.y.round().to_int())
     expect (width, Set.of(rows).size) == (width, 2)
   }
-}
-
-test "the page survives being used at random" {
-  set_time_limit(120s)
-  tab = open_game()
-  tab.set_frame_rate(4)
-  tab.run_random_steps(70)
 }

@@ -1,7 +1,10 @@
-import test_tabs { css, wait }
+// Laying, turning, pinning and unpinning a snapshot.
+import test_tabs { BrowserTab, css, wait }
+import ../rules/setter { set_puzzle }
+import ../rules/sketches { snapshot_of }
 import ./helpers {
-  advice, blank_map, color_in, drawn_map, markers, open_game, pin_on, places, point_to, press_on,
-  reload_game,
+  advice, blank_map, color_in, drawn_map, drawn_print, go_by, markers, open_game, pin_on, places,
+  point_to, press_on, wait_for_puzzle,
 }
 
 with test_tabs
@@ -102,29 +105,102 @@ test "a pinned snapshot won't move until it's unpinned, which clears its fields"
   expect drawn_map(tab) == blank_map and places(tab)[0] == "23 places"
 }
 
-test "unpinning is a step of its own to undo and redo" {
-  tab = open_game()
-  pin_on(tab, 5, "C3", :west)
-  tab.click("Snapshot 5")
-  tab.click("Unpin")
-  tab.click("Undo")
-  expect places(tab)[4] == "On C3"
-  tab.click("Redo")
-  expect places(tab)[4] == "1 place"
+test "the first flight's six snapshots are pegged out in order" {
+  expect open_game().texts(css(".peg")) == ["1", "2", "3", "4", "5", "6"]
 }
 
-test "with the overlays off, nothing gives a snapshot's place away, and it's turned by hand" {
+test "each print shows its own snapshot, and is redrawn for the next flight" {
   tab = open_game()
-  tab.click("Overlays")
-  reload_game(tab)
-  expect markers(tab).is_empty() and places(tab).join("") == "" and tab.is_disabled("Next place")
-  expect advice(tab).starts_with("Where was snapshot 5 taken?")
+  expect [1, 5].map(number => drawn_print(tab, number)) == [".R. RR= TT.", "~TX ~T= .RR"]
 
-  press_on(tab, "C3", facing: :west)
-  expect tab.is_disabled("Pin") and tab.texts(css(".square")) == ["C3: blank."]
-  for _ in 0..3 { tab.click("Turn") }
-  expect advice(tab).starts_with("Snapshot 5 fits here. Pin it if you’re sure.")
+  go_by(tab, "Later flight")
+  for index, snapshot in set_puzzle(:zephyr, 2).clues.snapshots {
+    expect snapshot_of(drawn_print(tab, index + 1)) == snapshot
+  }
+}
+
+test "a pinned print turns to match the map" {
+  tab = open_game()
+  pin_on(tab, 5, "C3", :west)
+  expect tab.attribute(css(".pinned .photo"), "style")?.contains("rotate: 270deg") == true
+}
+
+test "after a pin that can't be right, its snapshot stays picked" {
+  tab = open_game()
+  pin_on(tab, 3, "D4", :north)
+  expect places(tab)[2] == "On D4" and tab.is_visible("Unpin")
+}
+
+test "a double click on Pin doesn't undo itself" {
+  tab = open_game()
+  tab.click("Snapshot 4")
+  press_on(tab, "B2", facing: :north)
+  tab.double_click("Pin")
+  expect places(tab)[3] == "On B2"
+}
+
+// Dragging a print to the map.
+
+fn lift(tab: BrowserTab, print: Str) {
+  tab.point_at(print, 40.0, 40.0)
+  tab.pointer_down()
+  tab.point_at(print, 60.0, 60.0)
+}
+
+test "a print can be dragged onto the map" {
+  tab = open_game()
+  lift(tab, "Snapshot 6")
+  expect tab.count(css(".carried")) == 1
+  point_to(tab, "C2", facing: :south)
+  tab.pointer_up()
+  expect tab.count(css(".carried")) == 0
+  wait(500ms)
   tab.click("Pin")
-  tab.click("Overlays")
-  expect markers(tab) == ["C2 south"]
+  expect places(tab)[5] == "On C2"
+}
+
+test "a print that's dropped off the map, or whose drag is canceled, isn't laid" {
+  tab = open_game()
+  lift(tab, "Snapshot 6")
+  point_to(tab, "C2")
+  tab.point_at(css("h1"), 5.0, 5.0)
+  tab.pointer_up()
+  expect drawn_map(tab) == blank_map
+
+  lift(tab, "Snapshot 4")
+  point_to(tab, "B2")
+  tab.press("escape")
+  tab.pointer_up()
+  expect drawn_map(tab) == blank_map and advice(tab).starts_with("Snapshot 4 could go in 4 places.")
+}
+
+test "a print that's pressed as another flight opens isn't lifted there" {
+  tab = open_game(address: "/?wind=gale&flight=1")
+  tab.finger_down("Snapshot 16", 40.0, 40.0)
+  tab.press_in("Zephyr", "enter")
+  wait(2s)
+  expect tab.count(css(".carried")) == 0 and advice(tab).starts_with("Snapshot 5 can only go")
+}
+
+test "whatever is in hand as another flight opens, that flight starts afresh" {
+  set_time_limit(120s)
+  tab = open_game(address: "/?wind=breeze&flight=1")
+  print = each("Snapshot 2", "Snapshot 9")
+  match each("pressed", "lifted", "laid") {
+    "pressed" => {
+      tab.point_at(print, 40.0, 40.0)
+      tab.pointer_down()
+    }
+    "lifted" => lift(tab, print)
+    else => {
+      lift(tab, print)
+      point_to(tab, "C3")
+    }
+  }
+
+  tab.press_in("Zephyr", "enter")
+  wait_for_puzzle(tab)
+  point_to(tab, "D2")
+  tab.pointer_up()
+  expect drawn_map(tab) == blank_map and advice(tab).starts_with("Snapshot 5 can only go")
 }

@@ -1,9 +1,10 @@
-// Trials, as the player sees them.
+// Suppose, and the three ways to end a trial. What another tab does to one is in two_tabs.tests.
+import random
 import test_tabs { BrowserTab, TestColor, css, wait }
 import ./helpers {
-  advice, blank_map, color_in, cross_off_on, crosses, drawn_map, first_places, is_on_trial,
+  advice, blank_map, color_in, cross_off_on, crosses, drawn_map, first_places, go_by, is_on_trial,
   is_ticked, lay_on, map_in_words, markers_where, open_game, paint_first_flight, pin_on, places,
-  press_all, press_on, reload_game, solve_first_flight, suppose_on,
+  press_all, press_on, reload_game, solve_first_flight, stored_logbook, suppose_on, whole_history,
 }
 
 with test_tabs
@@ -246,4 +247,46 @@ test "S supposes, and K, R and D end the trial" {
   expect is_on_trial(tab)
   tab.press(key)
   expect not is_on_trial(tab) and places(tab)[4] == fifth
+}
+
+// A trial that isn't kept leaves no mark.
+
+test "opening another flight drops a trial" {
+  tab = open_game()
+  press_all(tab, "n s")
+  for button in ["Later flight", "Earlier flight"] {
+    go_by(tab, button)
+    expect not is_on_trial(tab) and tab.is_disabled("Undo")
+  }
+
+  expect places(tab) == first_places
+}
+
+const moves = [
+  "n p", "] n p", "[ p", "] n x", "x", "1 up p", "2 left p", "e down p", "e up p", "h", "s",
+  "ctrl+z", "ctrl+shift+z",
+]
+
+test "whatever is done in a trial, dropping it leaves the map, the save, Undo and Redo" {
+  set_time_limit(120s)
+  var rng = random.new(each(0..4))
+  (tab, twin) =
+    (open_game(address: "/?wind=gust"), open_game(address: "/?wind=gust", browser: "twin"))
+  for either in [tab, twin] {
+    either.set_frame_rate(4)
+    press_all(either, "n p 1 up up p ctrl+z ] n x ] n p ctrl+z")
+  }
+
+  expect tab.is_enabled("Undo") and tab.is_enabled("Redo")
+  saved = stored_logbook(tab)
+  for _ in 0..25 {
+    if not is_on_trial(tab) { press_all(tab, "n s") }
+    expect is_on_trial(tab)
+    press_all(tab, moves[rng.below(moves.size)])
+  }
+
+  tab.press("d")
+  expect stored_logbook(tab) == saved
+  expect (map_in_words(tab), places(tab)) == (map_in_words(twin), places(twin))
+  expect whole_history(tab) == whole_history(twin)
 }

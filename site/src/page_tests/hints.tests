@@ -1,7 +1,9 @@
+// Hints and warnings. Those in a trial are in trials.tests.
 import test_tabs { css, wait }
+import ../rules/setter { set_puzzle }
 import ./helpers {
-  Facing, advice, blank_map, clear_map, color_in, drawn_map, first_land, is_black, open_game,
-  paint_first_flight, pin_on, places, point_to, press_on, solve_first_flight,
+  Facing, advice, blank_map, color_in, drawn_map, follow_hints, is_black, open_game, pin_on, places,
+  point_to, press_on,
 }
 
 with test_tabs
@@ -49,57 +51,6 @@ test "a hint finds a wrong pin, and then wrong paint" {
   expect drawn_map(tab) == blank_map
 }
 
-test "filling the map wins, and shows where the snapshot that wasn't needed was taken" {
-  set_time_limit(120s)
-  tab = open_game()
-  solve_first_flight(tab)
-  expect advice(tab)
-    == "A perfect survey! You rebuilt the countryside with no hints and no wrong pins."
-  expect places(tab) == ["On D2", "On D4", "On B4", "On B2", "On C3", "On C2"]
-  wait(8s)
-  expect drawn_map(tab) == first_land
-}
-
-test "hints and wrong pins are counted, though they're undone, until the map is played again" {
-  set_time_limit(120s)
-  tab = open_game()
-  tab.click("Hint")
-  tab.click("Hint")
-  pin_on(tab, 4, "B2", :north)
-  tab.click("Hint")
-  tab.click("Undo")
-  solve_first_flight(tab)
-  expect advice(tab)
-    == "The map is complete! You rebuilt the countryside with 2 hints and 1 wrong pin."
-
-  clear_map(tab, button: "Play it again")
-  expect drawn_map(tab) == blank_map and tab.is_disabled("Undo")
-  solve_first_flight(tab)
-  expect advice(tab).starts_with("A perfect survey!")
-}
-
-test "a map can be won by paint alone, but not while one square is wrong" {
-  tab = open_game()
-  paint_first_flight(tab, left_blank: "A1")
-  press_on(tab, "A1")
-  expect advice(tab).starts_with("Snapshot 4 has nowhere left to go.")
-  tab.click("Crops")
-  press_on(tab, "A1")
-  expect advice(tab).starts_with("A perfect survey!")
-
-  expect tab.is_disabled("Erase")
-  press_on(tab, "A1")
-  expect advice(tab).starts_with("A perfect survey!")
-}
-
-test "a double click on Pin doesn't undo itself" {
-  tab = open_game()
-  tab.click("Snapshot 4")
-  press_on(tab, "B2", facing: :north)
-  tab.double_click("Pin")
-  expect places(tab)[3] == "On B2"
-}
-
 test "the square that a hint is about stays ringed while the pointer moves" {
   tab = open_game()
   tab.click("Woods")
@@ -109,4 +60,30 @@ test "the square that a hint is about stays ringed while the pointer moves" {
   wait(100ms)
   ring = color_in(tab, "E5", 0.0, -0.46)
   expect (ring.r, ring.g, ring.b) == (0xe8, 0x9a, 0x00)
+}
+
+test "a gale can be played to the end by doing what each hint says" {
+  set_time_limit(120s)
+  tab = open_game(address: "/?wind=gale&flight=1")
+  tab.set_frame_rate(4)
+  follow_hints(tab, side: 8)
+  expect advice(tab).ends_with("and no wrong pins.")
+  tab.click("Snapshot 1")
+  expect drawn_map(tab, side: 8)
+    == "R~RR==== RRR===TT ===RRTTT =~~~R==T =~=~~~TT ~~RR=~TT =TTR=~~~ XTTTT~~~"
+
+  // Each shot has its pin. The first is red, since it's picked.
+  for index, place in set_puzzle(:gale, 1).answer.flight {
+    pin = color_in(tab, place.middle().name(), 0.0, 0.14, side: 8)
+    expect (pin.r, pin.g, pin.b) == if index == 0 { (0xd8, 0x35, 0x2a) } else { (0x22, 0x40, 0x5e) }
+  }
+}
+
+test "paint that leaves a snapshot nowhere to go is pointed out" {
+  tab = open_game()
+  tab.click("Water")
+  press_on(tab, "C3")
+  expect advice(tab).starts_with("Snapshot 5 has nowhere left to go.")
+  tab.click("Undo")
+  expect advice(tab).starts_with("Painting water.")
 }

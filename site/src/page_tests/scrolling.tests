@@ -1,7 +1,9 @@
+// When the page scrolls by itself, and when the line of prints does.
+import random
 import test_tabs { BrowserTab, css, wait }
 import ./helpers {
-  advice, lay_by_finger, open_game, open_on_small_phone, press_all, press_on, scrolled,
-  wait_for_puzzle,
+  advice, lay_by_finger, open_game, open_on_small_phone, open_on_touch_screen, press_all, press_on,
+  scrolled, wait_for_puzzle,
 }
 
 with test_tabs
@@ -119,4 +121,79 @@ test "in a window that's too low for both, the headline comes into sight" {
   tab.tap("Hint")
   wait(600ms)
   expect is_in_sight(tab, headline, height: 520.0)
+}
+
+// The line of prints.
+
+fn open_gale_by_touch(width: Int, height: Int) -> BrowserTab {
+  open_on_touch_screen("/?wind=gale&flight=1", window: (width, height))
+}
+
+fn is_within_line(tab: BrowserTab, number: Int) -> Bool {
+  (print, line) = (tab.bounding_box("Snapshot {number}"), tab.bounding_box(css("#tray")))
+  line.x <= print.x and print.x + print.width <= line.x + line.width
+}
+
+test "turning a tablet leaves the picked print in sight" {
+  tab = open_gale_by_touch(1024, 768)
+  expect tab.attribute("Snapshot 12", "aria-pressed") == "true"
+  tab.resize(768, 1024)
+  wait(100ms)
+  expect is_within_line(tab, 12)
+}
+
+test "turning a phone leaves the picked print in sight" {
+  tab = open_gale_by_touch(844, 390)
+  tab.tap("Snapshot 14")
+  tab.resize(390, 844)
+  wait(100ms)
+  expect is_within_line(tab, 14)
+}
+
+// Some of these differ only in ways that leave the line as wide as it was.
+const windows = [
+  (340, 700), (390, 844), (844, 390), (600, 800), (768, 800), (768, 1024), (1024, 768),
+]
+
+test "after any change of width the picked print is in sight, wherever the line was" {
+  set_time_limit(120s)
+  tab = open_gale_by_touch(1280, 800)
+  tab.set_frame_rate(10)
+  var rng = random.new(1)
+  for (from_width, from_height) in windows {
+    for (width, height) in windows {
+      if width == from_width { continue }
+      tab.resize(from_width, from_height)
+      number = rng.below(16) + 1
+      tab.press_in("Snapshot {number}", "enter")
+
+      // The line is left on its way to that print, or the player scrolls it to one end.
+      if rng.below(2) == 0 {
+        tab.scroll_by(css("#tray"), if number > 8 { -2000.0 } else { 2000.0 }, 0.0)
+      }
+
+      tab.resize(width, height)
+      wait(500ms)
+      expect is_within_line(tab, number)
+    }
+  }
+}
+
+test "the picked print is in sight when a shorter window turns the rows into one line" {
+  tab = open_gale_by_touch(844, 600)
+  tab.resize(844, 390)
+  wait(100ms)
+  expect is_within_line(tab, 12)
+}
+
+// A phone's window changes its height whenever the address bar comes or goes.
+test "the player can scroll away from the picked print, and a change of height leaves the line there" {
+  tab = open_gale_by_touch(1024, 768)
+  tab.resize(768, 1024)
+  wait(1s)
+  tab.scroll_by(css("#tray"), -2000.0, 0.0)
+  wait(1s)
+  tab.resize(768, 970)
+  wait(1s)
+  expect is_within_line(tab, 1) and not is_within_line(tab, 12)
 }

@@ -1,4 +1,4 @@
-// Undo and Redo carry on when the player comes back to a flight.
+// Undo and Redo, and that they carry on when the player comes back to a flight.
 import random
 import test_tabs { BrowserTab }
 import ./helpers {
@@ -8,6 +8,27 @@ import ./helpers {
 }
 
 with test_tabs
+
+test "unpinning is a step of its own to undo and redo" {
+  tab = open_game()
+  pin_on(tab, 5, "C3", :west)
+  tab.click("Snapshot 5")
+  tab.click("Unpin")
+  tab.click("Undo")
+  expect places(tab)[4] == "On C3"
+  tab.click("Redo")
+  expect places(tab)[4] == "1 place"
+}
+
+test "each square that's painted by key is its own step to undo" {
+  tab = open_game()
+  press_all(tab, "1 up up up p 2 right p 3 right p 4 right right p")
+  expect drawn_map(tab) == ".T~=R .X... ..... ..... ....."
+  press_all(tab, "ctrl+z ctrl+z ctrl+shift+z")
+  expect drawn_map(tab) == ".T~=. .X... ..... ..... ....."
+  press_all(tab, "e left space")
+  expect drawn_map(tab) == ".T~.. .X... ..... ..... ....."
+}
 
 test "pins can be undone after a look at the next flight, which has nothing to undo" {
   set_time_limit(120s)
