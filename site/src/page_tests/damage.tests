@@ -209,6 +209,20 @@ test "damage that comes while the page is open is told of and kept, beside any f
   expect is_kept(tab, marshy_save) and is_kept(tab, second)
 }
 
+test "each damaged text is kept whole, under a key of its own" {
+  set_time_limit(120s)
+  tab = open_game()
+  pin_on(tab, 5, "C3", :west)
+  first = damage(tab, "turn", "torn")
+  reload_game(tab)
+  pin_on(tab, 4, "B2", :west)
+  second = damage(tab, "turn", "torn")
+  reload_game(tab)
+  tab.click("Hint")
+  expect tab.stored(:unsent, "logbook.unread") == first
+  expect tab.stored(:unsent, "logbook.unread.2") == second
+}
+
 test "with no room for a copy, the damaged text isn't saved over" {
   tab = open_with(marshy_save)
   tab.set_storage_full(true)

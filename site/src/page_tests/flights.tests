@@ -3,7 +3,8 @@ import test_tabs { css, open_tab, wait }
 import ../rules/setter { Wind, set_puzzle }
 import ../rules/sketches { snapshot_of }
 import ./helpers {
-  drawn_map, drawn_print, go_by, open_game, pin_on, places, solve_first_flight, wait_for_puzzle,
+  advice, drawn_map, drawn_print, follow_hints, go_by, go_to, open_game, pin_on, places,
+  solve_first_flight, wait_for_puzzle,
 }
 
 with test_tabs
@@ -42,6 +43,22 @@ test "the next flight starts with a clean map and nothing to undo" {
   go_by(tab, "Next flight")
   expect tab.is_visible("Flight 2") and tab.is_disabled("Undo")
   expect drawn_map(tab).replace(" ", "").replace(".", "") == "X"
+}
+
+test "a finished map offers a stronger wind, and the last gale offers neither that nor a next flight" {
+  set_time_limit(120s)
+  tab = open_game()
+  tab.set_frame_rate(4)
+  solve_first_flight(tab)
+  wait(1s)
+  go_by(tab, "Try a breeze")
+  expect tab.address() == "/?wind=breeze&flight=1" and places(tab).size == 9
+  expect tab.is_disabled("Undo")
+
+  go_to(tab, "gale", 9999)
+  follow_hints(tab, side: 8)
+  expect advice(tab).ends_with("with 19 hints and no wrong pins.")
+  expect tab.is_disabled("Next flight") and not tab.has_text(css("main"), "Try a")
 }
 
 test "each flight keeps its own work, and the page opens on the latest" {

@@ -1,8 +1,8 @@
 // Work, tallies and ticks outlast a reload, a crash and a new release.
 import test_tabs { css, open_blank_tab }
 import ./helpers {
-  advice, clear_map, drawn_map, first_release_save, go_by, is_ticked, open_game, places, press_on,
-  reload_game, solve_first_flight, visit_game,
+  advice, clear_map, cross_off_on, drawn_map, first_release_save, go_by, is_ticked, open_game,
+  pin_on, places, press_on, reload_game, solve_first_flight, stored_logbook, visit_game,
 }
 
 with test_tabs
@@ -18,6 +18,17 @@ test "paint, pins and the tally all outlast a reload" {
   clear_map(tab)
   solve_first_flight(tab)
   expect advice(tab).ends_with("with 1 hint and no wrong pins.")
+}
+
+test "the logbook and the bookmarks are stored as just this text" {
+  tab = open_game()
+  pin_on(tab, 5, "C3", :west)
+  tab.click("Woods")
+  press_on(tab, "E1")
+  cross_off_on(tab, 4, "B2", :west)
+  expect tab.stored(:local, "bookmarks") == `{"flights":[{"wind":"zephyr","number":1}]}`
+  expect stored_logbook(tab)
+    == `{"entries":[{"flight":{"wind":"zephyr","number":1},"dabs":[{"square":{"x":4,"y":0},"paint":"woods"}],"pins":[null,null,null,null,{"x":2,"y":2,"turn":3},null],"crosses":[{"snapshot":3,"place":{"x":1,"y":1,"turn":3}}],"tally":{"hints":0,"wrong_pins":0}}],"finished":[]}`
 }
 
 // A test can't kill its browser. This takes what that may lose, which is anything in `:local`.

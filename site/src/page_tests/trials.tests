@@ -4,7 +4,8 @@ import test_tabs { BrowserTab, TestColor, css, wait }
 import ./helpers {
   advice, blank_map, color_in, cross_off_on, crosses, drawn_map, first_places, go_by, is_on_trial,
   is_ticked, lay_on, map_in_words, markers_where, open_game, paint_first_flight, pin_on, places,
-  press_all, press_on, reload_game, solve_first_flight, stored_logbook, suppose_on, whole_history,
+  point_to, press_all, press_on, reload_game, solve_first_flight, stored_logbook, suppose_on,
+  whole_history,
 }
 
 with test_tabs
@@ -50,6 +51,23 @@ test "a trial isn't blamed for trouble that was there before it" {
   suppose_on(tab, 4, "B2", :west)
   expect advice(tab)
     == "Snapshot 5 has nowhere left to go. Something was wrong before this trial. Drop it, and then undo or ask for a hint."
+}
+
+test "a square that no snapshot can show is warned of, and blames a trial only if it's the trial's doing" {
+  set_time_limit(120s)
+  tab = open_game(address: "/?wind=zephyr&flight=2")
+  pin_on(tab, 3, "D4", :east)
+  expect not places(tab).has("0 places")
+  expect advice(tab)
+    == "No snapshot can show A4 now. A pin, a painted square or a cross has to be wrong. Undo, or ask for a hint."
+  suppose_on(tab, 5, "C3", :south)
+  expect advice(tab)
+    == "Snapshot 4 has nowhere left to go. Something was wrong before this trial. Drop it, and then undo or ask for a hint."
+  tab.click("Drop")
+  tab.click("Undo")
+  suppose_on(tab, 3, "D4", :east)
+  expect advice(tab)
+    == "No snapshot can show A4 now. If your other work is right, supposing snapshot 3 on D4 was wrong. Rule it out, drop it or undo."
 }
 
 test "a slip after a right supposition isn't blamed on that alone" {
@@ -116,6 +134,20 @@ test "earlier paint and crosses can't be changed in a trial, and the page says w
   expect advice(tab) == "Snapshot 1 is crossed off here. {until_it_ends}"
   tab.click("Undo")
   expect not is_on_trial(tab)
+}
+
+test "the advice says that a snapshot is on trial until it's kept, and then that it's pinned" {
+  tab = open_game()
+  point_to(tab, "C3")
+  expect tab.texts(css(".square")) == ["C3: blank. 6 snapshots can show it."]
+  suppose_on(tab, 5, "C3", :west)
+  tab.click("Snapshot 5")
+  expect advice(tab)
+    == "Snapshot 5 is on trial on C3. That can’t be changed until you keep or drop the trial."
+  tab.click("Keep")
+  expect advice(tab) == "Snapshot 5 is pinned on C3. Pick another, or unpin this one to move it."
+  tab.click("Erase")
+  expect advice(tab) == "Rubbing out. Press or drag over squares that you’ve painted."
 }
 
 test "a trial's own pins, paint and crosses can be taken back, undone and redone" {

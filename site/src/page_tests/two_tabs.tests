@@ -309,6 +309,50 @@ test "after a failed save, another tab's change to the same map wins, and the ta
   expect pinned(first) == ["2", "3", "5"]
 }
 
+test "unsaved work and its Undo outlast another tab's hint, and both tabs' tallies count" {
+  set_time_limit(120s)
+  first = open_game()
+  first.set_storage_full(true)
+  pin_on(first, 6, "B3", :west)
+  first.click("Undo")
+  pin_on(first, 5, "C3", :west)
+  first.set_storage_full(false)
+  second = open_game()
+  second.click("Hint")
+  wait(1s)
+  expect pinned(first) == ["5"] and first.is_enabled("Undo")
+
+  pin_on(first, 4, "B2", :west)
+  wait(1s)
+  expect pinned(second) == ["4", "5"]
+  pin_on(second, 3, "B4", :north)
+  pin_on(second, 2, "D4", :west)
+  pin_on(second, 1, "D2", :south)
+  wait(1s)
+  for tab in [first, second] {
+    expect advice(tab)
+      == "The map is complete! You rebuilt the countryside with 1 hint and 1 wrong pin."
+  }
+}
+
+test "a move in a trial saves nothing, even once there's room, and Keep saves it all" {
+  set_time_limit(120s)
+  first = open_game()
+  first.set_storage_full(true)
+  pin_on(first, 5, "C3", :west)
+  suppose_on(first, 4, "B2", :west)
+  first.set_storage_full(false)
+  pin_on(first, 3, "B4", :north)
+  second = open_game()
+  expect pinned(second) == []
+  first.click("Keep")
+  wait(1s)
+  expect pinned(second) == ["3", "4", "5"]
+  first.click("Undo")
+  wait(1s)
+  expect pinned(second) == ["5"]
+}
+
 test "a tab that had no room for a bookmark goes on keeping them after another tab has kept one" {
   set_time_limit(120s)
   first = open_game()
