@@ -1,37 +1,33 @@
-// The game that's being played: its puzzle, the work so far, and that work's history.
-import extra/undo as undoing
+// The game that's being played, and the moves that change it. Every move has three stages:
+// `check_up_to_date`, then a change to the workbench, and then `settle`.
 import ./hand
 import ./painter
 import ./rules/chart { Square }
 import ./rules/flight_id { FlightId }
 import ./rules/hint { Hint, find_hint }
 import ./rules/histories { Histories }
-import ./rules/logbook { Entry }
 import ./rules/overlay { Overlay }
 import ./rules/puzzle { Puzzle }
 import ./rules/setter { set_puzzle }
 import ./rules/snapshot { Placement }
 import ./rules/survey { Paint, Survey }
 import ./rules/tally { Tally }
-import ./rules/trial { Trial }
+import ./rules/workbench { Workbench }
 import ./saves { UpToDate }
 import ./starting_over
+
+// A move is refused if the rules or a trial don't allow it. It's dropped if another tab has changed
+// the map that it was meant for, and the player then sees that tab's work.
+pub type Outcome = made | refused | dropped
 
 var flight: FlightId? = none
 
 // This stands in, unseen, until the first flight has been opened.
 var puzzle = set_puzzle(:zephyr, 1)
 
-// This is the work that's saved. A trial is apart from it until the trial is kept.
-pub var kept = Survey(@puzzle.clues)
-pub var trial: Trial? = none
-pub var tally = Tally {}
-var history = undoing.History<Survey>.new()
-
-// A trial has a history of its own, and the earlier one waits here.
-var shelved_history = undoing.History<Survey>.new()
-
+var bench = Workbench(Survey(@puzzle.clues))
 var other_histories = Histories()
+pub var tally = Tally {}
 
 // Asking again before making a move doesn't count as another hint.
 var has_had_hint = false
@@ -39,8 +35,10 @@ var has_had_hint = false
 // A stroke of paint is one step to undo, however many squares it crosses.
 pub var is_stroke_recorded = false
 
-// This is the work that's on the screen.
-pub live survey = @trial?.survey else @kept
+// `survey` is the work that's on the screen, and `kept` is that without what a trial has added.
+pub live survey = @bench.survey()
+pub live kept = @bench.kept
+pub live trial = @bench.trial()
 
 pub live side = @survey.clues.side
 pub live overlays = @survey.overlays()
@@ -48,8 +46,8 @@ pub live shown_overlays: List<Overlay>? = if saves.shows_overlays { @overlays } 
 pub live is_untouched = @survey == Survey(@puzzle.clues)
 pub live is_solved = @puzzle.is_solved_by(@survey)
 pub live is_on_trial = @trial is not none
-pub live can_undo = @is_on_trial or @history.can_undo()
-pub live can_redo = @history.can_redo()
+pub live can_undo = @is_on_trial or @bench.can_undo()
+pub live can_redo = @bench.can_redo()
 
 // The page's tests check these after every event. The work that's on the screen has been saved,
 // apart from a trial's, and a finished map has every snapshot pinned where it was taken.
@@ -67,18 +65,17 @@ pub fn begin(next_flight: FlightId, next_puzzle: Puzzle) {
   leave()
   @flight = next_flight
   @puzzle = next_puzzle
-  load(saves.book.entry(next_flight))
-  @history = @other_histories.take_out(next_flight, @kept)
+  saved = saves.book.entry(next_flight)
+  @tally = saved.tally
+  load(@other_histories.take_out(next_flight, saved.survey(@puzzle.clues)))
   saves.bookmark(next_flight)
 }
 
-// A trial is dropped first, so that it's the earlier history that's put away.
 fn leave() {
   current = @flight else return
-  end_trial()
-  if @history.can_undo() or @history.can_redo() {
-    @other_histories.put_away(current, @kept, replace(edit @history, undoing.History<Survey>.new()))
-  }
+  var left = replace(edit @bench, Workbench(@kept))
+  left.end_trial()
+  if left.can_undo() or left.can_redo() { @other_histories.put_away(current, left) }
 }
 
 // Another tab has saved. If it's on the same flight, this one carries on from there.
@@ -86,107 +83,158 @@ pub fn catch_up() {
   @other_histories.forget_changed(saves.book)
   current = @flight else return
   saved = saves.book.entry(current)
-  if saved.survey(@puzzle.clues) == @kept { @tally = saved.tally } else { load(saved) }
+  @tally = saved.tally
+  work = saved.survey(@puzzle.clues)
+  if work != @kept { load(Workbench(work)) }
 }
 
-fn load(entry: Entry) {
-  end_trial()
-  @history.clear()
-  @tally = entry.tally
-  set_survey(entry.survey(@puzzle.clues))
+fn load(take next: Workbench) {
+  @bench = next
+  @has_had_hint = false
+  end_what_was_under_way()
   hand.start_afresh()
 }
 
-// Each move begins with this. If it gives none, another tab has changed the map that the move was
-// meant for. So the move is dropped, and the player sees that tab's work.
+// If this gives none, the move is dropped.
 fn check_up_to_date() -> UpToDate? { saves.check_up_to_date(try @flight, @puzzle.clues) }
+
+// Finishes the map if it's right, and saves the work unless it's on trial.
+fn settle(checked: UpToDate) {
+  // Finishing a map earns its tick, though damage to the save may take that away later.
+  tested claim if @is_solved { saves.book.finished.has(checked.flight) }
+
+  end_what_was_under_way()
+  if @is_solved { finish() }
+  if @is_on_trial { return }
+  @has_had_hint = false
+  save(checked)
+}
+
+fn end_what_was_under_way() {
+  @is_stroke_recorded = false
+  hand.let_go()
+  painter.end_replay()
+  starting_over.withdraw_question()
+}
+
+// A map can be finished in a trial, and before every snapshot has been pinned.
+fn finish() {
+  adopt_any_trial()
+  @bench = Workbench(@puzzle.solution())
+  hand.take_up(:snapshot)
+  painter.celebrate()
+}
 
 fn save(checked: UpToDate) { saves.record(checked, @kept, @tally, @is_solved) }
 
-// Returns false if the snapshot wasn't pinned.
-pub fn pin(index: Size, place: Placement) -> Bool {
-  checked = check_up_to_date() else return false
+// `change` works on a copy of the survey, and returns false if it can't be made.
+fn make_move(change: fn(edit Survey) -> Bool, joins_last_step: Bool = false) -> Outcome {
+  checked = check_up_to_date() else return :dropped
   var next = copy @survey
-  next.pin(index, place) and make_move(next, checked)
+  if not change(edit next) or not @bench.allows(next) { return :refused }
+  if joins_last_step { @bench.amend(next) } else { take_step(next) }
+  settle(checked)
+  :made
 }
 
-pub fn unpin(index: Size) {
-  if @is_solved { return }
-  checked = check_up_to_date() else return
-  var next = copy @survey
-  next.unpin(index)
-  make_move(next, checked)
+// A trial's wrong pins only count when it's kept.
+fn take_step(next: Survey) {
+  if not @is_on_trial { @tally.wrong_pins += @puzzle.new_wrong_pins(@kept, next) }
+  @bench.step_to(next)
 }
 
-pub fn cross_off(index: Size, place: Placement) {
-  checked = check_up_to_date() else return
-  var next = copy @survey
-  if next.cross_off(index, place) { make_move(next, checked) }
+pub fn pin(index: Size, place: Placement) -> Outcome { make_move(next => next.pin(index, place)) }
+
+pub fn unpin(index: Size) -> ignorable Outcome {
+  if @is_solved { return :refused }
+  make_move(next => {
+    next.unpin(index)
+    true
+  })
 }
 
-// Returns false if the cross wasn't removed.
-pub fn restore(index: Size, place: Placement) -> Bool {
-  checked = check_up_to_date() else return false
-  var next = copy @survey
-  next.restore(index, place) and make_move(next, checked)
+pub fn cross_off(index: Size, place: Placement) -> ignorable Outcome {
+  make_move(next => next.cross_off(index, place))
+}
+
+pub fn restore(index: Size, place: Placement) -> Outcome {
+  make_move(next => next.restore(index, place))
 }
 
 pub fn begin_stroke() { @is_stroke_recorded = false }
 
-// Returns false if the square is fixed as something else.
-pub fn paint(square: Square, color: Paint?) -> Bool {
-  if @survey.chart.at(square) == color { return true }
-  checked = check_up_to_date() else return true
-  var next = copy @survey
-  if not next.paint(square, color) or not is_allowed(next) { return false }
-  if @is_stroke_recorded { show(next, checked) } else { make_move(next, checked) }
-  @is_stroke_recorded = true
-  true
+pub fn paint(square: Square, color: Paint?) -> Outcome {
+  outcome = make_move(next => next.paint(square, color), joins_last_step: @is_stroke_recorded)
+  if outcome == :made { @is_stroke_recorded = true }
+  outcome
 }
 
-// Returns false if no trial was begun.
-pub fn suppose(index: Size, place: Placement) -> Bool {
-  if @is_on_trial { return false }
-  checked = check_up_to_date() else return false
-  @trial = Trial.of(@kept, index, place) else return false
-  @shelved_history = replace(edit @history, undoing.History<Survey>.new())
-  after_trial_move(checked)
-  true
+pub fn suppose(index: Size, place: Placement) -> Outcome {
+  if @is_on_trial { return :refused }
+  checked = check_up_to_date() else return :dropped
+  if not @bench.begin_trial(index, place) { return :refused }
+  settle(checked)
+  :made
 }
 
 pub fn keep_trial() {
   if not @is_on_trial { return }
   checked = check_up_to_date() else return
-  adopt_trial(checked)
+  adopt_any_trial()
+  settle(checked)
 }
 
-fn adopt_trial(checked: UpToDate) {
-  next = copy @survey
-  end_trial()
-  make_move(next, checked)
-}
-
-pub fn drop_trial() {
-  claim never uses saves.record
-
-  if check_up_to_date() is none { return }
-  dropped = end_trial() else return
-  end_what_was_under_way()
-  hand.lay_snapshot(dropped.snapshot, dropped.place)
+fn adopt_any_trial() {
+  if @bench.end_trial() is some(ended) { take_step(ended.survey) }
 }
 
 pub fn rule_out() {
   checked = check_up_to_date() else return
-  dropped = end_trial() else return
-  make_move(dropped.ruled_out(), checked)
-  hand.select(dropped.snapshot)
+  ended = @bench.end_trial() else return
+  take_step(ended.ruled_out())
+  settle(checked)
+  hand.select(ended.snapshot)
 }
 
-// Returns the trial, if there was one.
-fn end_trial() -> ignorable Trial? {
-  ended = try @trial.take()
-  @history = replace(edit @shelved_history, undoing.History<Survey>.new())
-  ended
+// This leaves the kept work as it was, so there's nothing to settle.
+pub fn drop_trial() {
+  claim never uses saves.record
+
+  if check_up_to_date() is none { return }
+  ended = @bench.end_trial() else return
+  end_what_was_under_way()
+  hand.lay_snapshot(ended.snapshot, ended.place)
+}
+
+pub fn undo() {
+  if @is_on_trial and not @bench.can_undo() { return drop_trial() }
+  travel(() => @bench.undo())
+}
+
+pub fn redo() { travel(() => @bench.redo()) }
+
+// If going back or forward moves a pin or a cross, its snapshot is the one to look at.
+fn travel(go: fn() -> Bool) {
+  checked = check_up_to_date() else return
+  before = copy @survey
+  if not go() { return }
+  if @survey.snapshot_moved_since(before) is some(moved) { hand.select(moved) }
+  settle(checked)
+}
+
+// A finished map gets a fresh tally. On any other, this is a move like the rest, and can be undone.
+pub fn start_over() {
+  if @is_on_trial { return }
+  checked = check_up_to_date() else return
+  if @is_solved {
+    @tally = Tally {}
+    @bench = Workbench(Survey(@puzzle.clues))
+  } else {
+    take_step(Survey(@puzzle.clues))
+  }
+
+  settle(checked)
+  hand.start_afresh()
 }
 
 // Returns none during a trial, or if another tab has just changed the map.
@@ -198,99 +246,4 @@ pub fn take_hint() -> Hint? {
   @has_had_hint = true
   save(checked)
   hint
-}
-
-// A finished map gets a fresh tally. On any other, this is a move like the rest, and can be undone.
-pub fn start_over() {
-  if @is_on_trial { return }
-  checked = check_up_to_date() else return
-  if @is_solved {
-    @tally = Tally {}
-    show(Survey(@puzzle.clues), checked)
-  } else {
-    make_move(Survey(@puzzle.clues), checked)
-  }
-
-  hand.start_afresh()
-}
-
-pub fn undo() {
-  if @is_on_trial and not @history.can_undo() { return drop_trial() }
-  checked = check_up_to_date() else return
-  var next = copy @survey
-  if @history.undo(edit next) { travel_to(next, checked) }
-}
-
-pub fn redo() {
-  checked = check_up_to_date() else return
-  var next = copy @survey
-  if @history.redo(edit next) { travel_to(next, checked) }
-}
-
-// If going back or forward moves a pin or a cross, its snapshot is the one to look at.
-fn travel_to(next: Survey, checked: UpToDate) {
-  repinned = next.indexes().first_where(i => next.pins[i] != @survey.pins[i])
-  recrossed = (next.crosses + @survey.crosses).first_where(
-    cross => next.crosses.has(cross) != @survey.crosses.has(cross)
-  )
-  if (repinned else recrossed?.snapshot) is some(moved) { hand.select(moved) }
-  show(next, checked)
-}
-
-fn is_allowed(next: Survey) -> Bool { @trial?.allows(next) else true }
-
-// Returns false if a trial doesn't allow it.
-fn make_move(next: Survey, checked: UpToDate) -> ignorable Bool {
-  if not is_allowed(next) { return false }
-  if not @is_on_trial { @tally.wrong_pins += new_wrong_pins(next) }
-  @history.record(@survey)
-  show(next, checked)
-  true
-}
-
-fn new_wrong_pins(next: Survey) -> Size {
-  next.indexes().count(i => {
-    next.pins[i] is some(place) and place != @kept.pins[i] and place != @puzzle.answer.flight[i]
-  })
-}
-
-fn show(next: Survey, checked: UpToDate) {
-  // Finishing a map earns its tick, though damage to the save may take that away later.
-  tested claim if @is_solved { saves.book.finished.has(checked.flight) }
-
-  if edit @trial is some(trial) {
-    trial.change(next)
-    return after_trial_move(checked)
-  }
-
-  set_survey(next)
-  if @is_solved { finish() }
-  save(checked)
-}
-
-fn after_trial_move(checked: UpToDate) {
-  end_what_was_under_way()
-  if @is_solved { adopt_trial(checked) }
-}
-
-// Every change to the work that's kept comes through here.
-fn set_survey(next: Survey) {
-  @kept = next
-  @has_had_hint = false
-  end_what_was_under_way()
-}
-
-fn end_what_was_under_way() {
-  @is_stroke_recorded = false
-  hand.let_go()
-  painter.end_replay()
-  starting_over.withdraw_question()
-}
-
-// A map can be finished before every snapshot has been pinned, so this pins the rest.
-fn finish() {
-  set_survey(@puzzle.solution())
-  @history.clear()
-  hand.take_up(:snapshot)
-  painter.celebrate()
 }

@@ -112,12 +112,12 @@ pub fn lay_at_next_place() {
 
 pub fn pin() {
   place = @laid else return
-  if game.pin(@selected, place) { move_on() }
+  if game.pin(@selected, place) == :made { move_on() }
 }
 
 pub fn suppose() {
   place = @laid else return
-  if game.suppose(@selected, place) { move_on() }
+  if game.suppose(@selected, place) == :made { move_on() }
 }
 
 fn move_on() {
@@ -148,12 +148,12 @@ pub fn cross_off() {
 // The snapshot stays lying there, so that it can be pinned.
 pub fn restore() {
   place = @laid else return
-  if game.restore(@selected, place) { lay(place) }
+  if game.restore(@selected, place) == :made { lay(place) }
 }
 
 pub fn paint(square: Square) {
   :brush(color) = @tool else return
-  if game.paint(square, color) { return }
+  if game.survey.chart.at(square) == color or game.paint(square, color) != :refused { return }
 
   // A note would hide the warning that this stroke has left.
   if game.is_stroke_recorded and about_trouble(game.survey, game.overlays) is not none { return }

@@ -66,6 +66,13 @@ pub fn Puzzle.is_solved_by(self, survey: Survey) -> Bool {
   survey.chart == @answer.land
 }
 
+// Counts the pins that a move has put where their snapshots weren't taken.
+pub fn Puzzle.new_wrong_pins(self, before: Survey, after: Survey) -> Size {
+  after.indexes().count(i => {
+    after.pins[i] is some(place) and place != before.pins[i] and place != @answer.flight[i]
+  })
+}
+
 // Gives the survey that has every snapshot pinned where it was taken.
 pub fn Puzzle.solution(self) -> Survey {
   claim result.clues == @clues and @is_solved_by(result) and result.crosses.is_empty()

@@ -128,6 +128,15 @@ pub fn Survey.is_crossed(self, index: Size, place: Placement) -> Bool {
 // Lists the snapshots' indexes, which are one less than their numbers.
 pub fn Survey.indexes(self) -> List<Size> { List.filled_by(@pins.size, i => i) }
 
+// Returns a snapshot whose pin has changed, or else one whose crosses have.
+pub fn Survey.snapshot_moved_since(self, before: Survey) -> Size? {
+  repinned = @indexes().first_where(i => @pins[i] != before.pins[i])
+  recrossed = (@crosses + before.crosses).first_where(
+    cross => @crosses.has(cross) != before.crosses.has(cross)
+  )
+  repinned else recrossed?.snapshot
+}
+
 // Returns the first pinned snapshot that shows the square clearly.
 pub fn Survey.pin_showing(self, square: Square) -> Size? {
   first_pin_showing(@clues, @pins, square)
