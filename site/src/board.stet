@@ -18,7 +18,7 @@ fn point_of(event: PointerEvent) -> Point { point_on_map(event.x, event.y, event
 fn press(event: PointerEvent) {
   if event.button != 0 { return }
   @drag = Drag { pointer: event.id, last: point_of(event) }
-  game.begin_stroke()
+  hand.end_stroke()
   if hand.tool == :snapshot { hand.lay_on_any_cross_at(point_of(event)) }
   move(event)
 }

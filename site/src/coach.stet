@@ -1,22 +1,35 @@
 // The panel that says what's going on, and has the buttons for the selected snapshot.
 import icons { Icon }
-import ./advice { Advice, about_brush, about_finish, about_snapshot, about_trouble }
+import ./advice {
+  Advice, about_brush, about_finish, about_fixed_square, about_snapshot, about_trouble,
+}
 import ./flights
 import ./game
 import ./hand
+import ./hint_advice { about_hint }
 import ./icon_button { IconButton }
 import ./painter
 import ./revealing { press }
+import ./rules/chart { Square }
 import ./rules/setter { Wind }
 import ./starting_over
-import ./trial_advice { about_settled_snapshot, about_trouble_on_trial }
+import ./trial_advice { about_settled_snapshot, about_settled_square, about_trouble_on_trial }
 
 pub live advice = current_advice()
 
+live trouble = about_trouble(game.survey, game.overlays)
+
+// The first of these that applies is what the player is told.
 fn current_advice() -> Advice {
   if game.is_solved { return about_finish(game.tally) }
-  if hand.notice is some(notice) { return notice }
-  if about_trouble(game.survey, game.overlays) is some(trouble) {
+
+  // A note about one square mustn't hide a warning that the same stroke has left.
+  if hand.refusal is some(refusal) and not (refusal.had_stroke_painted and @trouble is not none) {
+    return about_refused_square(refusal.square)
+  }
+
+  if hand.hint is some(hint) { return about_hint(hint, game.survey) }
+  if @trouble is some(trouble) {
     return game.trial.map(trial => about_trouble_on_trial(trial, trouble)) else trouble
   }
 
@@ -27,6 +40,11 @@ fn current_advice() -> Advice {
   }
 
   about_snapshot(game.survey, hand.selected, game.shown_overlays?.get(hand.selected), hand.laid)
+}
+
+fn about_refused_square(square: Square) -> Advice {
+  settled = if game.trial is some(trial) { about_settled_square(trial, square) } else { none }
+  settled else about_fixed_square(game.survey, square)
 }
 
 pub view Coach() {

@@ -32,9 +32,6 @@ pub var tally = Tally {}
 // Asking again before making a move doesn't count as another hint.
 var has_had_hint = false
 
-// A stroke of paint is one step to undo, however many squares it crosses.
-pub var is_stroke_recorded = false
-
 // `survey` is the work that's on the screen, and `kept` is that without what a trial has added.
 pub live survey = @bench.survey()
 pub live kept = @bench.kept
@@ -111,7 +108,7 @@ fn settle(checked: UpToDate) {
 }
 
 fn end_what_was_under_way() {
-  @is_stroke_recorded = false
+  hand.end_stroke()
   hand.let_go()
   painter.end_replay()
   starting_over.withdraw_question()
@@ -161,12 +158,8 @@ pub fn restore(index: Size, place: Placement) -> Outcome {
   make_move(next => next.restore(index, place))
 }
 
-pub fn begin_stroke() { @is_stroke_recorded = false }
-
-pub fn paint(square: Square, color: Paint?) -> Outcome {
-  outcome = make_move(next => next.paint(square, color), joins_last_step: @is_stroke_recorded)
-  if outcome == :made { @is_stroke_recorded = true }
-  outcome
+pub fn paint(square: Square, color: Paint?, joins_last_step: Bool) -> Outcome {
+  make_move(next => next.paint(square, color), joins_last_step: joins_last_step)
 }
 
 pub fn suppose(index: Size, place: Placement) -> Outcome {

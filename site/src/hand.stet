@@ -1,18 +1,19 @@
 // What the player is holding, and what they can do with it.
-import ./advice { Advice, about_fixed_square, about_trouble }
 import ./aim { Point }
 import ./game
-import ./hint_advice { about_hint }
 import ./painter
 import ./rules/chart { Square }
+import ./rules/hint { Hint }
 import ./rules/overlay { Overlay, placements }
 import ./rules/snapshot { Placement }
 import ./rules/survey { Paint }
 import ./saves
-import ./trial_advice { about_settled_square }
 
 // The eraser is a brush with no paint.
 pub type Tool = snapshot | brush(Paint?)
+
+// A square that the brush couldn't paint.
+pub data Refusal { square: Square, had_stroke_painted: Bool }
 
 pub var tool = Tool.snapshot
 
@@ -25,8 +26,12 @@ pub var laid: Placement? = none
 // The square that was last pointed at.
 pub var cursor: Square? = none
 
-// This answers the last thing that was done, and goes with the next.
-pub var notice: Advice? = none
+// These answer the last thing that was done, and go with the next. The coach puts them into words.
+pub var hint: Hint? = none
+pub var refusal: Refusal? = none
+
+// A stroke of paint is one step to undo, however many squares it crosses.
+var has_stroke_painted = false
 
 pub live overlay = game.shown_overlays?.get(@selected) else []
 
@@ -59,7 +64,12 @@ pub fn start_afresh() {
 
 pub fn let_go() {
   @laid = none
-  @notice = none
+  forget_answers()
+}
+
+fn forget_answers() {
+  @hint = none
+  @refusal = none
 }
 
 pub fn select(index: Size) {
@@ -71,7 +81,7 @@ pub fn select(index: Size) {
 
 pub fn take_up(next_tool: Tool) {
   @tool = next_tool
-  @notice = none
+  forget_answers()
   if next_tool != :snapshot { @laid = none }
 }
 
@@ -151,14 +161,17 @@ pub fn restore() {
   if game.restore(@selected, place) == :made { lay(place) }
 }
 
+// Whatever is painted next begins another stroke.
+pub fn end_stroke() { @has_stroke_painted = false }
+
 pub fn paint(square: Square) {
   :brush(color) = @tool else return
-  if game.survey.chart.at(square) == color or game.paint(square, color) != :refused { return }
-
-  // A note would hide the warning that this stroke has left.
-  if game.is_stroke_recorded and about_trouble(game.survey, game.overlays) is not none { return }
-  settled = if game.trial is some(trial) { about_settled_square(trial, square) } else { none }
-  @notice = settled else about_fixed_square(game.survey, square)
+  if game.survey.chart.at(square) == color { return }
+  match game.paint(square, color, @has_stroke_painted) {
+    :made => @has_stroke_painted = true
+    :refused => @refusal = Refusal { square, had_stroke_painted: @has_stroke_painted }
+    :dropped => {}
+  }
 }
 
 // Moves the snapshot or the brush by a square. If it isn't on the map yet, it starts at the
@@ -188,14 +201,14 @@ pub fn apply() {
   }
 
   square = @cursor else return
-  game.begin_stroke()
+  end_stroke()
   paint(square)
 }
 
 // A hint sets everything up, and leaves the move itself to the player.
 pub fn ask_for_hint() {
-  hint = game.take_hint() else return
-  match hint {
+  given = game.take_hint() else return
+  match given {
     :wrong_pin(index) => select(index)
     :wrong_paint(square) => hold_brush_over(square, none)
     :wrong_cross(cross) | :dead_end(cross, _) => lay_snapshot(cross.snapshot, cross.place)
@@ -208,7 +221,7 @@ pub fn ask_for_hint() {
     }
   }
 
-  @notice = about_hint(hint, game.survey)
+  @hint = given
 }
 
 fn hold_brush_over(square: Square, color: Paint?) {

@@ -3,6 +3,7 @@ import browser
 import ./art/motion { Photo, glide, is_at_rest }
 import ./art/replay { replay_seconds }
 import ./art/scene { Scene, paint_replay, paint_scene }
+import ./coach
 import ./game
 import ./hand
 
@@ -21,7 +22,7 @@ live scene = Scene {
   crossed: hand.crossed,
   laid: hand.laid,
   cursor: if hand.tool == :snapshot { none } else { hand.cursor },
-  hinted: hand.notice?.square,
+  hinted: coach.advice.square,
 }
 
 pub fn use_canvas(canvas: HTMLCanvasElement) { @map_canvas = canvas }
