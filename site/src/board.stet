@@ -5,7 +5,7 @@ import ./aim { Point, point_on_map }
 import ./game
 import ./hand
 import ./painter
-import ./saves
+import ./saving/options
 import ./trial_advice { about_trial }
 
 // Only the pointer that began a drag can go on with it.
@@ -71,8 +71,8 @@ pub view Board() {
       <input
         type="checkbox"
         role="switch"
-        checked={saves.shows_overlays}
-        on.change={saves.show_overlays(checked)}
+        checked={options.shows_overlays}
+        on.change={options.show_overlays(checked)}
       />
       "Overlays"
     </label>

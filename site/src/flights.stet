@@ -7,7 +7,8 @@ import ./icon_button { IconButton }
 import ./game
 import ./rules/flight_id { FlightId }
 import ./rules/setter { Wind, set_puzzle }
-import ./saves
+import ./saving/bookmarking
+import ./saving/saves
 
 // This is ahead of the game's own flight while its puzzle is being set.
 pub var chosen = FlightId {}
@@ -15,7 +16,7 @@ pub var is_ready = false
 
 task open_first_flight {
   linked = FlightId.parse(router.query("wind") else "", router.query("flight") else "1")
-  open(linked else saves.bookmarks.latest())
+  open(linked else bookmarking.bookmarks.latest())
 }
 
 action open(flight: FlightId) {
@@ -34,7 +35,7 @@ action open(flight: FlightId) {
 }
 
 pub fn choose_wind(wind: Wind) {
-  if wind != @chosen.wind { open(saves.bookmarks.latest_in(wind)) }
+  if wind != @chosen.wind { open(bookmarking.bookmarks.latest_in(wind)) }
 }
 
 pub fn step(change: Int) {

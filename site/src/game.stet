@@ -13,7 +13,9 @@ import ./rules/snapshot { Placement }
 import ./rules/survey { Paint, Survey }
 import ./rules/tally { Tally }
 import ./rules/workbench { Workbench }
-import ./saves { UpToDate }
+import ./saving/bookmarking
+import ./saving/options
+import ./saving/saves { UpToDate }
 import ./starting_over
 
 // A move is refused if the rules or a trial don't allow it. It's dropped if another tab has changed
@@ -39,7 +41,7 @@ pub live trial = @bench.trial()
 
 pub live side = @survey.clues.side
 pub live overlays = @survey.overlays()
-pub live shown_overlays: List<Overlay>? = if saves.shows_overlays { @overlays } else { none }
+pub live shown_overlays: List<Overlay>? = if options.shows_overlays { @overlays } else { none }
 pub live is_untouched = @survey == Survey(@puzzle.clues)
 pub live is_solved = @puzzle.is_solved_by(@survey)
 pub live is_on_trial = @trial is not none
@@ -65,7 +67,7 @@ pub fn begin(next_flight: FlightId, next_puzzle: Puzzle) {
   saved = saves.book.entry(next_flight)
   @tally = saved.tally
   load(@other_histories.take_out(next_flight, saved.survey(@puzzle.clues)))
-  saves.bookmark(next_flight)
+  bookmarking.mark(next_flight)
 }
 
 fn leave() {

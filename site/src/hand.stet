@@ -7,7 +7,7 @@ import ./rules/hint { Hint }
 import ./rules/overlay { Overlay, placements }
 import ./rules/snapshot { Placement }
 import ./rules/survey { Paint }
-import ./saves
+import ./saving/options
 
 // The eraser is a brush with no paint.
 pub type Tool = snapshot | brush(Paint?)
@@ -36,7 +36,7 @@ var has_stroke_painted = false
 pub live overlay = game.shown_overlays?.get(@selected) else []
 
 pub live out_of_reach = game.survey.open_places(@selected)
-  .filter(place => saves.shows_overlays and not @overlay.has(place))
+  .filter(place => options.shows_overlays and not @overlay.has(place))
 
 // These are the player's own, so they show even with the overlays off.
 pub live crossed = game.survey.crossed_places(@selected)
@@ -98,7 +98,7 @@ pub fn lay_snapshot(index: Size, place: Placement) {
 }
 
 pub fn lay_toward(point: Point) {
-  markers: Overlay = if saves.shows_overlays { @overlay + @out_of_reach + @crossed } else { [] }
+  markers: Overlay = if options.shows_overlays { @overlay + @out_of_reach + @crossed } else { [] }
   lay(point.placement(game.side, markers, @laid?.turn else 0))
 }
 

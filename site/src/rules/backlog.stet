@@ -1,5 +1,5 @@
-// The work and the ticks that a tab has had no room to save. They're kept apart from what's stored,
-// since other tabs may change that before there's room.
+// The logbook that's stored, and the work and the ticks that are waiting to be saved over it.
+// They're kept apart, since other tabs may change what's stored before there's room.
 import ./clues { Clues }
 import ./flight_id { FlightId }
 import ./logbook { Entry, Logbook }
