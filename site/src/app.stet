@@ -14,6 +14,9 @@ import ./game
 import ./help { HelpButton }
 import ./keys
 import ./problems { Problems }
+import ./scrolling
+
+// Nothing calls this one. Its task listens to the whole window.
 import ./second_press
 import ./tools { Tools }
 import ./tray { Tray }
@@ -36,8 +39,8 @@ claim never uses drawing.fresh_pen except [
 view Page() {
   <div
     class="page"
-    style.min-height="calc(100dvh + {second_press.held_scroll}px)"
-    on.keydown={if flights.is_ready { keys.press(event) }}
+    style.min-height="calc(100dvh + {scrolling.held_scroll}px)"
+    on.keydown={if flights.is_ready { keys.run_command(event) }}
   >
     <header>
       <img src="/kite.svg" alt=""/>

@@ -6,6 +6,7 @@ import ./game
 import ./hand
 import ./painter
 import ./saving/options
+import ./scrolling
 import ./trial_advice { about_trial }
 
 // Only the pointer that began a drag can go on with it.
@@ -15,15 +16,15 @@ var drag: Drag? = none
 
 fn point_of(event: PointerEvent) -> Point { point_on_map(event.x, event.y, event.width, game.side) }
 
-fn press(event: PointerEvent) {
+fn begin_drag(event: PointerEvent) {
   if event.button != 0 { return }
   @drag = Drag { pointer: event.id, last: point_of(event) }
   hand.end_stroke()
   if hand.tool == :snapshot { hand.lay_on_any_cross_at(point_of(event)) }
-  move(event)
+  follow_pointer(event)
 }
 
-fn move(event: PointerEvent) {
+fn follow_pointer(event: PointerEvent) {
   point = point_of(event)
   hand.point_at(point.square(game.side))
   Drag { pointer, last } = @drag else return
@@ -34,8 +35,13 @@ fn move(event: PointerEvent) {
   for square in last.squares_to(point, game.side) { hand.paint(square) }
 }
 
-fn release(event: PointerEvent) {
+fn end_drag(event: PointerEvent) {
   if @drag?.pointer == event.id { @drag = none }
+}
+
+fn use_map(canvas: HTMLCanvasElement) {
+  painter.use_canvas(canvas)
+  scrolling.use_part(:map, canvas)
 }
 
 pub view Board() {
@@ -49,12 +55,12 @@ pub view Board() {
     tabindex="0"
     on.keydown.enter.prevent={if not event.repeat { hand.apply() }}
     on.keydown.space.prevent={if not event.repeat { hand.apply() }}
-    on.mount={painter.use_canvas(element)}
-    on.pointerdown={press(event)}
-    on.pointermove={move(event)}
-    on.pointerup={release(event)}
-    on.pointercancel={release(event)}
-    on.lostpointercapture={release(event)}
+    on.mount={use_map(element)}
+    on.pointerdown={begin_drag(event)}
+    on.pointermove={follow_pointer(event)}
+    on.pointerup={end_drag(event)}
+    on.pointercancel={end_drag(event)}
+    on.lostpointercapture={end_drag(event)}
   ></canvas>
   <p id="map-in-words" class="sr-only">
     {about_map(game.survey.chart)}

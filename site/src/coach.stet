@@ -1,4 +1,5 @@
 // The panel that says what's going on, and has the buttons for the selected snapshot.
+import browser
 import icons { Icon }
 import ./advice {
   Advice, about_brush, about_finish, about_fixed_square, about_snapshot, about_trouble,
@@ -9,9 +10,9 @@ import ./hand
 import ./hint_advice { about_hint }
 import ./icon_button { IconButton }
 import ./painter
-import ./revealing { press }
 import ./rules/chart { Square }
 import ./rules/setter { Wind }
+import ./scrolling { do_and_scroll }
 import ./starting_over
 import ./trial_advice { about_settled_snapshot, about_settled_square, about_trouble_on_trial }
 
@@ -47,10 +48,15 @@ fn about_refused_square(square: Square) -> Advice {
   settled else about_fixed_square(game.survey, square)
 }
 
+// second_press.stet watches whether the advice has pushed a `data-button-row` about.
 pub view Coach() {
   <div class="coach tone-{@advice.tone.name}" tabindex="-1">
-    <p role="status"><strong>{@advice.headline}</strong>" "<span>{@advice.detail}</span></p>
-    <div class="moves">
+    <p role="status" on.mount={scrolling.use_part(:advice, element)}>
+      <strong on.mount={scrolling.use_part(:headline, element)}>{@advice.headline}</strong>
+      " "
+      <span>{@advice.detail}</span>
+    </p>
+    <div class="moves" data-button-row="">
       if game.is_solved {
         <FinishButtons/>
       } else {
@@ -59,7 +65,7 @@ pub view Coach() {
       }
     </div>
     if not game.is_solved {
-      <div class="moves">
+      <div class="moves" data-button-row="">
         <ThinkingButtons/>
         if game.is_on_trial { <TrialButtons/> }
       </div>
@@ -67,25 +73,30 @@ pub view Coach() {
   </div>
 }
 
-// Next place, Turn, Undo and Redo are pressed several times running, so they don't go through
-// `press`, which may scroll.
 view SnapshotButtons() {
   <div class="group">
     <button
       disabled={hand.is_pinned or hand.overlay.is_empty()}
-      on.click={hand.lay_at_next_place()}
+      on.click={do_and_scroll(:nowhere, () => hand.lay_at_next_place())}
     >
       <Icon name={icons.step_forward}/>"Next place"
     </button>
-    <button disabled={hand.laid is none} on.click={hand.turn()}>
+    <button disabled={hand.laid is none} on.click={do_and_scroll(:nowhere, () => hand.turn())}>
       <Icon name={icons.rotate_cw}/>"Turn"
     </button>
     if hand.is_pinned {
-      <button disabled={not hand.can_unpin} on.click={press(() => hand.unpin())}>
+      <button
+        disabled={not hand.can_unpin}
+        on.click={do_and_scroll(:to_new_advice, () => hand.unpin())}
+      >
         <Icon name={icons.pin_off}/>"Unpin"
       </button>
     } else {
-      <button class="primary" disabled={not hand.can_place} on.click={press(() => hand.pin())}>
+      <button
+        class="primary"
+        disabled={not hand.can_place}
+        on.click={do_and_scroll(:to_new_advice, () => hand.pin())}
+      >
         <Icon name={icons.pin}/>"Pin"
       </button>
     }
@@ -95,17 +106,23 @@ view SnapshotButtons() {
 view ThinkingButtons() {
   <div class="group">
     if hand.is_on_cross {
-      <button disabled={not hand.can_restore} on.click={press(() => hand.restore())}>
+      <button
+        disabled={not hand.can_restore}
+        on.click={do_and_scroll(:to_new_advice, () => hand.restore())}
+      >
         <Icon name={icons.undo}/>"Restore"
       </button>
     } else {
-      <button disabled={not hand.can_place} on.click={press(() => hand.cross_off())}>
+      <button
+        disabled={not hand.can_place}
+        on.click={do_and_scroll(:to_new_advice, () => hand.cross_off())}
+      >
         <Icon name={icons.x}/>"Cross off"
       </button>
     }
     <button
       disabled={game.is_on_trial or not hand.can_place}
-      on.click={press(() => hand.suppose())}
+      on.click={do_and_scroll(:to_new_advice, () => hand.suppose())}
     >
       <Icon name={icons.flask_conical}/>"Suppose"
     </button>
@@ -114,36 +131,39 @@ view ThinkingButtons() {
 
 view TrialButtons() {
   <div class="group trial" role="group" aria-label="The trial">
-    <button on.click={press(() => game.keep_trial())}><Icon name={icons.check}/>"Keep"</button>
-    <button on.click={press(() => game.rule_out())}><Icon name={icons.ban}/>"Rule out"</button>
-    <button on.click={press(() => game.drop_trial())}>
+    <button on.click={do_and_scroll(:to_new_advice, () => game.keep_trial())}>
+      <Icon name={icons.check}/>"Keep"
+    </button>
+    <button on.click={do_and_scroll(:to_new_advice, () => game.rule_out())}>
+      <Icon name={icons.ban}/>"Rule out"
+    </button>
+    <button on.click={do_and_scroll(:to_new_advice, () => game.drop_trial())}>
       <Icon name={icons.arrow_down_to_line}/>"Drop"
     </button>
   </div>
 }
 
-// Asking again changes nothing, but the player still wants to see the words.
-fn give_hint() {
-  hand.ask_for_hint()
-  revealing.reveal_advice()
-}
-
 view HelpButtons() {
   <div class="group">
-    <button class="ghost" aria-label="Hint" disabled={game.is_on_trial} on.click={give_hint()}>
+    <button
+      class="ghost"
+      aria-label="Hint"
+      disabled={game.is_on_trial}
+      on.click={do_and_scroll(:to_any_advice, () => hand.ask_for_hint())}
+    >
       <Icon name={icons.lightbulb}/><span class="wordy">"Hint"</span>
     </button>
     <IconButton
       label="Undo"
       icon={icons.undo_2}
       disabled={not game.can_undo}
-      on.click={game.undo()}
+      on.click={do_and_scroll(:nowhere, () => game.undo())}
     />
     <IconButton
       label="Redo"
       icon={icons.redo_2}
       disabled={not game.can_redo}
-      on.click={game.redo()}
+      on.click={do_and_scroll(:nowhere, () => game.redo())}
     />
     <IconButton
       label="Start over"

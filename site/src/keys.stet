@@ -50,7 +50,7 @@ const commands: List<Command<Action>> = [
 
 var listener = shortcuts.Listener()
 
-pub fn press(event: KeyEvent) {
+pub fn run_command(event: KeyEvent) {
   action = @listener.press(event, commands) else return
   if game.is_solved and action is not :step_snapshot(_) { return }
   match action {

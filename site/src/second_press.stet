@@ -1,5 +1,6 @@
 // Keeps a second press on one spot from working something that the player didn't aim at.
 import browser
+import ./scrolling
 
 const guarded_ms = 1000.0
 
@@ -13,23 +14,16 @@ data Press {
   time: F64,
   button: Element,
   // Pin gives way to Unpin, so it's the button's row that shows whether it has been pushed about.
+  // A view marks each of its rows with `data-button-row`.
   row: Element,
   row_edges: (F64, F64),
-  has_scrolled: Bool = false,
+  earlier_jumps: Int,
 }
 
 var latest: Press? = none
 
 // A click comes when the finger lifts, but it was aimed when the finger came down.
 var aimed_at = 0.0
-
-// The page stays long enough to be scrolled this far. Otherwise, at its foot, the browser would
-// pull it down whenever the advice got shorter.
-pub var held_scroll = 0.0
-
-pub fn note_scroll() {
-  if edit @latest is some(press) { press.has_scrolled = true }
-}
 
 // These hear a press before any button, print or map does.
 task watch_presses {
@@ -40,15 +34,12 @@ task watch_presses {
 
   window.on_mousedown(event => drop_if_stray(event), capture: true)
   window.on_click(event => if not drop_if_stray(event) { remember(event) }, capture: true)
-  window.on_scroll(_ => @held_scroll = min(@held_scroll, window.scroll_y))
-  window.on_resize(_ => @held_scroll = 0.0)
   await until false
 }
 
 fn remember(click: MouseEvent) {
   button = click.target_element?.closest("button") else return
-  row: Element = button.closest(".moves, .tools, .tray") else button
-  @held_scroll = window.scroll_y
+  row: Element = button.closest("[data-button-row]") else button
   @latest = if is_from_key(click) {
     none
   } else {
@@ -59,6 +50,7 @@ fn remember(click: MouseEvent) {
       button,
       row,
       row_edges: edges(row),
+      earlier_jumps: scrolling.jumps,
     }
   }
 }
@@ -80,7 +72,8 @@ fn drop_if_stray(event: MouseEvent) -> ignorable Bool {
   if not is_repeat or first.button.contains(event.target_element) { return false }
 
   was_pushed = first.row.is_connected and edges(first.row) != first.row_edges
-  if not (first.has_scrolled or was_pushed) { return false }
+  has_scrolled = scrolling.jumps > first.earlier_jumps
+  if not (has_scrolled or was_pushed) { return false }
   event.prevent_default()
   event.stop_immediate_propagation()
   true

@@ -4,10 +4,11 @@ import ./art/picture { keep_painted }
 import ./carrying
 import ./game
 import ./hand
-import ./revealing { press }
 import ./rules/overlay { Overlay }
 import ./rules/snapshot { Snapshot }
+import ./scrolling { do_and_scroll }
 
+// second_press.stet watches whether a `data-button-row` has moved.
 pub view Tray() {
   // On a phone the line scrolls, and the selected print shouldn't be left out of sight.
   task reveal_selected {
@@ -34,6 +35,7 @@ pub view Tray() {
     class="tray"
     class.solved={game.is_solved}
     aria-label="Snapshots"
+    data-button-row=""
     data-count={game.overlays.size}
     on.touchmove={if carrying.drag.is_lifted { event.prevent_default() }}
   >
@@ -77,7 +79,7 @@ view Print(index: Size, snapshot: Snapshot) {
     aria-label="Snapshot {index + 1}"
     aria-describedby="fields-{index} places-{index}"
     aria-pressed={hand.selected == index}
-    on.click={press(() => hand.select(index))}
+    on.click={do_and_scroll(:to_new_advice, () => hand.select(index))}
     on.pointerdown={carrying.begin(index, event)}
   >
     <span class="peg">"{index + 1}"</span>
