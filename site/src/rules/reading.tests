@@ -1,3 +1,5 @@
+// These go through `read_logbook`, and so test whole.stet, salvage.stet and repeats.stet too.
+import json
 import ./chart { Square }
 import ./flight_id { FlightId }
 import ./logbook { Dab, Entry }
