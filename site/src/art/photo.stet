@@ -6,11 +6,11 @@ import ./tiles { draw_grid, draw_haze, draw_tile, tile_width }
 
 pub const photo_width = 3.0 * tile_width
 
-// The details come from the snapshot's number and not from the map, so they give nothing away.
-pub fn draw_photo(pen: Pen, snapshot: Snapshot, number: Int) {
+// The details come from the snapshot's index and not from the map, so they give nothing away.
+pub fn draw_photo(pen: Pen, snapshot: Snapshot, index: Int) {
   for field, seen in snapshot.fields {
     (x, y) = (field % 3, field / 3)
-    seed = 100 + 9 * number + field
+    seed = 100 + 9 * index + field
     at(pen, F64(x - 1) * tile_width, F64(y - 1) * tile_width, () => {
       terrain = seen else return draw_haze(pen, seed)
       draw_tile(pen, terrain, seed, (right, down) => {
@@ -33,8 +33,8 @@ fn draw_top_mark(pen: Pen) {
   fill(pen, kite_red)
 }
 
-pub fn paint_print(canvas: HTMLCanvasElement, snapshot: Snapshot, number: Int) {
+pub fn paint_print(canvas: HTMLCanvasElement, snapshot: Snapshot, index: Int) {
   pen = fresh_pen(canvas, photo_width) else return
   pen.translate(photo_width / 2.0, photo_width / 2.0)
-  draw_photo(pen, snapshot, number)
+  draw_photo(pen, snapshot, index)
 }

@@ -8,7 +8,7 @@ import ./photo { paint_print }
 import ./tiles { paint_swatch }
 
 pub type Picture =
-  | print(Snapshot, number: Int)
+  | print(Snapshot, index: Int)
   | inset(Overlay, Side)
   | swatch(Terrain)
   | marker(MarkerKind)
@@ -18,7 +18,7 @@ pub type Picture =
 pub fn keep_painted(canvas: HTMLCanvasElement, picture: Picture) {
   loop {
     match picture {
-      :print(snapshot, number) => paint_print(canvas, snapshot, number)
+      :print(snapshot, index) => paint_print(canvas, snapshot, index)
       :inset(overlay, side) => paint_inset(canvas, overlay, side)
       :swatch(terrain) => paint_swatch(canvas, terrain)
       :marker(kind) => paint_marker_key(canvas, kind)

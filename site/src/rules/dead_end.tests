@@ -3,7 +3,8 @@ import ./setter { set_puzzle }
 import ./sketches { small_answer, small_clues }
 import ./survey { Cross }
 
-// These two follow the ticket's wording, and use none of the overlays' code.
+// These two follow README.md's rule for the run that a warning names, and use none of the overlays'
+// code.
 fn allowed_places(survey: Survey, index: Size) -> List<Placement> {
   if survey.pins[index] is some(pin) { return [pin] }
   placements(survey.clues.side).filter(place => {

@@ -4,7 +4,7 @@ import ./chart { Square, squares }
 import ./clues { Answer, Clues }
 import ./overlay { Overlay, keeps }
 import ./snapshot { Placement }
-import ./survey { Paint, Survey, ink_and_pins_are_all }
+import ./survey { Paint, Survey, ink_pins_and_crosses_are_all }
 
 // How much reasoning a puzzle may ask for. Each skill takes in the ones before it.
 pub type Skill = placing | comparing | trying
@@ -84,14 +84,14 @@ pub spec fn is_with_pin(after: Survey, before: Survey, snapshot: Size, place: Pl
 }
 
 // The answer obeys the rules, and nothing in the survey has ruled it out.
-spec fn is_open(answer: Answer, survey: Survey) -> Bool {
+spec fn is_still_possible(answer: Answer, survey: Survey) -> Bool {
   answer.explains(survey.clues) and survey.agrees_with(answer)
 }
 
 // Returns the easiest step that there is, or none if the skill doesn't find one.
 pub fn next_step(survey: Survey, skill: Skill) -> Step? {
   claim every answer: Answer {
-    if result is some(step) and is_open(answer, survey) { step.is_true_of(answer) }
+    if result is some(step) and is_still_possible(answer, survey) { step.is_true_of(answer) }
   }
 
   claim if result is some(step) { step.has_true_reason(survey, survey.overlays()) }
@@ -198,14 +198,16 @@ fn find_only_way_on(survey: Survey, overlays: [Overlay]) -> Step? {
   proved require overlays == survey.overlays()
   claim if result is some(step) { step.has_true_reason(survey, overlays) }
   claim every answer: Answer {
-    if result is some(step) and is_open(answer, survey) and keeps(overlays, answer.flight) {
+    if result is some(step)
+        and is_still_possible(answer, survey)
+        and keeps(overlays, answer.flight) {
       step.is_true_of(answer)
     }
   }
 
   for snapshot, overlay in overlays {
     if not (2 <= overlay.size <= most_places_to_weigh) { continue }
-    if overlay.filter(place => not is_dead_end(survey, snapshot, place)) is [place] {
+    if overlay.filter(place => not leaves_no_flight(survey, snapshot, place)) is [place] {
       return Step { snapshot, finding: :only_way_on(place) }
     }
   }
@@ -213,23 +215,23 @@ fn find_only_way_on(survey: Survey, overlays: [Overlay]) -> Step? {
   none
 }
 
-fn is_dead_end(survey: Survey, snapshot: Size, place: Placement) -> Bool {
+fn leaves_no_flight(survey: Survey, snapshot: Size, place: Placement) -> Bool {
   require snapshot < survey.pins.size
   claim every answer: Answer {
-    if result and is_open(answer, survey) { answer.flight[snapshot] != place }
+    if result and is_still_possible(answer, survey) { answer.flight[snapshot] != place }
   }
 
   claim if result { strands_another(survey, snapshot, place) }
 
-  var trial = copy survey
-  if not trial.pin(snapshot, place) { return false }
+  var tried = copy survey
+  if not tried.pin(snapshot, place) { return false }
   prove every pinned: Survey {
-    if is_with_pin(pinned, survey, snapshot, place) { pinned == trial }
+    if is_with_pin(pinned, survey, snapshot, place) { pinned == tried }
   } by {
-    ink_and_pins_are_all(pinned, trial)
+    ink_pins_and_crosses_are_all(pinned, tried)
   }
 
-  trial.overlays().any(overlay => overlay.is_empty())
+  tried.overlays().any(overlay => overlay.is_empty())
 }
 
 // Returns false if the survey wouldn't take the step.
@@ -237,7 +239,9 @@ fn take_step(edit survey: Survey, step: Step) -> Bool {
   require step.snapshot < survey.pins.size
   claim survey.clues == old survey.clues
   claim every answer: Answer {
-    if is_open(answer, old survey) and step.is_true_of(answer) { survey.agrees_with(answer) }
+    if is_still_possible(answer, old survey) and step.is_true_of(answer) {
+      survey.agrees_with(answer)
+    }
   }
 
   match step.finding {

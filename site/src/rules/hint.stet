@@ -3,7 +3,7 @@ import ./chart { Square, longest_side, squares }
 import ./dead_end { Run, find_dead_end }
 import ./deduction { Step, is_with_pin, next_step }
 import ./puzzle { Puzzle }
-import ./survey { Cross, Survey, ink_and_pins_are_all }
+import ./survey { Cross, Survey, ink_pins_and_crosses_are_all }
 
 pub type Hint =
   | wrong_pin(Size)
@@ -85,7 +85,7 @@ fn dead_end_after(survey: Survey, cross: Cross) -> Run {
   prove every pinned: Survey {
     if is_with_pin(pinned, survey, cross.snapshot, cross.place) { pinned == tried }
   } by {
-    ink_and_pins_are_all(pinned, tried)
+    ink_pins_and_crosses_are_all(pinned, tried)
   }
 
   find_dead_end(tried)

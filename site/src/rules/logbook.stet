@@ -5,7 +5,7 @@ import ./chart { Square, alike_is_equal, squares }
 import ./clues { Clues }
 import ./flight_id { FlightId }
 import ./snapshot { Placement }
-import ./survey { Cross, Paint, Survey, ink_and_pins_are_all }
+import ./survey { Cross, Paint, Survey, ink_pins_and_crosses_are_all }
 import ./tally { Tally }
 
 pub data Dab { square: Square, paint: Paint }
@@ -94,7 +94,7 @@ pub fn Entry.survey(self, clues: Clues) -> Survey {
   prove every saved: Survey {
     if saved.clues == clues and @holds(saved) { survey == saved }
   } by {
-    ink_and_pins_are_all(survey, saved)
+    ink_pins_and_crosses_are_all(survey, saved)
   }
 
   survey

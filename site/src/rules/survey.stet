@@ -273,7 +273,7 @@ pub fn Survey.restore(edit self, index: Size, place: Placement) -> ignorable Boo
 }
 
 // The ink, the pins and the crosses decide the whole survey, whatever order the moves were made in.
-pub proof fn ink_and_pins_are_all(a: Survey, b: Survey) {
+pub proof fn ink_pins_and_crosses_are_all(a: Survey, b: Survey) {
   require a.clues == b.clues and a.ink == b.ink and a.pins == b.pins and a.crosses == b.crosses
   claim a == b
 
@@ -287,7 +287,7 @@ pub fn unpinning_undoes_a_pin(survey: Survey, index: Size, place: Placement) -> 
 
   var tried = copy survey
   if tried.pin(index, place) { tried.unpin(index) }
-  proof ink_and_pins_are_all(tried, survey)
+  proof ink_pins_and_crosses_are_all(tried, survey)
   tried == survey
 }
 
