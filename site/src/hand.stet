@@ -215,7 +215,7 @@ pub fn ask_for_hint() {
     :step(step) => {
       select(step.snapshot)
       match step.finding {
-        :only_place(place) | :only_view(place, _) | :only_way_on(place) => lay(place)
+        :only_place(place) | :only_view(place, _) => lay(place)
         :same_everywhere(square, color) => hold_brush_over(square, color)
       }
     }

@@ -56,7 +56,6 @@ fn about_step(step: Step, has_crosses: Bool) -> Advice {
       "Every square is clear in some snapshot, and nothing else could show {square.name()}{given}.",
       square: square,
     )
-    :only_way_on(_) => panic("a hint that looks ahead is given as a dead end")
     :same_everywhere(square, paint) => tip(
       "Paint {paint.name} on {square.name()}.",
       "That’s what snapshot {number} shows there, from each of its places{given}.",

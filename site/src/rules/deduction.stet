@@ -1,5 +1,5 @@
 // Works a puzzle out as a person would, a step at a time and without guessing. The setter uses this
-// to decide what it may blur, and a hint is just the next step.
+// to decide what it may blur, and a hint is just the next deduction.
 import ./chart { Square, squares }
 import ./clues { Answer, Clues }
 import ./overlay { Overlay, keeps }
@@ -19,15 +19,18 @@ pub type Finding =
   | only_view(Placement, Square)
   // Wherever the snapshot goes, it shows the same thing on this square.
   | same_everywhere(Square, Paint)
-  // Each of its other places would leave some snapshot with nowhere to go.
-  | only_way_on(Placement)
 
+// A step is read straight off the overlays.
 pub data Step { snapshot: Size, finding: Finding }
+
+pub type Deduction =
+  | step(Step)
+  // This looks ahead. Each of the snapshot's other places would leave another with nowhere to go.
+  | only_way_on(snapshot: Size, place: Placement)
 
 pub spec fn Step.is_true_of(self, answer: Answer) -> Bool {
   @snapshot < answer.flight.size and match @finding {
-    :only_place(place) | :only_view(place, _) | :only_way_on(place) =>
-      answer.flight[@snapshot] == place
+    :only_place(place) | :only_view(place, _) => answer.flight[@snapshot] == place
     :same_everywhere(square, paint) => answer.land.at(square) == paint
   }
 }
@@ -45,8 +48,26 @@ pub spec fn Step.has_true_reason(self, survey: Survey, overlays: [Overlay]) -> B
     :same_everywhere(square, paint) => survey.chart.at(square) is none
       and not overlay.is_empty()
       and overlay.all(place => picture.shows(place, square) == paint)
-    :only_way_on(place) => overlay.has(place)
-      and overlay.all(other => other == place or strands_another(survey, @snapshot, other))
+  }
+}
+
+pub spec fn Deduction.is_true_of(self, answer: Answer) -> Bool {
+  match self {
+    :step(step) => step.is_true_of(answer)
+    :only_way_on(snapshot, place) =>
+      snapshot < answer.flight.size and answer.flight[snapshot] == place
+  }
+}
+
+pub spec fn Deduction.has_true_reason(self, survey: Survey, overlays: [Overlay]) -> Bool {
+  match self {
+    :step(step) => step.has_true_reason(survey, overlays)
+    :only_way_on(snapshot, place) => snapshot < overlays.size == survey.pins.size
+      and survey.pins[snapshot] is none
+      and overlays[snapshot].has(place)
+      and overlays[snapshot].all(
+        other => other == place or strands_another(survey, snapshot, other)
+      )
   }
 }
 
@@ -88,28 +109,26 @@ spec fn is_still_possible(answer: Answer, survey: Survey) -> Bool {
   answer.explains(survey.clues) and survey.agrees_with(answer)
 }
 
-// Returns the easiest step that there is, or none if the skill doesn't find one.
-pub fn next_step(survey: Survey, skill: Skill) -> Step? {
+// Returns the easiest that there is, or none if the skill doesn't find one.
+pub fn next_deduction(survey: Survey, skill: Skill) -> Deduction? {
   claim every answer: Answer {
-    if result is some(step) and is_still_possible(answer, survey) { step.is_true_of(answer) }
+    if result is some(next) and is_still_possible(answer, survey) { next.is_true_of(answer) }
   }
 
-  claim if result is some(step) { step.has_true_reason(survey, survey.overlays()) }
+  claim if result is some(next) { next.has_true_reason(survey, survey.overlays()) }
 
   // Placing never compares places, and only trying looks ahead.
-  claim if result is some(step) {
-    match step.finding {
-      :only_place(_) => true
-      :same_everywhere(_, _) | :only_view(_, _) => skill != :placing
-      :only_way_on(_) => skill == :trying
-    }
+  claim match result {
+    some(:step(step)) => step.finding is :only_place(_) or skill != :placing
+    some(:only_way_on(_, _)) => skill == :trying
+    none => true
   }
 
   overlays = survey.overlays()
-  if find_only_place(survey, overlays) is some(step) { return step }
+  if find_only_place(survey, overlays) is some(step) { return :step(step) }
   if skill == :placing { return none }
-  if find_same_everywhere(survey, overlays) is some(step) { return step }
-  if find_only_view(survey, overlays) is some(step) { return step }
+  if find_same_everywhere(survey, overlays) is some(step) { return :step(step) }
+  if find_only_view(survey, overlays) is some(step) { return :step(step) }
   if skill == :comparing { return none }
   find_only_way_on(survey, overlays)
 }
@@ -194,21 +213,21 @@ fn only_view_of(square: Square, clues: Clues, overlays: [Overlay]) -> (Size, Pla
   (snapshot, place)
 }
 
-fn find_only_way_on(survey: Survey, overlays: [Overlay]) -> Step? {
+fn find_only_way_on(survey: Survey, overlays: [Overlay]) -> Deduction? {
   proved require overlays == survey.overlays()
-  claim if result is some(step) { step.has_true_reason(survey, overlays) }
+  claim if result is some(next) { next.has_true_reason(survey, overlays) }
   claim every answer: Answer {
-    if result is some(step)
+    if result is some(next)
         and is_still_possible(answer, survey)
         and keeps(overlays, answer.flight) {
-      step.is_true_of(answer)
+      next.is_true_of(answer)
     }
   }
 
   for snapshot, overlay in overlays {
     if not (2 <= overlay.size <= most_places_to_weigh) { continue }
     if overlay.filter(place => not leaves_no_flight(survey, snapshot, place)) is [place] {
-      return Step { snapshot, finding: :only_way_on(place) }
+      return :only_way_on(snapshot, place)
     }
   }
 
@@ -234,20 +253,21 @@ fn leaves_no_flight(survey: Survey, snapshot: Size, place: Placement) -> Bool {
   tried.overlays().any(overlay => overlay.is_empty())
 }
 
-// Returns false if the survey wouldn't take the step.
-fn take_step(edit survey: Survey, step: Step) -> Bool {
-  require step.snapshot < survey.pins.size
+// Makes the move that was deduced. Returns false if the survey wouldn't take it.
+fn act_on(edit survey: Survey, next: Deduction) -> Bool {
   claim survey.clues == old survey.clues
   claim every answer: Answer {
-    if is_still_possible(answer, old survey) and step.is_true_of(answer) {
+    if is_still_possible(answer, old survey) and next.is_true_of(answer) {
       survey.agrees_with(answer)
     }
   }
 
-  match step.finding {
-    :only_place(place) | :only_view(place, _) | :only_way_on(place) =>
-      survey.pin(step.snapshot, place)
-    :same_everywhere(square, paint) => survey.paint(square, paint)
+  match next {
+    :only_way_on(snapshot, place) => survey.pin(snapshot, place)
+    :step(step) => match step.finding {
+      :only_place(place) | :only_view(place, _) => survey.pin(step.snapshot, place)
+      :same_everywhere(square, paint) => survey.paint(square, paint)
+    }
   }
 }
 
@@ -259,13 +279,13 @@ pub fn deduce(clues: Clues, skill: Skill) -> Survey {
   }
 
   var survey = Survey(clues)
-  while next_step(survey, skill) is some(step) {
-    // No step rules out a possible answer. This is why a puzzle that's fully deduced has only one.
+  while next_deduction(survey, skill) is some(next) {
+    // No move rules out a possible answer. This is why a puzzle that's fully deduced has only one.
     invariant every answer: Answer {
       if answer.explains(clues) { survey.agrees_with(answer) }
     }
 
-    if not take_step(edit survey, step) { panic("a step is always a move that can be made") }
+    if not act_on(edit survey, next) { panic("a deduction is always a move that can be made") }
   }
 
   survey

@@ -1,8 +1,8 @@
 import ./sketches { sketch_of, small_answer, small_clues, snapshot_of, square_at }
 
 test "the small puzzle is deduced one placement after another" {
-  expect next_step(Survey(small_clues), :placing)
-    == Step { snapshot: 0, finding: :only_place(small_answer.flight[0]) }
+  expect next_deduction(Survey(small_clues), :placing)
+    == :step(Step { snapshot: 0, finding: :only_place(small_answer.flight[0]) })
   expect deduce(small_clues, :placing).chart == small_answer.land
 }
 
@@ -13,9 +13,9 @@ fn forked(snapshots: [Str]) -> Clues {
 
 test "a square is painted if a snapshot shows the same there from each of its places" {
   clues = forked(["XT~ TR= ~=R"])
-  expect next_step(Survey(clues), :placing) is none
-  expect next_step(Survey(clues), :comparing)
-    == Step { snapshot: 0, finding: :same_everywhere(square_at("C2"), :woods) }
+  expect next_deduction(Survey(clues), :placing) is none
+  expect next_deduction(Survey(clues), :comparing)
+    == :step(Step { snapshot: 0, finding: :same_everywhere(square_at("C2"), :woods) })
 }
 
 test "a blurred corner settles nothing" {
@@ -24,8 +24,10 @@ test "a blurred corner settles nothing" {
 }
 
 test "a snapshot goes where it has to be for a square to be seen at all" {
-  expect next_step(Survey(forked(["XT= RR= ~=R"])), :comparing)
-    == Step { snapshot: 0, finding: :only_view(Placement { x: 1, y: 1, turn: 1 }, square_at("A1")) }
+  expect next_deduction(Survey(forked(["XT= RR= ~=R"])), :comparing) == :step(Step {
+    snapshot: 0,
+    finding: :only_view(Placement { x: 1, y: 1, turn: 1 }, square_at("A1")),
+  })
 }
 
 test "a place is ruled out if it leaves another snapshot with nowhere to go" {
@@ -33,7 +35,7 @@ test "a place is ruled out if it leaves another snapshot with nowhere to go" {
   survey = Survey(forked(["XT= R~= ~=R", ".XT =R~ =~="]))
   expect survey.overlays()[0].size == 2
   expect find_only_way_on(survey, survey.overlays())
-    == Step { snapshot: 0, finding: :only_way_on(Placement { x: 3, y: 1, turn: 0 }) }
+    == :only_way_on(0, Placement { x: 3, y: 1, turn: 0 })
 }
 
 test "nothing is guessed when the clues leave two answers" {

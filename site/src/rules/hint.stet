@@ -1,7 +1,7 @@
 // A hint points out a mistake if there is one, and otherwise gives the next step of the reasoning.
 import ./chart { Square, longest_side, squares }
 import ./dead_end { Run, find_dead_end }
-import ./deduction { Step, is_with_pin, next_step }
+import ./deduction { Step, is_with_pin, next_deduction }
 import ./puzzle { Puzzle }
 import ./survey { Cross, Survey, ink_pins_and_crosses_are_all }
 
@@ -10,8 +10,7 @@ pub type Hint =
   | wrong_paint(Square)
   | wrong_cross(Cross)
   | step(Step)
-  // This stands in for a step that looks ahead. A pin there would leave the run no way to be
-  // placed.
+  // This is how a hint looks ahead. A pin there would leave the run no way to be placed.
   | dead_end(Cross, Run)
 
 pub fn find_hint(puzzle: Puzzle, survey: Survey) -> Hint? {
@@ -49,7 +48,6 @@ pub fn find_hint(puzzle: Puzzle, survey: Survey) -> Hint? {
   claim if result is some(:step(step)) {
     match step.finding {
       :only_place(place) | :only_view(place, _) => survey.can_place(step.snapshot, place)
-      :only_way_on(_) => false
       :same_everywhere(square, _) =>
         square.is_within(survey.chart.side) and not survey.is_fixed(square)
     }
@@ -68,12 +66,15 @@ pub fn find_hint(puzzle: Puzzle, survey: Survey) -> Hint? {
   }
 
   prove survey.agrees_with(answer)
-  step = try next_step(survey, :trying)
-  :only_way_on(way_on) = step.finding else return :step(step)
-  place = survey.overlays()[step.snapshot].first_where(other => other != way_on)
-    else panic("a step only looks ahead if there's more than one place")
-  cross = Cross { snapshot: step.snapshot, place }
-  :dead_end(cross, dead_end_after(survey, cross))
+  match try next_deduction(survey, :trying) {
+    :step(step) => :step(step)
+    :only_way_on(snapshot, way_on) => {
+      place = survey.overlays()[snapshot].first_where(other => other != way_on)
+        else panic("a deduction only looks ahead if there's more than one place")
+      cross = Cross { snapshot, place }
+      :dead_end(cross, dead_end_after(survey, cross))
+    }
+  }
 }
 
 fn dead_end_after(survey: Survey, cross: Cross) -> Run {

@@ -33,8 +33,7 @@ fn follow(edit survey: Survey, hint: Hint) {
     :dead_end(cross, _) => expect survey.cross_off(cross.snapshot, cross.place)
     :step(step) => match step.finding {
       :same_everywhere(square, paint) => expect survey.paint(square, paint)
-      :only_place(place) | :only_view(place, _) | :only_way_on(place) =>
-        expect survey.pin(step.snapshot, place)
+      :only_place(place) | :only_view(place, _) => expect survey.pin(step.snapshot, place)
     }
   }
 }

@@ -3,7 +3,7 @@ import random { Rng }
 import ./chart { Chart, Side }
 import ./clues { Answer, Clues }
 import ./countryside
-import ./deduction { Skill, next_step }
+import ./deduction { Skill, next_deduction }
 import ./overlay { placements }
 import ./puzzle { Puzzle, is_deducible }
 import ./snapshot { Placement, corners, is_one_drift, photograph }
@@ -61,7 +61,7 @@ fn try_sharp_puzzle(wind: Wind, edit rng: Rng) -> Puzzle? {
 
 // However hard a puzzle gets, it opens with a snapshot that has just one place.
 fn accept(clues: Clues, answer: Answer, wind: Wind) -> Puzzle? {
-  if next_step(Survey(clues), :placing) is none { return none }
+  if next_deduction(Survey(clues), :placing) is none { return none }
   Puzzle.of(clues, answer, wind.skill)
 }
 
