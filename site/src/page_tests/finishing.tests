@@ -1,11 +1,38 @@
 // Winning, the tally, and the replay of the flight.
 import test_tabs { wait }
 import ./helpers {
-  advice, blank_map, clear_map, color_in, drawn_map, first_land, open_game, paint_first_flight,
-  pin_on, places, press_all, press_on, solve_first_flight,
+  Facing, advice, blank_map, clear_map, color_in, drawn_map, first_land, is_ticked, markers,
+  open_game, paint_first_flight, pin_on, places, press_all, press_on, solve_first_flight,
 }
 
 with test_tabs
+
+test "the first game in README.md goes as it says" {
+  set_time_limit(120s)
+  tab = open_game()
+  expect tab.address() == "/?wind=zephyr&flight=1" and drawn_map(tab) == blank_map
+  expect places(tab)[4] == "1 place" and markers(tab) == ["C3 west"]
+  press_on(tab, "C3", facing: :west)
+  expect advice(tab).starts_with("Snapshot 5 fits here, and has no other place.")
+  tab.click("Pin")
+  expect places(tab).count(text => text == "1 place") == 5
+  for (number, name, facing) in [
+    (6, "C2", Facing.south),
+    (4, "B2", Facing.west),
+    (3, "B4", Facing.north),
+    (2, "D4", Facing.west),
+    (1, "D2", Facing.south),
+  ] {
+    expect tab.attribute("Snapshot {number}", "aria-pressed") == "true"
+    expect markers(tab) == ["{name} {facing.name}"]
+    press_on(tab, name, facing: facing)
+    tab.click("Pin")
+  }
+
+  expect advice(tab)
+    == "A perfect survey! You rebuilt the countryside with no hints and no wrong pins."
+  expect is_ticked(tab) and tab.is_enabled("Next flight")
+}
 
 test "filling the map wins, and shows where the snapshot that wasn't needed was taken" {
   set_time_limit(120s)
