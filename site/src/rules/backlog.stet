@@ -40,7 +40,11 @@ pub fn Backlog.book(self) -> Logbook {
     book.record(unsaved.entry, false)
   }
 
-  book.finished.extend(@ticks.filter(tick => not @stored.finished.has(tick)))
+  // Even adding nothing would copy a long list of ticks, on every move.
+  if not @ticks.is_empty() {
+    book.finished.extend(@ticks.filter(tick => not @stored.finished.has(tick)))
+  }
+
   book
 }
 
