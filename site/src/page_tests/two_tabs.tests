@@ -5,10 +5,11 @@ import test_tabs { BrowserTab, css, wait }
 import ../rules/flight_id { FlightId }
 import ../rules/logbook { Logbook }
 import ./helpers {
-  advice, blank_map, clear_map, cross_off_on, drawn_map, first_places, follow_hints, go_by, go_to,
-  has_no_history, is_on_trial, is_ticked, lay_on, map_in_words, open_game, open_with_unsaved_pin,
-  pin_on, pinned, places, play_unheard, press_all, press_on, reload_game, shows_failed_save_notice,
-  shows_question, solve_first_flight, stored_logbook, suppose_on, visit_game,
+  advice, blank_map, clear_map, cross_off_on, drawn_map, first_places, first_release_save,
+  follow_hints, go_by, go_to, has_no_history, is_on_trial, is_ticked, lay_on, map_in_words,
+  open_game, open_with_unsaved_pin, pin_on, pinned, places, play_unheard, press_all, press_on,
+  reload_game, shows_failed_save_notice, shows_question, solve_first_flight, stored_logbook,
+  suppose_on, visit_game,
 }
 
 with test_tabs
@@ -399,6 +400,16 @@ test "a tab that's behind and has unsaved work saves it, unless the other change
   expect stored_book(tab).entry(FlightId {}).tally.hints == if keys == "h" { 1 } else { 0 }
   go_to(tab, "zephyr", 2)
   expect pinned(tab).size == if number == 2 { 1 } else { 0 }
+}
+
+test "unsaved work gives way to a first-release tab's change, while there's no newer logbook" {
+  tab = open_game()
+  tab.set_storage_full(true)
+  pin_on(tab, 4, "B2", :west)
+  tab.set_storage_full(false)
+  tab.store(:local, "logbook", first_release_save)
+  wait(1s)
+  expect pinned(tab) == ["5"]
 }
 
 fn stored_book(tab: BrowserTab) -> Logbook {

@@ -21,7 +21,7 @@ live first_slot = storage.slot(
   "logbook",
   Logbook {},
   from_text: text => read_logbook(text, Logbook {}),
-  on.outside_change: take_in_storage(),
+  on.outside_change: follow_first_release(),
 )
 
 // `:unsent` is the area that outlasts a crash.
@@ -40,6 +40,12 @@ fn follow_other_tabs() {
   if not @shelf.look_again() { return }
   take_in_storage()
   game.catch_up()
+}
+
+// Work that's waiting may have to give way to a tab that still runs the first release.
+fn follow_first_release() {
+  take_in_storage()
+  if @slot.has_failed { game.catch_up() }
 }
 
 // A long logbook is slow to read, so this takes the slot's reading of it whenever that's current.
